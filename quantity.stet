@@ -1,0 +1,1 @@
+// Reads quantities from suppliers' returns, and rewrites them in a report's units.
