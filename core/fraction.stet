@@ -1,0 +1,113 @@
+// Exact fractions of any size.
+
+import big { Integer, Nat }
+
+part fraction_proofs
+
+// Arithmetic always returns a fraction in lowest terms, but accepts any.
+pub data Fraction { numerator: Integer, denominator: Nat } where not denominator.is_zero()
+
+pub spec fn Fraction.top(self) -> Int { @numerator.value() }
+
+pub spec fn Fraction.bottom(self) -> Int { @denominator.value() }
+
+// Whether this is the number `top / bottom`.
+pub spec fn Fraction.equals(self, top: Int, bottom: Int) -> Bool {
+  @top() * bottom == top * @bottom()
+}
+
+pub spec fn Fraction.is_in_lowest_terms(self) -> Bool {
+  common_divisor(@numerator.magnitude.value(), @bottom()) == 1
+}
+
+// The greatest common divisor of two numbers that aren't negative.
+pub spec fn common_divisor(a: Int, b: Int) -> Int {
+  decreases max(b, 0)
+
+  if b <= 0 { a } else { common_divisor(b, a % b) }
+}
+
+// Euclid's algorithm. The result of big's own `gcd` isn't proved, and the round trip rests on it.
+fn gcd(a: Nat, b: Nat) -> Nat {
+  claim result.value() == common_divisor(a.value(), b.value())
+
+  var larger = a, smaller = b
+  loop {
+    invariant common_divisor(larger.value(), smaller.value())
+      == common_divisor(a.value(), b.value())
+
+    division = larger.div_rem(smaller) else return larger
+    larger = smaller
+    smaller = division.remainder
+  }
+}
+
+// Returns `numerator / denominator` in lowest terms.
+pub fn Fraction.new(numerator: Integer, denominator: Nat) -> Fraction {
+  require not denominator.is_zero()
+  claim result.equals(numerator.value(), denominator.value())
+  claim result.is_in_lowest_terms()
+
+  divisor = gcd(numerator.magnitude, denominator)
+  top = numerator.magnitude.div_rem(divisor) else panic("the divisor isn't zero")
+  bottom = denominator.div_rem(divisor) else panic("the divisor isn't zero")
+  proof dividing_leaves_lowest_terms(numerator.magnitude.value(), denominator.value())
+  Fraction {
+    numerator: Integer.from_sign_and_magnitude(numerator.negative, top.quotient),
+    denominator: bottom.quotient,
+  }
+}
+
+pub fn Fraction.whole(n: Int) -> Fraction {
+  claim result.top() == n and result.bottom() == 1
+
+  Fraction { numerator: Integer.from_int(n), denominator: Nat.from_u64(1) }
+}
+
+pub fn Fraction.is_positive(self) -> Bool {
+  claim result == (@top() > 0)
+
+  not @numerator.negative and not @numerator.is_zero()
+}
+
+pub fn Fraction.times(self, other: Fraction) -> Fraction {
+  claim result.equals(@top() * other.top(), @bottom() * other.bottom())
+  claim result.is_in_lowest_terms()
+
+  Fraction(@numerator.mul(other.numerator), @denominator.mul(other.denominator))
+}
+
+// Returns one divided by this fraction.
+pub fn Fraction.inverse(self) -> Fraction {
+  require @is_positive()
+  claim result.top() == @bottom() and result.bottom() == @top()
+
+  Fraction { numerator: @denominator.to_integer(), denominator: @numerator.magnitude }
+}
+
+// Returns this fraction to a power, which may be negative.
+pub fn Fraction.pow(self, exponent: Int) -> Fraction {
+  require @is_positive()
+
+  base = if exponent < 0 { @inverse() } else { self }
+  count = exponent.abs()
+  Fraction { numerator: base.numerator.pow(count), denominator: base.denominator.pow(count) }
+}
+
+// Multiplies fractions together. It reduces only once, since that's the slow part of a long
+// product.
+pub fn product(fractions: [Fraction]) -> Fraction {
+  var numerator = Integer.from_int(1), denominator = Nat.from_u64(1)
+  for fraction in fractions {
+    numerator = numerator.mul(fraction.numerator)
+    denominator = denominator.mul(fraction.denominator)
+  }
+
+  Fraction(numerator, denominator)
+}
+
+pub Fraction is Shown {
+  fn text(self) -> Text {
+    if @denominator.to_u64() == 1 { "{@numerator}" } else { "{@numerator}/{@denominator}" }
+  }
+}

@@ -1,0 +1,51 @@
+// Why a number has just one fraction in lowest terms.
+
+part of fraction
+
+proof fn common_divisor_scales(a: Int, b: Int, k: Int) {
+  require a >= 0, b >= 0, k > 0
+  decreases b
+  claim common_divisor(k * a, k * b) == k * common_divisor(a, b)
+
+  if b > 0 {
+    division_is_unique(k * a, k * b, a / b, k * (a % b))
+    common_divisor_scales(b, a % b, k)
+  }
+}
+
+proof fn common_divisor_divides(a: Int, b: Int) {
+  require a >= 0, b >= 0, a > 0 or b > 0
+  decreases b
+
+  spec g = common_divisor(a, b)
+  claim g > 0 and a == g * (a / g) and b == g * (b / g)
+
+  if b > 0 {
+    common_divisor_divides(b, a % b)
+    division_is_unique(a, g, (a / b) * (b / g) + (a % b) / g, 0)
+  }
+}
+
+proof fn dividing_leaves_lowest_terms(a: Int, b: Int) {
+  require a >= 0, b > 0
+
+  spec g = common_divisor(a, b)
+  claim g > 0 and b / g > 0
+  claim (a / g) * b == a * (b / g)
+  claim common_divisor(a / g, b / g) == 1
+
+  common_divisor_divides(a, b)
+  common_divisor_scales(a / g, b / g, g)
+}
+
+pub proof fn lowest_terms_are_unique(a: Fraction, b: Fraction) {
+  require a.is_in_lowest_terms(), b.is_in_lowest_terms(), a.equals(b.top(), b.bottom())
+  claim a == b
+
+  common_divisor_scales(a.numerator.magnitude.value(), a.bottom(), b.bottom())
+  common_divisor_scales(b.numerator.magnitude.value(), b.bottom(), a.bottom())
+  prove a.numerator.magnitude.value() * b.bottom() == b.numerator.magnitude.value() * a.bottom()
+  prove a.bottom() == b.bottom()
+  a.numerator.equals_by_value(b.numerator)
+  a.denominator.equals_by_value(b.denominator)
+}
