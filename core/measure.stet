@@ -1,0 +1,106 @@
+// What a unit measures, whatever its size, and when one measure may become another.
+
+// Something that a unit has a power of. "t CO2e" has `substance("CO2e")` and
+// `dimension_of("mass", "CO2e")`. The first keeps the label of a unit with no dimension, as in
+// "ppm CO2", and the second tells "kg CO2/kg steel" from "L CO2/L steel".
+pub type Axis = dimension(Text) | substance(Text) | dimension_of(Text, Text)
+
+// The powers above and below the line are kept apart, since "g CH4/kg CH4" and "mL/L" would both
+// cancel to nothing.
+pub data Measure { above: Map<Axis, Int> = Map(), below: Map<Axis, Int> = Map() }
+
+pub fn Measure.add(edit self, take axis: Axis, power: Int, is_below: Bool) {
+  edit side = if is_below { @below } else { @above }
+  side.get_or_insert(axis, 0) += power
+}
+
+pub spec fn Measure.power(self, axis: Axis) -> Int {
+  (@above.get(axis) else 0) - (@below.get(axis) else 0)
+}
+
+// The power of an axis that cancels out completely, as mass does in "g/kg".
+pub spec fn Measure.canceled(self, axis: Axis) -> Int {
+  if @power(axis) == 0 { max(@above.get(axis) else 0, 0) } else { 0 }
+}
+
+pub spec fn Measure.agrees_on(self, other: Measure, axis: Axis) -> Bool {
+  @power(axis) == other.power(axis) and @canceled(axis) == other.canceled(axis)
+}
+
+// Whether multiplying by a quantity that measures `factor` turns `from` into `to`.
+pub fn bridges(from: Measure, factor: Measure, to: Measure) -> Bool {
+  // The factor accounts for every difference, and what it doesn't mention stays as it was.
+  claim result == every axis: Axis {
+    from.power(axis) + factor.power(axis) == to.power(axis)
+      and (factor.power(axis) != 0 or from.agrees_on(to, axis))
+  }
+
+  from.all_axes(axis => bridges_on(from, factor, to, axis))
+    and factor.all_axes(axis => bridges_on(from, factor, to, axis))
+    and to.all_axes(axis => bridges_on(from, factor, to, axis))
+}
+
+pub fn Measure.is_same_as(self, other: Measure) -> Bool {
+  claim result == every axis: Axis { @agrees_on(other, axis) }
+
+  bridges(self, Measure {}, other)
+}
+
+fn Measure.all_axes(self, holds: fn(Axis) -> Bool) -> Bool {
+  @above.all((axis, _) => holds(axis)) and @below.all((axis, _) => holds(axis))
+}
+
+fn bridges_on(from: Measure, factor: Measure, to: Measure, axis: Axis) -> Bool {
+  (from_above, from_below) = from.sides(axis)
+  (factor_above, factor_below) = factor.sides(axis)
+  (to_above, to_below) = to.sides(axis)
+  if from_above + factor_above - to_above != from_below + factor_below - to_below { return false }
+
+  is_canceled = from_above == from_below and to_above == to_below
+  not is_canceled or max(from_above, 0) == max(to_above, 0)
+}
+
+fn Measure.sides(self, axis: Axis) -> (i128, i128) {
+  (i128(@above.get(axis) else 0), i128(@below.get(axis) else 0))
+}
+
+pub fn Measure.without_substances(self) -> Measure {
+  var plain = Measure {}
+  for axis, power in @above { plain.add_dimension(axis, power, is_below: false) }
+  for axis, power in @below { plain.add_dimension(axis, power, is_below: true) }
+  plain
+}
+
+fn Measure.add_dimension(edit self, axis: Axis, power: Int, is_below: Bool) {
+  match axis {
+    :dimension(name) | :dimension_of(name, _) => @add(:dimension(name), power, is_below)
+    :substance(_) => {}
+  }
+}
+
+// As in "mass of CO2e per energy".
+pub Measure is Shown {
+  fn text(self) -> Text {
+    var over = List<Text>(), under = List<Text>()
+    for axis, power in @above { describe(axis, power, edit over, edit under) }
+    for axis, power in @below { describe(axis, power, edit under, edit over) }
+
+    if over.is_empty() { over.push("a number") }
+    if under.is_empty() { over.join(" × ") } else { over.join(" × ") + " per " + under.join(" × ") }
+  }
+}
+
+fn describe(axis: Axis, power: Int, edit positive: List<Text>, edit negative: List<Text>) {
+  if power == 0 { return }
+
+  exponent = if power.abs() == 1 { "" } else { "^{power.abs()}" }
+  edit side = if power > 0 { positive } else { negative }
+  match axis {
+    :dimension(name) => side.push("{name}{exponent}")
+    :dimension_of(name, substance) => side.push("{name}{exponent} of {substance}")
+    // Its dimensions come first, and name it if there are any.
+    :substance(name) => if not side.any(each => each.ends_with(" of {name}")) {
+      side.push("a number of {name}")
+    }
+  }
+}
