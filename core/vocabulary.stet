@@ -1,0 +1,157 @@
+// The words of a unit table, and all that each can mean.
+
+import ./fraction { Fraction }
+import ./problem { Problem }
+
+// One unit, such as "kt". Its size is in the base units of its dimensions.
+pub data NamedUnit { name: Text, spelling: Text, size: Fraction, dimensions: Map<Text, Int> }
+  where size.is_positive()
+
+pub data Label { substance: Text, spelling: Text }
+
+// A listed word is a unit or a label. One like "tCO2e" is both.
+pub type Meaning = unit(NamedUnit) | label(Label) | labelled_unit(NamedUnit, Label)
+
+pub fn Meaning.name(self) -> Text {
+  match self {
+    :unit(unit) => unit.name
+    :label(label) => label.substance
+    :labelled_unit(unit, label) => "{unit.name} of {label.substance}"
+  }
+}
+
+// A table may reach one unit in two ways, such as "kg" in a row of its own and as kilo and gram.
+pub fn Meaning.is_same_as(self, other: Meaning) -> Bool {
+  if (self, other) is (:unit(a), :unit(b)) {
+    return a.size == b.size and a.dimensions == b.dimensions
+  }
+
+  self == other
+}
+
+pub data Word { spelling: Str, meaning: Meaning }
+
+pub type Vocabulary { words: Map<Text, List<Meaning>>, longest_spelling: Size }
+
+pub fn Vocabulary.new() -> Vocabulary { Vocabulary { words: Map(), longest_spelling: 0 } }
+
+pub fn Vocabulary.listed(self, spelling: Str) -> [Meaning] {
+  if @words.get(spelling) is some(meanings) { meanings } else { [] }
+}
+
+pub fn Vocabulary.add(edit self, spelling: Str, meaning: Meaning) {
+  // A new meaning never replaces an earlier one, and is only left out if it's there already.
+  spec earlier = (old self).listed(spelling)
+  claim identical(
+    @listed(spelling),
+    if earlier.any(each => each.is_same_as(meaning)) { earlier } else { earlier + [meaning] },
+  )
+  claim every other: Text {
+    other == spelling or identical(@listed(other), (old self).listed(other))
+  }
+
+  if @listed(spelling).any(each => each.is_same_as(meaning)) { return }
+  @words.get_or_insert(spelling, []).push(meaning)
+  @longest_spelling = max(@longest_spelling, spelling.size)
+}
+
+// Returns the word's one meaning, or none if it's unknown.
+pub fn Vocabulary.look_up(self, spelling: Str) -> Meaning? fails Problem {
+  spec listed = @listed(spelling)
+  claim if listed.size > 1 { fails Problem { reason: :ambiguous, .. } }
+  claim if succeeds and listed.size == 1 { identical(result, some(listed[0])) }
+
+  meanings = @listed(spelling) + @labelled_units(spelling)
+  if meanings.size > 1 {
+    names = meanings.map(meaning => meaning.name())
+    fail Problem {
+      reason: :ambiguous,
+      message: "'{spelling}' could mean {names.join(" or ")}",
+      word: spelling,
+      meanings: names,
+    }
+  }
+
+  meanings.first()
+}
+
+// Every way to split the word into a unit and a label.
+fn Vocabulary.labelled_units(self, spelling: Str) -> List<Meaning> {
+  var found = List<Meaning>()
+  for split in 1..spelling.size {
+    if not spelling.is_boundary(split) { continue }
+    for first in @listed(spelling[..split]) {
+      :unit(unit) = first else continue
+      for second in @listed(spelling[split..]) {
+        if second is :label(label) { found.push(:labelled_unit(unit, label)) }
+      }
+    }
+  }
+
+  found
+}
+
+// Returns the longest known word that `text` starts with, so "short ton" isn't read as two.
+pub fn Vocabulary.first_word(self, text: Str) -> Word? fails Problem {
+  claim if succeeds and result is some(word) { @listed(word.spelling).size <= 1 }
+
+  for end in reverse 1..=min(text.size, 2 * @longest_spelling) {
+    if not text.is_boundary(end) or not is_word_end(text[end..]) { continue }
+    if @look_up(text[..end]) is some(meaning) { return Word { spelling: text[..end], meaning } }
+  }
+
+  none
+}
+
+pub const delimiters = ascii_set(" /*.()^-")
+const decimal_digits = ascii_set("0123456789")
+
+// Whether a word may end just before `rest`. Digits there are its power, as in "m3".
+pub fn is_word_end(rest: Str) -> Bool {
+  next = rest.get(rest.skip(0, decimal_digits)) else return true
+  delimiters.has(next)
+}
+
+// Rewrites the typography of a unit in one way, so "CO₂e·m³" becomes "CO2e*m^3". It isn't Unicode's
+// NFKC, which would drop the difference between a digit and a power.
+pub fn normalize(text: Str) -> Text {
+  var plain = "", is_raised = false
+  for char in text.chars {
+    raised = superscript(char)
+    if raised is not none and not is_raised { plain.push('^') }
+    is_raised = raised is not none
+
+    if not char.is_space() {
+      plain.push_char(raised else plain_form(char))
+    } else if not plain.ends_with(" ") {
+      plain.push(' ')
+    }
+  }
+
+  plain.trim()
+}
+
+table superscript(char: Char) -> Char? {
+  '⁰'  => '0'
+  '¹'  => '1'
+  '²'  => '2'
+  '³'  => '3'
+  '⁴'  => '4'
+  '⁵'  => '5'
+  '⁶'  => '6'
+  '⁷'  => '7'
+  '⁸'  => '8'
+  '⁹'  => '9'
+  '⁻'  => '-'
+  else => none
+}
+
+fn plain_form(char: Char) -> Char {
+  match char {
+    '₀'..='₉' => Char(u8(Int('0') + Int(char) - Int('₀')))
+    '·' | '⋅' | '×' => '*'
+    '−' | '–' | '\u{2010}' | '\u{2011}' => '-'
+    '\u{b5}' => '\u{3bc}'  // The micro sign, and the Greek letter that looks just like it.
+    else => char
+  }
+}

@@ -1,0 +1,59 @@
+fn mass(name: Str, spelling: Str, grams: Int) -> Meaning {
+  dimensions = Map<Text, Int>.of_pairs([("mass", 1)])
+  :unit(NamedUnit { name, spelling, size: Fraction.whole(grams), dimensions })
+}
+
+pub fn sample_words() -> Vocabulary {
+  var words = Vocabulary()
+  words.add("g", mass("gram", "g", 1))
+  words.add("t", mass("tonne", "t", 1_000_000))
+  words.add("ton", mass("tonne", "ton", 1_000_000))
+  words.add("ton", mass("short ton", "ton", 907_185))
+  words.add("ton (US)", mass("short ton", "ton (US)", 907_185))
+  for spelling in ["CO2e", "CO2-eq"] {
+    words.add(spelling, :label(Label { substance: "CO2e", spelling }))
+  }
+
+  words.add("CO", :label(Label { substance: "CO", spelling: "CO" }))
+  words
+}
+
+fn first_name(text: Str) -> Text? {
+  sample_words().first_word(text).map(word => word.meaning.name())
+}
+
+test "the longest word wins" {
+  expect first_name("t/yr") == "tonne"
+  expect first_name("ton (US) CO2e") == "short ton"
+  expect first_name("CO2-eq") == "CO2e"
+  expect first_name("gCO2e/kWh") == "gram of CO2e"
+}
+
+test "the start of an unknown word isn't a word" {
+  expect first_name(each("tonnage", "T", "gCH4", "g2x", "té", "")) is none
+}
+
+test "a word with several meanings is ambiguous, even with a label joined on" {
+  expect first_name("ton CO2e") fails Problem { word: "ton", meanings: ["tonne", "short ton"], .. }
+  expect first_name("tonCO2e") fails Problem {
+    meanings: ["tonne of CO2e", "short ton of CO2e"],
+    ..,
+  }
+}
+
+test "a word that's both a unit and a label is ambiguous" {
+  var words = sample_words()
+  words.add("g", :label(Label { substance: "gas", spelling: "g" }))
+  expect words.look_up("g") fails Problem { reason: :ambiguous, meanings: ["gram", "gas"], .. }
+}
+
+test "listing the same unit twice doesn't make it ambiguous" {
+  var words = sample_words()
+  words.add("t", mass("megagram", "t", 1_000_000))
+  expect words.look_up("t")?.name() == "tonne"
+}
+
+test "typography is made plain" {
+  expect normalize(" g\u{a0}\tCO₂e·m⁻³ ") == "g CO2e*m^-3"
+  expect normalize("\u{b5}g") == normalize("\u{3bc}g")
+}
