@@ -1,0 +1,97 @@
+// Splits the text of a unit into words, numbers and signs.
+
+import ./fraction { Fraction }
+import ./number { read_positive }
+import ./problem { Problem, problem }
+import ./vocabulary { Label, NamedUnit, Vocabulary, delimiters, is_word_end, normalize }
+
+// A power is written with one digit.
+pub type Power = Int where -9 <= it <= 9
+
+// The 100 of "L/100 km".
+pub data Count { spelling: Text, value: Fraction } where value.is_positive()
+
+pub type Token =
+  | unit(NamedUnit, Power)
+  | label(Label)
+  | count(Count)
+  | per
+  | of
+  | times
+  | open
+  | close
+
+pub fn tokenize(text: Str, words: Vocabulary) -> List<Token> fails Problem {
+  plain = normalize(text)
+  var tokens = List<Token>(), rest: Str = plain
+  while not rest.is_empty() { rest = read_token(rest, words, edit tokens).trim_start() }
+  tokens
+}
+
+// Adds what `text` starts with to `tokens`, and returns the text after it.
+fn read_token(text: Str, words: Vocabulary, edit tokens: List<Token>) -> Str {
+  if words.first_word(text) is some(word) {
+    rest = text[word.spelling.size..]
+    match word.meaning {
+      :unit(unit) => {
+        (power, after_power) = read_power(rest)
+        tokens.push(:unit(unit, power))
+        return after_power
+      }
+      :label(label) => tokens.push(:label(label))
+      :labelled_unit(unit, label) => tokens.extend([:unit(unit, 1), :label(label)])
+    }
+
+    // A label has no power, so a table that lists only "CO" doesn't know "CO2".
+    if starts_with_digit(rest) { fail unknown_word(text) }
+    return rest
+  }
+
+  if starts_with_digit(text) {
+    (value, rest) = read_positive(text)
+    tokens.push(:count(Count { spelling: text[..text.size - rest.size], value }))
+    return rest
+  }
+
+  spelling = if delimiters.has(text[0]) { text[..1] } else { text.cut_in(delimiters).0 }
+  tokens.push(connective(spelling.lower_ascii()) else fail unknown_word(text))
+  text[spelling.size..]
+}
+
+pub fn connective(spelling: Str) -> Token? {
+  match spelling {
+    "/" | "per" => :per
+    "of" => :of
+    "*" | "-" | "." => :times
+    "(" => :open
+    ")" => :close
+    else => none
+  }
+}
+
+// Reads the power just after a unit, as in "m3", "m^3", "kWh-1" or "kWh^-1".
+fn read_power(text: Str) -> (Power, Str) {
+  signed = text.trim_prefix("^")
+  digits = signed.trim_prefix("-")
+  if not text.starts_with("^") and not starts_with_digit(digits) { return (1, text) }
+
+  if digits.get(0) is some(digit) and digit is '1'..='9' {
+    rest = digits[1..]
+    size = Int(digit - '0')
+    if is_word_end(rest) and not starts_with_digit(rest) {
+      return (if signed.starts_with("-") { -size } else { size }, rest)
+    }
+  }
+
+  fail problem(:bad_unit, "expected a power from 1 to 9 at '{text}'")
+}
+
+fn starts_with_digit(text: Str) -> Bool { text.get(0) is some(byte) and byte.is_digit() }
+
+// A hyphen or a point may be part of a name, such as "HFC-134a", so the word is reported with them.
+fn unknown_word(text: Str) -> Problem {
+  word = text.cut_in(word_breaks).0
+  Problem { reason: :unknown_word, message: "'{word}' isn't in the unit table", word }
+}
+
+const word_breaks = ascii_set(" /*()")

@@ -1,0 +1,160 @@
+// Compound units, such as "g CO2e per t·km".
+
+import ./fraction { Fraction, product }
+import ./measure { Axis, Measure }
+import ./problem { Problem, problem }
+import ./tokens { Count, Token, tokenize }
+import ./vocabulary { Label, NamedUnit, Vocabulary }
+
+pub data Term { unit: NamedUnit, power: Int } where 1 <= power <= 9
+
+// Units that are multiplied together on one side of the line, and share a label.
+pub data Group {
+  is_below: Bool,
+  count: Count? = none,
+  terms: List<Term> = [],
+  label: Label? = none,
+}
+
+pub data Unit { groups: List<Group> }
+
+// Everything after the first "per" is below the line, so "g/t km" is per tonne-kilometre, as
+// suppliers mean it.
+pub fn parse_unit(text: Str, words: Vocabulary) -> Unit fails Problem {
+  tokens = tokenize(text, words)
+  if tokens.is_empty() { fail problem(:bad_unit, "there's no unit") }
+
+  var groups = List<Group>()
+  for index, section in tokens.split_where(token => token is :per) {
+    // A rate of nothing, such as "/yr", has nothing above the line.
+    if index == 0 and section.is_empty() { continue }
+
+    check_brackets(section)
+    check_order(section, is_below: index > 0)
+    groups.append(group_terms(section, is_below: index > 0))
+  }
+
+  Unit { groups }
+}
+
+// Brackets without a "per" inside change nothing, so once they're checked they can be passed over.
+fn check_brackets(section: [Token]) {
+  var depth = 0
+  for token in section {
+    if token is :open { depth += 1 }
+    if token is :close { depth -= 1 }
+    if depth < 0 { break }
+  }
+
+  if depth != 0 {
+    fail problem(:bad_unit, "brackets have to come in pairs, with no 'per' inside")
+  }
+}
+
+fn check_order(section: [Token], is_below: Bool) {
+  var previous: Token = :per
+  for token in section {
+    is_after_word = previous is :unit(_, _) | :label(_)
+    is_in_place = match token {
+      :open | :close => continue
+      :times | :of => is_after_word
+      :count(_) => is_below and previous is :per
+      :unit(_, _) => previous is not :of
+      :label(_) | :per => true
+    }
+
+    if not is_in_place {
+      fail problem(:bad_unit, "a number, a sign or an 'of' is out of place")
+    }
+
+    previous = token
+  }
+
+  if previous is not :unit(_, _) | :label(_) { fail problem(:bad_unit, "a unit is missing") }
+}
+
+// A label covers the units since the last label. Those with negative powers are gathered apart, so
+// that "g kWh-1" is the same as "g/kWh".
+fn group_terms(section: [Token], is_below: Bool) -> List<Group> {
+  var groups = List<Group>(), is_negative = false
+  var positive = Group { is_below }, negative = Group { is_below: true }
+  for token in section {
+    match token {
+      :count(count) => positive.count = count
+      :unit(unit, power) => {
+        is_negative = power < 0
+
+        // "g/kWh-1" is far likelier to be a slip for "g/kWh" than to mean "g·kWh".
+        if is_negative and is_below {
+          fail problem(:bad_unit, "a negative power can't follow 'per'")
+        }
+
+        edit group = if is_negative { negative } else { positive }
+        group.terms.push(Term { unit, power: power.abs() })
+      }
+      :label(label) => {
+        edit group = if is_negative { negative } else { positive }
+        if group.terms.is_empty() {
+          fail problem(:bad_unit, "'{label.spelling}' has to follow a unit")
+        }
+
+        group.label = label
+        groups.push(replace(edit group, Group { is_below: is_below or is_negative }))
+      }
+      :per | :of | :times | :open | :close => {}
+    }
+  }
+
+  groups + [positive, negative].filter(group => not group.terms.is_empty())
+}
+
+pub fn Unit.measure(self) -> Measure {
+  var measure = Measure {}
+  for group in @groups {
+    for term in group.terms {
+      for dimension, power in term.unit.dimensions {
+        axis: Axis = match group.label {
+          some(label) => :dimension_of(dimension, label.substance)
+          none => :dimension(dimension)
+        }
+
+        measure.add(axis, power * term.power, group.is_below)
+      }
+    }
+
+    if group.label is some(label) { measure.add(:substance(label.substance), 1, group.is_below) }
+  }
+
+  measure
+}
+
+// How many base units one of this unit is.
+pub fn Unit.size(self) -> Fraction {
+  var sizes = List<Fraction>()
+  for group in @groups {
+    sign = if group.is_below { -1 } else { 1 }
+    if group.count is some(count) { sizes.push(count.value.pow(sign)) }
+    for term in group.terms { sizes.push(term.unit.size.pow(sign * term.power)) }
+  }
+
+  product(sizes)
+}
+
+// The text reads back as the same unit.
+pub Unit is Shown {
+  fn text(self) -> Text {
+    above = @groups.filter(group => not group.is_below).map(group_text)
+    below = @groups.filter(group => group.is_below).map(group_text)
+    ([above.join("·")] + below).join("/")
+  }
+}
+
+fn group_text(group: Group) -> Text {
+  terms = group.terms.map(term => {
+    if term.power == 1 { term.unit.spelling } else { "{term.unit.spelling}^{term.power}" }
+  })
+
+  count = if group.count is some(each) { "{each.spelling} " } else { "" }
+  label = if group.label is some(each) { " {each.spelling}" } else { "" }
+  count + terms.join("·") + label
+}
