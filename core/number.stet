@@ -1,6 +1,7 @@
 // Reads decimal numbers exactly, and remembers how precisely they were written.
 
 import big { Integer, Nat }
+import unicode
 
 import ./fraction { Fraction }
 import ./problem { problem }
@@ -96,4 +97,20 @@ fn read_exponent(text: Str) -> (Int, Str) {
 
   size = digits.to_int() else return (0, text)
   (if is_negative { -size } else { size }, rest)
+}
+
+// Reads a size that the office wrote. It may be a ratio, such as "1/60", which no decimal can give.
+pub fn read_exact(text: Str) -> (Fraction, Str) {
+  claim if succeeds { result.0.is_positive() }
+
+  (top, after_top) = read_positive(text)
+  divisor = divisor_in(after_top) else return (top, after_top)
+  (bottom, rest) = read_positive(divisor)
+  (top.times(bottom.inverse()), rest)
+}
+
+// If the text after a number makes it a ratio, returns what follows the slash.
+pub fn divisor_in(rest: Str) -> Str? {
+  divisor = unicode.trim(try unicode.trim(rest).strip_prefix("/"))
+  if decimal_digits.has(try divisor.get(0)) { divisor } else { none }
 }

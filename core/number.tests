@@ -53,3 +53,9 @@ test "any digits read as their value" (whole: u32, thousandths: u16) {
   expect read_number("{written}.{decimals.zero_pad(3)}").0
     == Number { value: expected, last_place: -3 }
 }
+
+test "the office may write a size as a ratio" {
+  expect read_exact("1/60 h") == (Fraction.whole(60).inverse(), " h")
+  expect read_exact("2 /h") == (Fraction.whole(2), " /h")
+  expect read_exact("1/0 h") fails Problem { reason: :bad_number, .. }
+}

@@ -1,0 +1,177 @@
+// Checks the office's unit table, and turns its rows into a vocabulary.
+
+import unicode
+
+import ./fraction { Fraction }
+import ./number { read_exact }
+import ./problem { Problem, problem }
+import ./tokens { Power, connective }
+import ./unit { parse_unit }
+import ./vocabulary { Label, NamedUnit, Vocabulary, delimiters, normalize }
+
+// A prefix such as kilo, whose size is "1000".
+pub data PrefixRow { name: Text, spellings: List<Text>, size: Text }
+
+// A unit has either a dimension or a definition.
+pub data UnitRow {
+  name: Text,
+  spellings: List<Text>,
+  // Makes this the base unit of a dimension, such as "mass".
+  dimension: Text = "",
+  // In terms of the rows above, such as "3600 J". A word like "million" is a bare number.
+  definition: Text = "",
+  // The names of the prefixes that it takes.
+  prefixes: List<Text> = [],
+}
+
+pub data SubstanceRow { name: Text, spellings: List<Text> }
+
+pub data Rows { prefixes: List<PrefixRow>, units: List<UnitRow>, substances: List<SubstanceRow> }
+
+pub type UnitTable {
+  pub readonly words: Vocabulary,
+  // How the base unit of each dimension is spelled.
+  pub readonly base_units: Map<Text, Text>,
+}
+
+data Prefix { spellings: List<Text>, size: Fraction } where size.is_positive()
+
+pub fn build_table(rows: Rows) -> UnitTable fails Problem {
+  var units = UnitTable { words: Vocabulary(), base_units: Map() }, prefixes = Map<Text, Prefix>()
+  for row in rows.prefixes {
+    add_prefix(edit prefixes, row) catch e { fail in_row("prefix", row.name, e) }
+  }
+
+  for row in rows.substances {
+    units.add_substance(row) catch e { fail in_row("substance", row.name, e) }
+  }
+
+  for row in rows.units {
+    units.add_unit(row, prefixes) catch e { fail in_row("unit", row.name, e) }
+  }
+
+  // A definition was read with only the rows above it. If it said "ton", and a later row gave that
+  // a second meaning, then the first was picked without anyone choosing it.
+  for row in rows.units {
+    if row.definition.is_empty() { continue }
+    _ = read_definition(row.definition, units.words) catch e { fail in_row("unit", row.name, e) }
+  }
+
+  units
+}
+
+fn in_row(kind: Str, name: Str, cause: Problem) -> Problem {
+  Problem { ..cause, reason: :bad_table, message: "{kind} '{name}': {cause.message}" }
+}
+
+fn add_prefix(edit prefixes: Map<Text, Prefix>, row: PrefixRow) {
+  if prefixes.has(row.name) { fail problem(:bad_table, "it's listed twice") }
+  (size, rest) = read_exact(unicode.trim(row.size))
+  if not rest.is_empty() { fail problem(:bad_table, "its size has to be a bare number") }
+  prefixes[row.name] = Prefix { spellings: checked_spellings(row.name, row.spellings), size }
+}
+
+fn UnitTable.add_substance(edit self, row: SubstanceRow) {
+  for spelling in checked_spellings(row.name, row.spellings) {
+    @words.add(spelling, :label(Label { substance: row.name, spelling }))
+  }
+}
+
+fn UnitTable.add_unit(edit self, row: UnitRow, prefixes: Map<Text, Prefix>) {
+  spellings = checked_spellings(row.name, row.spellings)
+  if row.dimension.is_empty() == row.definition.is_empty() {
+    fail problem(:bad_table, "it needs either a dimension or a definition")
+  }
+
+  (size, dimensions) = if row.dimension.is_empty() {
+    read_definition(row.definition, @words)
+  } else {
+    @add_dimension(row.dimension, spellings[0])
+  }
+
+  @add_spellings(row.name, spellings, size, dimensions)
+  for prefix_name in row.prefixes {
+    prefix = prefixes.get(prefix_name)
+      else fail problem(:bad_table, "there's no prefix named '{prefix_name}'")
+
+    name = "{row.name} with the prefix {prefix_name}"
+    prefixed = prefix.spellings.flat_map(start => spellings.map(end => start + end))
+    @add_spellings(name, prefixed, prefix.size.times(size), dimensions)
+  }
+}
+
+fn UnitTable.add_spellings(
+  edit self,
+  name: Str,
+  spellings: [Text],
+  size: Fraction,
+  dimensions: Map<Text, Int>,
+) {
+  for spelling in spellings {
+    unit = NamedUnit { name, spelling, size: copy size, dimensions: copy dimensions }
+    @words.add(spelling, :unit(unit))
+  }
+}
+
+// Returns the base unit's size and dimensions.
+fn UnitTable.add_dimension(edit self, dimension: Str, spelling: Str) -> (Fraction, Map<Text, Int>) {
+  // Two base units would silently convert one for one.
+  if @base_units.get(dimension) is some(base) {
+    fail problem(:bad_table, "{dimension} already has the base unit '{base}'")
+  }
+
+  @base_units[dimension] = spelling
+  (Fraction.whole(1), Map<Text, Int>.of_pairs([(dimension, 1)]))
+}
+
+// Returns the defined unit's size and dimensions.
+fn read_definition(definition: Str, words: Vocabulary) -> (Fraction, Map<Text, Int>) {
+  (amount, rest) = read_exact(unicode.trim(definition))
+  var dimensions = Map<Text, Int>()
+  if rest.is_empty() { return (amount, dimensions) }
+
+  unit = parse_unit(rest, words)
+  for group in unit.groups {
+    if group.label is not none {
+      fail problem(:bad_table, "a definition can't name a substance")
+    }
+
+    sign = if group.is_below { -1 } else { 1 }
+    for term in group.terms {
+      for dimension, power in term.unit.dimensions {
+        dimensions.get_or_insert(dimension, 0) += sign * term.power * power
+      }
+    }
+  }
+
+  // Powers multiply from row to row, so without this they'd soon overflow.
+  if dimensions.any((_, power) => Power.of(power) is none) {
+    fail problem(:bad_table, "a dimension's power has to be from -9 to 9")
+  }
+
+  dimensions.retain((_, power) => power != 0)
+  (amount.times(unit.size()), dimensions)
+}
+
+fn checked_spellings(name: Str, spellings: [Text]) -> List<Text> {
+  if name.is_blank() { fail problem(:bad_table, "it needs a name") }
+  if spellings.is_empty() { fail problem(:bad_table, "it needs a spelling") }
+
+  plain = spellings.map(spelling => normalize(spelling))
+  if plain.first_where(spelling => not can_be_spelling(spelling)) is some(spelling) {
+    fail problem(:bad_table, "'{spelling}' can't be a spelling")
+  }
+
+  plain
+}
+
+// A listed word is matched before any sign, so listing "km/h" would turn "g/km/h" upside down.
+fn can_be_spelling(spelling: Str) -> Bool {
+  first = spelling.get(0) else return false
+  has_inner_per = spelling.lower_ascii().contains(" per ")
+  not delimiters.has(first)
+    and connective(spelling.lower_ascii()) is none
+    and not spelling.has('/')
+    and not spelling.has('*')
+    and not has_inner_per
+}
