@@ -88,6 +88,7 @@ pub fn Fraction.inverse(self) -> Fraction {
 // Returns this fraction to a power, which may be negative.
 pub fn Fraction.pow(self, exponent: Int) -> Fraction {
   require @is_positive()
+  claim result.is_positive()
 
   base = if exponent < 0 { @inverse() } else { self }
   count = exponent.abs()
@@ -97,8 +98,12 @@ pub fn Fraction.pow(self, exponent: Int) -> Fraction {
 // Multiplies fractions together. It reduces only once, since that's the slow part of a long
 // product.
 pub fn product(fractions: [Fraction]) -> Fraction {
+  claim if fractions.all(each => each.top() > 0) { result.is_positive() }
+
   var numerator = Integer.from_int(1), denominator = Nat.from_u64(1)
   for fraction in fractions {
+    invariant if fractions.all(each => each.top() > 0) { numerator.value() > 0 }
+
     numerator = numerator.mul(fraction.numerator)
     denominator = denominator.mul(fraction.denominator)
   }

@@ -80,24 +80,33 @@ fn Measure.add_dimension(edit self, axis: Axis, power: Int, is_below: Bool) {
 
 // As in "mass of CO2e per energy".
 pub Measure is Shown {
-  fn text(self) -> Text {
-    var over = List<Text>(), under = List<Text>()
-    for axis, power in @above { describe(axis, power, edit over, edit under) }
-    for axis, power in @below { describe(axis, power, edit under, edit over) }
-
-    if over.is_empty() { over.push("a number") }
-    if under.is_empty() { over.join(" × ") } else { over.join(" × ") + " per " + under.join(" × ") }
-  }
+  fn text(self) -> Text { @describe(dimension => dimension) }
 }
 
-fn describe(axis: Axis, power: Int, edit positive: List<Text>, edit negative: List<Text>) {
+// Puts the measure in words, with each dimension named by `name_of`.
+pub fn Measure.describe(self, name_of: fn(Str) -> Text) -> Text {
+  var over = List<Text>(), under = List<Text>()
+  for axis, power in @above { describe_axis(axis, power, name_of, edit over, edit under) }
+  for axis, power in @below { describe_axis(axis, power, name_of, edit under, edit over) }
+
+  if over.is_empty() { over.push("a number") }
+  if under.is_empty() { over.join(" × ") } else { over.join(" × ") + " per " + under.join(" × ") }
+}
+
+fn describe_axis(
+  axis: Axis,
+  power: Int,
+  name_of: fn(Str) -> Text,
+  edit positive: List<Text>,
+  edit negative: List<Text>,
+) {
   if power == 0 { return }
 
   exponent = if power.abs() == 1 { "" } else { "^{power.abs()}" }
   edit side = if power > 0 { positive } else { negative }
   match axis {
-    :dimension(name) => side.push("{name}{exponent}")
-    :dimension_of(name, substance) => side.push("{name}{exponent} of {substance}")
+    :dimension(name) => side.push("{name_of(name)}{exponent}")
+    :dimension_of(name, substance) => side.push("{name_of(name)}{exponent} of {substance}")
     // Its dimensions come first, and name it if there are any.
     :substance(name) => if not side.any(each => each.ends_with(" of {name}")) {
       side.push("a number of {name}")

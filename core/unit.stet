@@ -130,11 +130,15 @@ pub fn Unit.measure(self) -> Measure {
 
 // How many base units one of this unit is.
 pub fn Unit.size(self) -> Fraction {
+  claim result.is_positive()
+
   var sizes = List<Fraction>()
   for group in @groups {
+    invariant sizes.all(each => each.top() > 0)
+
     sign = if group.is_below { -1 } else { 1 }
     if group.count is some(count) { sizes.push(count.value.pow(sign)) }
-    for term in group.terms { sizes.push(term.unit.size.pow(sign * term.power)) }
+    sizes.append(group.terms.map(term => term.unit.size.pow(sign * term.power)))
   }
 
   product(sizes)

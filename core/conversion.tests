@@ -1,0 +1,97 @@
+import ./number { read_number }
+import ./sample { sample_rows }
+import ./unit_table { build_table }
+
+fn converted(value: Str, from: Str, to: Str, factors: [Text] = []) -> Conversion {
+  units = build_table(sample_rows())
+  convert(
+    read_number(value).0.value,
+    parse_unit(from, units.words),
+    parse_unit(to, units.words),
+    factors.map(factor => parse_factor(factor, units)),
+    units,
+  )
+}
+
+fn value_of(value: Str, from: Str, to: Str, factors: [Text] = []) -> Text {
+  "{converted(value, from, to, factors).value}"
+}
+
+fn shown(step: Step) -> Text {
+  "{step.explanation}: ×{step.multiplier} = {step.value} {step.unit}"
+}
+
+const warming = "28 kg CO2e per kg CH4"
+const burning = "2.68 kg CO2e/L diesel"
+
+test "units of one kind convert exactly" {
+  expect value_of("1.2", "kt CO2e", "t CO2e") == "1200"
+  expect value_of("340", "g/kWh", "kg/GJ") == "850/9"
+  expect value_of("-1", "short ton", "lb") == "-2000"
+  expect value_of("8766", "kWh/yr", "kW") == "1"
+  expect value_of("6.5", "L/100 km", "mL/km") == "65"
+  expect value_of("2", "million t methane", "Mt CH4") == "2"
+}
+
+test "different dimensions are refused" {
+  (from, to) =
+    each(("t", "kWh"), ("kW", "kWh"), ("g/kWh", "kWh/g"), ("g/kg", "mL/L"), ("t CO2e", "t CO2e/yr"))
+  expect converted("1", from, to) fails Problem { reason: :different_dimension, .. }
+}
+
+test "different substances are refused" {
+  (from, to) = each(
+    ("t CH4", "t CO2e"),
+    ("t CO2", "t CO2e"),
+    ("t CH4", "t"),
+    ("t", "t CH4"),
+    ("% CH4", "% CO2"),
+    ("g CH4/t CH4", "g CO2/t CO2"),
+  )
+  expect converted("1", from, to) fails Problem { reason: :different_substance, .. }
+}
+
+test "a supplied factor is used either way round, and inside a ratio" {
+  factors: List<Text> = [warming, burning]
+  expect value_of("2", "t CH4", "t CO2e", factors) == "56"
+  expect value_of("56", "t CO2e", "t CH4", factors) == "2"
+  expect value_of("5", "L diesel/100 km", "g CO2e/km", factors) == "134"
+  expect value_of("2.68", "km/L diesel", "km/kg CO2e", factors) == "1"
+  expect value_of("1", "t CO2e", "kg CO2e", factors) == "1000"
+}
+
+test "a factor for something else is no help, and factors aren't chained" {
+  expect converted("1", "t CO2", "t CO2e", [warming]) fails Problem {
+    reason: :different_substance,
+    ..,
+  }
+
+  expect converted("1", "L", "t CO2e", [burning]) fails Problem { reason: :different_dimension, .. }
+  expect converted("1", "L diesel", "t CH4", [warming, burning]) fails Problem {
+    reason: :different_dimension,
+    ..,
+  }
+}
+
+test "neither of two factors that fit is picked" {
+  other = each("25 t CO2e/t CH4", "1/25 t CH4/t CO2e")
+  expect converted("1", "t CH4", "t CO2e", [warming, other]) fails Problem {
+    reason: :several_factors,
+    ..,
+  }
+}
+
+test "a factor of zero is refused, since there'd be no way back" {
+  expect converted("1", "kWh", "t CO2e", ["0 kg CO2e/kWh"]) fails Problem {
+    reason: :bad_number,
+    ..,
+  }
+}
+
+test "the steps show where each multiplier comes from" {
+  expect converted("5", "g CH4/kWh", "t CO2e/GWh", [warming]).steps.map(shown) == [
+    "1 g = 1/1000 kg, 1 kWh = 3600000 J: ×1/3600000000 = 1/720000000 kg of methane per J",
+    "multiplied by 28 kg CO2e per kg CH4: ×28 = 7/180000000 kg of CO2e per J",
+    "1 t = 1000 kg, 1 GWh = 3600000000000 J: ×3600000000 = 140 t CO2e/GWh",
+  ]
+}

@@ -1,0 +1,61 @@
+// Decides whether one measure may become another, and by which of the supplied factors.
+
+import ./fraction { Fraction }
+import ./measure { Measure, bridges }
+import ./problem { Problem, problem }
+
+// A supplied factor, such as "28 kg CO2e per kg CH4". Its size is in base units.
+pub data Factor { text: Text, measure: Measure, size: Fraction } where size.is_positive()
+
+// The number is a position in the list of factors.
+pub type Route = direct | multiply(Int) | divide(Int)
+
+pub fn Factor.connects(self, from: Measure, to: Measure) -> Bool {
+  bridges(from, @measure, to) or bridges(to, @measure, from)
+}
+
+pub fn find_route(from: Measure, to: Measure, factors: [Factor]) -> Route fails Problem {
+  claim succeeds == (from.is_same_as(to) or factors.count(each => each.connects(from, to)) == 1)
+  claim if succeeds {
+    match result {
+      :direct => from.is_same_as(to)
+      :multiply(at) => 0 <= at < factors.size and bridges(from, factors[at].measure, to)
+      :divide(at) => 0 <= at < factors.size and bridges(to, factors[at].measure, from)
+    }
+  }
+
+  if from.is_same_as(to) { return :direct }
+
+  at = factors.find_where(each => each.connects(from, to)) else fail mismatch(from, to)
+  if factors.count(each => each.connects(from, to)) > 1 {
+    texts = factors.filter(each => each.connects(from, to)).map(each => "'{each.text}'")
+    fail problem(:several_factors, "more than one factor fits: {texts.join(" and ")}")
+  }
+
+  if bridges(from, factors[at].measure, to) { :multiply(at) } else { :divide(at) }
+}
+
+fn mismatch(from: Measure, to: Measure) -> Problem {
+  has_same_dimensions = from.without_substances().is_same_as(to.without_substances())
+  problem(
+    if has_same_dimensions { :different_substance } else { :different_dimension },
+    "no factor converts {from} into {to}",
+  )
+}
+
+// What the route multiplies a value in base units by.
+pub fn Route.multiplier(self, factors: [Factor]) -> Fraction {
+  match self {
+    :direct => Fraction.whole(1)
+    :multiply(at) => factors[at].size
+    :divide(at) => factors[at].size.inverse()
+  }
+}
+
+pub fn Route.explain(self, factors: [Factor]) -> Text {
+  match self {
+    :direct => "no factor"
+    :multiply(at) => "multiplied by {factors[at].text}"
+    :divide(at) => "divided by {factors[at].text}"
+  }
+}
