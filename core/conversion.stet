@@ -2,13 +2,15 @@
 
 import unicode
 
-import ./fraction { Fraction }
+import ./fraction { Fraction, lowest_terms_are_unique }
 import ./number { read_exact }
 import ./problem { Problem }
 import ./route { Factor, Route, find_route }
 import ./unit { Group, Term, Unit, parse_unit }
 import ./unit_table { UnitTable }
 import ./vocabulary { NamedUnit }
+
+part conversion_proofs
 
 pub type StepKind = to_base_units | apply_factor | from_base_units
 
@@ -24,6 +26,28 @@ pub data Step {
 
 pub data Conversion { value: Fraction, steps: List<Step> }
 
+// Whether `scaled` is `value * from * factor / to`.
+pub spec fn is_scaled(
+  scaled: Fraction,
+  value: Fraction,
+  from: Fraction,
+  factor: Fraction,
+  to: Fraction,
+) -> Bool {
+  scaled.equals(
+    value.top() * from.top() * factor.top() * to.bottom(),
+    value.bottom() * from.bottom() * factor.bottom() * to.top(),
+  )
+}
+
+// Whether each step's value is the one before it times its multiplier, from `start` to `end`.
+pub spec fn leads_to(start: Fraction, steps: [Step], end: Fraction) -> Bool {
+  steps.size > 0 and steps[steps.size - 1].value == end and every at, step in steps {
+    before = if at == 0 { start } else { steps[at - 1].value }
+    step.value.is_product(before, step.multiplier)
+  }
+}
+
 pub fn parse_factor(text: Str, units: UnitTable) -> Factor fails Problem {
   (amount, rest) = read_exact(unicode.trim(text))
   unit = parse_unit(rest, units.words)
@@ -37,37 +61,53 @@ pub fn convert(
   factors: [Factor],
   units: UnitTable,
 ) -> Conversion fails Problem {
-  route = find_route(from.measure(), to.measure(), factors)
-  var conversion = Conversion { value, steps: [] }
-  conversion.add_step(
-    :to_base_units,
-    from.size(),
-    sizes_in(from, units),
-    in_base_units(from, units),
-  )
-  if route is not :direct {
-    explanation = route.explain(factors)
-    conversion.add_step(
-      :apply_factor,
-      route.multiplier(factors),
-      explanation,
-      in_base_units(to, units),
-    )
+  claim succeeds == (find_route(from.measure(), to.measure(), factors) succeeds)
+  claim if succeeds {
+    way = find_route(from.measure(), to.measure(), factors)
+    is_scaled(result.value, value, from.size(), way.multiplier(factors), to.size())
   }
 
-  conversion.add_step(:from_base_units, to.size().inverse(), sizes_in(to, units), "{to}")
-  conversion
-}
+  claim if succeeds { result.value.is_in_lowest_terms() }
+  claim if succeeds { leads_to(value, result.steps, result.value) }
 
-fn Conversion.add_step(
-  edit self,
-  kind: StepKind,
-  take multiplier: Fraction,
-  take explanation: Text,
-  take unit: Text,
-) {
-  @value = @value.times(multiplier)
-  @steps.push(Step { kind, explanation, multiplier, value: @value, unit })
+  route = find_route(from.measure(), to.measure(), factors)
+  from_size = from.size()
+  factor = route.multiplier(factors)
+  to_size = to.size()
+  in_base = value.times(from_size)
+  bridged = in_base.times(factor)
+  converted = bridged.times(to_size.inverse())
+  proof three_steps(value, from_size, in_base, factor, bridged, to_size, converted)
+  prove if route is :direct { bridged == in_base } by { lowest_terms_are_unique(bridged, in_base) }
+
+  var steps = List<Step>()
+  steps.push(Step {
+    kind: :to_base_units,
+    explanation: sizes_in(from, units),
+    multiplier: from_size,
+    value: in_base,
+    unit: in_base_units(from, units),
+  })
+
+  if route is not :direct {
+    steps.push(Step {
+      kind: :apply_factor,
+      explanation: route.explain(factors),
+      multiplier: factor,
+      value: bridged,
+      unit: in_base_units(to, units),
+    })
+  }
+
+  steps.push(Step {
+    kind: :from_base_units,
+    explanation: sizes_in(to, units),
+    multiplier: to_size.inverse(),
+    value: converted,
+    unit: "{to}",
+  })
+
+  Conversion { value: converted, steps }
 }
 
 fn in_base_units(unit: Unit, units: UnitTable) -> Text {

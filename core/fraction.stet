@@ -16,6 +16,10 @@ pub spec fn Fraction.equals(self, top: Int, bottom: Int) -> Bool {
   @top() * bottom == top * @bottom()
 }
 
+pub spec fn Fraction.is_product(self, a: Fraction, b: Fraction) -> Bool {
+  @equals(a.top() * b.top(), a.bottom() * b.bottom())
+}
+
 pub spec fn Fraction.is_in_lowest_terms(self) -> Bool {
   common_divisor(@numerator.magnitude.value(), @bottom()) == 1
 }
@@ -71,7 +75,7 @@ pub fn Fraction.is_positive(self) -> Bool {
 }
 
 pub fn Fraction.times(self, other: Fraction) -> Fraction {
-  claim result.equals(@top() * other.top(), @bottom() * other.bottom())
+  claim result.is_product(self, other)
   claim result.is_in_lowest_terms()
 
   Fraction(@numerator.mul(other.numerator), @denominator.mul(other.denominator))

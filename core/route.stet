@@ -59,3 +59,13 @@ pub fn Route.explain(self, factors: [Factor]) -> Text {
     :divide(at) => "divided by {factors[at].text}"
   }
 }
+
+// The way back exists, and its multiplier is the inverse.
+pub proof fn route_reverses(from: Measure, to: Measure, factors: [Factor]) {
+  require find_route(from, to, factors) succeeds
+
+  spec there = find_route(from, to, factors).multiplier(factors)
+  spec back = find_route(to, from, factors).multiplier(factors)
+  claim find_route(to, from, factors) succeeds
+  claim there.top() > 0 and there.top() == back.bottom() and there.bottom() == back.top()
+}
