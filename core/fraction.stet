@@ -62,10 +62,21 @@ pub fn Fraction.new(numerator: Integer, denominator: Nat) -> Fraction {
   }
 }
 
+pub fn Fraction.from_integer(take numerator: Integer) -> Fraction {
+  Fraction { numerator, denominator: Nat.from_u64(1) }
+}
+
 pub fn Fraction.whole(n: Int) -> Fraction {
   claim result.top() == n and result.bottom() == 1
 
-  Fraction { numerator: Integer.from_int(n), denominator: Nat.from_u64(1) }
+  Fraction.from_integer(Integer.from_int(n))
+}
+
+pub fn Fraction.is_less_than(self, other: Fraction) -> Bool {
+  claim result == (@top() * other.bottom() < other.top() * @bottom())
+
+  left = @numerator.mul(other.denominator.to_integer())
+  left.compare(other.numerator.mul(@denominator.to_integer())) < 0
 }
 
 pub fn Fraction.is_positive(self) -> Bool {

@@ -18,7 +18,15 @@ const group_separators: List<Text> = [",", " ", "\u{a0}", "\u{2009}", "\u{202f}"
 // As many as a spreadsheet writes. With more, a few bytes could ask for all of the memory.
 const max_exponent_digits = 3
 
-pub fn power_of_ten(exponent: Int) -> Fraction { Fraction.whole(10).pow(exponent) }
+pub fn power_of_ten(exponent: Int) -> Fraction {
+  claim result.top() == big.power(10, exponent) and result.bottom() == big.power(10, -exponent)
+
+  ten = Nat.from_u64(10)
+  Fraction {
+    numerator: ten.pow(max(exponent, 0)).to_integer(),
+    denominator: ten.pow(max(-exponent, 0)),
+  }
+}
 
 // Reads the number at the start of `text`, and returns it with the text that follows.
 pub fn read_number(text: Str) -> (Number, Str) {
@@ -35,7 +43,7 @@ pub fn read_number(text: Str) -> (Number, Str) {
   }
 
   last_place = exponent - decimals.size
-  mantissa = Fraction(Integer.from_sign_and_magnitude(is_negative, magnitude), Nat.from_u64(1))
+  mantissa = Fraction.from_integer(Integer.from_sign_and_magnitude(is_negative, magnitude))
   (Number { value: mantissa.times(power_of_ten(last_place)), last_place }, rest)
 }
 
