@@ -1,6 +1,7 @@
 // Reads quantities from suppliers' returns, and rewrites them in a report's units.
 
 import ./core/conversion { Conversion, convert, parse_factor }
+import ./core/entry { Reading, parse_entry, rewrite }
 import ./core/fraction { Fraction }
 import ./core/problem { Problem }
 import ./core/route { Factor }
@@ -17,8 +18,19 @@ pub type Table { pub readonly units: UnitTable }
 
 export fn Table.new(rows: Rows) -> Table fails Problem { Table { units: build_table(rows) } }
 
-// Converts an exact value. A factor, such as "28 kg CO2e per kg CH4", is used if the units measure
-// different things and it's the only one that connects them. Here `from` counts as the entry.
+// Reads an entry such as "1.2 kt CO2e", and rewrites it in the expected unit. A factor, such as
+// "28 kg CO2e per kg CH4", is used if the two measure different things and it alone connects them.
+export fn Table.read_entry(self, entry: Str, expected: Str, factors: [Text]) -> Reading
+    fails Refusal {
+  // The office's arguments come first, so that a supplier isn't asked to mend what can't succeed.
+  expected_unit = @unit(expected, :expected_unit)
+  supplied = @factors(factors)
+  rewrite(parse_entry(entry, @units), expected_unit, expected, supplied, @units) catch problem {
+    fail blame(problem)
+  }
+}
+
+// Converts an exact value, using factors as `read_entry` does. Here `from` counts as the entry.
 export fn Table.convert(self, value: Fraction, from: Str, to: Str, factors: [Text]) -> Conversion
     fails Refusal {
   to_unit = @unit(to, :expected_unit)
@@ -40,7 +52,7 @@ pub fn Table.factors(self, texts: [Text]) -> List<Factor> fails Refusal {
   })
 }
 
-// Says whose fault it is that well-formed units can't be converted.
+// Once the office's arguments have been read, only a choice of factors can still be its fault.
 fn blame(problem: Problem) -> Refusal {
   Refusal { input: if problem.reason is :several_factors { :factor } else { :entry }, problem }
 }

@@ -1,10 +1,13 @@
 import big { Integer, Nat }
 
+import ./core/problem { Reason }
 import ./core/sample { sample_rows }
 
 const warming = "28 kg CO2e per kg CH4"
 
-fn sample() -> Table { Table(sample_rows()) }
+fn sample() -> Table {
+  Table(sample_rows()) catch e { panic("the sample table is refused: {e}") }
+}
 
 test "a refusal says which argument was at fault" {
   one = Fraction.whole(1)
@@ -24,4 +27,54 @@ test "there and back is the same fraction" (top: Int, bottom: u32) {
   units = sample()
   there = units.convert(value, from, to, [warming])
   expect units.convert(there.value, to, from, [warming]).value == value
+}
+
+fn rewritten(entry: Str, expected: Str, factors: [Text] = []) -> Text {
+  sample().read_entry(entry, expected, factors).text
+}
+
+fn reason(entry: Str, expected: Str, factors: [Text] = []) -> Reason? {
+  _ = rewritten(entry, expected, factors) catch e { return e.problem.reason }
+  none
+}
+
+test "an entry is rewritten in the report's unit" {
+  reading = sample().read_entry(" 1.2 kt CO2e\n", "t CO2e", [])
+  expect reading.value == Fraction.whole(1200) and not reading.is_rounded
+  expect reading.number == "1200" and reading.text == "1200 t CO2e"
+  expect "{reading.original} {reading.original_unit}" == "6/5 kt CO2e"
+}
+
+test "the text is as precise as the entry, and the value is exact" {
+  reading = sample().read_entry("340 gCO₂e per kWh", "kg CO2e per GJ", [])
+  expect reading.text == "94.4 kg CO2e per GJ" and reading.is_rounded
+  expect "{reading.value}" == "850/9"
+
+  expect rewritten("340 g", "kg") == "0.340 kg"
+  expect rewritten("3 kWh", "MJ") == "11 MJ"
+  expect rewritten("3.00 kWh", "MJ") == "10.80 MJ"
+  expect rewritten("1.2 million short ton", "kt") == "1090 kt"
+  expect rewritten("1.5e3 lb", "t") == "0.68 t"
+  expect rewritten("-0.25 t CH4", "t CO2e", [warming]) == "-7.0 t CO2e"
+  expect rewritten("0 kg", "t") == "0.000 t"
+}
+
+test "ton is ambiguous, with each of its meanings" {
+  meanings: List<Text> = ["tonne", "short ton", "long ton"]
+  _ = rewritten(each("5 ton", "5 ton CO2e", "5 g/ton", "5 ton-km"), "t CO2e") catch e {
+    expect e.problem.reason == :ambiguous and e.problem.word == "ton"
+    expect e.problem.meanings == meanings
+    return
+  }
+
+  expect false
+}
+
+test "an entry that's more or less than one quantity is refused" {
+  expect reason(each("", "n/a", "about 5 t", "<5 t", "1,5 t", "1/2 t", "1 / 2 t"), "t")
+    == :bad_number
+  expect reason(each("5", "5-10 t", "5 t 300 kg", "10³ t", "5 t/2023"), "t") == :bad_unit
+  expect reason(each("5 t approx", "5 to 10 t", "5 T", "5 t, 6 t"), "t") == :unknown_word
+  expect reason("5 kWh", "t") == :different_dimension
+  expect reason("5 t CH4", "t CO2e") == :different_substance
 }

@@ -53,6 +53,8 @@ fn read_token(text: Str, words: Vocabulary, edit tokens: List<Token>) -> Str {
     return rest
   }
 
+  if text.starts_with("^") { fail problem(:bad_unit, "a power has to follow a unit") }
+
   spelling = if delimiters.has(text[0]) { text[..1] } else { text.cut_in(delimiters).0 }
   tokens.push(connective(spelling.lower_ascii()) else fail unknown_word(text))
   text[spelling.size..]

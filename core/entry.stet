@@ -1,0 +1,61 @@
+// A supplier's entry, such as "1.2 kt CO2e", and what it comes to in the report's unit.
+
+import unicode
+
+import ./conversion { Step, convert }
+import ./fraction { Fraction, product }
+import ./number { Number, divisor_in, power_of_ten, read_number }
+import ./precision { round }
+import ./problem { Problem, problem }
+import ./route { Factor }
+import ./unit { Unit, parse_unit }
+import ./unit_table { UnitTable }
+
+pub data Entry { number: Number, unit: Unit }
+
+pub data Reading {
+  // The exact value, in the expected unit.
+  value: Fraction,
+  // The value at the entry's precision, such as "1200".
+  number: Text,
+  // The same with its unit, such as "1200 t CO2e".
+  text: Text,
+  // Whether the text differs from the exact value.
+  is_rounded: Bool,
+  // What the entry was taken to say. Converting the value to this unit gives this fraction.
+  original: Fraction,
+  original_unit: Text,
+  steps: List<Step>,
+}
+
+pub fn parse_entry(text: Str, units: UnitTable) -> Entry fails Problem {
+  (number, rest) = read_number(unicode.trim(text))
+
+  // Otherwise "1/2 %" would be read as 1 per 2 %.
+  if divisor_in(rest) is not none { fail problem(:bad_number, "write a fraction as a decimal") }
+
+  Entry { number, unit: parse_unit(rest, units.words) }
+}
+
+// `unit_text` is the expected unit as the office wrote it.
+pub fn rewrite(
+  entry: Entry,
+  expected: Unit,
+  unit_text: Str,
+  factors: [Factor],
+  units: UnitTable,
+) -> Reading fails Problem {
+  conversion = convert(entry.number.value, entry.unit, expected, factors, units)
+  last_digit = power_of_ten(entry.number.last_place)
+  resolution = last_digit.times(product(conversion.steps.map(step => step.multiplier)))
+  rounded = round(conversion.value, resolution)
+  Reading {
+    value: conversion.value,
+    number: "{rounded}",
+    text: "{rounded} {unicode.trim(unit_text)}",
+    is_rounded: rounded.value() != conversion.value,
+    original: entry.number.value,
+    original_unit: "{entry.unit}",
+    steps: conversion.steps,
+  }
+}
