@@ -78,3 +78,34 @@ test "an entry that's more or less than one quantity is refused" {
   expect reason("5 kWh", "t") == :different_dimension
   expect reason("5 t CH4", "t CO2e") == :different_substance
 }
+
+test "an entry with no label is taken to answer the question, and a step says so" {
+  reading = sample().read_entry("340 g per kWh", "t CO2e/MWh", [warming])
+  expect reading.text == "0.340 t CO2e/MWh" and reading.original_unit == "g CO2e/kWh"
+  expect reading.steps.map(step => step.kind)
+    == [:assume_substance, :to_base_units, :from_base_units]
+  expect reading.steps[0].explanation.starts_with("'g/kWh' is taken as 'g CO2e/kWh'")
+}
+
+test "each side's label is filled in by itself" {
+  expect rewritten(each("1.85 t/t", "1.85 t CO2e/t", "1.85 t/t steel"), "kg CO2e/t steel")
+    == "1850 kg CO2e/t steel"
+  expect rewritten("2 g CH4/kWh", "kg CO2e/MWh electricity", [warming])
+    == "60 kg CO2e/MWh electricity"
+}
+
+test "a label that was written is never replaced or dropped" {
+  expect reason("5 t CO2", "t CO2e", [warming]) == :different_substance
+  expect reason("5 t CH4", "t") == :different_substance
+  expect reason("5 t steel/t CO2e", "t CO2e/t steel") == :different_substance
+  expect reason("340 g/kWh CO2e", "g CO2e/kWh") == :different_substance
+}
+
+test "a label isn't taken from a factor" {
+  expect reason("500 L", "t CO2e", ["2.68 kg CO2e/L diesel"]) == :different_dimension
+  expect rewritten("500 kWh", "t CO2e", ["0.2 kg CO2e/kWh"]) == "0.1000 t CO2e"
+}
+
+test "an entry that could be the answer, or what a factor is for, is refused" {
+  expect reason("5 t", "t CO2e", ["0.5 t CO2e per t"]) == :unclear_substance
+}

@@ -12,7 +12,7 @@ import ./vocabulary { NamedUnit }
 
 part conversion_proofs
 
-pub type StepKind = to_base_units | apply_factor | from_base_units
+pub type StepKind = assume_substance | to_base_units | apply_factor | from_base_units
 
 pub data Step {
   kind: StepKind,

@@ -4,6 +4,7 @@ import unicode
 
 import ./conversion { Step, convert }
 import ./fraction { Fraction, product }
+import ./labels { fill_labels }
 import ./number { Number, divisor_in, power_of_ten, read_number }
 import ./precision { round }
 import ./problem { Problem, problem }
@@ -45,7 +46,8 @@ pub fn rewrite(
   factors: [Factor],
   units: UnitTable,
 ) -> Reading fails Problem {
-  conversion = convert(entry.number.value, entry.unit, expected, factors, units)
+  unit = fill_labels(entry.unit, expected, factors)
+  conversion = convert(entry.number.value, unit, expected, factors, units)
   last_digit = power_of_ten(entry.number.last_place)
   resolution = last_digit.times(product(conversion.steps.map(step => step.multiplier)))
   rounded = round(conversion.value, resolution)
@@ -55,7 +57,22 @@ pub fn rewrite(
     text: "{rounded} {unicode.trim(unit_text)}",
     is_rounded: rounded.value() != conversion.value,
     original: entry.number.value,
-    original_unit: "{entry.unit}",
-    steps: conversion.steps,
+    original_unit: "{unit}",
+    steps: assumption(entry, unit) + conversion.steps,
   }
+}
+
+// The step that owns up to a label that the supplier didn't write, if `unit` has one.
+fn assumption(entry: Entry, unit: Unit) -> List<Step> {
+  if unit == entry.unit { return [] }
+
+  [
+    Step {
+      kind: :assume_substance,
+      explanation: "'{entry.unit}' is taken as '{unit}', since that's what was asked for",
+      multiplier: Fraction.whole(1),
+      value: entry.number.value,
+      unit: "{unit}",
+    },
+  ]
 }
