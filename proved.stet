@@ -1,8 +1,11 @@
 // The rules of NOTES.md that are about whole calls. This file is only here for its proofs.
 
-import ./core/conversion { scaling_reverses }
+import ./core/conversion { convert, leads_to, scaling_reverses }
+import ./core/entry { parse_entry }
 import ./core/fraction { Fraction }
-import ./core/route { find_route, route_reverses }
+import ./core/labels { fill_labels, only_adds_labels }
+import ./core/measure { Axis, Measure }
+import ./core/route { Factor, find_route, route_reverses }
 import ./quantity { Table }
 
 // Converts a value, and then converts the answer back. If the first call succeeds then so does the
@@ -34,4 +37,45 @@ pub fn there_and_back(
     target.size(),
   )
   back.value
+}
+
+// Whether two units have the same power of every dimension and every substance, or differ by
+// exactly one of the factors.
+pub spec fn is_justified(from: Measure, to: Measure, factors: [Factor]) -> Bool {
+  (every axis: Axis { from.agrees_on(to, axis) }) or any factor in factors {
+    is_difference(from, factor.measure, to) or is_difference(to, factor.measure, from)
+  }
+}
+
+pub spec fn is_difference(from: Measure, factor: Measure, to: Measure) -> Bool {
+  every axis: Axis { to.power(axis) - from.power(axis) == factor.power(axis) }
+}
+
+pub proof fn no_conversion_without_a_factor(
+  units: Table,
+  value: Fraction,
+  from: Str,
+  to: Str,
+  factors: [Text],
+) {
+  claim if units.convert(value, from, to, factors) returns _ {
+    source = units.unit(from, :entry)
+    target = units.unit(to, :expected_unit)
+    is_justified(source.measure(), target.measure(), units.factors(factors))
+  }
+}
+
+// An entry gets what a conversion would give it, once any labels that it left out are filled in.
+pub proof fn an_entry_is_converted(units: Table, text: Str, expected: Str, factors: [Text]) {
+  claim if units.read_entry(text, expected, factors) returns reading {
+    entry = parse_entry(text, units.units)
+    target = units.unit(expected, :expected_unit)
+    supplied = units.factors(factors)
+    source = fill_labels(entry.unit, target, supplied)
+    only_adds_labels(entry.unit, source)
+      and is_justified(source.measure(), target.measure(), supplied)
+      and reading.original == entry.number.value
+      and reading.value == convert(reading.original, source, target, supplied, units.units).value
+      and leads_to(reading.original, reading.steps, reading.value)
+  }
 }
