@@ -1,0 +1,3 @@
+module quantity.example
+
+go 1.24

@@ -1,0 +1,2 @@
+#include "lib/quantity_rt.c"
+#include "lib/quantity_try.c"

@@ -1,0 +1,164 @@
+package quantity
+
+import (
+	"errors"
+	"fmt"
+	"math/big"
+	"runtime"
+	"slices"
+	"strings"
+	"sync"
+	"testing"
+)
+
+const warming = "28 kg CO2e per kg CH4"
+
+func sampleTable(t testing.TB) *Table {
+	t.Helper()
+	large := []string{"kilo", "mega"}
+	table, err := NewTable(Rows{
+		Prefixes: []Prefix{{"kilo", []string{"k"}, "1000"}, {"mega", []string{"M"}, "1e6"}},
+		Units: []Unit{
+			{Name: "gram", Spellings: []string{"g"}, Dimension: "mass", Prefixes: large},
+			{Name: "joule", Spellings: []string{"J"}, Dimension: "energy", Prefixes: large},
+			{Name: "metre", Spellings: []string{"m"}, Dimension: "length", Prefixes: large},
+			{Name: "tonne", Spellings: []string{"t", "ton"}, Definition: "1000 kg", Prefixes: []string{"kilo"}},
+			{Name: "pound", Spellings: []string{"lb"}, Definition: "453.59237 g"},
+			{Name: "short ton", Spellings: []string{"short ton", "ton"}, Definition: "2000 lb"},
+			{Name: "watt-hour", Spellings: []string{"Wh"}, Definition: "3600 J", Prefixes: large},
+			{Name: "mile", Spellings: []string{"mi"}, Definition: "1609.344 m"},
+		},
+		Substances: []Substance{{"CO2e", []string{"CO2e"}}, {"methane", []string{"CH4"}}},
+	})
+	if err != nil {
+		t.Fatal(err)
+	}
+	return table
+}
+
+func refusalOf(t *testing.T, err error) *Refusal {
+	t.Helper()
+	var refusal *Refusal
+	if !errors.As(err, &refusal) {
+		t.Fatalf("got %v, want a refusal", err)
+	}
+	return refusal
+}
+
+func TestEveryFieldOfAReadingArrives(t *testing.T) {
+	reading, err := sampleTable(t).Read("-5.0 g CH4 per kWh", "kg CO2e/MJ", warming)
+	if err != nil {
+		t.Fatal(err)
+	}
+	got := fmt.Sprintf("%v|%v|%v|%v|%v|%v",
+		reading.Value, reading.Number, reading.Text, reading.IsRounded, reading.Original, reading.OriginalUnit)
+	if want := "-7/180|-0.0389|-0.0389 kg CO2e/MJ|true|-5/1|g CH4/kWh"; got != want {
+		t.Errorf("got %s, want %s", got, want)
+	}
+	want := "[{to base units 1 g = 1 g, 1 kWh = 3600000 J 1/3600000 -1/720000 g of methane per J}" +
+		" {apply factor multiplied by 28 kg CO2e per kg CH4 28/1 -7/180000 g of CO2e per J}" +
+		" {from base units 1 kg = 1000 g, 1 MJ = 1000000 J 1000/1 -7/180 kg CO2e/MJ}]"
+	if got := fmt.Sprint(reading.Steps); got != want {
+		t.Errorf("got %s, want %s", got, want)
+	}
+}
+
+func TestAnAssumedLabelIsAStep(t *testing.T) {
+	reading, err := sampleTable(t).Read("340 g per kWh", "t CO2e/MWh")
+	if err != nil || reading.Text != "0.340 t CO2e/MWh" || reading.Steps[0].Kind != AssumeSubstance {
+		t.Errorf("got %+v, %v", reading, err)
+	}
+}
+
+func TestTonIsAmbiguous(t *testing.T) {
+	_, err := sampleTable(t).Read("5 ton CO2e", "t CO2e")
+	refusal := refusalOf(t, err)
+	if refusal.Reason != Ambiguous || refusal.Word != "ton" || !slices.Equal(refusal.Meanings, []string{"tonne", "short ton"}) {
+		t.Errorf("got %#v", refusal)
+	}
+	if want := "entry: 'ton' could mean tonne or short ton"; err.Error() != want {
+		t.Errorf("got %q, want %q", err, want)
+	}
+}
+
+func TestRefusals(t *testing.T) {
+	table := sampleTable(t)
+	for _, c := range []struct {
+		entry, expected string
+		factors         []string
+		input           Input
+		reason          Reason
+	}{
+		{"", "t", nil, InEntry, BadNumber},
+		{"5", "t", nil, InEntry, BadUnit},
+		{"5 t\x00", "t", nil, InEntry, UnknownWord},
+		{"5 m\xb3", "t", nil, InEntry, BadEncoding},
+		{"5 kWh", "t", nil, InEntry, DifferentDimension},
+		{"5 t CH4", "t CO2e", nil, InEntry, DifferentSubstance},
+		{"5 t", "t CO2e", []string{"2 t CO2e/t"}, InEntry, UnclearSubstance},
+		{"5 t", "", nil, InExpectedUnit, BadUnit},
+		{"5 t", "\xff", nil, InExpectedUnit, BadEncoding},
+		{"5 t", "t", []string{""}, InFactor, BadNumber},
+		{"5 t CH4", "t CO2e", []string{warming, "25 t CO2e/t CH4"}, InFactor, SeveralFactors},
+	} {
+		_, err := table.Read(c.entry, c.expected, c.factors...)
+		if got := refusalOf(t, err); got.Input != c.input || got.Reason != c.reason {
+			t.Errorf("%q as %q: got %#v, want %s in %s", c.entry, c.expected, got, c.reason, c.input)
+		}
+	}
+}
+
+func TestTablesAreChecked(t *testing.T) {
+	_, err := NewTable(Rows{Units: []Unit{{Name: "tonne", Spellings: []string{"t"}, Definition: "1000 kg"}}})
+	if got := refusalOf(t, err); got.Input != InTable || got.Reason != BadTable || got.Word != "kg" {
+		t.Errorf("got %#v", got)
+	}
+
+	empty, err := NewTable(Rows{})
+	if err != nil {
+		t.Fatal(err)
+	}
+	_, err = empty.Read("5 t", "t")
+	if got := refusalOf(t, err); got.Reason != UnknownWord {
+		t.Errorf("got %#v", got)
+	}
+}
+
+func TestFractionsOfAnySizeGoThereAndBack(t *testing.T) {
+	table := sampleTable(t)
+	huge, _ := new(big.Rat).SetString("-" + strings.Repeat("123456789", 700) + "/" + strings.Repeat("7", 500))
+	for _, value := range []*big.Rat{{}, big.NewRat(1, 3), huge} {
+		there, err := table.Convert(value, "lb CH4/mi", "g CO2e/km", warming)
+		if err != nil {
+			t.Fatal(err)
+		}
+		back, err := table.Convert(there.Value, "g CO2e/km", "lb CH4/mi", warming)
+		if err != nil || back.Value.Cmp(value) != 0 {
+			t.Errorf("%v came back as %v, %v", value, back, err)
+		}
+	}
+}
+
+func TestGoroutinesShareATableWhileOthersAreCollected(t *testing.T) {
+	shared := sampleTable(t)
+	var group sync.WaitGroup
+	for worker := range 8 {
+		own := sampleTable(t)
+		group.Add(1)
+		go func() {
+			defer group.Done()
+			for n := 1; n <= 100*(worker+1); n++ {
+				if n%100 == 0 {
+					runtime.GC()
+				}
+				for _, table := range []*Table{shared, own} {
+					reading, err := table.Read(fmt.Sprintf("%d kt CH4", n), "t CO2e", warming)
+					if err != nil || reading.Value.Cmp(big.NewRat(int64(n)*28000, 1)) != 0 {
+						t.Errorf("%d kt: got %v, %v", n, reading, err)
+					}
+				}
+			}
+		}()
+	}
+	group.Wait()
+}
