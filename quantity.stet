@@ -46,7 +46,7 @@ pub fn Table.unit(self, text: Str, input: Input) -> Unit fails Refusal {
 pub fn Table.factors(self, texts: [Text]) -> List<Factor> fails Refusal {
   texts.map(text => {
     parse_factor(text, @units) catch problem {
-      message = "factor '{text}': {problem.message}"
+      message = "'{text}': {problem.message}"
       fail Refusal { input: :factor, problem: Problem { ..problem, message } }
     }
   })

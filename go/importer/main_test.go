@@ -1,0 +1,51 @@
+package main
+
+import (
+	"os"
+	"path/filepath"
+	"strings"
+	"testing"
+)
+
+func runOn(t *testing.T, returns string) (code int, stdout, stderr string) {
+	t.Helper()
+	path := filepath.Join(t.TempDir(), "returns.csv")
+	if err := os.WriteFile(path, []byte(returns), 0o600); err != nil {
+		t.Fatal(err)
+	}
+	var out, log strings.Builder
+	code = run([]string{"units.json", path}, &out, &log)
+	return code, out.String(), log.String()
+}
+
+func TestTheSampleReturns(t *testing.T) {
+	want, err := os.ReadFile("report.txt")
+	if err != nil {
+		t.Fatal(err)
+	}
+	var out, log strings.Builder
+	code := run([]string{"units.json", "returns.csv"}, &out, &log)
+	if code != 1 || out.String() != string(want) || log.String() != "importer: entries to send back: 3\n" {
+		t.Errorf("exit %d\n%s%s", code, &out, &log)
+	}
+}
+
+func TestGoodReturnsSucceed(t *testing.T) {
+	code, out, log := runOn(t, "supplier,entry,unit,factors\nAsh,2.5 million litres of water,m3 water,\n")
+	if code != 0 || !strings.Contains(out, "-> 2500 m3 water\n") || log != "" {
+		t.Errorf("exit %d\n%s%s", code, out, log)
+	}
+}
+
+func TestTheOfficesMistakeStopsTheImport(t *testing.T) {
+	for returns, want := range map[string]string{
+		"entry,unit\n":                                      "the first line has to be supplier,entry,unit,factors",
+		"supplier,entry,unit,factors\nAsh,5 t\n":            "record on line 2: wrong number of fields",
+		"supplier,entry,unit,factors\nAsh,5 t,stone,\n":     "line 2: expected unit: 'stone' isn't in the unit table",
+		"supplier,entry,unit,factors\nAsh,5 t,t,2 kg/kwh\n": "line 2: factor: '2 kg/kwh': 'kwh' isn't in the unit table",
+	} {
+		if code, out, log := runOn(t, returns); code != 2 || out != "" || log != "importer: "+want+"\n" {
+			t.Errorf("%q: exit %d\n%s%s", returns, code, out, log)
+		}
+	}
+}
