@@ -8,6 +8,7 @@
   '0,200' are refused. Forms from countries that write a decimal comma would need a setting.
 - **What is a matching precision?** The entry's last digit is converted too, and the text stops at the
   largest power of ten that's no larger than that. Every written digit counts, even the 0 of '340'.
+- **May a factor be zero,** as for renewable electricity? It's refused, since there'd be no way back.
 
 ## Rules that must always hold
 1. A quantity never becomes one of another dimension or substance, unless I supplied a factor for that.
@@ -16,3 +17,37 @@
 4. The value is exactly what the entry and my table say, and the steps multiply out to it.
 5. The text is never off by more than half of the entry's last digit.
 6. No part of an entry is ignored. What can't be read is refused, with the reason.
+
+## Other rules
+**Words**
+- Case matters, except in 'per' and 'of'. Plurals and other spellings have to be listed.
+- The longest listed spelling wins, so 'short ton' isn't ambiguous.
+- A word is ambiguous even if only one of its meanings would fit the expected unit. Units of the same
+  size and dimensions count as one meaning.
+- A prefixed word has a meaning for each row that takes that prefix, so 'kton' is only ambiguous if
+  more than one ton takes kilo.
+- A spelling can't start with a sign, or contain '/', '*' or an inner 'per'.
+
+**Notation**
+- Everything after the first 'per' or '/' is below the line. Brackets can't hold one, and a negative
+  power can't follow one.
+- A label covers the units since the last label or 'per'. So 'g/kWh CO2e' labels the kWh, and is
+  refused where 'g CO2e/kWh' is expected.
+- A power has one digit, and a number's exponent has at most three. In a table's definition, each
+  dimension's power is from -9 to 9.
+- Ranges, bounds such as '<5', sums, fractions such as '1/2' and bare numbers are refused as entries.
+- Units only scale. There are no offsets, such as the one between °C and °F.
+
+**Substances and factors**
+- A label is never dropped, so 't CH4' is refused where plain 't' is expected.
+- Only `Read` fills in a label, and never from a factor. '500 L' doesn't fit a factor for 'L diesel',
+  and '500 L diesel' doesn't fit one for plain 'L'.
+- An unlabelled entry that could be the expected substance, and also fits a factor as written, is refused.
+- A share keeps what it's a share of, so 'g/kg', 'mL/L' and '%' are never converted into each other.
+  Nor are 'kWh/kW' and 'h'.
+- A factor works in either direction, and is only used if it's needed. Factors aren't chained, and if
+  two fit, the call is refused.
+
+**Text**
+- A half is rounded away from zero. The text has no exponent or separators, and ends with the
+  expected unit as the office wrote it.
