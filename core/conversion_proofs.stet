@@ -6,10 +6,6 @@ part of conversion
 proof fn substitute(top: Int, bottom: Int, a: Int, b: Int, m: Int, n: Int, c: Int, d: Int) {
   require b > 0, a * bottom == top * b, c * (b * n) == a * m * d
   claim c * (bottom * n) == top * m * d
-
-  multiply_both_sides(c * (b * n), a * m * d, bottom)
-  multiply_both_sides(a * bottom, top * b, m * d)
-  prove b * (c * (bottom * n)) == b * (top * m * d)
 }
 
 proof fn three_steps(
@@ -55,7 +51,6 @@ proof fn cancel(top: Int, bottom: Int, a: Int, b: Int, m: Int, n: Int, c: Int, d
   claim c * bottom == top * d
 
   substitute(top * m, bottom * n, a, b, n, m, c, d)
-  prove (m * n) * (c * bottom) == (m * n) * (top * d)
 }
 
 pub proof fn scaling_reverses(

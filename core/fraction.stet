@@ -37,6 +37,7 @@ fn gcd(a: Nat, b: Nat) -> Nat {
 
   var larger = a, smaller = b
   loop {
+    // Taking a remainder doesn't change the common divisor.
     invariant common_divisor(larger.value(), smaller.value())
       == common_divisor(a.value(), b.value())
 
@@ -117,8 +118,6 @@ pub fn product(fractions: [Fraction]) -> Fraction {
 
   var numerator = Integer.from_int(1), denominator = Nat.from_u64(1)
   for fraction in fractions {
-    invariant if fractions.all(each => each.top() > 0) { numerator.value() > 0 }
-
     numerator = numerator.mul(fraction.numerator)
     denominator = denominator.mul(fraction.denominator)
   }

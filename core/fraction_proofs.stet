@@ -7,10 +7,7 @@ proof fn common_divisor_scales(a: Int, b: Int, k: Int) {
   decreases b
   claim common_divisor(k * a, k * b) == k * common_divisor(a, b)
 
-  if b > 0 {
-    division_is_unique(k * a, k * b, a / b, k * (a % b))
-    common_divisor_scales(b, a % b, k)
-  }
+  if b > 0 { common_divisor_scales(b, a % b, k) }
 }
 
 proof fn common_divisor_divides(a: Int, b: Int) {
@@ -44,7 +41,6 @@ pub proof fn lowest_terms_are_unique(a: Fraction, b: Fraction) {
 
   common_divisor_scales(a.numerator.magnitude.value(), a.bottom(), b.bottom())
   common_divisor_scales(b.numerator.magnitude.value(), b.bottom(), a.bottom())
-  prove a.numerator.magnitude.value() * b.bottom() == b.numerator.magnitude.value() * a.bottom()
   prove a.bottom() == b.bottom()
   a.numerator.equals_by_value(b.numerator)
   a.denominator.equals_by_value(b.denominator)

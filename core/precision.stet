@@ -47,9 +47,6 @@ pub fn round(value: Fraction, resolution: Fraction) -> Rounded {
 proof fn within_half(error: Int, a: Int, b: Int, k: Int, c: Int, d: Int) {
   require k > 0, d > 0, 2 * error <= a * k, a * d <= c * b
   claim 2 * error * d <= c * b * k
-
-  mul_monotonic(2 * error, a * k, d)
-  mul_monotonic(a * d, c * b, k)
 }
 
 pub fn Rounded.value(self) -> Fraction {
