@@ -44,7 +44,7 @@
   and '500 L diesel' doesn't fit one for plain 'L'.
 - An unlabelled entry that could be the expected substance, and also fits a factor as written, is refused.
 - A share keeps what it's a share of, so 'g/kg', 'mL/L' and '%' are never converted into each other.
-  Nor are 'kWh/kW' and 'h'.
+  Nor are 'kWh/kW' and 'h'. A unit that's defined as '1 mg/kg' is a share of mass too.
 - A factor works in either direction, and is only used if it's needed. Factors aren't chained, and if
   two fit, the call is refused.
 

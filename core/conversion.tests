@@ -39,6 +39,16 @@ test "different dimensions are refused" {
   expect converted("1", from, to) fails Problem { reason: :different_dimension, .. }
 }
 
+test "a unit that's defined as a share is still that share" {
+  expect value_of("5", "ppmw", "g/t") == "5"
+  expect value_of("5", "ppmv/h", "mL/L/h") == "1/200"
+  expect value_of("5", "ppmw t", "g") == "5"
+  expect converted("5", "ppmw", each("ppmv", "mL/L", "%")) fails Problem {
+    reason: :different_dimension,
+    ..,
+  }
+}
+
 test "different substances are refused" {
   (from, to) = each(
     ("t CH4", "t CO2e"),

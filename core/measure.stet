@@ -9,9 +9,30 @@ pub type Axis = dimension(Text) | substance(Text) | dimension_of(Text, Text)
 // cancel to nothing.
 pub data Measure { above: Map<Axis, Int> = Map(), below: Map<Axis, Int> = Map() }
 
+// How much of one axis something has. Where the power cancels out completely, `share` is what
+// canceled: "mL/L" has a share of 3 in length.
+pub data Exponent { power: Int, share: Int = 0 }
+
 pub fn Measure.add(edit self, take axis: Axis, power: Int, is_below: Bool) {
   edit side = if is_below { @below } else { @above }
   side.get_or_insert(axis, 0) += power
+}
+
+pub fn Measure.add_share(edit self, axis: Axis, share: Int) {
+  if share == 0 { return }
+  @add(axis, share, is_below: false)
+  @add(axis, share, is_below: true)
+}
+
+// Every axis that's mentioned. One that's on both sides of the line comes twice.
+pub fn Measure.axes(self) -> List<Axis> { @above.keys() + @below.keys() }
+
+pub fn Measure.exponent(self, axis: Axis) -> Exponent {
+  claim result.power == @power(axis) and result.share == @canceled(axis)
+
+  above = @above.get(axis) else 0
+  power = above - (@below.get(axis) else 0)
+  Exponent { power, share: if power == 0 { max(above, 0) } else { 0 } }
 }
 
 pub spec fn Measure.power(self, axis: Axis) -> Int {

@@ -38,6 +38,8 @@ pub fn sample_rows() -> Rows {
       defined("watt-hour", ["Wh"], "1 W h", large),
       defined("million", ["million"], "1,000,000"),
       defined("percent", ["%", "per cent"], "0.01"),
+      defined("ppm by mass", ["ppmw", "ppm"], "1 mg/kg"),
+      defined("ppm by volume", ["ppmv", "ppm"], "1 mL/m3"),
     ],
     substances: [
       SubstanceRow { name: "CO2e", spellings: ["CO2e", "CO2-eq"] },

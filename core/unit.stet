@@ -112,13 +112,14 @@ pub fn Unit.measure(self) -> Measure {
   var measure = Measure {}
   for group in @groups {
     for term in group.terms {
-      for dimension, power in term.unit.dimensions {
+      for dimension, exponent in term.unit.dimensions {
         axis: Axis = match group.label {
           some(label) => :dimension_of(dimension, label.substance)
           none => :dimension(dimension)
         }
 
-        measure.add(axis, power * term.power, group.is_below)
+        measure.add_share(axis, exponent.share * term.power)
+        measure.add(axis, exponent.power * term.power, group.is_below)
       }
     }
 

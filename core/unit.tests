@@ -1,10 +1,11 @@
+import ./measure { Exponent }
 import ./vocabulary { Meaning }
 
 fn sample_words() -> Vocabulary {
   var words = Vocabulary()
   units = [("g", "mass", 1), ("t", "mass", 1_000_000), ("km", "length", 1000), ("h", "time", 3600)]
   for (spelling, dimension, size) in units {
-    dimensions = Map<Text, Int>.of_pairs([(dimension, 1)])
+    dimensions = Map<Text, Exponent>.of_pairs([(dimension, Exponent { power: 1 })])
     unit = NamedUnit { name: spelling, spelling, size: Fraction.whole(size), dimensions }
     words.add(spelling, :unit(unit))
   }

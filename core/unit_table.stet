@@ -3,6 +3,7 @@
 import unicode
 
 import ./fraction { Fraction }
+import ./measure { Exponent }
 import ./number { read_exact }
 import ./problem { Problem, problem }
 import ./tokens { Power, connective }
@@ -105,7 +106,7 @@ fn UnitTable.add_spellings(
   name: Str,
   spellings: [Text],
   size: Fraction,
-  dimensions: Map<Text, Int>,
+  dimensions: Map<Text, Exponent>,
 ) {
   for spelling in spellings {
     unit = NamedUnit { name, spelling, size: copy size, dimensions: copy dimensions }
@@ -114,42 +115,41 @@ fn UnitTable.add_spellings(
 }
 
 // Returns the base unit's size and dimensions.
-fn UnitTable.add_dimension(edit self, dimension: Str, spelling: Str) -> (Fraction, Map<Text, Int>) {
+fn UnitTable.add_dimension(
+  edit self,
+  dimension: Str,
+  spelling: Str,
+) -> (Fraction, Map<Text, Exponent>) {
   // Two base units would silently convert one for one.
   if @base_units.get(dimension) is some(base) {
     fail problem(:bad_table, "{dimension} already has the base unit '{base}'")
   }
 
   @base_units[dimension] = spelling
-  (Fraction.whole(1), Map<Text, Int>.of_pairs([(dimension, 1)]))
+  (Fraction.whole(1), Map<Text, Exponent>.of_pairs([(dimension, Exponent { power: 1 })]))
 }
 
 // Returns the defined unit's size and dimensions.
-fn read_definition(definition: Str, words: Vocabulary) -> (Fraction, Map<Text, Int>) {
+fn read_definition(definition: Str, words: Vocabulary) -> (Fraction, Map<Text, Exponent>) {
   (amount, rest) = read_exact(unicode.trim(definition))
-  var dimensions = Map<Text, Int>()
+  var dimensions = Map<Text, Exponent>()
   if rest.is_empty() { return (amount, dimensions) }
 
   unit = parse_unit(rest, words)
-  for group in unit.groups {
-    if group.label is not none {
-      fail problem(:bad_table, "a definition can't name a substance")
+  measure = unit.measure()
+  for axis in measure.axes() {
+    :dimension(dimension) =
+      axis else fail problem(:bad_table, "a definition can't name a substance")
+
+    // Powers multiply from row to row, so without this they'd soon overflow.
+    exponent = measure.exponent(axis)
+    if Power.of(exponent.power) is none or Power.of(exponent.share) is none {
+      fail problem(:bad_table, "a dimension's power has to be from -9 to 9")
     }
 
-    sign = if group.is_below { -1 } else { 1 }
-    for term in group.terms {
-      for dimension, power in term.unit.dimensions {
-        dimensions.get_or_insert(dimension, 0) += sign * term.power * power
-      }
-    }
+    if exponent != Exponent { power: 0 } { dimensions[dimension] = exponent }
   }
 
-  // Powers multiply from row to row, so without this they'd soon overflow.
-  if dimensions.any((_, power) => Power.of(power) is none) {
-    fail problem(:bad_table, "a dimension's power has to be from -9 to 9")
-  }
-
-  dimensions.retain((_, power) => power != 0)
   (amount.times(unit.size()), dimensions)
 }
 

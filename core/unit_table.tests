@@ -42,6 +42,11 @@ test "a prefix doesn't hide an ambiguity, and may cause one" {
   }
 }
 
+test "shares of different things are two meanings, even if they're the same size" {
+  expect size_of("ppmw") == size_of("ppmv")
+  expect size_of("ppm") fails Problem { meanings: ["ppm by mass", "ppm by volume"], .. }
+}
+
 test "a row that could give wrong answers is refused, by name" {
   expect refusal([base("stone", "st", "mass")])
     == "unit 'stone': mass already has the base unit 'kg'"
@@ -50,7 +55,7 @@ test "a row that could give wrong answers is refused, by name" {
     == "unit 'a': expected a number above zero at '0 kg'"
   expect refusal([defined("a", ["a"], "1 t CO2e")])
     == "unit 'a': a definition can't name a substance"
-  expect refusal([defined("a", ["a"], "1 L9")])
+  expect refusal([defined("a", ["a"], each("1 L9", "1 L4/L4"))])
     == "unit 'a': a dimension's power has to be from -9 to 9"
   expect refusal([defined("a", ["a"], "")])
     == "unit 'a': it needs either a dimension or a definition"

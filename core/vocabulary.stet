@@ -1,10 +1,11 @@
 // The words of a unit table, and all that each can mean.
 
 import ./fraction { Fraction }
+import ./measure { Exponent }
 import ./problem { Problem }
 
 // One unit, such as "kt". Its size is in the base units of its dimensions.
-pub data NamedUnit { name: Text, spelling: Text, size: Fraction, dimensions: Map<Text, Int> }
+pub data NamedUnit { name: Text, spelling: Text, size: Fraction, dimensions: Map<Text, Exponent> }
   where size.is_positive()
 
 pub data Label { substance: Text, spelling: Text }

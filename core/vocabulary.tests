@@ -1,5 +1,5 @@
 fn mass(name: Str, spelling: Str, grams: Int) -> Meaning {
-  dimensions = Map<Text, Int>.of_pairs([("mass", 1)])
+  dimensions = Map<Text, Exponent>.of_pairs([("mass", Exponent { power: 1 })])
   :unit(NamedUnit { name, spelling, size: Fraction.whole(grams), dimensions })
 }
 
