@@ -26,7 +26,10 @@
   size and dimensions count as one meaning.
 - A prefixed word has a meaning for each row that takes that prefix, so 'kton' is only ambiguous if
   more than one ton takes kilo.
-- A spelling can't start with a sign, or contain '/', '*' or an inner 'per'.
+- A spelling can't be 'per' or 'of', start with a sign, or contain '/', '*' or an inner 'per'. That
+  goes for one that a prefix makes too.
+- A table is refused if a later row changes what an earlier definition says, as by listing 'lb ft' as
+  a word with another size.
 
 **Notation**
 - Everything after the first 'per' or '/' is below the line. Brackets can't hold one, and a negative

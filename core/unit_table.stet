@@ -37,6 +37,9 @@ pub type UnitTable {
 
 data Prefix { spellings: List<Text>, size: Fraction } where size.is_positive()
 
+// What a unit's row says that it is, in base units.
+data Quantity { size: Fraction, dimensions: Map<Text, Exponent> } where size.is_positive()
+
 pub fn build_table(rows: Rows) -> UnitTable fails Problem {
   var units = UnitTable { words: Vocabulary(), base_units: Map() }, prefixes = Map<Text, Prefix>()
   for row in rows.prefixes {
@@ -47,18 +50,25 @@ pub fn build_table(rows: Rows) -> UnitTable fails Problem {
     units.add_substance(row) catch e { fail in_row("substance", row.name, e) }
   }
 
+  var quantities = List<Quantity>()
   for row in rows.units {
-    units.add_unit(row, prefixes) catch e { fail in_row("unit", row.name, e) }
+    quantities.push(units.add_unit(row, prefixes) catch e { fail in_row("unit", row.name, e) })
   }
 
-  // A definition was read with only the rows above it. If it said "ton", and a later row gave that
-  // a second meaning, then the first was picked without anyone choosing it.
-  for row in rows.units {
-    if row.definition.is_empty() { continue }
-    _ = read_definition(row.definition, units.words) catch e { fail in_row("unit", row.name, e) }
+  for at, row in rows.units {
+    check_definition(row, quantities[at], units.words) catch e { fail in_row("unit", row.name, e) }
   }
 
   units
+}
+
+// A definition was read with only the rows above it. If it said "ton" and a later row gave that a
+// second meaning, or it said "lb ft" and a later row listed that as one word, then a meaning was
+// picked without anyone choosing it.
+fn check_definition(row: UnitRow, quantity: Quantity, words: Vocabulary) {
+  if not row.definition.is_empty() and read_definition(row.definition, words) != quantity {
+    fail problem(:bad_table, "'{row.definition}' means something else once the later rows are read")
+  }
 }
 
 fn in_row(kind: Str, name: Str, cause: Problem) -> Problem {
@@ -78,62 +88,56 @@ fn UnitTable.add_substance(edit self, row: SubstanceRow) {
   }
 }
 
-fn UnitTable.add_unit(edit self, row: UnitRow, prefixes: Map<Text, Prefix>) {
+fn UnitTable.add_unit(edit self, row: UnitRow, prefixes: Map<Text, Prefix>) -> Quantity {
   spellings = checked_spellings(row.name, row.spellings)
   if row.dimension.is_empty() == row.definition.is_empty() {
     fail problem(:bad_table, "it needs either a dimension or a definition")
   }
 
-  (size, dimensions) = if row.dimension.is_empty() {
+  quantity = if row.dimension.is_empty() {
     read_definition(row.definition, @words)
   } else {
     @add_dimension(row.dimension, spellings[0])
   }
 
-  @add_spellings(row.name, spellings, size, dimensions)
+  @add_spellings(row.name, spellings, quantity)
   for prefix_name in row.prefixes {
     prefix = prefixes.get(prefix_name)
       else fail problem(:bad_table, "there's no prefix named '{prefix_name}'")
 
     name = "{row.name} with the prefix {prefix_name}"
     prefixed = prefix.spellings.flat_map(start => spellings.map(end => start + end))
-    @add_spellings(name, prefixed, prefix.size.times(size), dimensions)
+    check_spellings(prefixed)
+    size = prefix.size.times(quantity.size)
+    @add_spellings(name, prefixed, Quantity { size, dimensions: copy quantity.dimensions })
   }
+
+  quantity
 }
 
-fn UnitTable.add_spellings(
-  edit self,
-  name: Str,
-  spellings: [Text],
-  size: Fraction,
-  dimensions: Map<Text, Exponent>,
-) {
+fn UnitTable.add_spellings(edit self, name: Str, spellings: [Text], quantity: Quantity) {
   for spelling in spellings {
-    unit = NamedUnit { name, spelling, size: copy size, dimensions: copy dimensions }
-    @words.add(spelling, :unit(unit))
+    dimensions = copy quantity.dimensions
+    @words.add(spelling, :unit(NamedUnit { name, spelling, size: copy quantity.size, dimensions }))
   }
 }
 
-// Returns the base unit's size and dimensions.
-fn UnitTable.add_dimension(
-  edit self,
-  dimension: Str,
-  spelling: Str,
-) -> (Fraction, Map<Text, Exponent>) {
+// Returns the base unit.
+fn UnitTable.add_dimension(edit self, dimension: Str, spelling: Str) -> Quantity {
   // Two base units would silently convert one for one.
   if @base_units.get(dimension) is some(base) {
     fail problem(:bad_table, "{dimension} already has the base unit '{base}'")
   }
 
   @base_units[dimension] = spelling
-  (Fraction.whole(1), Map<Text, Exponent>.of_pairs([(dimension, Exponent { power: 1 })]))
+  dimensions = Map<Text, Exponent>.of_pairs([(dimension, Exponent { power: 1 })])
+  Quantity { size: Fraction.whole(1), dimensions }
 }
 
-// Returns the defined unit's size and dimensions.
-fn read_definition(definition: Str, words: Vocabulary) -> (Fraction, Map<Text, Exponent>) {
+fn read_definition(definition: Str, words: Vocabulary) -> Quantity {
   (amount, rest) = read_exact(unicode.trim(definition))
   var dimensions = Map<Text, Exponent>()
-  if rest.is_empty() { return (amount, dimensions) }
+  if rest.is_empty() { return Quantity { size: amount, dimensions } }
 
   unit = parse_unit(rest, words)
   measure = unit.measure()
@@ -150,7 +154,7 @@ fn read_definition(definition: Str, words: Vocabulary) -> (Fraction, Map<Text, E
     if exponent != Exponent { power: 0 } { dimensions[dimension] = exponent }
   }
 
-  (amount.times(unit.size()), dimensions)
+  Quantity { size: amount.times(unit.size()), dimensions }
 }
 
 fn checked_spellings(name: Str, spellings: [Text]) -> List<Text> {
@@ -158,11 +162,14 @@ fn checked_spellings(name: Str, spellings: [Text]) -> List<Text> {
   if spellings.is_empty() { fail problem(:bad_table, "it needs a spelling") }
 
   plain = spellings.map(spelling => normalize(spelling))
-  if plain.first_where(spelling => not can_be_spelling(spelling)) is some(spelling) {
+  check_spellings(plain)
+  plain
+}
+
+fn check_spellings(spellings: [Text]) {
+  if spellings.first_where(spelling => not can_be_spelling(spelling)) is some(spelling) {
     fail problem(:bad_table, "'{spelling}' can't be a spelling")
   }
-
-  plain
 }
 
 // A listed word is matched before any sign, so listing "km/h" would turn "g/km/h" upside down.

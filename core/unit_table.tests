@@ -71,6 +71,23 @@ test "a definition can't use a word that a later row makes ambiguous" {
   expect refusal(rows) == "unit 'convoy': 'mi' could mean mile or nautical mile"
 }
 
+test "a later row can't change what a definition says" {
+  haul = defined("haul", ["haul"], "3 lb mi")
+  expect refusal([haul, defined("other", ["lb mi"], each("2 kg m", "1 J"))])
+    == "unit 'haul': '3 lb mi' means something else once the later rows are read"
+
+  // The litre is defined as 0.001 m3.
+  expect refusal([defined("cubic metre", ["m3"], "1000 L")]) == "accepted"
+  expect refusal([defined("cubic metre", ["m3"], "100 L")]).starts_with("unit 'litre'")
+}
+
+test "a prefix can't make a spelling that a row couldn't list" {
+  var rows = sample_rows()
+  rows.prefixes.push(PrefixRow { name: "pico", spellings: ["p"], size: "1e-12" })
+  rows.units.push(defined("a", ["er"], "2", ["pico"]))
+  expect build_table(rows) fails Problem { message: "unit 'a': 'per' can't be a spelling", .. }
+}
+
 test "a prefix is listed once, with a bare number" {
   var rows = sample_rows()
   (name, size) = each(("kilo", "1024"), ("hecto", "100 kg"), ("hecto", "-100"))
