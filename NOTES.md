@@ -48,6 +48,8 @@
 - An unlabelled entry that could be the expected substance, and also fits a factor as written, is refused.
 - A share keeps what it's a share of, so 'g/kg', 'mL/L' and '%' are never converted into each other.
   Nor are 'kWh/kW' and 'h'. A unit that's defined as '1 mg/kg' is a share of mass too.
+- A factor that holds a share, such as '3 g CH4/t CH4 per yr', only fits a quantity that has some of
+  what it's a share of. It turns 't CH4 yr' into 't CH4', and not 't CO2 yr' into 't CO2'.
 - A factor works in either direction, and is only used if it's needed. Factors aren't chained, and if
   two fit, the call is refused.
 

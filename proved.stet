@@ -39,16 +39,32 @@ pub fn there_and_back(
   back.value
 }
 
-// Whether two units have the same power of every dimension and every substance, or differ by
-// exactly one of the factors.
+// Whether two units have the same power and share of every dimension and every substance, or differ
+// by exactly one of the factors.
 pub spec fn is_justified(from: Measure, to: Measure, factors: [Factor]) -> Bool {
   (every axis: Axis { from.agrees_on(to, axis) }) or any factor in factors {
     is_difference(from, factor.measure, to) or is_difference(to, factor.measure, from)
   }
 }
 
+// A share only comes or goes where the factor has a power, and one that the factor holds is only
+// applied to something that it's a share of.
 pub spec fn is_difference(from: Measure, factor: Measure, to: Measure) -> Bool {
-  every axis: Axis { to.power(axis) - from.power(axis) == factor.power(axis) }
+  every axis: Axis {
+    to.power(axis) - from.power(axis) == factor.power(axis)
+      and (from.canceled(axis) == to.canceled(axis) or factor.power(axis) != 0)
+      and (factor.canceled(axis) == 0 or (from.has(axis) and to.has(axis)))
+  }
+}
+
+proof fn a_route_is_justified(from: Measure, to: Measure, factors: [Factor]) {
+  about is_justified(from, to, factors)
+  claim if find_route(from, to, factors) succeeds { is_justified(from, to, factors) }
+
+  if find_route(from, to, factors) returns route {
+    prove if route is :multiply(at) { is_difference(from, factors[at].measure, to) }
+    prove if route is :divide(at) { is_difference(to, factors[at].measure, from) }
+  }
 }
 
 pub proof fn no_conversion_without_a_factor(

@@ -83,6 +83,29 @@ test "a factor for something else is no help, and factors aren't chained" {
   }
 }
 
+test "a factor that holds a share is only for what it's a share of" {
+  leak: List<Text> = ["3 g CH4/t CH4 per yr"]
+  expect value_of("5", "t CH4 yr", "g CH4", leak) == "15"
+  expect value_of("15", "g CH4", "t CH4 yr", leak) == "5"
+  expect value_of("500", "t km", "kg", ["62 g/t km"]) == "31"
+
+  (from, to, factor) = each(
+    ("t CO2 yr", "t CO2", "3 g CH4/t CH4 per yr"),
+    ("t h", "t", "2 mL/L per h"),
+    ("h", "%", "2 ppmv/h"),
+    ("%", "km", "62 g/t km"),
+  )
+  expect converted("1", from, to, [factor]) fails Problem { reason: :different_dimension, .. }
+}
+
+test "a factor doesn't change a share that it has nothing to do with" {
+  expect value_of("1", "ppmw h", "g J/t", ["2 W"]) == "7200"
+  expect converted("1", "ppmw h", each("ppmv J", "% J"), ["2 W"]) fails Problem {
+    reason: :different_dimension,
+    ..,
+  }
+}
+
 test "neither of two factors that fit is picked" {
   other = each("25 t CO2e/t CH4", "1/25 t CH4/t CO2e")
   expect converted("1", "t CH4", "t CO2e", [warming, other]) fails Problem {

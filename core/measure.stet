@@ -44,16 +44,20 @@ pub spec fn Measure.canceled(self, axis: Axis) -> Int {
   if @power(axis) == 0 { max(@above.get(axis) else 0, 0) } else { 0 }
 }
 
+pub spec fn Measure.has(self, axis: Axis) -> Bool { @power(axis) != 0 or @canceled(axis) != 0 }
+
 pub spec fn Measure.agrees_on(self, other: Measure, axis: Axis) -> Bool {
   @power(axis) == other.power(axis) and @canceled(axis) == other.canceled(axis)
 }
 
 // Whether multiplying by a quantity that measures `factor` turns `from` into `to`.
 pub fn bridges(from: Measure, factor: Measure, to: Measure) -> Bool {
-  // The factor accounts for every difference, and what it doesn't mention stays as it was.
+  // The factor accounts for every difference, and what it doesn't mention stays as it was. If it
+  // holds a share, such as "g CH4/t CH4" each year, it's only for a quantity that has some of that.
   claim result == every axis: Axis {
     from.power(axis) + factor.power(axis) == to.power(axis)
       and (factor.power(axis) != 0 or from.agrees_on(to, axis))
+      and (factor.canceled(axis) == 0 or from.has(axis))
   }
 
   from.all_axes(axis => bridges_on(from, factor, to, axis))
@@ -78,7 +82,8 @@ fn bridges_on(from: Measure, factor: Measure, to: Measure, axis: Axis) -> Bool {
   if from_above + factor_above - to_above != from_below + factor_below - to_below { return false }
 
   is_canceled = from_above == from_below and to_above == to_below
-  not is_canceled or max(from_above, 0) == max(to_above, 0)
+  if not is_canceled { return true }
+  max(from_above, 0) == max(to_above, 0) and (factor_above <= 0 or from_above > 0)
 }
 
 fn Measure.sides(self, axis: Axis) -> (i128, i128) {
