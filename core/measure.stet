@@ -14,6 +14,12 @@ pub data Measure { above: Map<Axis, Int> = Map(), below: Map<Axis, Int> = Map() 
 pub data Exponent { power: Int, share: Int = 0 }
 
 pub fn Measure.add(edit self, take axis: Axis, power: Int, is_below: Bool) {
+  claim every other: Axis {
+    @on_side(other, is_below)
+        == (old self).on_side(other, is_below) + if other == old axis { power } else { 0 }
+      and @on_side(other, not is_below) == (old self).on_side(other, not is_below)
+  }
+
   edit side = if is_below { @below } else { @above }
   side.get_or_insert(axis, 0) += power
 }
@@ -33,6 +39,10 @@ pub fn Measure.exponent(self, axis: Axis) -> Exponent {
   above = @above.get(axis) else 0
   power = above - (@below.get(axis) else 0)
   Exponent { power, share: if power == 0 { max(above, 0) } else { 0 } }
+}
+
+pub spec fn Measure.on_side(self, axis: Axis, is_below: Bool) -> Int {
+  if is_below { @below.get(axis) else 0 } else { @above.get(axis) else 0 }
 }
 
 pub spec fn Measure.power(self, axis: Axis) -> Int {

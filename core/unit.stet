@@ -1,10 +1,12 @@
 // Compound units, such as "g CO2e per t·km".
 
 import ./fraction { Fraction, product }
-import ./measure { Axis, Measure }
+import ./measure { Axis, Exponent, Measure }
 import ./problem { Problem, problem }
 import ./tokens { Count, Token, tokenize }
 import ./vocabulary { Label, NamedUnit, Vocabulary }
+
+part unit_meaning
 
 pub data Term { unit: NamedUnit, power: Int } where 1 <= power <= 9
 
@@ -109,24 +111,73 @@ fn group_terms(section: [Token], is_below: Bool) -> List<Group> {
 }
 
 pub fn Unit.measure(self) -> Measure {
-  var measure = Measure {}
-  for group in @groups {
-    for term in group.terms {
-      for dimension, exponent in term.unit.dimensions {
-        axis: Axis = match group.label {
-          some(label) => :dimension_of(dimension, label.substance)
-          none => :dimension(dimension)
-        }
+  claim every axis: Axis {
+    result.power(axis) == @power(axis) and result.canceled(axis) == @share(axis)
+  }
 
-        measure.add_share(axis, exponent.share * term.power)
-        measure.add(axis, exponent.power * term.power, group.is_below)
+  var measure = Measure {}
+  for at, group in @groups {
+    invariant every axis: Axis {
+      every is_below: Bool {
+        measure.on_side(axis, is_below) == @groups[..at].sum(each => each.on_side(axis, is_below))
       }
     }
 
-    if group.label is some(label) { measure.add(:substance(label.substance), 1, group.is_below) }
+    group.add_to(edit measure)
   }
 
   measure
+}
+
+fn Group.add_to(self, edit measure: Measure) {
+  claim every axis: Axis {
+    every is_below: Bool {
+      measure.on_side(axis, is_below)
+        == (old measure).on_side(axis, is_below) + @on_side(axis, is_below)
+    }
+  }
+
+  for at, term in @terms {
+    invariant every axis: Axis {
+      every is_below: Bool {
+        measure.on_side(axis, is_below)
+          == (old measure).on_side(axis, is_below)
+            + @terms[..at].sum(each => @term_on_side(each, axis, is_below))
+      }
+    }
+
+    @add_term(term, edit measure)
+  }
+
+  if @label is some(label) { measure.add(:substance(label.substance), 1, @is_below) }
+}
+
+fn Group.add_term(self, term: Term, edit measure: Measure) {
+  claim every axis: Axis {
+    every is_below: Bool {
+      measure.on_side(axis, is_below)
+        == (old measure).on_side(axis, is_below) + @term_on_side(term, axis, is_below)
+    }
+  }
+
+  for dimension, exponent in term.unit.dimensions {
+    invariant every axis: Axis {
+      every is_below: Bool {
+        is_done = not (axis is :dimension(name) | :dimension_of(name, _) and _rest.has(name))
+        measure.on_side(axis, is_below)
+          == (old measure).on_side(axis, is_below)
+            + if is_done { @term_on_side(term, axis, is_below) } else { 0 }
+      }
+    }
+
+    axis: Axis = match @label {
+      some(label) => :dimension_of(dimension, label.substance)
+      none => :dimension(dimension)
+    }
+
+    measure.add_share(axis, exponent.share * term.power)
+    measure.add(axis, exponent.power * term.power, @is_below)
+  }
 }
 
 // How many base units one of this unit is.
