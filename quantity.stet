@@ -44,6 +44,11 @@ pub fn Table.unit(self, text: Str, input: Input) -> Unit fails Refusal {
 }
 
 pub fn Table.factors(self, texts: [Text]) -> List<Factor> fails Refusal {
+  claim if succeeds {
+    result.size == texts.size
+      and every at, text in texts { identical(result[at], parse_factor(text, @units)) }
+  }
+
   texts.map(text => {
     parse_factor(text, @units) catch problem {
       message = "'{text}': {problem.message}"

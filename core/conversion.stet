@@ -49,6 +49,13 @@ pub spec fn leads_to(start: Fraction, steps: [Step], end: Fraction) -> Bool {
 }
 
 pub fn parse_factor(text: Str, units: UnitTable) -> Factor fails Problem {
+  claim if succeeds {
+    (written, after) = read_exact(unicode.trim(text))
+    its_unit = parse_unit(after, units.words)
+    identical(result.measure, its_unit.measure())
+      and result.size.is_product(written, its_unit.size())
+  }
+
   (amount, rest) = read_exact(unicode.trim(text))
   unit = parse_unit(rest, units.words)
   Factor { text: unicode.trim(text), measure: unit.measure(), size: amount.times(unit.size()) }

@@ -105,19 +105,36 @@ pub fn Fraction.inverse(self) -> Fraction {
 pub fn Fraction.pow(self, exponent: Int) -> Fraction {
   require @is_positive()
   claim result.is_positive()
+  claim result.top() == big.power(@top(), exponent) * big.power(@bottom(), -exponent)
+  claim result.bottom() == big.power(@bottom(), exponent) * big.power(@top(), -exponent)
 
   base = if exponent < 0 { @inverse() } else { self }
   count = exponent.abs()
   Fraction { numerator: base.numerator.pow(count), denominator: base.denominator.pow(count) }
 }
 
+pub spec fn product_of(numbers: [Int]) -> Int {
+  last = numbers.last() else return 1
+  product_of(numbers[..numbers.size - 1]) * last
+}
+
+pub spec fn top_of(fractions: [Fraction]) -> Int { product_of(fractions.map(each => each.top())) }
+
+pub spec fn bottom_of(fractions: [Fraction]) -> Int {
+  product_of(fractions.map(each => each.bottom()))
+}
+
 // Multiplies fractions together. It reduces only once, since that's the slow part of a long
 // product.
 pub fn product(fractions: [Fraction]) -> Fraction {
   claim if fractions.all(each => each.top() > 0) { result.is_positive() }
+  claim result.equals(top_of(fractions), bottom_of(fractions))
 
   var numerator = Integer.from_int(1), denominator = Nat.from_u64(1)
-  for fraction in fractions {
+  for at, fraction in fractions {
+    invariant numerator.value() == top_of(fractions[..at])
+    invariant denominator.value() == bottom_of(fractions[..at])
+
     numerator = numerator.mul(fraction.numerator)
     denominator = denominator.mul(fraction.denominator)
   }

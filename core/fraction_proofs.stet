@@ -45,3 +45,17 @@ pub proof fn lowest_terms_are_unique(a: Fraction, b: Fraction) {
   a.numerator.equals_by_value(b.numerator)
   a.denominator.equals_by_value(b.denominator)
 }
+
+proof fn product_of_joined(a: [Int], b: [Int]) {
+  claim product_of(a + b) == product_of(a) * product_of(b)
+
+  if b.size > 0 { product_of_joined(a, b[..b.size - 1]) }
+}
+
+pub proof fn products_multiply(a: [Fraction], b: [Fraction]) {
+  claim top_of(a + b) == top_of(a) * top_of(b)
+  claim bottom_of(a + b) == bottom_of(a) * bottom_of(b)
+
+  product_of_joined(a.map(each => each.top()), b.map(each => each.top()))
+  product_of_joined(a.map(each => each.bottom()), b.map(each => each.bottom()))
+}

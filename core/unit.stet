@@ -1,6 +1,8 @@
 // Compound units, such as "g CO2e per t·km".
 
-import ./fraction { Fraction, product }
+import big
+
+import ./fraction { Fraction, bottom_of, product, product_of, products_multiply, top_of }
 import ./measure { Axis, Exponent, Measure }
 import ./problem { Problem, problem }
 import ./tokens { Count, Token, tokenize }
@@ -183,17 +185,40 @@ fn Group.add_term(self, term: Term, edit measure: Measure) {
 // How many base units one of this unit is.
 pub fn Unit.size(self) -> Fraction {
   claim result.is_positive()
+  claim result.equals(size_part(@groups, true), size_part(@groups, false))
 
   var sizes = List<Fraction>()
-  for group in @groups {
+  for at, group in @groups {
     invariant sizes.all(each => each.top() > 0)
+    invariant top_of(sizes) == size_part(@groups[..at], true)
+    invariant bottom_of(sizes) == size_part(@groups[..at], false)
 
-    sign = if group.is_below { -1 } else { 1 }
-    if group.count is some(count) { sizes.push(count.value.pow(sign)) }
-    sizes.append(group.terms.map(term => term.unit.size.pow(sign * term.power)))
+    more = group.sizes()
+    proof products_multiply(sizes, more)
+    sizes.append(more)
   }
 
   product(sizes)
+}
+
+// What the group multiplies a unit's size by.
+fn Group.sizes(self) -> List<Fraction> {
+  claim result.all(each => each.top() > 0)
+  claim top_of(result) == @size_part(not @is_below) and bottom_of(result) == @size_part(@is_below)
+
+  sign = if @is_below { -1 } else { 1 }
+  var sizes = @terms.map(term => term.unit.size.pow(sign * term.power))
+  prove sizes.map(each => each.top())
+    == @terms.map(term => big.power(part_of(term.unit.size, not @is_below), term.power))
+  prove sizes.map(each => each.bottom())
+    == @terms.map(term => big.power(part_of(term.unit.size, @is_below), term.power))
+  if @count is some(count) {
+    size = count.value.pow(sign)
+    proof products_multiply(sizes, [size])
+    sizes.push(size)
+  }
+
+  sizes
 }
 
 // The text reads back as the same unit.
