@@ -7,11 +7,20 @@ import ./core/problem { Problem }
 import ./core/route { Factor }
 import ./core/unit { Unit, parse_unit }
 import ./core/unit_table { Rows, UnitTable, build_table }
+import ./core/vocabulary { Vocabulary }
 
 // Which argument was at fault. Only the entry is for a supplier to mend.
 pub type Input = entry | expected_unit | factor
 
 pub data Refusal { input: Input, problem: Problem }
+
+// An ambiguous word ends the whole call, wherever it's met, and the caller gets all of its
+// meanings.
+pub spec fn Refusal.passes_on(self, problem: Problem) -> Bool {
+  @problem.reason == problem.reason
+    and @problem.word == problem.word
+    and @problem.meanings == problem.meanings
+}
 
 // A unit table that has been checked. It never changes, so calls may share it.
 pub type Table { pub readonly units: UnitTable }
@@ -22,6 +31,8 @@ export fn Table.new(rows: Rows) -> Table fails Problem { Table { units: build_ta
 // "28 kg CO2e per kg CH4", is used if the two measure different things and it alone connects them.
 export fn Table.read_entry(self, entry: Str, expected: Str, factors: [Text]) -> Reading
     fails Refusal {
+  claim every Vocabulary.first_word failed problem { fails refusal and refusal.passes_on(problem) }
+
   // The office's arguments come first, so that a supplier isn't asked to mend what can't succeed.
   expected_unit = @unit(expected, :expected_unit)
   supplied = @factors(factors)
@@ -33,6 +44,8 @@ export fn Table.read_entry(self, entry: Str, expected: Str, factors: [Text]) -> 
 // Converts an exact value, using factors as `read_entry` does. Here `from` counts as the entry.
 export fn Table.convert(self, value: Fraction, from: Str, to: Str, factors: [Text]) -> Conversion
     fails Refusal {
+  claim every Vocabulary.first_word failed problem { fails refusal and refusal.passes_on(problem) }
+
   to_unit = @unit(to, :expected_unit)
   supplied = @factors(factors)
   from_unit = @unit(from, :entry)
@@ -44,6 +57,7 @@ pub fn Table.unit(self, text: Str, input: Input) -> Unit fails Refusal {
 }
 
 pub fn Table.factors(self, texts: [Text]) -> List<Factor> fails Refusal {
+  claim every Vocabulary.first_word failed problem { fails refusal and refusal.passes_on(problem) }
   claim if succeeds {
     result.size == texts.size
       and every at, text in texts { identical(result[at], parse_factor(text, @units)) }

@@ -70,6 +70,22 @@ test "ton is ambiguous, with each of its meanings" {
   expect false
 }
 
+test "an ambiguous word is reported from any argument, even with a label joined on" {
+  (entry, expected, factor, input) = each(
+    ("5 g/tonCH4", "t CO2e", warming, Input.entry),
+    ("5 t", "g/tonCH4", warming, Input.expected_unit),
+    ("5 t", "t", "28 t CO2e/tonCH4", Input.factor),
+  )
+  _ = rewritten(entry, expected, [factor]) catch e {
+    expect e.input == input and e.problem.reason == :ambiguous and e.problem.word == "tonCH4"
+    expect e.problem.meanings.join(", ")
+      == "tonne of methane, short ton of methane, long ton of methane"
+    return
+  }
+
+  expect false
+}
+
 test "an entry that's more or less than one quantity is refused" {
   expect reason(each("", "n/a", "about 5 t", "<5 t", "1,5 t", "1/2 t", "1 / 2 t"), "t")
     == :bad_number

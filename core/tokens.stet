@@ -22,9 +22,16 @@ pub type Token =
   | close
 
 pub fn tokenize(text: Str, words: Vocabulary) -> List<Token> fails Problem {
+  claim every Vocabulary.first_word failed ambiguity { fails failure and failure == ambiguity }
+
   plain = normalize(text)
   var tokens = List<Token>(), rest: Str = plain
-  while not rest.is_empty() { rest = read_token(rest, words, edit tokens).trim_start() }
+  while not rest.is_empty() {
+    invariant Vocabulary.first_word never failed _
+
+    rest = read_token(rest, words, edit tokens).trim_start()
+  }
+
   tokens
 }
 

@@ -25,6 +25,8 @@ pub data Unit { groups: List<Group> }
 // Everything after the first "per" is below the line, so "g/t km" is per tonne-kilometre, as
 // suppliers mean it.
 pub fn parse_unit(text: Str, words: Vocabulary) -> Unit fails Problem {
+  claim every Vocabulary.first_word failed ambiguity { fails failure and failure == ambiguity }
+
   tokens = tokenize(text, words)
   if tokens.is_empty() { fail problem(:bad_unit, "there's no unit") }
 

@@ -4,6 +4,8 @@ import ./fraction { Fraction }
 import ./measure { Exponent }
 import ./problem { Problem }
 
+part vocabulary_meaning
+
 // One unit, such as "kt". Its size is in the base units of its dimensions.
 pub data NamedUnit { name: Text, spelling: Text, size: Fraction, dimensions: Map<Text, Exponent> }
   where size.is_positive()
@@ -33,6 +35,10 @@ pub fn Meaning.is_same_as(self, other: Meaning) -> Bool {
 pub data Word { spelling: Str, meaning: Meaning }
 
 pub type Vocabulary { words: Map<Text, List<Meaning>>, longest_spelling: Size }
+  claim every spelling, meanings in @words {
+    spelling.size <= @longest_spelling
+      and every meaning in meanings { meaning.spelling() == spelling.bytes }
+  }
 
 pub fn Vocabulary.new() -> Vocabulary { Vocabulary { words: Map(), longest_spelling: 0 } }
 
@@ -41,6 +47,8 @@ pub fn Vocabulary.listed(self, spelling: Str) -> [Meaning] {
 }
 
 pub fn Vocabulary.add(edit self, spelling: Str, meaning: Meaning) {
+  proved require meaning.spelling() == spelling.bytes
+
   // A new meaning never replaces an earlier one, and is only left out if it's there already.
   spec earlier = (old self).listed(spelling)
   claim identical(
@@ -62,6 +70,14 @@ pub fn Vocabulary.look_up(self, spelling: Str) -> Meaning? fails Problem {
   claim if listed.size > 1 { fails Problem { reason: :ambiguous, .. } }
   claim if succeeds and listed.size == 1 { identical(result, some(listed[0])) }
 
+  // The same goes for a joined word, such as "tonCO2e".
+  claim fails == (@meaning_count(spelling) > 1)
+  claim if fails problem { @reports(spelling, problem) }
+  claim if succeeds { (result is none) == (@meaning_count(spelling) == 0) }
+  claim if succeeds and result is some(meaning) {
+    @only_means(spelling, meaning) and meaning.spelling() == spelling.bytes
+  }
+
   meanings = @listed(spelling) + @labelled_units(spelling)
   if meanings.size > 1 {
     names = meanings.map(meaning => meaning.name())
@@ -78,14 +94,57 @@ pub fn Vocabulary.look_up(self, spelling: Str) -> Meaning? fails Problem {
 
 // Every way to split the word into a unit and a label.
 fn Vocabulary.labelled_units(self, spelling: Str) -> List<Meaning> {
+  claim result.size == range_list(1, spelling.size).sum(split => @join_count(spelling, split))
+  claim every meaning in result {
+    any split in 1..spelling.size { @joins(spelling, split, meaning) }
+  }
+
+  claim every split in 1..spelling.size {
+    every meaning: Meaning {
+      not @joins(spelling, split, meaning) or holds(result, meaning)
+    }
+  }
+
   var found = List<Meaning>()
   for split in 1..spelling.size {
+    invariant found.size == range_list(1, split).sum(each => @join_count(spelling, each))
+    invariant every meaning in found {
+      any each in 1..split { @joins(spelling, each, meaning) }
+    }
+
+    invariant every each in 1..split {
+      every meaning: Meaning { not @joins(spelling, each, meaning) or holds(found, meaning) }
+    }
+
     if not spelling.is_boundary(split) { continue }
-    for first in @listed(spelling[..split]) {
-      :unit(unit) = first else continue
-      for second in @listed(spelling[split..]) {
-        if second is :label(label) { found.push(:labelled_unit(unit, label)) }
+    firsts = @listed(spelling[..split])
+    if firsts.is_empty() { continue }
+    found.append(pairs(firsts, @listed(spelling[split..])))
+  }
+
+  found
+}
+
+// Joins each unit in `firsts` to each label in `seconds`.
+fn pairs(firsts: [Meaning], seconds: [Meaning]) -> List<Meaning> {
+  claim result.size
+    == firsts.count(each => each is :unit(_)) * seconds.count(each => each is :label(_))
+  claim every meaning: Meaning { holds(result, meaning) == is_pair(meaning, firsts, seconds) }
+
+  var found = List<Meaning>()
+  for at, first in firsts {
+    invariant every meaning: Meaning {
+      holds(found, meaning) == is_pair(meaning, firsts[..at], seconds)
+    }
+
+    :unit(unit) = first else continue
+    for done, second in seconds {
+      invariant every meaning: Meaning {
+        holds(found, meaning)
+          == (is_pair(meaning, firsts[..at], seconds) or is_pair(meaning, [first], seconds[..done]))
       }
+
+      if second is :label(label) { found.push(:labelled_unit(unit, label)) }
     }
   }
 
@@ -95,8 +154,32 @@ fn Vocabulary.labelled_units(self, spelling: Str) -> List<Meaning> {
 // Returns the longest known word that `text` starts with, so "short ton" isn't read as two.
 pub fn Vocabulary.first_word(self, text: Str) -> Word? fails Problem {
   claim if succeeds and result is some(word) { @listed(word.spelling).size <= 1 }
+  claim if succeeds and result is some(word) {
+    text.starts_with(word.spelling)
+      and word.meaning.spelling() == word.spelling.bytes
+      and @has_longest_word_at(text, word.spelling.size)
+      and @only_means(word.spelling, word.meaning)
+  }
 
-  for end in reverse 1..=min(text.size, 2 * @longest_spelling) {
+  claim if succeeds and result is none {
+    every end in 1..=text.size { not @has_word_at(text, end) }
+  }
+
+  // A shorter word is never tried in place of an ambiguous one.
+  claim if fails problem {
+    text.starts_with(problem.word)
+      and @has_longest_word_at(text, problem.word.size)
+      and @meaning_count(problem.word) > 1
+      and @reports(problem.word, problem)
+  }
+
+  prove every end in 2 * @longest_spelling + 1..=text.size { not @has_word_at(text, end) } by {
+    if text.is_boundary(end) { @long_words_are_unknown(text[..end]) }
+  }
+
+  for end in reverse 1..min(text.size, 2 * @longest_spelling) + 1 {
+    invariant every later in end..=text.size { not @has_word_at(text, later) }
+
     if not text.is_boundary(end) or not is_word_end(text[end..]) { continue }
     if @look_up(text[..end]) is some(meaning) { return Word { spelling: text[..end], meaning } }
   }
