@@ -6,6 +6,8 @@ import unicode
 import ./fraction { Fraction }
 import ./problem { problem }
 
+part number_meaning
+
 pub data Number {
   value: Fraction,
   // The power of ten that the last digit stands for: -1 in "1.2", 0 in "340" and 2 in "1.2e3".
@@ -30,6 +32,10 @@ pub fn power_of_ten(exponent: Int) -> Fraction {
 
 // Reads the number at the start of `text`, and returns it with the text that follows.
 pub fn read_number(text: Str) -> (Number, Str) {
+  claim if succeeds {
+    is_suffix(result.1, text) and result.0.is_written_as(taken(text, result.1))
+  }
+
   (is_negative, unsigned) = read_sign(text)
   (whole, after_whole) = read_grouped_digits(unsigned)
   (decimals, after_decimals) = read_decimals(after_whole)
@@ -44,7 +50,9 @@ pub fn read_number(text: Str) -> (Number, Str) {
 
   last_place = exponent - decimals.size
   mantissa = Fraction.from_integer(Integer.from_sign_and_magnitude(is_negative, magnitude))
-  (Number { value: mantissa.times(power_of_ten(last_place)), last_place }, rest)
+  number = Number { value: mantissa.times(power_of_ten(last_place)), last_place }
+  proof number.parts_are_written(text, unsigned, after_whole, after_decimals, rest)
+  (number, rest)
 }
 
 // Reads a number that's more than zero, for the size of something.
@@ -61,11 +69,16 @@ pub fn read_positive(text: Str) -> (Fraction, Str) {
 
 // Returns true for a minus sign.
 fn read_sign(text: Str) -> (Bool, Str) {
+  claim is_suffix(result.1, text) and is_sign(taken(text, result.1))
+  claim result.0 == is_minus(taken(text, result.1))
+
   if (text.strip_prefix("-") else text.strip_prefix("−")) is some(rest) { return (true, rest) }
   (false, text.trim_prefix("+"))
 }
 
 fn read_digits(text: Str) -> (Str, Str) {
+  claim is_suffix(result.1, text) and result.0 == taken(text, result.1) and are_digits(result.0)
+
   end = text.skip(0, decimal_digits)
   (text[..end], text[end..])
 }
@@ -73,6 +86,9 @@ fn read_digits(text: Str) -> (Str, Str) {
 // Reads "1200", "1,200" or "1 200", and returns just the digits. Groups have to be regular, or the
 // decimal comma of "1,2" or "0,200" would be skipped as a separator.
 fn read_grouped_digits(text: Str) -> (Text, Str) {
+  claim is_suffix(result.1, text) and is_grouped(taken(text, result.1))
+  claim result.0 == digits_in(taken(text, result.1))
+
   (first, after_first) = read_digits(text)
   if not 1 <= first.size <= 3 or first.starts_with("0") { return (first, after_first) }
   separator = group_separators.first_where(each => after_first.starts_with(each))
@@ -80,8 +96,13 @@ fn read_grouped_digits(text: Str) -> (Text, Str) {
 
   var digits: Text = first, rest = after_first
   while rest.strip_prefix(separator) is some(after_separator) {
+    invariant is_suffix(rest, text) and is_in_threes(taken(text, rest))
+    invariant digits == digits_in(taken(text, rest))
+
     (group, after_group) = read_digits(after_separator)
     if group.size != 3 { break }
+    proof one_more_group(taken(text, rest), separator, group)
+    prove taken(text, after_group) == taken(text, rest) + separator.bytes + group.bytes
     digits.add(group)
     rest = after_group
   }
@@ -90,20 +111,29 @@ fn read_grouped_digits(text: Str) -> (Text, Str) {
 }
 
 fn read_decimals(text: Str) -> (Str, Str) {
+  claim is_suffix(result.1, text) and are_digits(result.0)
+  claim taken(text, result.1) == if result.0.is_empty() { "".bytes } else { ['.'] + result.0.bytes }
+
   (digits, rest) = read_digits(text.strip_prefix(".") else "")
   if digits.is_empty() { ("", text) } else { (digits, rest) }
 }
 
 // An "e" with no digits after it is left alone, since it starts a unit, as in "5EJ".
 fn read_exponent(text: Str) -> (Int, Str) {
-  signed = text.strip_prefix("e") else text.strip_prefix("E") else return (0, text)
-  (is_negative, unsigned) = read_sign(signed)
+  claim if succeeds {
+    is_suffix(result.1, text) and is_exponent(taken(text, result.1), result.0)
+  }
+
+  after_e = text.strip_prefix("e") else text.strip_prefix("E") else return (0, text)
+  (is_negative, unsigned) = read_sign(after_e)
   (digits, rest) = read_digits(unsigned)
   if digits.size > max_exponent_digits {
     fail problem(:bad_number, "an exponent has at most {max_exponent_digits} digits")
   }
 
   size = digits.to_int() else return (0, text)
+  spec at = text.size - unsigned.size
+  prove taken(text, rest)[1..at] == taken(after_e, unsigned) and taken(text, rest)[at..] == digits
   (if is_negative { -size } else { size }, rest)
 }
 
