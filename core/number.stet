@@ -58,6 +58,9 @@ pub fn read_number(text: Str) -> (Number, Str) {
 // Reads a number that's more than zero, for the size of something.
 pub fn read_positive(text: Str) -> (Fraction, Str) {
   claim if succeeds { result.0.is_positive() }
+  claim if succeeds {
+    is_suffix(result.1, text) and is_value_of(taken(text, result.1), result.0)
+  }
 
   (number, rest) = read_number(text)
   if not number.value.is_positive() {

@@ -16,6 +16,10 @@ pub spec fn Number.is_written_as(self, numeral: [u8]) -> Bool {
   }
 }
 
+pub spec fn is_value_of(numeral: [u8], value: Fraction) -> Bool {
+  any number: Number { number.value == value and number.is_written_as(numeral) }
+}
+
 pub spec fn Number.has_parts(
   self,
   sign: [u8],

@@ -1,9 +1,11 @@
 // Splits the text of a unit into words, numbers and signs.
 
 import ./fraction { Fraction }
-import ./number { read_positive }
+import ./number { is_suffix, is_value_of, read_positive, taken }
 import ./problem { Problem, problem }
-import ./vocabulary { Label, NamedUnit, Vocabulary, delimiters, is_word_end, normalize }
+import ./vocabulary { Label, Meaning, NamedUnit, Vocabulary, delimiters, is_word_end, normalize }
+
+part tokens_meaning
 
 // A power is written with one digit.
 pub type Power = Int where -9 <= it <= 9
@@ -23,13 +25,18 @@ pub type Token =
 
 pub fn tokenize(text: Str, words: Vocabulary) -> List<Token> fails Problem {
   claim every Vocabulary.first_word failed ambiguity { fails failure and failure == ambiguity }
+  claim if succeeds { covers(result, normalize(text), normalize(text).size, words) }
 
   plain = normalize(text)
   var tokens = List<Token>(), rest: Str = plain
   while not rest.is_empty() {
     invariant Vocabulary.first_word never failed _
+    invariant is_suffix(rest, plain) and covers(tokens, plain, plain.size - rest.size, words)
 
-    rest = read_token(rest, words, edit tokens).trim_start()
+    spec before = tokens
+    after = read_token(rest, words, edit tokens)
+    proof covers_more(before, tokens, plain, rest, after, after.trim_start(), words)
+    rest = after.trim_start()
   }
 
   tokens
@@ -37,6 +44,15 @@ pub fn tokenize(text: Str, words: Vocabulary) -> List<Token> fails Problem {
 
 // Adds what `text` starts with to `tokens`, and returns the text after it.
 fn read_token(text: Str, words: Vocabulary, edit tokens: List<Token>) -> Str {
+  spec count = (old tokens).size
+  claim if succeeds {
+    count < tokens.size and identical(tokens[..count], old tokens)
+  }
+
+  claim if succeeds {
+    is_suffix(result, text) and says(tokens[count..], text, text.size - result.size, words)
+  }
+
   if words.first_word(text) is some(word) {
     rest = text[word.spelling.size..]
     match word.meaning {
@@ -80,6 +96,10 @@ pub fn connective(spelling: Str) -> Token? {
 
 // Reads the power just after a unit, as in "m3", "m^3", "kWh-1" or "kWh^-1".
 fn read_power(text: Str) -> (Power, Str) {
+  claim if succeeds {
+    is_suffix(result.1, text) and is_power(taken(text, result.1), result.0)
+  }
+
   signed = text.trim_prefix("^")
   digits = signed.trim_prefix("-")
   if not text.starts_with("^") and not starts_with_digit(digits) { return (1, text) }
