@@ -1,11 +1,16 @@
 // The rules of NOTES.md that are about whole calls. This file is only here for its proofs.
 
+import unicode
+
 import ./core/conversion { convert, leads_to, scaling_reverses }
 import ./core/entry { parse_entry }
 import ./core/fraction { Fraction }
 import ./core/labels { fill_labels, only_adds_labels }
 import ./core/measure { Axis, Measure }
+import ./core/number { is_suffix, read_number, taken }
 import ./core/route { Factor, find_route, route_reverses }
+import ./core/tokens { covers, tokenize }
+import ./core/vocabulary { normalize }
 import ./quantity { Table }
 
 // Converts a value, and then converts the answer back. If the first call succeeds then so does the
@@ -93,5 +98,22 @@ pub proof fn an_entry_is_converted(units: Table, text: Str, expected: Str, facto
       and reading.original == entry.number.value
       and reading.value == convert(reading.original, source, target, supplied, units.units).value
       and leads_to(reading.original, reading.steps, reading.value)
+  }
+}
+
+// An entry that's accepted is a number and then some tokens, with nothing left over, and its unit
+// has every word and number among those tokens. `covers` also says that each word has one meaning.
+pub proof fn no_part_is_ignored(units: Table, text: Str, expected: Str, factors: [Text]) {
+  claim if units.read_entry(text, expected, factors) returns reading {
+    words = units.units.words
+    entry = parse_entry(text, units.units)
+    trimmed = unicode.trim(text)
+    rest = read_number(trimmed).1
+    tokens = tokenize(rest, words)
+    is_suffix(rest, trimmed)
+      and entry.number.is_written_as(taken(trimmed, rest))
+      and reading.original == entry.number.value
+      and covers(tokens, normalize(rest), normalize(rest).size, words)
+      and entry.unit.is_made_of(tokens)
   }
 }

@@ -5,8 +5,8 @@ import big
 import ./fraction { Fraction, bottom_of, product, product_of, products_multiply, top_of }
 import ./measure { Axis, Exponent, Measure }
 import ./problem { Problem, problem }
-import ./tokens { Count, Token, tokenize }
-import ./vocabulary { Label, NamedUnit, Vocabulary }
+import ./tokens { Count, Token, covers, tokenize }
+import ./vocabulary { Label, NamedUnit, Vocabulary, normalize }
 
 part unit_meaning
 
@@ -26,12 +26,21 @@ pub data Unit { groups: List<Group> }
 // suppliers mean it.
 pub fn parse_unit(text: Str, words: Vocabulary) -> Unit fails Problem {
   claim every Vocabulary.first_word failed ambiguity { fails failure and failure == ambiguity }
+  claim if succeeds {
+    written = tokenize(text, words)
+    covers(written, normalize(text), normalize(text).size, words) and result.is_made_of(written)
+  }
 
   tokens = tokenize(text, words)
   if tokens.is_empty() { fail problem(:bad_unit, "there's no unit") }
 
   var groups = List<Group>()
-  for index, section in tokens.split_where(token => token is :per) {
+  sections = tokens.split_where(token => token is :per)
+  for index, section in sections {
+    invariant every part: Part {
+      times_in(groups, part) == times_written(sections, index, part)
+    }
+
     // A rate of nothing, such as "/yr", has nothing above the line.
     if index == 0 and section.is_empty() { continue }
 
@@ -58,8 +67,17 @@ fn check_brackets(section: [Token]) {
 }
 
 fn check_order(section: [Token], is_below: Bool) {
+  proved require every token in section { token is not :per }
+  claim if succeeds { counts_are_in_place(section, is_below) }
+
   var previous: Token = :per
-  for token in section {
+  for at, token in section {
+    invariant previous is not :per or are_brackets(section[..at])
+    invariant previous is not :unit(_, _) | :label(_) or has_word(section)
+    invariant every before in 0..at {
+      section[before] is not :count(_) or (is_below and are_brackets(section[..before]))
+    }
+
     is_after_word = previous is :unit(_, _) | :label(_)
     is_in_place = match token {
       :open | :close => continue
@@ -82,9 +100,27 @@ fn check_order(section: [Token], is_below: Bool) {
 // A label covers the units since the last label. Those with negative powers are gathered apart, so
 // that "g kWh-1" is the same as "g/kWh".
 fn group_terms(section: [Token], is_below: Bool) -> List<Group> {
+  proved require counts_are_in_place(section, is_below)
+  claim if succeeds {
+    every part: Part {
+      times_in(result, part) == section.count(token => writes(token, part, is_below))
+    }
+  }
+
   var groups = List<Group>(), is_negative = false
   var positive = Group { is_below }, negative = Group { is_below: true }
-  for token in section {
+  for at, token in section {
+    invariant positive.is_below == is_below and positive.label is none
+    invariant negative.is_below and negative.label is none and negative.count is none
+    invariant positive.count is none
+      or (is_below and has_word(section) and not are_brackets(section[..at]))
+    invariant positive.count is none or positive.terms.size > 0 or not has_word(section[..at])
+    invariant not (is_negative and is_below)
+    invariant every part: Part {
+      times_in(groups, part) + positive.times_has(part) + negative.times_has(part)
+        == section[..at].count(each => writes(each, part, is_below))
+    }
+
     match token {
       :count(count) => positive.count = count
       :unit(unit, power) => {

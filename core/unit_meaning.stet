@@ -1,7 +1,70 @@
-// What a unit measures and how large it is, said from its words alone. The code in unit.stet is
-// proved to agree with it.
+// What a unit is made of, what it measures and how large it is, said from its words alone. The code
+// in unit.stet is proved to agree with it.
 
 part of unit
+
+// Anything in a unit that carries a meaning. The Bool says whether a term is below the line.
+pub type Part = term(Term, Bool) | label(Label) | count(Count)
+
+// Whether the unit has each word and number just as often as the tokens do, and each term on the
+// side of the line where it was written.
+pub spec fn Unit.is_made_of(self, tokens: [Token]) -> Bool {
+  sections = tokens.split_where(token => token is :per)
+  every part: Part {
+    times_in(@groups, part) == times_written(sections, sections.size, part)
+  }
+}
+
+// How often a part is written in the first `end` of the sections that "per" divides.
+pub spec fn times_written(sections: [[Token]], end: Int, part: Part) -> Int {
+  if not 0 < end <= sections.size { return 0 }
+  times_written(sections, end - 1, part)
+    + sections[end - 1].count(token => writes(token, part, end > 1))
+}
+
+pub spec fn writes(token: Token, part: Part, is_after_per: Bool) -> Bool {
+  match part {
+    :term(term, is_below) => {
+      token is :unit(unit, power)
+        and identical(unit, term.unit)
+        and max(power, -power) == term.power
+        and is_below == (is_after_per or power < 0)
+    }
+    :label(label) => token is :label(written) and written == label
+    :count(count) => token is :count(written) and written == count
+  }
+}
+
+pub spec fn times_in(groups: [Group], part: Part) -> Int {
+  groups.sum(group => group.times_has(part))
+}
+
+pub spec fn Group.times_has(self, part: Part) -> Int {
+  match part {
+    :term(term, is_below) => if @is_below == is_below {
+      @terms.count(each => identical(each, term))
+    } else {
+      0
+    }
+    :label(label) => if @label == label { 1 } else { 0 }
+    :count(count) => if @count == count { 1 } else { 0 }
+  }
+}
+
+// A count comes first after a "per", apart from brackets, and has a word after it.
+spec fn counts_are_in_place(section: [Token], is_below: Bool) -> Bool {
+  every at, token in section {
+    token is not :count(_) or (is_below and are_brackets(section[..at]) and has_word(section))
+  }
+}
+
+spec fn are_brackets(tokens: [Token]) -> Bool {
+  every token in tokens { token is :open | :close }
+}
+
+spec fn has_word(tokens: [Token]) -> Bool {
+  any token in tokens { token is :unit(_, _) | :label(_) }
+}
 
 // How much of an axis one word brings. A label moves its dimensions onto that substance's axes.
 pub spec fn Group.exponent_of(self, term: Term, axis: Axis) -> Exponent? {
