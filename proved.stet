@@ -5,7 +5,7 @@ import unicode
 import ./core/conversion { convert, leads_to, scaling_reverses }
 import ./core/entry { parse_entry }
 import ./core/fraction { Fraction }
-import ./core/labels { fill_labels, only_adds_labels }
+import ./core/labels { fill_labels, fits, only_adds_labels, takes_labels_from, ways }
 import ./core/measure { Axis, Measure }
 import ./core/number { is_suffix, read_number, taken }
 import ./core/route { Factor, find_route, route_reverses }
@@ -98,6 +98,51 @@ pub proof fn an_entry_is_converted(units: Table, text: Str, expected: Str, facto
       and reading.original == entry.number.value
       and reading.value == convert(reading.original, source, target, supplied, units.units).value
       and leads_to(reading.original, reading.steps, reading.value)
+  }
+}
+
+// The only label that's ever filled in is the expected unit's, and the first step says so if and
+// only if one was.
+pub proof fn a_label_is_owned_up_to(units: Table, text: Str, expected: Str, factors: [Text]) {
+  claim if units.read_entry(text, expected, factors) returns reading {
+    written = parse_entry(text, units.units).unit
+    target = units.unit(expected, :expected_unit)
+    source = fill_labels(written, target, units.factors(factors))
+    (identical(source, written) or takes_labels_from(target, written, source))
+      and reading.owns_up_to(written, source)
+  }
+}
+
+// Once the three texts have been parsed, an entry is accepted exactly when it fits.
+pub proof fn an_entry_that_fits_is_accepted(
+  units: Table,
+  text: Str,
+  expected: Str,
+  factors: [Text],
+) {
+  claim if parse_entry(text, units.units) returns entry
+      and units.unit(expected, :expected_unit) returns target
+      and units.factors(factors) returns supplied {
+    (if units.read_entry(text, expected, factors) returns _ { fits(entry.unit, target, supplied) })
+      and if units.read_entry(text, expected, factors) fails _ {
+        not fits(entry.unit, target, supplied)
+      }
+  }
+}
+
+// The same goes for a conversion, which fills in no labels.
+pub proof fn a_unit_that_fits_is_converted(
+  units: Table,
+  value: Fraction,
+  from: Str,
+  to: Str,
+  factors: [Text],
+) {
+  claim if units.unit(from, :entry) returns source
+      and units.unit(to, :expected_unit) returns target
+      and units.factors(factors) returns supplied {
+    (if units.convert(value, from, to, factors) returns _ { ways(source, target, supplied) == 1 })
+      and if units.convert(value, from, to, factors) fails _ { ways(source, target, supplied) != 1 }
   }
 }
 

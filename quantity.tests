@@ -110,6 +110,13 @@ test "each side's label is filled in by itself" {
     == "60 kg CO2e/MWh electricity"
 }
 
+test "a label is only filled in from the one part of the expected unit that matches" {
+  expect reason("5 t t", "t CO2e t steel") == :different_substance
+  expect reason("5 t CO2e t", "t CO2e t steel") == :different_substance
+  expect rewritten("5 t CO2e km", "t CO2e km steel") == "5 t CO2e km steel"
+  expect sample().read_entry("5 t/t", "t/t", []).steps[0].kind == :to_base_units
+}
+
 test "a label that was written is never replaced or dropped" {
   expect reason("5 t CO2", "t CO2e", [warming]) == :different_substance
   expect reason("5 t CH4", "t") == :different_substance

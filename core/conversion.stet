@@ -76,6 +76,9 @@ pub fn convert(
 
   claim if succeeds { result.value.is_in_lowest_terms() }
   claim if succeeds { leads_to(value, result.steps, result.value) }
+  claim if succeeds {
+    every step in result.steps { step.kind is not :assume_substance }
+  }
 
   route = find_route(from.measure(), to.measure(), factors)
   from_size = from.size()

@@ -29,6 +29,16 @@ pub data Reading {
   steps: List<Step>,
 }
 
+// Whether the reading shows the unit that it took the entry to have, and has a step that says so
+// just when that isn't what was written.
+pub spec fn Reading.owns_up_to(self, written: Unit, source: Unit) -> Bool {
+  @original_unit == "{source}" and @steps.size > 0 and every at, step in @steps {
+    is_assumption = at == 0 and source != written
+    (step.kind is :assume_substance) == is_assumption
+      and (not is_assumption or step.unit == @original_unit)
+  }
+}
+
 pub fn parse_entry(text: Str, units: UnitTable) -> Entry fails Problem {
   (number, rest) = read_number(unicode.trim(text))
 
