@@ -1,13 +1,15 @@
 // The rules of NOTES.md that are about whole calls. This file is only here for its proofs.
 
+import big
 import unicode
 
 import ./core/conversion { convert, leads_to, scaling_reverses }
 import ./core/entry { parse_entry }
-import ./core/fraction { Fraction }
+import ./core/fraction { Fraction, bottom_of, top_of }
 import ./core/labels { fill_labels, fits, only_adds_labels, takes_labels_from, ways }
 import ./core/measure { Axis, Measure }
 import ./core/number { is_suffix, read_number, taken }
+import ./core/precision { is_within_half, printed_bottom, printed_top }
 import ./core/route { Factor, find_route, route_reverses }
 import ./core/tokens { covers, tokenize }
 import ./core/vocabulary { normalize }
@@ -160,5 +162,48 @@ pub proof fn no_part_is_ignored(units: Table, text: Str, expected: Str, factors:
       and reading.original == entry.number.value
       and covers(tokens, normalize(rest), normalize(rest).size, words)
       and entry.unit.is_made_of(tokens)
+  }
+}
+
+// The text is a decimal number and then the expected unit. That number is off by at most half of
+// what the entry's last digit is worth in that unit, and `is_rounded` says whether it's off at all.
+pub proof fn the_text_is_near(units: Table, text: Str, expected: Str, factors: [Text]) {
+  claim if units.read_entry(text, expected, factors) returns reading {
+    entry = parse_entry(text, units.units)
+    target = units.unit(expected, :expected_unit)
+    supplied = units.factors(factors)
+    source = fill_labels(entry.unit, target, supplied)
+    factor = find_route(source.measure(), target.measure(), supplied).multiplier(supplied)
+    top = source.size().top() * factor.top() * target.size().bottom()
+    bottom = source.size().bottom() * factor.bottom() * target.size().top()
+    place = entry.number.last_place
+    is_exact = reading.value.equals(printed_top(reading.number), printed_bottom(reading.number))
+    is_within_half(
+      reading.number,
+      reading.value,
+      big.power(10, place) * top,
+      big.power(10, -place) * bottom,
+    )
+      and reading.text.bytes == reading.number.bytes + [' '] + unicode.trim(expected).bytes
+      and reading.is_rounded != is_exact
+  }
+
+  if units.read_entry(text, expected, factors) returns reading {
+    spec entry = parse_entry(text, units.units)
+    spec target = units.unit(expected, :expected_unit)
+    spec supplied = units.factors(factors)
+    spec source = fill_labels(entry.unit, target, supplied)
+    spec factor = find_route(source.measure(), target.measure(), supplied).multiplier(supplied)
+    spec multipliers = convert(entry.number.value, source, target, supplied, units.units).steps
+      .map(step => step.multiplier)
+    spec place = entry.number.last_place
+    prove top_of(multipliers) == source.size().top() * factor.top() * target.size().bottom()
+    prove bottom_of(multipliers) == source.size().bottom() * factor.bottom() * target.size().top()
+    prove is_within_half(
+      reading.number,
+      reading.value,
+      big.power(10, place) * top_of(multipliers),
+      big.power(10, -place) * bottom_of(multipliers),
+    )
   }
 }

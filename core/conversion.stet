@@ -2,7 +2,7 @@
 
 import unicode
 
-import ./fraction { Fraction, lowest_terms_are_unique }
+import ./fraction { Fraction, bottom_of, lowest_terms_are_unique, top_of }
 import ./number { read_exact }
 import ./problem { Problem }
 import ./route { Factor, Route, find_route }
@@ -74,6 +74,13 @@ pub fn convert(
     is_scaled(result.value, value, from.size(), way.multiplier(factors), to.size())
   }
 
+  claim if succeeds {
+    used = find_route(from.measure(), to.measure(), factors).multiplier(factors)
+    multipliers = result.steps.map(step => step.multiplier)
+    top_of(multipliers) == from.size().top() * used.top() * to.size().bottom()
+      and bottom_of(multipliers) == from.size().bottom() * used.bottom() * to.size().top()
+  }
+
   claim if succeeds { result.value.is_in_lowest_terms() }
   claim if succeeds { leads_to(value, result.steps, result.value) }
   claim if succeeds {
@@ -89,6 +96,11 @@ pub fn convert(
   converted = bridged.times(to_size.inverse())
   proof three_steps(value, from_size, in_base, factor, bridged, to_size, converted)
   prove if route is :direct { bridged == in_base } by { lowest_terms_are_unique(bridged, in_base) }
+  spec used = if route is :direct {
+    [from_size, to_size.inverse()]
+  } else {
+    [from_size, factor, to_size.inverse()]
+  }
 
   var steps = List<Step>()
   steps.push(Step {
@@ -117,6 +129,8 @@ pub fn convert(
     unit: "{to}",
   })
 
+  prove steps.map(step => step.multiplier) == used
+  proof short_product(used)
   Conversion { value: converted, steps }
 }
 

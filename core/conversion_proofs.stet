@@ -73,3 +73,14 @@ pub proof fn scaling_reverses(
   cancel(value.top(), value.bottom(), there.top(), there.bottom(), m, n, back.top(), back.bottom())
   lowest_terms_are_unique(back, value)
 }
+
+proof fn short_product(all: [Fraction]) {
+  claim if all is [a, b] {
+    top_of(all) == a.top() * b.top() and bottom_of(all) == a.bottom() * b.bottom()
+  }
+
+  claim if all is [a, b, c] {
+    top_of(all) == a.top() * b.top() * c.top()
+      and bottom_of(all) == a.bottom() * b.bottom() * c.bottom()
+  }
+}

@@ -3,10 +3,10 @@
 import unicode
 
 import ./conversion { Step, convert }
-import ./fraction { Fraction, product }
+import ./fraction { Fraction }
 import ./labels { fill_labels }
-import ./number { Number, divisor_in, power_of_ten, read_number }
-import ./precision { round }
+import ./number { Number, divisor_in, read_number }
+import ./precision { print_value }
 import ./problem { Problem, problem }
 import ./route { Factor }
 import ./unit { Unit, parse_unit }
@@ -58,14 +58,13 @@ pub fn rewrite(
 ) -> Reading fails Problem {
   unit = fill_labels(entry.unit, expected, factors)
   conversion = convert(entry.number.value, unit, expected, factors, units)
-  last_digit = power_of_ten(entry.number.last_place)
-  resolution = last_digit.times(product(conversion.steps.map(step => step.multiplier)))
-  rounded = round(conversion.value, resolution)
+  multipliers = conversion.steps.map(step => step.multiplier)
+  printed = print_value(conversion.value, entry.number.last_place, multipliers)
   Reading {
     value: conversion.value,
-    number: "{rounded}",
-    text: "{rounded} {unicode.trim(unit_text)}",
-    is_rounded: rounded.value() != conversion.value,
+    number: printed.number,
+    text: "{printed.number} {unicode.trim(unit_text)}",
+    is_rounded: printed.is_rounded,
     original: entry.number.value,
     original_unit: "{unit}",
     steps: assumption(entry, unit) + conversion.steps,

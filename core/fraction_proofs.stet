@@ -59,3 +59,9 @@ pub proof fn products_multiply(a: [Fraction], b: [Fraction]) {
   product_of_joined(a.map(each => each.top()), b.map(each => each.top()))
   product_of_joined(a.map(each => each.bottom()), b.map(each => each.bottom()))
 }
+
+pub proof fn bottom_is_positive(fractions: [Fraction]) {
+  claim bottom_of(fractions) > 0
+
+  if fractions.size > 0 { bottom_is_positive(fractions[..fractions.size - 1]) }
+}

@@ -2,11 +2,54 @@
 
 import big { Integer }
 
-import ./fraction { Fraction }
-import ./number { power_of_ten }
+import ./fraction {
+  Fraction, bottom_is_positive, bottom_of, lowest_terms_are_unique, product, products_multiply,
+  top_of,
+}
+import ./number { are_digits, digits_in, power_of_ten, signed }
+
+part precision_meaning
 
 // The number `digits` times ten to the power `place`.
 pub data Rounded { digits: Integer, place: Int }
+
+pub data Printed { number: Text, is_rounded: Bool }
+
+// Prints the value of an entry whose last digit stood for ten to the power `last_place`, and which
+// has since been multiplied by each of `multipliers`.
+pub fn print_value(value: Fraction, last_place: Int, multipliers: [Fraction]) -> Printed {
+  spec top = big.power(10, last_place) * top_of(multipliers)
+  spec bottom = big.power(10, -last_place) * bottom_of(multipliers)
+  claim is_within_half(result.number, value, top, bottom)
+  claim if value.is_in_lowest_terms() {
+    result.is_rounded != value.equals(printed_top(result.number), printed_bottom(result.number))
+  }
+
+  resolution = product(multipliers + [power_of_ten(last_place)])
+  rounded = round(value, resolution)
+  number = "{rounded}"
+  shown = rounded.value()
+  proof products_multiply(multipliers, [power_of_ten(last_place)])
+  proof bottom_is_positive(multipliers)
+  spec error = printed_top(number) * value.bottom() - value.top() * printed_bottom(number)
+  proof same_bound(
+    2 * max(error, -error),
+    printed_bottom(number) * value.bottom(),
+    resolution.top(),
+    resolution.bottom(),
+    top,
+    bottom,
+  )
+  prove shown.equals(printed_top(number), printed_bottom(number))
+  prove if value.is_in_lowest_terms()
+      and value.equals(printed_top(number), printed_bottom(number)) {
+    shown == value
+  } by {
+    lowest_terms_are_unique(shown, value)
+  }
+
+  Printed { number, is_rounded: shown != value }
+}
 
 // Whether `rounded` is no further from `value` than half of `resolution`.
 pub spec fn Rounded.is_near(self, value: Fraction, resolution: Fraction) -> Bool {
@@ -55,13 +98,24 @@ pub fn Rounded.value(self) -> Fraction {
 
 pub Rounded is Shown {
   fn text(self) -> Text {
+    claim @is_printed_as(result)
+
+    sign = if @digits.negative { "-" } else { "" }
+    digits = @digits.magnitude.decimal()
+    proof decimal_back(@digits.magnitude.value())
     if @place >= 0 {
-      return if @digits.is_zero() { "0" } else { "{@digits}" + "0".repeat(@place) }
+      if @digits.is_zero() { return "0" }
+      zeros = "0".repeat(@place)
+      prove zeros == repeated_byte('0', @place)
+      proof zeros_behind(digits, @place)
+      proof whole_number_prints(sign, digits.bytes + zeros.bytes)
+      return "{sign}{digits}{zeros}"
     }
 
-    padded = @digits.magnitude.decimal().pad_start(1 - @place, '0')
+    padded = digits.pad_start(1 - @place, '0')
     point = padded.size + @place
-    sign = if @digits.negative { "-" } else { "" }
+    proof zeros_in_front(padded.size - digits.size, digits)
+    proof decimals_print(sign, padded, point)
     "{sign}{padded[..point]}.{padded[point..]}"
   }
 }
