@@ -12,7 +12,9 @@ import ./core/number { is_suffix, read_number, taken }
 import ./core/precision { is_within_half, printed_bottom, printed_top }
 import ./core/route { Factor, find_route, route_reverses }
 import ./core/tokens { covers, tokenize }
-import ./core/vocabulary { normalize }
+import ./core/unit { Group, Term, Unit }
+import ./core/unit_table { Quantity, Rows, lists_rows }
+import ./core/vocabulary { Meaning, NamedUnit, normalize }
 import ./quantity { Table }
 
 // Converts a value, and then converts the answer back. If the first call succeeds then so does the
@@ -205,5 +207,58 @@ pub proof fn the_text_is_near(units: Table, text: Str, expected: Str, factors: [
       big.power(10, place) * top_of(multipliers),
       big.power(10, -place) * bottom_of(multipliers),
     )
+  }
+}
+
+// Every row's words have the meaning that it gives them, with its definition read by the whole
+// table.
+pub proof fn a_table_has_its_rows(rows: Rows) {
+  claim if Table.new(rows) returns units { lists_rows(units.units.words, rows) }
+}
+
+pub spec fn alone(unit: NamedUnit) -> Unit {
+  Unit { groups: [Group { is_below: false, terms: [Term { unit, power: 1 }] }] }
+}
+
+pub spec fn measure_alike(a: Unit, b: Unit) -> Bool {
+  every axis: Axis {
+    a.power(axis) == b.power(axis) and a.share(axis) == b.share(axis)
+  }
+}
+
+// A word that has a definition's quantity measures just what the definition does, shares included.
+pub proof fn a_word_measures_its_definition(
+  word: NamedUnit,
+  quantity: Quantity,
+  amount: Fraction,
+  definition: Unit,
+) {
+  require quantity.is_amount_of(amount, definition), word.dimensions == quantity.dimensions
+  claim measure_alike(alone(word), definition)
+}
+
+proof fn same_dimensions_measure_alike(a: NamedUnit, b: NamedUnit) {
+  about alone(a), alone(b)
+  claim if a.dimensions == b.dimensions { measure_alike(alone(a), alone(b)) }
+
+  if a.dimensions == b.dimensions {
+    prove every name: Text { a.dimensions.get(name) == b.dimensions.get(name) }
+    prove every axis: Axis {
+      every is_below: Bool {
+        alone(a).on_side(axis, is_below) == alone(b).on_side(axis, is_below)
+      }
+    }
+  }
+}
+
+// A table counts two meanings as one only if they're the same substance, or the same size and
+// measure.
+pub proof fn one_meaning_is_one_thing(a: Meaning, b: Meaning) {
+  require a.is_same_as(b)
+  claim match (a, b) {
+    (:unit(first), :unit(second)) =>
+      first.size == second.size and measure_alike(alone(first), alone(second))
+    (:label(first), :label(second)) => first.substance == second.substance
+    else => a == b
   }
 }

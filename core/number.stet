@@ -143,6 +143,16 @@ fn read_exponent(text: Str) -> (Int, Str) {
 // Reads a size that the office wrote. It may be a ratio, such as "1/60", which no decimal can give.
 pub fn read_exact(text: Str) -> (Fraction, Str) {
   claim if succeeds { result.0.is_positive() }
+  claim if succeeds {
+    (first, after) = read_positive(text)
+    if divisor_in(after) is some(second_text) {
+      (second, left) = read_positive(second_text)
+      result.1 == left
+        and result.0.equals(first.top() * second.bottom(), first.bottom() * second.top())
+    } else {
+      result == (first, after)
+    }
+  }
 
   (top, after_top) = read_positive(text)
   divisor = divisor_in(after_top) else return (top, after_top)

@@ -3,12 +3,14 @@
 import unicode
 
 import ./fraction { Fraction }
-import ./measure { Exponent }
+import ./measure { Axis, Exponent }
 import ./number { read_exact }
 import ./problem { Problem, problem }
 import ./tokens { Power, connective }
-import ./unit { parse_unit }
-import ./vocabulary { Label, NamedUnit, Vocabulary, delimiters, normalize }
+import ./unit { Unit, parse_unit }
+import ./vocabulary { Label, NamedUnit, Vocabulary, delimiters, holds, normalize }
+
+part unit_table_meaning
 
 // A prefix such as kilo, whose size is "1000".
 pub data PrefixRow { name: Text, spellings: List<Text>, size: Text }
@@ -35,27 +37,42 @@ pub type UnitTable {
   pub readonly base_units: Map<Text, Text>,
 }
 
-data Prefix { spellings: List<Text>, size: Fraction } where size.is_positive()
+pub data Prefix { spellings: List<Text>, size: Fraction } where size.is_positive()
 
 // What a unit's row says that it is, in base units.
-data Quantity { size: Fraction, dimensions: Map<Text, Exponent> } where size.is_positive()
+pub data Quantity { size: Fraction, dimensions: Map<Text, Exponent> } where size.is_positive()
 
 pub fn build_table(rows: Rows) -> UnitTable fails Problem {
+  claim if succeeds { lists_rows(result.words, rows) }
+
   var units = UnitTable { words: Vocabulary(), base_units: Map() }, prefixes = Map<Text, Prefix>()
-  for row in rows.prefixes {
+  for at, row in rows.prefixes {
+    invariant are_prefixes_of(prefixes, rows.prefixes[..at])
+
     add_prefix(edit prefixes, row) catch e { fail in_row("prefix", row.name, e) }
   }
 
-  for row in rows.substances {
+  for at, row in rows.substances {
+    invariant every done in rows.substances[..at] { lists_substance(units.words, done) }
+
     units.add_substance(row) catch e { fail in_row("substance", row.name, e) }
   }
 
   var quantities = List<Quantity>()
-  for row in rows.units {
+  for at, row in rows.units {
+    invariant every done in rows.substances { lists_substance(units.words, done) }
+    invariant quantities.size == at and every done in 0..at {
+      lists_unit(units.words, rows.units[done], quantities[done], prefixes)
+        and (not rows.units[done].definition.is_empty()
+          or quantities[done].is_base_of(rows.units[done].dimension))
+    }
+
     quantities.push(units.add_unit(row, prefixes) catch e { fail in_row("unit", row.name, e) })
   }
 
   for at, row in rows.units {
+    invariant every done in 0..at { quantities[done].is_said_by(rows.units[done], units.words) }
+
     check_definition(row, quantities[at], units.words) catch e { fail in_row("unit", row.name, e) }
   }
 
@@ -83,12 +100,23 @@ fn add_prefix(edit prefixes: Map<Text, Prefix>, row: PrefixRow) {
 }
 
 fn UnitTable.add_substance(edit self, row: SubstanceRow) {
-  for spelling in checked_spellings(row.name, row.spellings) {
+  claim keeps(@words, old @words)
+  claim if succeeds { lists_substance(@words, row) }
+
+  spellings = checked_spellings(row.name, row.spellings)
+  for at, spelling in spellings {
+    invariant keeps(@words, old @words)
+    invariant every done in spellings[..at] { has_label(@words, done, row.name) }
+
     @words.add(spelling, :label(Label { substance: row.name, spelling }))
   }
 }
 
 fn UnitTable.add_unit(edit self, row: UnitRow, prefixes: Map<Text, Prefix>) -> Quantity {
+  claim keeps(@words, old @words)
+  claim if succeeds { lists_unit(@words, row, result, prefixes) }
+  claim if succeeds and row.definition.is_empty() { result.is_base_of(row.dimension) }
+
   spellings = checked_spellings(row.name, row.spellings)
   if row.dimension.is_empty() == row.definition.is_empty() {
     fail problem(:bad_table, "it needs either a dimension or a definition")
@@ -101,22 +129,50 @@ fn UnitTable.add_unit(edit self, row: UnitRow, prefixes: Map<Text, Prefix>) -> Q
   }
 
   @add_spellings(row.name, spellings, quantity)
-  for prefix_name in row.prefixes {
+  for at, prefix_name in row.prefixes {
+    invariant keeps(@words, old @words) and lists_row(@words, row, quantity)
+    invariant every done in row.prefixes[..at] {
+      prefixes.get(done) is some(each) and lists_prefixed(@words, each, row, quantity)
+    }
+
     prefix = prefixes.get(prefix_name)
       else fail problem(:bad_table, "there's no prefix named '{prefix_name}'")
 
     name = "{row.name} with the prefix {prefix_name}"
-    prefixed = prefix.spellings.flat_map(start => spellings.map(end => start + end))
+    prefixed = join_each(prefix.spellings, spellings)
     check_spellings(prefixed)
     size = prefix.size.times(quantity.size)
     @add_spellings(name, prefixed, Quantity { size, dimensions: copy quantity.dimensions })
+    prove every start in prefix.spellings {
+      every end in spellings {
+        has_multiple(@words, start.bytes + end.bytes, prefix.size, quantity)
+      }
+    }
+
+    prove lists_prefixed(@words, prefix, row, quantity)
   }
 
   quantity
 }
 
+fn join_each(starts: [Text], ends: [Text]) -> List<Text> {
+  claim every start in starts {
+    every end in ends {
+      any word in result { word.bytes == start.bytes + end.bytes }
+    }
+  }
+
+  starts.flat_map(start => ends.map(end => start + end))
+}
+
 fn UnitTable.add_spellings(edit self, name: Str, spellings: [Text], quantity: Quantity) {
-  for spelling in spellings {
+  claim keeps(@words, old @words)
+  claim every spelling in spellings { has_unit(@words, spelling, quantity) }
+
+  for at, spelling in spellings {
+    invariant keeps(@words, old @words)
+    invariant every done in spellings[..at] { has_unit(@words, done, quantity) }
+
     dimensions = copy quantity.dimensions
     @words.add(spelling, :unit(NamedUnit { name, spelling, size: copy quantity.size, dimensions }))
   }
@@ -134,14 +190,35 @@ fn UnitTable.add_dimension(edit self, dimension: Str, spelling: Str) -> Quantity
   Quantity { size: Fraction.whole(1), dimensions }
 }
 
-fn read_definition(definition: Str, words: Vocabulary) -> Quantity {
+pub fn read_definition(definition: Str, words: Vocabulary) -> Quantity {
+  claim if succeeds {
+    (written, after) = read_exact(unicode.trim(definition))
+    if after.is_empty() {
+      result.size == written and result.dimensions.is_empty()
+    } else {
+      result.is_amount_of(written, parse_unit(after, words))
+    }
+  }
+
   (amount, rest) = read_exact(unicode.trim(definition))
   var dimensions = Map<Text, Exponent>()
   if rest.is_empty() { return Quantity { size: amount, dimensions } }
 
   unit = parse_unit(rest, words)
   measure = unit.measure()
-  for axis in measure.axes() {
+  axes = measure.axes()
+  for at, axis in axes {
+    invariant every done in axes[..at] { done is :dimension(_) }
+    invariant every name: Text {
+      exponent = dimensions.get(name) else Exponent { power: 0 }
+      if axes[..at].has(:dimension(name)) {
+        exponent.power == measure.power(:dimension(name))
+          and exponent.share == measure.canceled(:dimension(name))
+      } else {
+        not dimensions.has(name)
+      }
+    }
+
     :dimension(dimension) =
       axis else fail problem(:bad_table, "a definition can't name a substance")
 
@@ -158,6 +235,8 @@ fn read_definition(definition: Str, words: Vocabulary) -> Quantity {
 }
 
 fn checked_spellings(name: Str, spellings: [Text]) -> List<Text> {
+  claim if succeeds { are_normalized(result, spellings) }
+
   if name.is_blank() { fail problem(:bad_table, "it needs a name") }
   if spellings.is_empty() { fail problem(:bad_table, "it needs a spelling") }
 
