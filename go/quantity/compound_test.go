@@ -1,0 +1,235 @@
+package quantity
+
+// These tests make up compound units and factors, and compare the library with the plain model.
+
+import (
+	"fmt"
+	"math/big"
+	"math/rand/v2"
+	"slices"
+	"testing"
+)
+
+var (
+	mass, energy, length = dimensions{"mass": {power: 1}}, dimensions{"energy": {power: 1}}, dimensions{"length": {power: 1}}
+	duration, volume     = dimensions{"time": {power: 1}}, dimensions{"length": {power: 3}}
+	energyRate           = dimensions{"energy": {power: 1}, "time": {power: -1}}
+)
+
+// The words of compoundRows, worked out by hand. Those in a line measure the same thing.
+var compoundWords = [][]word{
+	{{"g", rat("1"), mass}, {"kg", rat("1000"), mass}, {"t", rat("1e6"), mass}, {"short ton", rat("907184.74"), mass}},
+	{{"J", rat("1"), energy}, {"kWh", rat("3.6e6"), energy}},
+	{{"m", rat("1"), length}, {"km", rat("1000"), length}},
+	{{"L", rat("0.001"), volume}},
+	{{"s", rat("1"), duration}, {"h", rat("3600"), duration}},
+	{{"W", rat("1"), energyRate}, {"kW", rat("1000"), energyRate}},
+	{{"%", rat("0.01"), nil}, {"per cent", rat("0.01"), nil}, {"million", rat("1e6"), nil}},
+	{{"ppmw", rat("1e-6"), dimensions{"mass": {share: 1}}}},
+	{{"ppmv", rat("1e-6"), dimensions{"length": {share: 3}}}},
+}
+
+var compoundRows = Rows{
+	Prefixes: []Prefix{{"kilo", []string{"k"}, "1000"}},
+	Units: []Unit{
+		{Name: "gram", Spellings: []string{"g"}, Dimension: "mass", Prefixes: []string{"kilo"}},
+		{Name: "joule", Spellings: []string{"J"}, Dimension: "energy"},
+		{Name: "metre", Spellings: []string{"m"}, Dimension: "length", Prefixes: []string{"kilo"}},
+		{Name: "second", Spellings: []string{"s"}, Dimension: "time"},
+		{Name: "tonne", Spellings: []string{"t", "ton"}, Definition: "1000 kg"},
+		{Name: "short ton", Spellings: []string{"short ton", "ton"}, Definition: "907.18474 kg"},
+		{Name: "litre", Spellings: []string{"L"}, Definition: "1/1000 m3"},
+		{Name: "hour", Spellings: []string{"h"}, Definition: "3600 s"},
+		{Name: "watt", Spellings: []string{"W"}, Definition: "1 J/s", Prefixes: []string{"kilo"}},
+		{Name: "watt-hour", Spellings: []string{"Wh"}, Definition: "1 W h", Prefixes: []string{"kilo"}},
+		{Name: "percent", Spellings: []string{"%", "per cent"}, Definition: "0.01"},
+		{Name: "million", Spellings: []string{"million"}, Definition: "1e6"},
+		{Name: "ppm by mass", Spellings: []string{"ppmw", "ppm"}, Definition: "1 g/t"},
+		{Name: "ppm by volume", Spellings: []string{"ppmv", "ppm"}, Definition: "0.001 L/m3"},
+	},
+	Substances: []Substance{{"CO2e", []string{"CO2e", "CO2-eq"}}, {"CH4", []string{"CH4"}}, {"diesel", []string{"diesel"}}},
+}
+
+func compoundTable(t *testing.T) *Table {
+	t.Helper()
+	table, err := NewTable(compoundRows)
+	if err != nil {
+		t.Fatal(err)
+	}
+	return table
+}
+
+func randomGroup(r *rand.Rand, below bool) group {
+	g := group{below: below, substance: pick(r, "", "", "CO2e", "CO2e", "CH4", "diesel")}
+	for range pick(r, 1, 1, 1, 2) {
+		alike := pick(r, compoundWords[0], pick(r, compoundWords...))
+		g.terms = append(g.terms, term{pick(r, alike...), pick(r, 1, 1, 1, 1, 2, 3)})
+	}
+	return g
+}
+
+func randomUnit(r *rand.Rand) (u unit) {
+	for _, below := range pick(r, []bool{false}, []bool{true}, []bool{false, true}, []bool{false, true},
+		[]bool{false, true, true}, []bool{false, false, true}) {
+		u = append(u, randomGroup(r, below))
+	}
+	return u
+}
+
+// reworded returns a unit with the same measure, in other words and with other counts.
+func (u unit) reworded(r *rand.Rand) unit {
+	other := slices.Clone(u)
+	for i, g := range other {
+		other[i].terms, other[i].count = slices.Clone(g.terms), nil
+		for j, t := range g.terms {
+			for _, alike := range compoundWords {
+				if slices.ContainsFunc(alike, func(w word) bool { return w.spelling == t.spelling }) {
+					other[i].terms[j].word = pick(r, alike...)
+				}
+			}
+		}
+		if g.below && r.IntN(4) == 0 {
+			other[i].count = rat(pick(r, "100", "2.5", "1000"))
+		}
+	}
+	return other
+}
+
+func (u unit) inverse() unit {
+	other := slices.Clone(u)
+	for i := range other {
+		other[i].below, other[i].count = !other[i].below, nil
+	}
+	return other
+}
+
+// spell writes the unit in some notation. It also returns the groups as they were written, since
+// those with no label above the line have to come last, where they run together.
+func (u unit) spell(r *rand.Rand) (string, unit) {
+	var above, below unit
+	var bare group
+	for _, g := range u {
+		switch {
+		case g.below:
+			below = append(below, g)
+		case g.substance != "":
+			above = append(above, g)
+		default:
+			bare.terms = append(bare.terms, g.terms...)
+		}
+	}
+	if bare.terms != nil {
+		above = append(above, bare)
+	}
+
+	text := ""
+	for i, g := range above {
+		if i > 0 {
+			text += pick(r, " ", "·")
+		}
+		text += g.spell(r, false)
+	}
+	for i, g := range below {
+		switch {
+		case g.count != nil:
+			text += pick(r, " per ", "/") + "(" + g.count.FloatString(1) + " " + g.spell(r, false) + ")"
+		case len(below) == 1 && r.IntN(3) == 0:
+			text += " " + g.spell(r, true)
+		case i > 0 && below[i-1].substance != "" && r.IntN(2) == 0:
+			text += " " + g.spell(r, false)
+		default:
+			text += pick(r, " per ", "/", " / ", " PER ") + g.spell(r, false)
+		}
+	}
+	return text, append(above, below...)
+}
+
+func (g group) spell(r *rand.Rand, isNegative bool) (text string) {
+	raised := []string{"", "¹", "²", "³"}
+	for i, t := range g.terms {
+		if i > 0 {
+			text += pick(r, " ", "·", "*", ".", "-")
+		}
+		text += t.spelling
+		if isNegative {
+			text += pick(r, fmt.Sprint(-t.power), fmt.Sprint("^", -t.power), "⁻"+raised[t.power])
+		} else if t.power > 1 {
+			text += pick(r, fmt.Sprint(t.power), fmt.Sprint("^", t.power), raised[t.power])
+		}
+	}
+	if g.substance != "" {
+		text += fmt.Sprintf(pick(r, " %s", " of %s", " (%s)", "-%s"), g.substance)
+	}
+	return text
+}
+
+// A question is the units and factors of one call, as text and as the model has them.
+type question struct {
+	fromText, toText string
+	from, to         unit
+	factorTexts      []string
+	factors          []factor
+}
+
+// randomQuestion makes two units that differ in at most one group, and factors that may link them.
+func randomQuestion(r *rand.Rand) (q question) {
+	from := randomUnit(r)
+	to, at := slices.Clone(from), r.IntN(len(from))
+	link := randomUnit(r)
+	switch r.IntN(5) {
+	case 0:
+		to[at].substance = pick(r, "CO2e", "CH4", "")
+		link = append(unit{to[at]}, from[at:at+1].inverse()...)
+	case 1:
+		to[at] = randomGroup(r, to[at].below)
+		link = append(unit{to[at]}, from[at:at+1].inverse()...)
+	case 2:
+		to = append(to, link...)
+	}
+	if r.IntN(3) == 0 {
+		from[r.IntN(len(from))].substance = ""
+	}
+	if r.IntN(8) == 0 {
+		share := randomGroup(r, false)
+		link = slices.Concat(link, unit{share}, unit{share}.inverse())
+	}
+
+	q.fromText, q.from = from.reworded(r).spell(r)
+	q.toText, q.to = to.reworded(r).spell(r)
+	for range pick(r, 0, 1, 1, 1, 2) {
+		u := pick(r, link, link.inverse(), link, randomUnit(r), append(q.from.inverse(), to...))
+		text, written := u.reworded(r).spell(r)
+		amount := pick(r, "28", "2.68", "1/3")
+		q.factorTexts = append(q.factorTexts, amount+" "+text)
+		q.factors = append(q.factors, factor{rat(amount), written})
+	}
+	return q
+}
+
+func TestCompoundUnitsMatchThePlainModel(t *testing.T) {
+	table, r, seen := compoundTable(t), rand.New(rand.NewPCG(5, 6)), tally{}
+	for range 20000 {
+		q := randomQuestion(r)
+		value := big.NewRat(r.Int64N(20000)-1000, 100)
+		entry := value.FloatString(2) + " " + q.fromText
+
+		want := plainRead(q.from, q.to, q.factors)
+		seen[want.String()]++
+		reading, err := table.Read(entry, q.toText, q.factorTexts...)
+		if err := want.differsFromReading(value, rat("0.01"), reading, err); err != nil {
+			t.Fatalf("reading %q as %q with %q: %v", entry, q.toText, q.factorTexts, err)
+		}
+		if err == nil {
+			checkReading(t, table, reading, q.toText, q.factorTexts)
+		}
+
+		conversion, err := table.Convert(value, q.fromText, q.toText, q.factorTexts...)
+		if err := plainConvert(q.from, q.to, q.factors).differsFrom(value, conversion, err); err != nil {
+			t.Fatalf("converting %q to %q with %q: %v", q.fromText, q.toText, q.factorTexts, err)
+		}
+	}
+	seen.require(t, 50,
+		"[to base units from base units]", "[to base units apply factor from base units]",
+		"[assume substance to base units from base units]", "[assume substance to base units apply factor from base units]",
+		string(DifferentDimension), string(DifferentSubstance), string(UnclearSubstance), string(SeveralFactors))
+}

@@ -1,0 +1,232 @@
+package quantity
+
+// A plain model of the rules in NOTES.md on labels, shares and factors. It shares nothing with the
+// library.
+
+import (
+	"errors"
+	"fmt"
+	"maps"
+	"math/big"
+	"slices"
+	"testing"
+)
+
+type exponent struct{ power, share int }
+
+type dimensions map[string]exponent
+
+type word struct {
+	spelling string
+	size     *big.Rat
+	dims     dimensions
+}
+
+type term struct {
+	word
+	power int
+}
+
+// A group is some words on one side of the line that share a label.
+type group struct {
+	below     bool
+	count     *big.Rat // nil if there's none
+	terms     []term
+	substance string
+}
+
+type unit []group
+
+// An axis with no dimension is the substance itself.
+type axis struct{ dimension, substance string }
+
+type measure map[axis]exponent
+
+func (u unit) size() *big.Rat {
+	size := rat("1")
+	for _, g := range u {
+		apply := size.Mul
+		if g.below {
+			apply = size.Quo
+		}
+		if g.count != nil {
+			apply(size, g.count)
+		}
+		for _, t := range g.terms {
+			for range t.power {
+				apply(size, t.size)
+			}
+		}
+	}
+	return size
+}
+
+func (u unit) measure() measure {
+	sides := map[bool]map[axis]int{false: {}, true: {}}
+	for _, g := range u {
+		if g.substance != "" {
+			sides[g.below][axis{"", g.substance}]++
+		}
+		for _, t := range g.terms {
+			for dimension, e := range t.dims {
+				sides[g.below][axis{dimension, g.substance}] += t.power * (e.power + e.share)
+				sides[!g.below][axis{dimension, g.substance}] += t.power * e.share
+			}
+		}
+	}
+	m := measure{}
+	for _, side := range sides {
+		for a := range side {
+			if above, below := sides[false][a], sides[true][a]; above != below {
+				m[a] = exponent{power: above - below}
+			} else if above > 0 {
+				m[a] = exponent{share: above}
+			}
+		}
+	}
+	return m
+}
+
+func (u unit) unlabelled() unit {
+	bare := slices.Clone(u)
+	for i := range bare {
+		bare[i].substance = ""
+	}
+	return bare
+}
+
+func (u unit) isSameAs(other unit) bool { return maps.Equal(u.measure(), other.measure()) }
+
+// withLabelsOf gives each bare group the label of the one group like it in the expected unit.
+func (u unit) withLabelsOf(expected unit) (labelled unit, isChanged bool) {
+	labelled = slices.Clone(u)
+	for i, g := range u {
+		alike := slices.DeleteFunc(slices.Clone(expected), func(other group) bool {
+			return other.below != g.below || !(unit{g}).isSameAs(unit{other}.unlabelled())
+		})
+		if g.substance == "" && len(alike) == 1 && alike[0].substance != "" {
+			labelled[i].substance, isChanged = alike[0].substance, true
+		}
+	}
+	return labelled, isChanged
+}
+
+type factor struct {
+	amount *big.Rat
+	unit   unit
+}
+
+// turns says whether multiplying by the factor makes one measure into the other.
+func (f factor) turns(from, to measure) bool {
+	by := f.unit.measure()
+	for _, m := range []measure{from, by, to} {
+		for a := range m {
+			switch {
+			case from[a].power+by[a].power != to[a].power,
+				by[a].power == 0 && from[a] != to[a],
+				by[a].share > 0 && from[a] == exponent{}:
+				return false
+			}
+		}
+	}
+	return true
+}
+
+// An answer is either a reason for refusing, or what a value is multiplied by and in which steps.
+type answer struct {
+	reason Reason
+	scale  *big.Rat
+	steps  []StepKind
+}
+
+func plainConvert(from, to unit, factors []factor) answer {
+	scale := new(big.Rat).Quo(from.size(), to.size())
+	if from.isSameAs(to) {
+		return answer{scale: scale, steps: []StepKind{ToBaseUnits, FromBaseUnits}}
+	}
+
+	var fitting []*big.Rat
+	for _, f := range factors {
+		size := times(f.amount, f.unit.size())
+		if f.turns(from.measure(), to.measure()) {
+			fitting = append(fitting, size)
+		} else if f.turns(to.measure(), from.measure()) {
+			fitting = append(fitting, size.Inv(size))
+		}
+	}
+	switch {
+	case len(fitting) == 1:
+		return answer{scale: times(scale, fitting[0]), steps: []StepKind{ToBaseUnits, ApplyFactor, FromBaseUnits}}
+	case len(fitting) > 1:
+		return answer{reason: SeveralFactors}
+	case from.unlabelled().isSameAs(to.unlabelled()):
+		return answer{reason: DifferentSubstance}
+	}
+	return answer{reason: DifferentDimension}
+}
+
+func (a answer) isReached() bool { return a.reason == "" || a.reason == SeveralFactors }
+
+func plainRead(written, expected unit, factors []factor) answer {
+	asWritten := plainConvert(written, expected, factors)
+	labelled, isChanged := written.withLabelsOf(expected)
+	asLabelled := plainConvert(labelled, expected, factors)
+	switch {
+	case written.isSameAs(expected) || !isChanged || !asLabelled.isReached():
+		return asWritten
+	case asWritten.isReached():
+		return answer{reason: UnclearSubstance}
+	case asLabelled.reason == "":
+		asLabelled.steps = append([]StepKind{AssumeSubstance}, asLabelled.steps...)
+	}
+	return asLabelled
+}
+
+// differsFrom says how a call's result isn't this answer for the value, or returns nil.
+func (a answer) differsFrom(value *big.Rat, got *Conversion, err error) error {
+	if refusal := new(*Refusal); a.reason != "" && errors.As(err, refusal) && (*refusal).Reason == a.reason {
+		return nil
+	}
+	if a.reason != "" || err != nil {
+		return fmt.Errorf("got %+v and the error %v, want the reason %q", got, err, a.reason)
+	}
+	kinds := mapped(got.Steps, func(step *Step) StepKind { return step.Kind })
+	if want := times(value, a.scale); got.Value.Cmp(want) != 0 || !slices.Equal(kinds, a.steps) {
+		return fmt.Errorf("got %v by %q, want %v by %q", got.Value, kinds, want, a.steps)
+	}
+	return nil
+}
+
+// differsFromReading does the same for an entry, and checks its text too.
+func (a answer) differsFromReading(value, lastDigit *big.Rat, got *Reading, err error) error {
+	if err != nil {
+		return a.differsFrom(value, nil, err)
+	}
+	if err := a.differsFrom(value, &got.Conversion, nil); err != nil {
+		return err
+	}
+	if want := modelNumber(got.Value, times(lastDigit, a.scale)); got.Number != want || got.Original.Cmp(value) != 0 {
+		return fmt.Errorf("got %s from %v, want %s from %v", got.Number, got.Original, want, value)
+	}
+	return nil
+}
+
+func (a answer) String() string {
+	if a.reason != "" {
+		return string(a.reason)
+	}
+	return fmt.Sprint(a.steps)
+}
+
+// A tally counts the kinds of case that a test met, so that it can't pass by missing one.
+type tally map[string]int
+
+func (seen tally) require(t *testing.T, least int, kinds ...string) {
+	t.Helper()
+	t.Log(seen)
+	for _, kind := range kinds {
+		if seen[kind] < least {
+			t.Errorf("only %d cases of %s, so this checks little", seen[kind], kind)
+		}
+	}
+}
