@@ -1,0 +1,99 @@
+package quantity
+
+import (
+	"errors"
+	"fmt"
+	"math/rand/v2"
+	"slices"
+	"strings"
+	"testing"
+)
+
+// compoundVocabulary is every word of compoundRows, worked out by hand.
+func compoundVocabulary() vocabulary {
+	v := vocabulary{
+		"Wh":     {{word: word{"Wh", rat("3600"), energy}}},
+		"ton":    {{name: "tonne", word: compoundWords[0][2]}, {name: "short ton", word: compoundWords[0][3]}},
+		"ppm":    {{name: "ppm by mass", word: compoundWords[7][0]}, {name: "ppm by volume", word: compoundWords[8][0]}},
+		"CO2-eq": {{name: "CO2e", substance: "CO2e"}},
+	}
+	for _, w := range slices.Concat(compoundWords...) {
+		v[w.spelling] = []meaning{{word: w}}
+	}
+	for _, name := range []string{"CO2e", "CH4", "diesel"} {
+		v[name] = []meaning{{name: name, substance: name}}
+	}
+	return v
+}
+
+// differsFromRefusal says how an error isn't the plain reader's refusal of an entry, or returns nil.
+func differsFromRefusal(want *Refusal, err error) error {
+	var got *Refusal
+	if errors.As(err, &got) && got.Input == InEntry {
+		if want == unreadable && slices.Contains([]Reason{BadEncoding, BadNumber, BadUnit, UnknownWord}, got.Reason) ||
+			got.Reason == want.Reason && got.Word == want.Word && slices.Equal(got.Meanings, want.Meanings) {
+			return nil
+		}
+	}
+	return fmt.Errorf("got the error %v, want %#v", err, want)
+}
+
+var damage = strings.Split("| |  |\u00a0|\t|/|per |of |(|)|()|^|-|−|+|·|*|.|,|0|1|2|-1|,000| 000|e9|E-2|e1000|100 |/100 |"+
+	"²|⁻|₂|é|\xff|<|~|±|;| to | approx|t|k|on|ton|ppm| km| h-1| %| million|CH4| CO2e| CO2-eq|CO2", "|")
+
+// An entry is read as just what the plain reader says, or refused if that can't read it. So a part
+// that's dropped shows up, in the value or as an entry that should have been refused.
+func TestDamagedEntriesMatchThePlainReader(t *testing.T) {
+	table, words, r, seen := compoundTable(t), compoundVocabulary(), rand.New(rand.NewPCG(7, 8)), tally{}
+	for range 40000 {
+		q := randomQuestion(r)
+		entry := pick(r, "1,234.5 ", "-0.50", "12 000 ", "7e-2 ", ".5 ", "340") + q.fromText
+		for range r.IntN(3) {
+			at := pick(r, r.IntN(len(entry)+1), r.IntN(len(entry)+1), len(entry))
+			entry = entry[:at] + pick(r, damage...) + entry[min(at+pick(r, 0, 0, 1, 2), len(entry)):]
+		}
+
+		value, lastDigit, written, refusal := words.entry(entry)
+		if refusal != nil {
+			seen[string(refusal.Reason)]++
+			_, err := table.Read(entry, q.toText, q.factorTexts...)
+			if err := differsFromRefusal(refusal, err); err != nil {
+				t.Fatalf("%q: %v", entry, err)
+			}
+			continue
+		}
+
+		// Damage usually changes what an entry measures, so it's also read in a unit that fits it.
+		fittingText, fitting := written.reworded(r).spellPlainly()
+		for _, to := range []question{q, {toText: fittingText, to: fitting}} {
+			want := plainRead(written, to.to, to.factors)
+			if want.reason == "" {
+				seen["accepted"]++
+			}
+			reading, err := table.Read(entry, to.toText, to.factorTexts...)
+			if err := want.differsFromReading(value, lastDigit, reading, err); err != nil {
+				t.Fatalf("%q as %q with %q: %v", entry, to.toText, to.factorTexts, err)
+			}
+		}
+	}
+	seen.require(t, 100, "accepted", string(unreadable.Reason), string(Ambiguous))
+}
+
+// spellPlainly writes a unit in the plainest way, without its counts.
+func (u unit) spellPlainly() (string, unit) {
+	var labelled, bare, below string
+	u = slices.Clone(u)
+	for i, g := range u {
+		u[i].count = nil
+		text := strings.Join(mapped(g.terms, func(t *term) string { return fmt.Sprint(t.spelling, "^", t.power) }), "*")
+		switch {
+		case g.below:
+			below += "/" + text + " " + g.substance
+		case g.substance != "":
+			labelled += text + " " + g.substance + " "
+		default:
+			bare += text + " "
+		}
+	}
+	return labelled + bare + below, u
+}
