@@ -34,10 +34,11 @@
 **Notation**
 - Everything after the first 'per' or '/' is below the line. Brackets can't hold one, and a negative
   power can't follow one.
-- A label covers the units since the last label or 'per'. So 'g/kWh CO2e' labels the kWh, and is
-  refused where 'g CO2e/kWh' is expected.
+- A label covers the units on its side of the line, back to the last label there or 'per'. So
+  'g/kWh CO2e' and 'g kWh-1 CO2e' label the kWh, and are refused where 'g CO2e/kWh' is expected.
 - A power has one digit, and a number's exponent has at most three. In a table's definition, each
   dimension's power is from -9 to 9.
+- A word that's just a number, such as 'million' or '%', takes no power.
 - Ranges, bounds such as '<5', sums, fractions such as '1/2' and bare numbers are refused as entries.
 - Units only scale. There are no offsets, such as the one between °C and °F.
 

@@ -95,6 +95,13 @@ test "an entry that's more or less than one quantity is refused" {
   expect reason("5 t CH4", "t CO2e") == :different_substance
 }
 
+test "a range or a footnote isn't read as a power of a number" {
+  expect reason(each("2 million-3 million t", "2 million–3 million t", "2 million² t"), "t")
+    == :bad_unit
+  expect reason(each("5 %-6 %", "12 %²"), "%") == :bad_unit
+  expect rewritten("2 t per million", "g") == "2 g"
+}
+
 test "an entry with no label is taken to answer the question, and a step says so" {
   reading = sample().read_entry("340 g per kWh", "t CO2e/MWh", [warming])
   expect reading.text == "0.340 t CO2e/MWh" and reading.original_unit == "g CO2e/kWh"

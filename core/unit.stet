@@ -131,6 +131,11 @@ fn group_terms(section: [Token], is_below: Bool) -> List<Group> {
           fail problem(:bad_unit, "a negative power can't follow 'per'")
         }
 
+        // "2 million-3 million t" is a range, and no check of dimensions would catch it as a power.
+        if power != 1 and unit.dimensions.is_empty() {
+          fail problem(:bad_unit, "'{unit.spelling}' is just a number, so it can't have a power")
+        }
+
         edit group = if is_negative { negative } else { positive }
         group.terms.push(Term { unit, power: power.abs() })
       }

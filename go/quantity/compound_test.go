@@ -63,7 +63,11 @@ func randomGroup(r *rand.Rand, below bool) group {
 	g := group{below: below, substance: pick(r, "", "", "CO2e", "CO2e", "CH4", "diesel")}
 	for range pick(r, 1, 1, 1, 2) {
 		alike := pick(r, compoundWords[0], pick(r, compoundWords...))
-		g.terms = append(g.terms, term{pick(r, alike...), pick(r, 1, 1, 1, 1, 2, 3)})
+		t := term{pick(r, alike...), pick(r, 1, 1, 1, 1, 2, 3)}
+		if t.isNumber() {
+			t.power = 1
+		}
+		g.terms = append(g.terms, t)
 	}
 	return g
 }
@@ -133,7 +137,7 @@ func (u unit) spell(r *rand.Rand) (string, unit) {
 		switch {
 		case g.count != nil:
 			text += pick(r, " per ", "/") + "(" + g.count.FloatString(1) + " " + g.spell(r, false) + ")"
-		case len(below) == 1 && r.IntN(3) == 0:
+		case len(below) == 1 && !slices.ContainsFunc(g.terms, term.isNumber) && r.IntN(3) == 0:
 			text += " " + g.spell(r, true)
 		case i > 0 && below[i-1].substance != "" && r.IntN(2) == 0:
 			text += " " + g.spell(r, false)

@@ -97,3 +97,17 @@ func (u unit) spellPlainly() (string, unit) {
 	}
 	return labelled + bare + below, u
 }
+
+// This one is from the supplier's side, and doesn't ask the plain reader, which could share a mistake.
+func TestNoRangeIsReadAsOneQuantity(t *testing.T) {
+	table, r := compoundTable(t), rand.New(rand.NewPCG(9, 10))
+	for range 5000 {
+		text, _ := randomUnit(r).spell(r)
+		scale := pick(r, "", "million ", "% ")
+		low := pick(r, "", scale, scale+text)
+		entry := fmt.Sprintf("2 %s%s%d %s%s", strings.TrimSpace(low), pick(r, "-", "–", " - ", " to "), 3+r.IntN(9), scale, text)
+		if reading, err := table.Read(entry, text); err == nil {
+			t.Fatalf("%q was read as %s", entry, reading.Text)
+		}
+	}
+}

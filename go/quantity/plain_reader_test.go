@@ -176,7 +176,7 @@ func (v vocabulary) unit(text string) (u unit, _ *Refusal) {
 		case 'n':
 			count = t.count
 		case 'u':
-			if isAfterPer && t.term.power < 0 {
+			if isAfterPer && t.term.power < 0 || t.term.isNumber() && t.term.power != 1 {
 				return nil, unreadable
 			}
 			below := isAfterPer || t.term.power < 0

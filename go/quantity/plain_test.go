@@ -27,6 +27,9 @@ type term struct {
 	power int
 }
 
+// A word that's just a number takes no power.
+func (t term) isNumber() bool { return len(t.dims) == 0 }
+
 // A group is some words on one side of the line that share a label.
 type group struct {
 	below     bool
