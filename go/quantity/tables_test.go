@@ -1,0 +1,232 @@
+package quantity
+
+// This test makes up whole tables from a few spellings, so that their words often collide, and
+// compares each with what the plain reader makes of its rows.
+
+import (
+	"errors"
+	"fmt"
+	"maps"
+	"math/big"
+	"math/rand/v2"
+	"slices"
+	"strings"
+	"testing"
+)
+
+func (w word) isSameAs(other word) bool {
+	return w.size != nil && other.size != nil && w.size.Cmp(other.size) == 0 && maps.Equal(w.dims, other.dims)
+}
+
+func (v vocabulary) add(spelling string, m meaning) {
+	m.spelling = spelling
+	if !slices.ContainsFunc(v[spelling], func(earlier meaning) bool {
+		return earlier.isSameAs(m.word) || m.substance != "" && earlier.substance == m.substance
+	}) {
+		v[spelling] = append(v[spelling], m)
+	}
+}
+
+// define works out a definition whose number is followed by a space, or by nothing.
+func (v vocabulary) define(definition string) (w word, ok bool) {
+	amount, text, _ := strings.Cut(definition, " ")
+	w = word{size: rat(amount), dims: dimensions{}}
+	if text == "" {
+		return w, true
+	}
+	u, refusal := v.unit(text)
+	for a, e := range u.measure() {
+		if a.substance != "" || max(e.power, -e.power, e.share) > 9 {
+			return w, false
+		}
+		w.dims[a.dimension] = e
+	}
+	w.size.Mul(w.size, u.size())
+	return w, refusal == nil && !slices.ContainsFunc(u, func(g group) bool { return g.substance != "" })
+}
+
+// plainTable returns the table's words, or else why it has to be refused.
+func plainTable(rows Rows) (v vocabulary, fault string) {
+	v = vocabulary{}
+	for _, row := range rows.Substances {
+		for _, spelling := range row.Spellings {
+			v.add(spelling, meaning{name: row.Name, substance: row.Name})
+		}
+	}
+
+	var defined []word
+	for _, row := range rows.Units {
+		w, ok := word{size: rat("1"), dims: dimensions{row.Dimension: {power: 1}}}, true
+		if row.Definition != "" {
+			if w, ok = v.define(row.Definition); !ok {
+				return nil, "a bad definition"
+			}
+		}
+		defined = append(defined, w)
+		for _, spelling := range row.Spellings {
+			v.add(spelling, meaning{name: row.Name, word: w})
+		}
+		for _, name := range row.Prefixes {
+			prefix := rows.Prefixes[slices.IndexFunc(rows.Prefixes, func(p Prefix) bool { return p.Name == name })]
+			larger := word{size: times(rat(prefix.Size), w.size), dims: w.dims}
+			for _, start := range prefix.Spellings {
+				for _, end := range row.Spellings {
+					v.add(start+end, meaning{name: row.Name + " with the prefix " + name, word: larger})
+				}
+			}
+		}
+	}
+
+	for i, row := range rows.Units {
+		if row.Definition == "" {
+			continue
+		}
+		if w, ok := v.define(row.Definition); !ok {
+			return nil, "a definition that became unreadable"
+		} else if !w.isSameAs(defined[i]) {
+			return nil, "a definition that changed"
+		}
+	}
+	return v, ""
+}
+
+var (
+	unitSpellings  = strings.Split("a|b|c|d|f|g|h|i|j|ka|kb|Ma|a b|c d|a2|aX|b-c|x.y|ä", "|")
+	labelSpellings = []string{"X", "Y", "X2", "b", "a X"}
+)
+
+// randomText is a product or a ratio of a few of the spellings, which may not be a unit.
+func randomText(r *rand.Rand, spellings []string) string {
+	text := pick(r, spellings...)
+	for range pick(r, 0, 0, 1, 1, 2) {
+		text += pick(r, " ", " ", "-", "/", "/", "2 ", "2/", "-1 ", "/10 ") + pick(r, spellings...)
+	}
+	return text
+}
+
+func randomRows(r *rand.Rand) Rows {
+	rows := Rows{
+		Prefixes: []Prefix{{"kilo", []string{"k"}, "1000"}, {"other", []string{"M", pick(r, "k", "m")}, pick(r, "1000", "1/8")}},
+		Units: []Unit{
+			{Name: "base a", Spellings: []string{"a"}, Dimension: "mass", Prefixes: pick(r, nil, []string{"kilo"})},
+			{Name: "base", Spellings: []string{pick(r, "b", "c")}, Dimension: "time"},
+		},
+	}
+	for range 1 + r.IntN(3) {
+		rows.Substances = append(rows.Substances, Substance{pick(r, "gas", "oil"), []string{pick(r, "X", pick(r, labelSpellings...))}})
+	}
+
+	known := []string{"a", rows.Units[1].Spellings[0]}
+	for i := range 1 + r.IntN(6) {
+		row := Unit{
+			Name:       fmt.Sprint("row ", i),
+			Spellings:  []string{pick(r, unitSpellings[3:]...), pick(r, "z", "z", pick(r, unitSpellings...))}[:1+r.IntN(2)],
+			Definition: pick(r, "1", "1", "1", "1000", "1/8", "0.125") + pick(r, "", " "+randomText(r, known), " "+randomText(r, known), " a/a"),
+			Prefixes:   pick(r, nil, nil, []string{"kilo"}, []string{"other", "kilo"}),
+		}
+		rows.Units, known = append(rows.Units, row), append(known, row.Spellings[0])
+	}
+	return rows
+}
+
+func TestMadeUpTablesMatchThePlainModel(t *testing.T) {
+	r, seen := rand.New(rand.NewPCG(11, 12)), tally{}
+	for range 2000 {
+		rows := randomRows(r)
+		words, fault := plainTable(rows)
+		table, err := NewTable(rows)
+		if fault != "" {
+			seen[fault]++
+			if got := refusalOf(t, err); got.Input != InTable || got.Reason != BadTable {
+				t.Fatalf("%+v has %s, but got %#v", rows, fault, got)
+			}
+			continue
+		}
+		if err != nil {
+			t.Fatalf("%+v: %v", rows, err)
+		}
+		if err := errors.Join(checkDefinitions(table, rows, seen), checkWords(r, table, words, seen)); err != nil {
+			t.Fatalf("%+v: %v", rows, err)
+		}
+	}
+	seen.require(t, 10, "a bad definition", "a definition that became unreadable", "a definition that changed",
+		"a unit that is its definition", "a share", "an ambiguous word", "an ambiguous joined word", "an unreadable entry",
+		"[to base units from base units]", string(DifferentDimension), string(DifferentSubstance))
+}
+
+// checkDefinitions needs no model. One of a defined unit is what its row says, unless it's ambiguous.
+func checkDefinitions(table *Table, rows Rows, seen tally) error {
+	for _, row := range rows.Units {
+		amount, text, _ := strings.Cut(row.Definition, " ")
+		if text == "" {
+			continue
+		}
+		for _, spelling := range row.Spellings {
+			got, err := table.Convert(big.NewRat(1, 1), spelling, text)
+			if refusal := new(*Refusal); errors.As(err, refusal) && (*refusal).Reason == Ambiguous && (*refusal).Word == spelling {
+				continue
+			}
+			if err != nil || got.Value.Cmp(rat(amount)) != 0 {
+				return fmt.Errorf("1 %s is %+v, %v, and not %s", spelling, got, err, row.Definition)
+			}
+			seen["a unit that is its definition"]++
+		}
+	}
+	return nil
+}
+
+// checkWords reads each word, alone and in made-up units, in a unit that's likely to fit.
+func checkWords(r *rand.Rand, table *Table, words vocabulary, seen tally) error {
+	listed := slices.Sorted(maps.Keys(words))
+	texts := slices.Clone(listed)
+	for range 8 {
+		texts = append(texts, pick(r, unitSpellings...), pick(r, "k", "M", "m")+pick(r, listed...),
+			pick(r, listed...)+pick(r, labelSpellings...), randomText(r, listed))
+	}
+
+	var readable []string
+	units := map[string]unit{}
+	for _, text := range texts {
+		if u, refusal := words.unit(text); refusal == nil {
+			readable, units[text] = append(readable, text), u
+		}
+	}
+	if readable == nil {
+		return nil
+	}
+
+	for _, text := range texts {
+		from, refusal := words.unit(text)
+		toText := pick(r, readable...)
+		for _, other := range readable {
+			if refusal == nil && other != text && r.IntN(2) == 0 && units[other].isSameAs(from) {
+				toText = other
+				break
+			}
+		}
+
+		reading, err := table.Read("2.5 "+text, toText)
+		if refusal == nil {
+			want := plainRead(from, units[toText], nil)
+			seen[want.String()]++
+			if slices.ContainsFunc(slices.Collect(maps.Values(from.measure())), func(e exponent) bool { return e.share > 0 }) {
+				seen["a share"]++
+			}
+			err = want.differsFromReading(rat("2.5"), rat("0.1"), reading, err)
+		} else {
+			switch {
+			case refusal == unreadable:
+				seen["an unreadable entry"]++
+			case words[refusal.Word] == nil:
+				seen["an ambiguous joined word"]++
+			default:
+				seen["an ambiguous word"]++
+			}
+			err = differsFromRefusal(refusal, err)
+		}
+		if err != nil {
+			return fmt.Errorf("%q as %q: %w", text, toText, err)
+		}
+	}
+	return nil
+}
