@@ -57,3 +57,6 @@
 **Text**
 - A half is rounded away from zero. The text has no exponent or separators, and ends with the
   expected unit as the office wrote it.
+- A reading's original unit is written so that it reads back: 't·coal' if the table has 't coal' as a
+  word of its own, and 'tC' if 'C' alone is ambiguous. If 'C' was filled in and 'tC' is ambiguous
+  too, the entry is still read, but converting back to that text is refused.

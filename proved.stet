@@ -113,7 +113,7 @@ pub proof fn a_label_is_owned_up_to(units: Table, text: Str, expected: Str, fact
     target = units.unit(expected, :expected_unit)
     source = fill_labels(written, target, units.factors(factors))
     (identical(source, written) or takes_labels_from(target, written, source))
-      and reading.owns_up_to(written, source)
+      and reading.owns_up_to(written, source, units.units)
   }
 }
 

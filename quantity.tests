@@ -1,7 +1,8 @@
 import big { Integer, Nat }
 
 import ./core/problem { Reason }
-import ./core/sample { sample_rows }
+import ./core/sample { base, defined, sample_rows }
+import ./core/unit_table { SubstanceRow }
 
 const warming = "28 kg CO2e per kg CH4"
 
@@ -138,4 +139,41 @@ test "a label isn't taken from a factor" {
 
 test "an entry that could be the answer, or what a factor is for, is refused" {
   expect reason("5 t", "t CO2e", ["0.5 t CO2e per t"]) == :unclear_substance
+}
+
+test "the original unit reads back, even where its usual text would mean something else" {
+  var rows = sample_rows()
+  rows.units.extend([
+    defined("tonne of diesel equivalent", ["t diesel"], "42.6 GJ"),
+    defined("floor area", ["mi²"], "2 m2"),
+    defined("trip", ["100 km"], "3 h"),
+    base("coulomb", "C", "charge"),
+  ])
+  rows.substances.push(SubstanceRow { name: "carbon", spellings: ["C"] })
+  units = Table(rows)
+  (entry, expected, original_unit) = each(
+    ("5 t-diesel", "kg diesel", "t·diesel"),
+    ("5 t", "kg diesel", "t·diesel"),
+    ("5 tC/h", "kgC/h", "tC/h"),
+    ("5 t", "kgC", "tC"),
+    ("5 t mi-2", "kg/m2", "t/mi·mi"),
+    ("5 L/100km", "L/m", "L/(100) km"),
+    ("5 kt diesel/10 km2", "kg diesel/m2", "kt diesel/10 km^2"),
+  )
+  reading = units.read_entry(entry, expected, [])
+  expect reading.original_unit == original_unit
+  expect units.convert(reading.value, expected, original_unit, []).value == Fraction.whole(5)
+}
+
+test "an original unit that the table can't spell is ambiguous, and isn't misread" {
+  var rows = sample_rows()
+  rows.units.extend([base("coulomb", "C", "charge"), defined("other", ["tC"], "2 h")])
+  rows.substances.push(SubstanceRow { name: "carbon", spellings: ["C"] })
+  units = Table(rows)
+  reading = units.read_entry("5 t", "kgC", [])
+  expect reading.text == "5000 kgC"
+  expect units.convert(reading.value, "kgC", reading.original_unit, []) fails Refusal {
+    problem: Problem { reason: :ambiguous, word: "tC", .. },
+    ..,
+  }
 }

@@ -31,8 +31,8 @@ pub data Reading {
 
 // Whether the reading shows the unit that it took the entry to have, and has a step that says so
 // just when that isn't what was written.
-pub spec fn Reading.owns_up_to(self, written: Unit, source: Unit) -> Bool {
-  @original_unit == "{source}" and @steps.size > 0 and every at, step in @steps {
+pub spec fn Reading.owns_up_to(self, written: Unit, source: Unit, units: UnitTable) -> Bool {
+  @original_unit == source.text_for(units.words) and @steps.size > 0 and every at, step in @steps {
     is_assumption = at == 0 and source != written
     (step.kind is :assume_substance) == is_assumption
       and (not is_assumption or step.unit == @original_unit)
@@ -60,28 +60,29 @@ pub fn rewrite(
   conversion = convert(entry.number.value, unit, expected, factors, units)
   multipliers = conversion.steps.map(step => step.multiplier)
   printed = print_value(conversion.value, entry.number.last_place, multipliers)
+  original_unit = unit.text_for(units.words)
   Reading {
     value: conversion.value,
     number: printed.number,
     text: "{printed.number} {unicode.trim(unit_text)}",
     is_rounded: printed.is_rounded,
     original: entry.number.value,
-    original_unit: "{unit}",
-    steps: assumption(entry, unit) + conversion.steps,
+    original_unit,
+    steps: assumption(entry, unit, original_unit) + conversion.steps,
   }
 }
 
 // The step that owns up to a label that the supplier didn't write, if `unit` has one.
-fn assumption(entry: Entry, unit: Unit) -> List<Step> {
+fn assumption(entry: Entry, unit: Unit, unit_text: Str) -> List<Step> {
   if unit == entry.unit { return [] }
 
   [
     Step {
       kind: :assume_substance,
-      explanation: "'{entry.unit}' is taken as '{unit}', since that's what was asked for",
+      explanation: "'{entry.unit}' is taken as '{unit_text}', since that's what was asked for",
       multiplier: Fraction.whole(1),
       value: entry.number.value,
-      unit: "{unit}",
+      unit: unit_text,
     },
   ]
 }

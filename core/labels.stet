@@ -108,6 +108,8 @@ fn is_alike(group: Group, other: Group) -> Bool {
 fn unlabelled(group: Group) -> Unit { Unit { groups: [Group { ..group, label: none }] } }
 
 fn can_reach(from: Unit, to: Unit, factors: [Factor]) -> Bool {
+  claim result == (ways(from, to, factors) > 0)
+
   source = from.measure()
   target = to.measure()
   source.is_same_as(target) or factors.any(factor => factor.connects(source, target))

@@ -264,21 +264,67 @@ fn Group.sizes(self) -> List<Fraction> {
   sizes
 }
 
-// The text reads back as the same unit.
+// Returns text that reads back as this unit. The usual text may not. The table could list "t coal"
+// as a word of its own, and the "C" of "tC" could be a coulomb once it stands alone.
+pub fn Unit.text_for(self, words: Vocabulary) -> Text {
+  @join_groups(group => {
+    if group.needs_joined_label(words) {
+      group_text_apart(group, before_label: "")
+    } else if group.runs_together(words) {
+      group_text_apart(group, before_label: "·")
+    } else {
+      group_text(group)
+    }
+  })
+}
+
 pub Unit is Shown {
-  fn text(self) -> Text {
-    above = @groups.filter(group => not group.is_below).map(group_text)
-    below = @groups.filter(group => group.is_below).map(group_text)
-    ([above.join("·")] + below).join("/")
-  }
+  fn text(self) -> Text { @join_groups(group_text) }
+}
+
+fn Unit.join_groups(self, text_of: fn(Group) -> Text) -> Text {
+  above = @groups.filter(group => not group.is_below).map(group => text_of(group))
+  below = @groups.filter(group => group.is_below).map(group => text_of(group))
+  ([above.join("·")] + below).join("/")
 }
 
 fn group_text(group: Group) -> Text {
-  terms = group.terms.map(term => {
+  count = if group.count is some(each) { "{each.spelling} " } else { "" }
+  count + group_pieces(group).join("·")
+}
+
+// Each word with its power, and the last with the label too.
+fn group_pieces(group: Group) -> List<Text> {
+  var pieces = group.terms.map(term => {
     if term.power == 1 { term.unit.spelling } else { "{term.unit.spelling}^{term.power}" }
   })
 
-  count = if group.count is some(each) { "{each.spelling} " } else { "" }
-  label = if group.label is some(each) { " {each.spelling}" } else { "" }
-  count + terms.join("·") + label
+  if group.label is some(label) and edit pieces.last() is some(last) {
+    last.add(" {label.spelling}")
+  }
+
+  pieces
+}
+
+// Whether a word of the table would swallow the count, a power or the label in the usual text.
+fn Group.runs_together(self, words: Vocabulary) -> Bool {
+  for at, piece in group_pieces(self) {
+    if words.starts_with_longer_word(piece, @terms[at].unit.spelling.size) { return true }
+  }
+
+  @count is not none and words.starts_with_longer_word(group_text(self), 0)
+}
+
+fn Group.needs_joined_label(self, words: Vocabulary) -> Bool {
+  label = @label else return false
+  words.is_ambiguous(label.spelling)
+    or (@terms.last() is some(term) and words.is_ambiguous(term.unit.spelling))
+}
+
+// Puts a "·" between all of the words, since no spelling can have one.
+fn group_text_apart(group: Group, before_label: Str) -> Text {
+  spellings = group.terms.flat_map(term => List.filled(term.power, term.unit.spelling))
+  count = if group.count is some(each) { "({each.spelling}) " } else { "" }
+  label = if group.label is some(each) { "{before_label}{each.spelling}" } else { "" }
+  count + spellings.join("·") + label
 }

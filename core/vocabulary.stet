@@ -187,6 +187,22 @@ pub fn Vocabulary.first_word(self, text: Str) -> Word? fails Problem {
   none
 }
 
+// Whether `text` starts with a known word of more than `size` bytes, even an ambiguous one.
+pub fn Vocabulary.starts_with_longer_word(self, text: Str, size: Size) -> Bool {
+  for end in size + 1..=min(text.size, 2 * @longest_spelling) {
+    if not text.is_boundary(end) or not is_word_end(text[end..]) { continue }
+    if @count_meanings(text[..end]) > 0 { return true }
+  }
+
+  false
+}
+
+pub fn Vocabulary.is_ambiguous(self, spelling: Str) -> Bool { @count_meanings(spelling) > 1 }
+
+fn Vocabulary.count_meanings(self, spelling: Str) -> Int {
+  @listed(spelling).size + @labelled_units(spelling).size
+}
+
 pub const delimiters = ascii_set(" /*.()^-")
 const decimal_digits = ascii_set("0123456789")
 

@@ -74,6 +74,9 @@ func TestDamagedEntriesMatchThePlainReader(t *testing.T) {
 			if err := want.differsFromReading(value, lastDigit, reading, err); err != nil {
 				t.Fatalf("%q as %q with %q: %v", entry, to.toText, to.factorTexts, err)
 			}
+			if err == nil {
+				checkReading(t, table, reading, to.toText, to.factorTexts)
+			}
 		}
 	}
 	seen.require(t, 100, "accepted", string(unreadable.Reason), string(Ambiguous))

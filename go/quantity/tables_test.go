@@ -91,7 +91,7 @@ func plainTable(rows Rows) (v vocabulary, fault string) {
 }
 
 var (
-	unitSpellings  = strings.Split("a|b|c|d|f|g|h|i|j|ka|kb|Ma|a b|c d|a2|aX|b-c|x.y|ä", "|")
+	unitSpellings  = strings.Split("a|b|c|d|f|g|h|i|j|ka|kb|Ma|a b|c d|a2|aX|b-c|x.y|ä|a^2|10 a", "|")
 	labelSpellings = []string{"X", "Y", "X2", "b", "a X"}
 )
 
@@ -145,7 +145,7 @@ func TestMadeUpTablesMatchThePlainModel(t *testing.T) {
 		if err != nil {
 			t.Fatalf("%+v: %v", rows, err)
 		}
-		if err := errors.Join(checkDefinitions(table, rows, seen), checkWords(r, table, words, seen)); err != nil {
+		if err := errors.Join(checkDefinitions(table, rows, seen), checkWords(t, r, table, words, seen)); err != nil {
 			t.Fatalf("%+v: %v", rows, err)
 		}
 	}
@@ -176,7 +176,7 @@ func checkDefinitions(table *Table, rows Rows, seen tally) error {
 }
 
 // checkWords reads each word, alone and in made-up units, in a unit that's likely to fit.
-func checkWords(r *rand.Rand, table *Table, words vocabulary, seen tally) error {
+func checkWords(t *testing.T, r *rand.Rand, table *Table, words vocabulary, seen tally) error {
 	listed := slices.Sorted(maps.Keys(words))
 	texts := slices.Clone(listed)
 	for range 8 {
@@ -211,6 +211,9 @@ func checkWords(r *rand.Rand, table *Table, words vocabulary, seen tally) error 
 			seen[want.String()]++
 			if slices.ContainsFunc(slices.Collect(maps.Values(from.measure())), func(e exponent) bool { return e.share > 0 }) {
 				seen["a share"]++
+			}
+			if err == nil {
+				checkReading(t, table, reading, toText, nil)
 			}
 			err = want.differsFromReading(rat("2.5"), rat("0.1"), reading, err)
 		} else {
