@@ -9,6 +9,8 @@
 - **What is a matching precision?** The entry's last digit is converted too, and the text stops at the
   largest power of ten that's no larger than that. Every written digit counts, even the 0 of '340'.
 - **May a factor be zero,** as for renewable electricity? It's refused, since there'd be no way back.
+- **Should 'ppm' convert to '%'?** Only if the table defines it as the bare number '1e-6'. Defined as
+  '1 mg/kg', it's a share of mass, and converts to 'g/t' but not to '%' or to ppm by volume.
 
 ## Rules that must always hold
 1. A quantity never becomes one of another dimension or substance, unless I supplied a factor for that.
@@ -23,7 +25,7 @@
 - Case matters, except in 'per' and 'of'. Plurals and other spellings have to be listed.
 - The longest listed spelling wins, so 'short ton' isn't ambiguous.
 - A word is ambiguous even if only one of its meanings would fit the expected unit. Units of the same
-  size and dimensions count as one meaning.
+  size, dimensions and shares count as one meaning, and so do substances with the same name.
 - A prefixed word has a meaning for each row that takes that prefix, so 'kton' is only ambiguous if
   more than one ton takes kilo.
 - A spelling can't be 'per' or 'of', start with a sign, or contain '/', '*' or an inner 'per'. That
@@ -49,6 +51,8 @@
 - An unlabelled entry that could be the expected substance, and also fits a factor as written, is refused.
 - A share keeps what it's a share of, so 'g/kg', 'mL/L' and '%' are never converted into each other.
   Nor are 'kWh/kW' and 'h'. A unit that's defined as '1 mg/kg' is a share of mass too.
+- A dimension only makes a share if it cancels completely, and was positive. So 'L/km' converts to
+  'm2', and if the watt is '1 J/s', 'kW/kW' converts to 'kWh/kWh'.
 - A factor that holds a share, such as '3 g CH4/t CH4 per yr', only fits a quantity that has some of
   what it's a share of. It turns 't CH4 yr' into 't CH4', and not 't CO2 yr' into 't CO2'.
 - A factor works in either direction, and is only used if it's needed. Factors aren't chained, and if

@@ -80,20 +80,70 @@ An ordinary entry takes about 50 µs. Length isn't limited, and the time can gro
 of units chosen to be slow took 2 s, and 32 KB took 30 s. So limit the size of a public form's fields.
 
 ## What's proved
-These hold for every call that returns.
-- A value is only converted if the two units measure the same dimensions and substances, or differ by
-  exactly one of the supplied factors. A label that the supplier wrote is never replaced. Working out
-  what a unit's text measures is only tested.
+These hold for every table, and every call that returns. The numbers are those of the rules in
+NOTES.md. The claims about whole calls are in [proved.stet](proved.stet), and the terms that they use
+are in the files `core/*_meaning.stet`.
+
+**The table**
+- Each spelling of a row has that row's meaning, even if other rows give it more. A defined unit has
+  its definition's size, dimensions and shares, and a prefix multiplies the size. That no later row
+  changes what a definition says is checked each time that a table is built.
+- Two meanings only count as one if they're the same substance, or have the same size, dimensions and
+  shares.
+- That a word has no meanings besides its rows', and which tables are refused, are only tested.
+
+**Dimensions and substances (1)**
+- A value is only converted if the two units have the same power and share of every dimension and
+  substance, or differ by exactly one of the supplied factors. A factor leaves alone any share that it
+  has no power of, and a share in the factor is only applied to what it's a share of.
+- What a unit measures is the sum of what its words and labels do. Which words a label covers is only
+  tested.
+- A label that the supplier wrote is never replaced. One that's filled in is the expected unit's, from
+  the one part of it with the same dimensions on the same side of the line. The first step says so
+  just when one was filled in. That step's wording is only tested.
+- Once its texts have been parsed, a call is accepted exactly when the units match, or there's just one
+  way from one to the other, by a factor, by filling in labels or by both. That well-formed text does
+  parse is only tested.
+
+**Ambiguity (2)**
+- Each word of a unit that's accepted is the longest that the table knows at that point, and has just
+  one meaning, counting joined words such as `tonCO2e`.
+- If reading any argument comes to a word with several meanings, the whole call is refused as
+  ambiguous, with that word and every meaning. Their order, and which argument is blamed, are only
+  tested.
+
+**There and back (3)**
 - If `Convert` takes a value one way, it also takes the answer back, to exactly the original fraction.
+  That a reading converts back to its `OriginalUnit` is only tested, and NOTES.md has one exception.
+
+**The value (4)**
 - The value is the entry's number times its unit's size and any factor, divided by the expected unit's
-  size, and the steps multiply out to it. Reading the numbers and finding those sizes is only tested.
-- Adding a meaning to a word never replaces another, and looking up a word that has several always
-  fails as ambiguous. That the parser passes this on, with every meaning, is only tested.
-- Rounding moves a value by at most half of the resolution that it's given. Working that out from the
-  entry's last digit, and printing the digits, are only tested.
+  size, and the steps multiply out to it. A number is what its digits say, and a unit's size is the
+  product of its counts and of its words' sizes to their powers. That a count such as the 100 of
+  `L/100 km` goes below the line is only tested.
+
+**The text (5)**
+- The text is a decimal number and then the expected unit. Its digits are off by at most half of what
+  the entry's last digit is worth in that unit, and `IsRounded` says whether they're off at all. That
+  it has no more digits than it needs, and which way a half goes, are only tested.
+
+**Nothing is ignored (6)**
+- An entry that's accepted is a number and then words, powers, counts, signs and spaces, with nothing
+  left over. Its unit has each of those words, labels and counts just as often as they were written, and
+  each unit word keeps its power and its side of the line.
+- That proof starts once typography such as `₂`, `³` and `·` has been made plain. That rewriting, where
+  a word may end, where signs and brackets may stand, that ranges are refused, and the reason that's
+  given for a refusal, are only tested.
 
 ## What's only tested
-The parser, the table's checks, which missing label is filled in, the messages and all of the Go code.
-The Go tests compare 20,000 made-up entries with a plain model, and check that 50,000 damaged ones are
-each refused or convert back. That nothing panics is only tested too. A panic would end just that call,
-with an error.
+Besides what's named above, the messages, the steps' explanations and all of the Go code. That nothing
+panics is only tested too. A panic would end just that call, with an error.
+
+The Go tests in go/quantity compare the library with plain models that share no code with it.
+
+| Test | What it makes up |
+|-|-|
+| model_test.go | 20,000 entries of a labelled mass, and 50,000 damaged ones that have to be refused or convert back |
+| compound_test.go | 20,000 calls with missing labels, labels on either side, counts, shares and factors of any kind |
+| damaged_test.go | 40,000 entries, most of them damaged, that a second reader judges, and 5,000 ranges |
+| tables_test.go | 2,000 tables whose words collide, with each word and definition read back |
