@@ -98,7 +98,6 @@ proof fn Number.parts_are_written(self, text: [u8], a: [u8], b: [u8], c: [u8], r
   spec k = text.size - c.size
   prove numeral[..i] == taken(text, a) and numeral[i..j] == taken(a, b)
   prove numeral[j..k] == taken(b, c) and numeral[k..] == taken(c, rest)
-  prove @has_parts(numeral[..i], numeral[i..j], numeral[j..k], numeral[k..])
 }
 
 proof fn one_more_group(done: [u8], separator: [u8], group: [u8]) {
@@ -106,8 +105,5 @@ proof fn one_more_group(done: [u8], separator: [u8], group: [u8]) {
   claim is_in_threes(done + separator + group)
   claim digits_in(done + separator + group) == digits_in(done) + group
 
-  spec all = done + separator + group
-  prove all[..done.size] == done and all[done.size..all.size - 3] == separator
-  prove all[all.size - 3..] == group
   prove digits_in(separator).size == 0 and digits_in(group) == group
 }

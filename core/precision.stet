@@ -102,7 +102,6 @@ pub Rounded is Shown {
 
     sign = if @digits.negative { "-" } else { "" }
     digits = @digits.magnitude.decimal()
-    proof decimal_back(@digits.magnitude.value())
     if @place >= 0 {
       if @digits.is_zero() { return "0" }
       zeros = "0".repeat(@place)

@@ -63,8 +63,6 @@ proof fn whole_number_prints(sign: [u8], digits: [u8]) {
   spec text = sign + digits
   claim is_decimal(text) and printed_bottom(text) == 1
   claim printed_top(text) == signed(sign, value_of_digits(digits, 10))
-
-  prove digits_in(text) == digits
 }
 
 proof fn decimals_print(sign: [u8], digits: [u8], point: Int) {
@@ -74,9 +72,6 @@ proof fn decimals_print(sign: [u8], digits: [u8], point: Int) {
   claim is_decimal(text) and printed_bottom(text) == big.power(10, digits.size - point)
   claim printed_top(text) == signed(sign, value_of_digits(digits, 10))
 
-  prove text.find('.') == sign.size + point
-  prove digits_in(digits[..point]) == digits[..point]
-    and digits_in(digits[point..]) == digits[point..]
   prove digits_in(text) == digits
 }
 

@@ -74,9 +74,6 @@ fn check_order(section: [Token], is_below: Bool) {
   for at, token in section {
     invariant previous is not :per or are_brackets(section[..at])
     invariant previous is not :unit(_, _) | :label(_) or has_word(section)
-    invariant every before in 0..at {
-      section[before] is not :count(_) or (is_below and are_brackets(section[..before]))
-    }
 
     is_after_word = previous is :unit(_, _) | :label(_)
     is_in_place = match token {

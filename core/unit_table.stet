@@ -129,11 +129,8 @@ fn UnitTable.add_unit(edit self, row: UnitRow, prefixes: Map<Text, Prefix>) -> Q
   }
 
   @add_spellings(row.name, spellings, quantity)
-  for at, prefix_name in row.prefixes {
+  for prefix_name in row.prefixes {
     invariant keeps(@words, old @words) and lists_row(@words, row, quantity)
-    invariant every done in row.prefixes[..at] {
-      prefixes.get(done) is some(each) and lists_prefixed(@words, each, row, quantity)
-    }
 
     prefix = prefixes.get(prefix_name)
       else fail problem(:bad_table, "there's no prefix named '{prefix_name}'")
@@ -170,7 +167,6 @@ fn UnitTable.add_spellings(edit self, name: Str, spellings: [Text], quantity: Qu
   claim every spelling in spellings { has_unit(@words, spelling, quantity) }
 
   for at, spelling in spellings {
-    invariant keeps(@words, old @words)
     invariant every done in spellings[..at] { has_unit(@words, done, quantity) }
 
     dimensions = copy quantity.dimensions

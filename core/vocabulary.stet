@@ -108,13 +108,6 @@ fn Vocabulary.labelled_units(self, spelling: Str) -> List<Meaning> {
   var found = List<Meaning>()
   for split in 1..spelling.size {
     invariant found.size == range_list(1, split).sum(each => @join_count(spelling, each))
-    invariant every meaning in found {
-      any each in 1..split { @joins(spelling, each, meaning) }
-    }
-
-    invariant every each in 1..split {
-      every meaning: Meaning { not @joins(spelling, each, meaning) or holds(found, meaning) }
-    }
 
     if not spelling.is_boundary(split) { continue }
     firsts = @listed(spelling[..split])
@@ -173,6 +166,7 @@ pub fn Vocabulary.first_word(self, text: Str) -> Word? fails Problem {
       and @reports(problem.word, problem)
   }
 
+  // A joined word is two spellings, so no word is more than twice as long as the longest.
   prove every end in 2 * @longest_spelling + 1..=text.size { not @has_word_at(text, end) } by {
     if text.is_boundary(end) { @long_words_are_unknown(text[..end]) }
   }
