@@ -118,9 +118,9 @@ are in the files `core/*_meaning.stet`.
 
 **The value (4)**
 - The value is the entry's number times its unit's size and any factor, divided by the expected unit's
-  size, and the steps multiply out to it. A number is what its digits say, and a unit's size is the
-  product of its counts and of its words' sizes to their powers. That a count such as the 100 of
-  `L/100 km` goes below the line is only tested.
+  size, and the steps multiply out to it. A factor is turned over just when it leads the other way.
+- A number is what its digits say, and a unit's size is the product of its counts and of its words'
+  sizes to their powers. That a count such as the 100 of `L/100 km` goes below the line is only tested.
 
 **The text (5)**
 - The text is a decimal number and then the expected unit. Its digits are off by at most half of what

@@ -76,6 +76,23 @@ proof fn a_route_is_justified(from: Measure, to: Measure, factors: [Factor]) {
   }
 }
 
+// The claims on values say `multiplier`, as the code does. A value is multiplied by a factor that
+// leads to the expected unit, divided by one that leads from it, and left alone if none is needed.
+pub proof fn a_factor_is_the_right_way_up(from: Measure, to: Measure, factors: [Factor]) {
+  claim if find_route(from, to, factors) returns route {
+    used = route.multiplier(factors)
+    if from.is_same_as(to) {
+      used.equals(1, 1)
+    } else {
+      any factor in factors {
+        (is_difference(from, factor.measure, to) and used == factor.size)
+          or (is_difference(to, factor.measure, from)
+            and used.equals(factor.size.bottom(), factor.size.top()))
+      }
+    }
+  }
+}
+
 pub proof fn no_conversion_without_a_factor(
   units: Table,
   value: Fraction,
