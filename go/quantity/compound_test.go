@@ -211,6 +211,7 @@ func randomQuestion(r *rand.Rand) (q question) {
 }
 
 func TestCompoundUnitsMatchThePlainModel(t *testing.T) {
+	t.Parallel()
 	table, r, seen := compoundTable(t), rand.New(rand.NewPCG(5, 6)), tally{}
 	for range 20000 {
 		q := randomQuestion(r)

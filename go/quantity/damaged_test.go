@@ -44,6 +44,7 @@ var damage = strings.Split("| |  |\u00a0|\t|/|per |of |(|)|()|^|-|−|+|·|*|.|,
 // An entry is read as just what the plain reader says, or refused if that can't read it. So a part
 // that's dropped shows up, in the value or as an entry that should have been refused.
 func TestDamagedEntriesMatchThePlainReader(t *testing.T) {
+	t.Parallel()
 	table, words, r, seen := compoundTable(t), compoundVocabulary(), rand.New(rand.NewPCG(7, 8)), tally{}
 	for range 40000 {
 		q := randomQuestion(r)
@@ -103,6 +104,7 @@ func (u unit) spellPlainly() (string, unit) {
 
 // This one is from the supplier's side, and doesn't ask the plain reader, which could share a mistake.
 func TestNoRangeIsReadAsOneQuantity(t *testing.T) {
+	t.Parallel()
 	table, r := compoundTable(t), rand.New(rand.NewPCG(9, 10))
 	for range 5000 {
 		text, _ := randomUnit(r).spell(r)

@@ -130,6 +130,7 @@ func randomRows(r *rand.Rand) Rows {
 }
 
 func TestMadeUpTablesMatchThePlainModel(t *testing.T) {
+	t.Parallel()
 	r, seen := rand.New(rand.NewPCG(11, 12)), tally{}
 	for range 2000 {
 		rows := randomRows(r)
