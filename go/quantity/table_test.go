@@ -9,6 +9,7 @@ import (
 	"strings"
 	"sync"
 	"testing"
+	"time"
 )
 
 const warming = "28 kg CO2e per kg CH4"
@@ -161,4 +162,20 @@ func TestGoroutinesShareATableWhileOthersAreCollected(t *testing.T) {
 		}()
 	}
 	group.Wait()
+}
+
+// collect frees every table that's no longer held. Cleanups run in the background, so it waits too.
+func collect() {
+	for range 3 {
+		runtime.GC()
+		time.Sleep(10 * time.Millisecond)
+	}
+}
+
+func TestACopyOfATableOutlivesTheOriginal(t *testing.T) {
+	table := *sampleTable(t)
+	collect()
+	if reading, err := table.Read("5 t", "kg"); err != nil || reading.Text != "5000 kg" {
+		t.Errorf("got %+v, %v", reading, err)
+	}
 }
