@@ -4,6 +4,7 @@ import (
 	"errors"
 	"fmt"
 	"math/big"
+	"reflect"
 	"runtime"
 	"slices"
 	"strings"
@@ -177,5 +178,37 @@ func TestACopyOfATableOutlivesTheOriginal(t *testing.T) {
 	collect()
 	if reading, err := table.Read("5 t", "kg"); err != nil || reading.Text != "5000 kg" {
 		t.Errorf("got %+v, %v", reading, err)
+	}
+}
+
+// Each method gets the arguments that it needs here, so one that's added later has to be listed.
+var sampleCalls = map[string][]any{
+	"Read":    {"5 t", "kg"},
+	"Convert": {big.NewRat(5, 1), "t", "kg"},
+}
+
+// However Go code comes to hold a Table, a call on it gives the right answer or an error.
+func TestEveryMethodIsSafeOnAnyTable(t *testing.T) {
+	original := sampleTable(t)
+	made := []*Table{
+		sampleTable(t),
+		&[]Table{*sampleTable(t)}[0],
+		&(&struct{ Table }{*sampleTable(t)}).Table,
+		&[]Table{*original}[0],
+	}
+	*original = Table{}
+	collect()
+
+	for i, table := range append(made, &Table{}, nil) {
+		for m := range reflect.TypeOf(table).NumMethod() {
+			name := reflect.TypeOf(table).Method(m).Name
+			args := mapped(sampleCalls[name], func(arg *any) reflect.Value { return reflect.ValueOf(*arg) })
+			results := reflect.ValueOf(table).Method(m).Call(args)
+			if failed := !results[1].IsNil(); failed != (i >= len(made)) {
+				t.Errorf("%s on table %d: got the error %v", name, i, results[1])
+			} else if !failed && fmt.Sprint(results[0].Elem().FieldByName("Value")) != "5000/1" {
+				t.Errorf("%s on table %d: got %v", name, i, results[0])
+			}
+		}
 	}
 }
