@@ -9,6 +9,7 @@ import "C"
 
 import (
 	_ "embed"
+	"errors"
 	"fmt"
 	"math/big"
 	"runtime"
@@ -21,10 +22,24 @@ import (
 //go:embed lib/libquantity.a
 var _ string
 
-// Table is a unit table that has been checked. Any number of goroutines may use one at once, and
-// its memory is freed when it's collected.
+// Table is a unit table that NewTable has checked. Any number of goroutines may use one at once,
+// and its memory is freed once it and every copy of it have been collected.
 type Table struct {
+	owner *owner
+}
+
+// An owner keeps a table's memory alive. Callers can't copy one, as they can a Table.
+type owner struct {
 	handle *C.quantity_Table
+}
+
+// use is run, for a call that reads the table.
+func use[T any](t *Table, call func(*C.quantity_Heap, *C.quantity_Table, *T) C.quantity_TryStatus) (outcome[T], error) {
+	if t == nil || t.owner == nil {
+		return outcome[T]{}, errors.New("quantity: a Table has to come from NewTable")
+	}
+	defer runtime.KeepAlive(t.owner)
+	return run(func(heap *C.quantity_Heap, result *T) C.quantity_TryStatus { return call(heap, t.owner.handle, result) })
 }
 
 // NewTable checks the rows, and keeps its own copy of them.
@@ -48,15 +63,14 @@ func NewTable(rows Rows) (*Table, error) {
 		return nil, goProblem(InTable, (*C.quantity_Problem)(payload))
 	}
 
-	table := &Table{handle: (*C.quantity_Table)(payload)}
-	runtime.AddCleanup(table, outcome[C.quantity_TableOrProblem].free, call)
+	table := &Table{&owner{handle: (*C.quantity_Table)(payload)}}
+	runtime.AddCleanup(table.owner, outcome[C.quantity_TableOrProblem].free, call)
 	return table, nil
 }
 
 // Read reads an entry such as "1.2 kt CO2e", and rewrites it in the expected unit. A factor, such
 // as "28 kg CO2e per kg CH4", is used if the two measure different things and it alone connects them.
 func (t *Table) Read(entry, expected string, factors ...string) (*Reading, error) {
-	defer runtime.KeepAlive(t)
 	var args arguments
 	defer args.release()
 	cExpected := args.str(InExpectedUnit, expected)
@@ -66,8 +80,8 @@ func (t *Table) Read(entry, expected string, factors ...string) (*Reading, error
 		return nil, args.refusal
 	}
 
-	call, err := run(func(heap *C.quantity_Heap, result *C.quantity_ReadingOrRefusal) C.quantity_TryStatus {
-		return C.quantity_try_Table_read_entry(heap, t.handle, cEntry, cExpected, cFactors, result)
+	call, err := use(t, func(heap *C.quantity_Heap, table *C.quantity_Table, result *C.quantity_ReadingOrRefusal) C.quantity_TryStatus {
+		return C.quantity_try_Table_read_entry(heap, table, cEntry, cExpected, cFactors, result)
 	})
 	if err != nil {
 		return nil, err
@@ -83,7 +97,6 @@ func (t *Table) Read(entry, expected string, factors ...string) (*Reading, error
 // Convert converts an exact value, using factors as Read does. It never fills in a label, and a
 // Refusal counts from as the entry.
 func (t *Table) Convert(value *big.Rat, from, to string, factors ...string) (*Conversion, error) {
-	defer runtime.KeepAlive(t)
 	var args arguments
 	defer args.release()
 	cTo := args.str(InExpectedUnit, to)
@@ -94,8 +107,8 @@ func (t *Table) Convert(value *big.Rat, from, to string, factors ...string) (*Co
 		return nil, args.refusal
 	}
 
-	call, err := run(func(heap *C.quantity_Heap, result *C.quantity_ConversionOrRefusal) C.quantity_TryStatus {
-		return C.quantity_try_Table_convert(heap, t.handle, &cValue, cFrom, cTo, cFactors, result)
+	call, err := use(t, func(heap *C.quantity_Heap, table *C.quantity_Table, result *C.quantity_ConversionOrRefusal) C.quantity_TryStatus {
+		return C.quantity_try_Table_convert(heap, table, &cValue, cFrom, cTo, cFactors, result)
 	})
 	if err != nil {
 		return nil, err

@@ -73,7 +73,7 @@ const (
 )
 
 // Refusal is the error for an argument that can't be read or converted. Any other error from this
-// package means that the library ran out of memory, or has a bug.
+// package means that a Table didn't come from NewTable, or the library ran out of memory or has a bug.
 type Refusal struct {
 	Input    Input
 	Reason   Reason
