@@ -103,6 +103,13 @@ test "a range or a footnote isn't read as a power of a number" {
   expect rewritten("2 t per million", "g") == "2 g"
 }
 
+test "a range isn't read as a power of its first unit" {
+  expect reason(each("500 g-1 kg CO2e", "500 g–1 kg"), "kg CO2e/kg steel") == :bad_unit
+  expect reason("5 ppmv-6 ppmv m", "ppmv m") == :bad_unit
+  expect rewritten("500 g CO2e kg-1", "kg CO2e/kg steel") == "0.500 kg CO2e/kg steel"
+  expect rewritten("5 W m-2 ppmv-1", "W/m2/ppmv") == "5 W/m2/ppmv"
+}
+
 test "an entry with no label is taken to answer the question, and a step says so" {
   reading = sample().read_entry("340 g per kWh", "t CO2e/MWh", [warming])
   expect reading.text == "0.340 t CO2e/MWh" and reading.original_unit == "g CO2e/kWh"
