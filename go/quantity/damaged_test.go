@@ -103,16 +103,23 @@ func (u unit) spellPlainly() (string, unit) {
 }
 
 // This one is from the supplier's side, and doesn't ask the plain reader, which could share a mistake.
+// A range has to be unreadable. If it only failed to fit, some other expected unit would accept it.
 func TestNoRangeIsReadAsOneQuantity(t *testing.T) {
 	t.Parallel()
 	table, r := compoundTable(t), rand.New(rand.NewPCG(9, 10))
 	for range 5000 {
-		text, _ := randomUnit(r).spell(r)
-		scale := pick(r, "", "million ", "% ")
-		low := pick(r, "", scale, scale+text)
-		entry := fmt.Sprintf("2 %s%s%d %s%s", strings.TrimSpace(low), pick(r, "-", "–", " - ", " to "), 3+r.IntN(9), scale, text)
-		if reading, err := table.Read(entry, text); err == nil {
-			t.Fatalf("%q was read as %s", entry, reading.Text)
+		u := randomUnit(r)
+		text, _ := u.spell(r)
+		other, lowUnit := u.reworded(r).spell(r)
+		scale, firstWord := pick(r, "", "million ", "% "), ""
+		if !lowUnit[0].below {
+			firstWord = lowUnit[0].terms[0].spelling
+		}
+		low := pick(r, "", scale, scale+text, other, firstWord)
+		entry := fmt.Sprintf("0.5 %s%s%d %s%s", strings.TrimSpace(low), pick(r, "-", "–", " - ", " to "), 1+r.IntN(11), scale, text)
+		_, err := table.Read(entry, text)
+		if err := differsFromRefusal(unreadable, err); err != nil {
+			t.Fatalf("%q: %v", entry, err)
 		}
 	}
 }
