@@ -42,6 +42,8 @@
   dimension's power is from -9 to 9.
 - A word that's just a number, such as 'million' or '%', takes no power.
 - Ranges, bounds such as '<5', sums, fractions such as '1/2' and bare numbers are refused as entries.
+- In an entry, a positive power can't come between a negative one and the first 'per' or the end.
+  It could be a range, as '500 g-1 kg' is. The office's own units may have one.
 - Units only scale. There are no offsets, such as the one between °C and °F.
 
 **Substances and factors**

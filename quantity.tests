@@ -108,6 +108,7 @@ test "a range isn't read as a power of its first unit" {
   expect reason("5 ppmv-6 ppmv m", "ppmv m") == :bad_unit
   expect rewritten("500 g CO2e kg-1", "kg CO2e/kg steel") == "0.500 kg CO2e/kg steel"
   expect rewritten("5 W m-2 ppmv-1", "W/m2/ppmv") == "5 W/m2/ppmv"
+  expect rewritten("5 g/km", "km-1 kg") == "0.005 km-1 kg"
 }
 
 test "an entry with no label is taken to answer the question, and a step says so" {

@@ -9,7 +9,8 @@ import ./number { Number, divisor_in, read_number }
 import ./precision { print_value }
 import ./problem { Problem, problem }
 import ./route { Factor }
-import ./unit { Unit, parse_unit }
+import ./tokens { Token, tokenize }
+import ./unit { Unit, unit_of }
 import ./unit_table { UnitTable }
 
 pub data Entry { number: Number, unit: Unit }
@@ -45,7 +46,20 @@ pub fn parse_entry(text: Str, units: UnitTable) -> Entry fails Problem {
   // Otherwise "1/2 %" would be read as 1 per 2 %.
   if divisor_in(rest) is not none { fail problem(:bad_number, "write a fraction as a decimal") }
 
-  Entry { number, unit: parse_unit(rest, units.words) }
+  tokens = tokenize(rest, units.words)
+  unit = unit_of(tokens)
+  check_is_no_range(tokens)
+  Entry { number, unit }
+}
+
+// The range "500 g-1 kg" would otherwise be read as kilograms per gram. The office's own units
+// aren't held to this, since nobody writes a range there.
+fn check_is_no_range(tokens: [Token]) {
+  above = tokens[..tokens.find_where(token => token is :per) else tokens.size]
+  negative = above.find_where(token => token is :unit(_, power) and power < 0) else return
+  if above[negative..].any(token => token is :unit(_, power) and power > 0) {
+    fail problem(:bad_unit, "give one number and not a range, and put any negative powers last")
+  }
 }
 
 // `unit_text` is the expected unit as the office wrote it.

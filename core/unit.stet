@@ -22,8 +22,6 @@ pub data Group {
 
 pub data Unit { groups: List<Group> }
 
-// Everything after the first "per" is below the line, so "g/t km" is per tonne-kilometre, as
-// suppliers mean it.
 pub fn parse_unit(text: Str, words: Vocabulary) -> Unit fails Problem {
   claim every Vocabulary.first_word failed ambiguity { fails failure and failure == ambiguity }
   claim if succeeds {
@@ -31,7 +29,14 @@ pub fn parse_unit(text: Str, words: Vocabulary) -> Unit fails Problem {
     covers(written, normalize(text), normalize(text).size, words) and result.is_made_of(written)
   }
 
-  tokens = tokenize(text, words)
+  unit_of(tokenize(text, words))
+}
+
+// Everything after the first "per" is below the line, so "g/t km" is per tonne-kilometre, as
+// suppliers mean it.
+pub fn unit_of(tokens: [Token]) -> Unit fails Problem {
+  claim if succeeds { result.is_made_of(tokens) }
+
   if tokens.is_empty() { fail problem(:bad_unit, "there's no unit") }
 
   var groups = List<Group>()

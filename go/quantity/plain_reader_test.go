@@ -201,5 +201,22 @@ func (v vocabulary) entry(text string) (value, lastDigit *big.Rat, u unit, refus
 		return nil, nil, nil, unreadable
 	}
 	u, refusal = v.unit(rest)
+	if refusal == nil && v.couldBeRange(rest) {
+		refusal = unreadable
+	}
 	return value, lastDigit, u, refusal
 }
+
+// couldBeRange says whether a positive power comes after a negative one, and before any "per".
+func (v vocabulary) couldBeRange(text string) bool {
+	tokens, _ := v.tokens(text)
+	signs := mapped(tokens, func(t *token) byte {
+		if t.term.power < 0 {
+			return '-'
+		}
+		return t.letter
+	})
+	return rangeShape.Match(signs)
+}
+
+var rangeShape = regexp.MustCompile(`^[^/]*-[^/]*u`)

@@ -197,7 +197,7 @@ func checkWords(t *testing.T, r *rand.Rand, table *Table, words vocabulary, seen
 	}
 
 	for _, text := range texts {
-		from, refusal := words.unit(text)
+		_, _, from, refusal := words.entry("2.5 " + text)
 		toText := pick(r, readable...)
 		for _, other := range readable {
 			if refusal == nil && other != text && r.IntN(2) == 0 && units[other].isSameAs(from) {
