@@ -111,6 +111,14 @@ test "a range isn't read as a power of its first unit" {
   expect rewritten("5 g/km", "km-1 kg") == "0.005 km-1 kg"
 }
 
+test "a number that's said twice isn't applied twice" {
+  expect reason(each("45 per cent (%)", "45% %", "5%/6%"), "%") == :bad_unit
+  expect reason("1.2 million (million) t", "t") == :bad_unit
+  expect reason(each("5 ppmv (ppmv) m", "5 ppmv² m"), "ppmv m") == :bad_unit
+  expect rewritten("2 million t per million km", "t/km") == "2 t/km"
+  expect rewritten("5 % million t", "kt") == "50 kt"
+}
+
 test "an entry with no label is taken to answer the question, and a step says so" {
   reading = sample().read_entry("340 g per kWh", "t CO2e/MWh", [warming])
   expect reading.text == "0.340 t CO2e/MWh" and reading.original_unit == "g CO2e/kWh"
