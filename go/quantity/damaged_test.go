@@ -4,6 +4,7 @@ import (
 	"errors"
 	"fmt"
 	"math/rand/v2"
+	"regexp"
 	"slices"
 	"strings"
 	"testing"
@@ -122,4 +123,28 @@ func TestNoRangeIsReadAsOneQuantity(t *testing.T) {
 			t.Fatalf("%q: %v", entry, err)
 		}
 	}
+}
+
+// This is from the supplier's side too. Saying a word again, as in "tonnes (t)", adds nothing to an
+// entry, so it's refused or has the same value.
+func TestARestatedWordNeverChangesTheValue(t *testing.T) {
+	t.Parallel()
+	table, r, seen := compoundTable(t), rand.New(rand.NewPCG(13, 14)), tally{}
+	for range 5000 {
+		u := randomUnit(r)
+		text, _ := u.spellPlainly()
+		w := pick(r, pick(r, u...).terms...).word
+		synonym := pick(r, slices.DeleteFunc(slices.Concat(compoundWords...), func(other word) bool { return !w.isSameAs(other) })...)
+		once := regexp.MustCompile(`(^|[ */])` + regexp.QuoteMeta(w.spelling) + `\^\d`).FindStringIndex(text)[1]
+		entry := "45 " + text[:once] + fmt.Sprintf(pick(r, " (%s)", " %s"), synonym.spelling) + text[once:]
+
+		if _, err := table.Read("45 "+text, text); err != nil {
+			continue
+		}
+		seen[w.spelling]++
+		if reading, err := table.Read(entry, text); err == nil && reading.Value.Cmp(rat("45")) != 0 {
+			t.Fatalf("%q was read as %s", entry, reading.Text)
+		}
+	}
+	seen.require(t, 20, "t", "kW", "%", "per cent", "million", "ppmw", "ppmv")
 }
