@@ -44,6 +44,8 @@
 - Ranges, bounds such as '<5', sums, fractions such as '1/2' and bare numbers are refused as entries.
 - In an entry, a positive power can't come between a negative one and the first 'per' or the end.
   It could be a range, as '500 g-1 kg' is. The office's own units may have one.
+- An entry can't say the same number or share twice, in any spelling, as in '45 percent (%)' or
+  '5%/6%'. One that's 1 or more may be on each side of the line, as in 'million t per million EUR'.
 - Units only scale. There are no offsets, such as the one between °C and °F.
 
 **Substances and factors**

@@ -49,6 +49,7 @@ pub fn parse_entry(text: Str, units: UnitTable) -> Entry fails Problem {
   tokens = tokenize(rest, units.words)
   unit = unit_of(tokens)
   check_is_no_range(tokens)
+  check_says_numbers_once(unit)
   Entry { number, unit }
 }
 
@@ -59,6 +60,26 @@ fn check_is_no_range(tokens: [Token]) {
   negative = above.find_where(token => token is :unit(_, power) and power < 0) else return
   if above[negative..].any(token => token is :unit(_, power) and power > 0) {
     fail problem(:bad_unit, "give one number and not a range, and put any negative powers last")
+  }
+}
+
+// "45 percent (%)" isn't 0.45 %, and "5%/6%" isn't 83 %. A word that has a dimension needs no such
+// check, since saying it again changes what's measured. A large number may be on both sides of the
+// line, as in "2 million t per million EUR".
+fn check_says_numbers_once(unit: Unit) {
+  var said = Set<(Fraction, Bool)>()
+  for group in unit.groups {
+    for term in group.terms {
+      word = term.unit
+      if word.dimensions.any((_, exponent) => exponent.power != 0) { continue }
+
+      place = (word.size, group.is_below and not word.size.is_less_than(Fraction.whole(1)))
+      if term.power > 1 or said.has(place) {
+        fail problem(:bad_unit, "'{word.spelling}' would be applied more than once")
+      }
+
+      said.add(place)
+    }
   }
 }
 

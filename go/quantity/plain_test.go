@@ -170,7 +170,23 @@ func plainConvert(from, to unit, factors []factor) answer {
 
 func (a answer) isReached() bool { return a.reason == "" || a.reason == SeveralFactors }
 
+// repeatsANumber says whether a number or a share comes twice on one side, or twice at all if it's small.
+func (u unit) repeatsANumber() bool {
+	times := map[string]int{}
+	for _, g := range u {
+		for _, t := range g.terms {
+			if !slices.ContainsFunc(slices.Collect(maps.Values(t.dims)), func(e exponent) bool { return e.power != 0 }) {
+				times[fmt.Sprint(t.size, g.below || t.size.Cmp(rat("1")) < 0)] += t.power
+			}
+		}
+	}
+	return slices.ContainsFunc(slices.Collect(maps.Values(times)), func(n int) bool { return n > 1 })
+}
+
 func plainRead(written, expected unit, factors []factor) answer {
+	if written.repeatsANumber() {
+		return answer{reason: BadUnit}
+	}
 	asWritten := plainConvert(written, expected, factors)
 	labelled, isChanged := written.withLabelsOf(expected)
 	asLabelled := plainConvert(labelled, expected, factors)
