@@ -114,6 +114,15 @@ test "neither of two factors that fit is picked" {
   }
 }
 
+test "a factor that could be a fraction or a count is refused" {
+  expect converted("100", "t CH4 yr", "t CH4", [
+    each("2/100 yr", "2/100 million/yr"),
+  ]) fails Problem { reason: :bad_number, .. }
+
+  expect value_of("100", "t CH4 yr", "t CH4", [each("2 per 100 yr", "2/100 per yr")]) == "2"
+  expect value_of("16", "t CH4", "t CO2", ["44/16 t CO2/t CH4"]) == "44"
+}
+
 test "a factor of zero is refused, since there'd be no way back" {
   expect converted("1", "kWh", "t CO2e", ["0 kg CO2e/kWh"]) fails Problem {
     reason: :bad_number,
