@@ -238,3 +238,29 @@ func TestCompoundUnitsMatchThePlainModel(t *testing.T) {
 		"[assume substance to base units from base units]", "[assume substance to base units apply factor from base units]",
 		string(DifferentDimension), string(DifferentSubstance), string(UnclearSubstance), string(SeveralFactors))
 }
+
+// The slash of "2/100 yr" may make a fraction, or mean "per". Whichever the office meant, it gets
+// that answer or a refusal. A rate leaves no doubt, so it isn't refused.
+func TestASlashInAFactorIsNeverMisread(t *testing.T) {
+	t.Parallel()
+	table, r, seen := compoundTable(t), rand.New(rand.NewPCG(15, 16)), tally{}
+	for range 3000 {
+		text, u := randomUnit(r).spell(r)
+		got, err := table.Convert(rat("1"), "%", text, "2/100 "+text)
+		if err != nil {
+			isRefused := refusalOf(t, err).Input == InFactor
+			if isRefused && u.isRate() {
+				t.Fatalf("2/100 %s: %v", text, err)
+			}
+			seen[fmt.Sprint("factor refused: ", isRefused)]++
+			continue
+		}
+		seen["accepted"]++
+		for _, meant := range []string{"0.02 " + text, "2 per 100 " + text} {
+			if want, err := table.Convert(rat("1"), "%", text, meant); err == nil && want.Value.Cmp(got.Value) != 0 {
+				t.Fatalf("2/100 %s gives %v, but %s gives %v", text, got.Value, meant, want.Value)
+			}
+		}
+	}
+	seen.require(t, 100, "accepted", "factor refused: true")
+}

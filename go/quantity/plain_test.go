@@ -114,6 +114,18 @@ func (u unit) withLabelsOf(expected unit) (labelled unit, isChanged bool) {
 	return labelled, isChanged
 }
 
+// isRate says whether something is measured below the line, and also above it if there's anything there.
+func (u unit) isRate() bool {
+	side := func(below bool) unit {
+		return slices.DeleteFunc(slices.Clone(u), func(g group) bool { return g.below != below })
+	}
+	return side(true).hasPower() && (len(side(false)) == 0 || side(false).hasPower())
+}
+
+func (u unit) hasPower() bool {
+	return slices.ContainsFunc(slices.Collect(maps.Values(u.measure())), func(e exponent) bool { return e.power != 0 })
+}
+
 type factor struct {
 	amount *big.Rat
 	unit   unit
