@@ -59,6 +59,9 @@
   'm2', and if the watt is '1 J/s', 'kW/kW' converts to 'kWh/kWh'.
 - A factor that holds a share, such as '3 g CH4/t CH4 per yr', only fits a quantity that has some of
   what it's a share of. It turns 't CH4 yr' into 't CH4', and not 't CO2 yr' into 't CO2'.
+- A factor's amount may be a fraction if its unit is a rate, as in '44/12 t CO2/t C' or '2/100 per yr'.
+  '2/100 yr' is refused, since it could be 0.02 yr or 2 per 100 yr. In a table's definition, such a
+  slash is always a fraction.
 - A factor works in either direction, and is only used if it's needed. Factors aren't chained, and if
   two fit, the call is refused.
 

@@ -3,8 +3,8 @@
 import unicode
 
 import ./fraction { Fraction, bottom_of, lowest_terms_are_unique, top_of }
-import ./number { read_exact }
-import ./problem { Problem }
+import ./number { divisor_in, read_exact, read_positive }
+import ./problem { Problem, problem }
 import ./route { Factor, Route, find_route }
 import ./unit { Group, Term, Unit, parse_unit }
 import ./unit_table { UnitTable }
@@ -58,7 +58,24 @@ pub fn parse_factor(text: Str, units: UnitTable) -> Factor fails Problem {
 
   (amount, rest) = read_exact(unicode.trim(text))
   unit = parse_unit(rest, units.words)
+  check_slash(unicode.trim(text), unit)
   Factor { text: unicode.trim(text), measure: unit.measure(), size: amount.times(unit.size()) }
+}
+
+// "2/100 yr" could be 0.02 yr, or 2 per 100 yr. A factor works in either direction, so both would
+// fit, with different answers. Only one reading of "44/12 t CO2/t C" or "2/100 per yr" can fit.
+fn check_slash(text: Str, unit: Unit) {
+  if divisor_in(read_positive(text).1) is none { return }
+
+  above = Unit { groups: unit.groups.filter(group => not group.is_below) }
+  below = Unit { groups: unit.groups.filter(group => group.is_below) }
+  if not below.measure().has_power()
+      or not (above.groups.is_empty() or above.measure().has_power()) {
+    fail problem(
+      :bad_number,
+      "the first '/' could be a fraction or a 'per', so use a decimal or 'per'",
+    )
+  }
 }
 
 pub fn convert(

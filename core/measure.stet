@@ -33,6 +33,9 @@ pub fn Measure.add_share(edit self, axis: Axis, share: Int) {
 // Every axis that's mentioned. One that's on both sides of the line comes twice.
 pub fn Measure.axes(self) -> List<Axis> { @above.keys() + @below.keys() }
 
+// Whether it's more than a number or a share.
+pub fn Measure.has_power(self) -> Bool { @axes().any(axis => @exponent(axis).power != 0) }
+
 pub fn Measure.exponent(self, axis: Axis) -> Exponent {
   claim result.power == @power(axis) and result.share == @canceled(axis)
 

@@ -204,6 +204,9 @@ func randomQuestion(r *rand.Rand) (q question) {
 		u := pick(r, link, link.inverse(), link, randomUnit(r), append(q.from.inverse(), to...))
 		text, written := u.reworded(r).spell(r)
 		amount := pick(r, "28", "2.68", "1/3")
+		if amount == "1/3" && !written.isRate() {
+			amount = "0.3" // TestASlashInAFactorIsNeverMisread has these.
+		}
 		q.factorTexts = append(q.factorTexts, amount+" "+text)
 		q.factors = append(q.factors, factor{rat(amount), written})
 	}
