@@ -87,6 +87,17 @@ test "an ambiguous word is reported from any argument, even with a label joined 
   expect false
 }
 
+test "a listed substance isn't also a unit joined to another substance" {
+  var rows = sample_rows()
+  for name in ["ethane", "oil", "soil"] {
+    rows.substances.push(SubstanceRow { name, spellings: [name] })
+  }
+
+  units = Table(rows)
+  expect units.read_entry(each("5 t methane", "5 tmethane"), "kg CH4", []).text == "5000 kg CH4"
+  expect units.read_entry("5 t", "kg soil", []).original_unit == "t soil"
+}
+
 test "an entry that's more or less than one quantity is refused" {
   expect reason(each("", "n/a", "about 5 t", "<5 t", "1,5 t", "1/2 t", "1 / 2 t"), "t")
     == :bad_number
