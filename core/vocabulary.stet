@@ -70,7 +70,10 @@ pub fn Vocabulary.look_up(self, spelling: Str) -> Meaning? fails Problem {
   claim if listed.size > 1 { fails Problem { reason: :ambiguous, .. } }
   claim if succeeds and listed.size == 1 { identical(result, some(listed[0])) }
 
-  // The same goes for a joined word, such as "tonCO2e".
+  // A word that's listed only as a substance can be used, whatever else is in the table.
+  claim if listed is [:label(_)] { succeeds }
+
+  // A joined word, such as "tonCO2e", can be ambiguous too.
   claim fails == (@meaning_count(spelling) > 1)
   claim if fails problem { @reports(spelling, problem) }
   claim if succeeds { (result is none) == (@meaning_count(spelling) == 0) }
