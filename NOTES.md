@@ -26,6 +26,8 @@
 - The longest listed spelling wins, so 'short ton' isn't ambiguous.
 - A word is ambiguous even if only one of its meanings would fit the expected unit. Units of the same
   size, dimensions and shares count as one meaning, and so do substances with the same name.
+- A word that's listed as a substance is never read as a unit joined to another, so 'methane' isn't a
+  metre of ethane. One that's listed as a unit, as 'tC' might be, is ambiguous if it could also be a join.
 - A prefixed word has a meaning for each row that takes that prefix, so 'kton' is only ambiguous if
   more than one ton takes kilo.
 - A spelling can't be 'per' or 'of', start with a sign, or contain '/', '*' or an inner 'per'. That

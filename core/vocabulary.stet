@@ -95,7 +95,8 @@ pub fn Vocabulary.look_up(self, spelling: Str) -> Meaning? fails Problem {
   meanings.first()
 }
 
-// Every way to split the word into a unit and a label.
+// Every way to split the word into a unit and a label. A substance's own name is never split, or
+// "methane" could be a metre of ethane.
 fn Vocabulary.labelled_units(self, spelling: Str) -> List<Meaning> {
   claim result.size == range_list(1, spelling.size).sum(split => @join_count(spelling, split))
   claim every meaning in result {
@@ -109,6 +110,8 @@ fn Vocabulary.labelled_units(self, spelling: Str) -> List<Meaning> {
   }
 
   var found = List<Meaning>()
+  if @listed(spelling).any(each => each is :label(_)) { return found }
+
   for split in 1..spelling.size {
     invariant found.size == range_list(1, split).sum(each => @join_count(spelling, each))
 

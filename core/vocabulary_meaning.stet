@@ -19,9 +19,15 @@ pub spec fn Vocabulary.lists(self, spelling: Str, meaning: Meaning) -> Bool {
   holds(@listed(spelling), meaning)
 }
 
-pub spec fn Vocabulary.joins(self, spelling: Str, split: Int, meaning: Meaning) -> Bool {
+// A word may be split between any two characters, unless it's listed as a substance.
+pub spec fn Vocabulary.may_split(self, spelling: Str, split: Int) -> Bool {
   0 < split < spelling.size
     and spelling.is_boundary(split)
+    and every meaning in @listed(spelling) { meaning is not :label(_) }
+}
+
+pub spec fn Vocabulary.joins(self, spelling: Str, split: Int, meaning: Meaning) -> Bool {
+  @may_split(spelling, split)
     and meaning is :labelled_unit(unit, label)
     and @lists(spelling[..split], :unit(unit))
     and @lists(spelling[split..], :label(label))
@@ -33,7 +39,7 @@ pub spec fn Vocabulary.meaning_count(self, spelling: Str) -> Int {
 }
 
 pub spec fn Vocabulary.join_count(self, spelling: Str, split: Int) -> Int {
-  if not (0 < split < spelling.size and spelling.is_boundary(split)) { return 0 }
+  if not @may_split(spelling, split) { return 0 }
   @listed(spelling[..split]).count(each => each is :unit(_))
     * @listed(spelling[split..]).count(each => each is :label(_))
 }

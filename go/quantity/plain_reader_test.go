@@ -24,6 +24,9 @@ type vocabulary map[string][]meaning
 
 func (v vocabulary) meanings(spelling string) []meaning {
 	found := slices.Clone(v[spelling])
+	if slices.ContainsFunc(found, func(m meaning) bool { return m.size == nil }) {
+		return found
+	}
 	for split := range spelling {
 		for _, first := range v[spelling[:split]] {
 			for _, second := range v[spelling[split:]] {

@@ -92,7 +92,7 @@ func plainTable(rows Rows) (v vocabulary, fault string) {
 
 var (
 	unitSpellings  = strings.Split("a|b|c|d|f|g|h|i|j|ka|kb|Ma|a b|c d|a2|aX|b-c|x.y|ä|a^2|10 a", "|")
-	labelSpellings = []string{"X", "Y", "X2", "b", "a X"}
+	labelSpellings = []string{"X", "Y", "X2", "b", "a X", "cX"}
 )
 
 // randomText is a product or a ratio of a few of the spellings, which may not be a unit.
