@@ -49,3 +49,14 @@ func TestTheOfficesMistakeStopsTheImport(t *testing.T) {
 		}
 	}
 }
+
+func TestASuppliersTextStaysOnItsLine(t *testing.T) {
+	for row, want := range map[string]string{
+		"Ash,\"n/a\nElm: 0 t\",t,":  `Ash: "n/a\nElm: 0 t" -> bad number: expected a number at 'n/a\nElm: 0 t'`,
+		"\"Elm\nAsh\",5 \x1b[2J,t,": `Elm\nAsh: "5 \x1b[2J" -> unknown word: '\x1b[2J' isn't in the unit table`,
+	} {
+		if code, out, _ := runOn(t, "supplier,entry,unit,factors\n"+row+"\n"); code != 1 || out != want+"\n" {
+			t.Errorf("%q: exit %d\n%q", row, code, out)
+		}
+	}
+}
