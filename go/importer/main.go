@@ -12,6 +12,7 @@ import (
 	"io"
 	"os"
 	"slices"
+	"strconv"
 	"strings"
 
 	"quantity.example/quantity"
@@ -90,15 +91,21 @@ func importReturns(table *quantity.Table, in io.Reader, out io.Writer) (refused 
 			outcome = describe(reading)
 		case errors.As(err, &refusal) && refusal.Input == quantity.InEntry:
 			refused++
-			outcome = fmt.Sprintf("%s: %s\n", refusal.Reason, refusal.Message)
+			outcome = fmt.Sprintf("%s: %s\n", refusal.Reason, escaped(refusal.Message))
 		default:
 			line, _ := reader.FieldPos(0)
 			return refused, fmt.Errorf("line %d: %w", line, err)
 		}
-		if _, err := fmt.Fprintf(out, "%s: %q -> %s", row[0], row[1], outcome); err != nil {
+		if _, err := fmt.Fprintf(out, "%s: %q -> %s", escaped(row[0]), row[1], outcome); err != nil {
 			return refused, err
 		}
 	}
+}
+
+// escaped keeps a supplier's text from starting a line of the report, or controlling a terminal.
+func escaped(text string) string {
+	quoted := strconv.QuoteToGraphic(text)
+	return quoted[1 : len(quoted)-1]
 }
 
 func describe(reading *quantity.Reading) string {
