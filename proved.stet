@@ -3,7 +3,7 @@
 import big
 import unicode
 
-import ./core/conversion { convert, leads_to, scaling_reverses }
+import ./core/conversion { convert, is_scaled, leads_to, scaling_reverses }
 import ./core/entry { parse_entry }
 import ./core/fraction { Fraction, bottom_of, top_of }
 import ./core/labels { fill_labels, fits, only_adds_labels, takes_labels_from, ways }
@@ -12,7 +12,7 @@ import ./core/number { is_suffix, read_number, taken }
 import ./core/precision { is_within_half, printed_bottom, printed_top }
 import ./core/route { Factor, find_route, route_reverses }
 import ./core/tokens { covers, tokenize }
-import ./core/unit { Group, Term, Unit }
+import ./core/unit { Group, Term, Unit, parse_unit }
 import ./core/unit_table { Quantity, Rows, lists_rows }
 import ./core/vocabulary { Meaning, NamedUnit, normalize }
 import ./quantity { Table }
@@ -104,6 +104,25 @@ pub proof fn no_conversion_without_a_factor(
     source = units.unit(from, :entry)
     target = units.unit(to, :expected_unit)
     is_justified(source.measure(), target.measure(), units.factors(factors))
+  }
+}
+
+// Coming back to the same fraction doesn't show that it went the right way. The answer is the value
+// times the size of `from` and any factor, over the size of `to`, and the steps multiply out to it.
+pub proof fn a_value_is_converted(
+  units: Table,
+  value: Fraction,
+  from: Str,
+  to: Str,
+  factors: [Text],
+) {
+  claim if units.convert(value, from, to, factors) returns conversion {
+    source = parse_unit(from, units.units.words)
+    target = parse_unit(to, units.units.words)
+    supplied = units.factors(factors)
+    factor = find_route(source.measure(), target.measure(), supplied).multiplier(supplied)
+    is_scaled(conversion.value, value, source.size(), factor, target.size())
+      and leads_to(value, conversion.steps, conversion.value)
   }
 }
 

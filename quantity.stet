@@ -53,6 +53,8 @@ export fn Table.convert(self, value: Fraction, from: Str, to: Str, factors: [Tex
 }
 
 pub fn Table.unit(self, text: Str, input: Input) -> Unit fails Refusal {
+  claim if succeeds { identical(result, parse_unit(text, @units.words)) }
+
   parse_unit(text, @units.words) catch problem { fail Refusal { input, problem } }
 }
 
