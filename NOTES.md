@@ -11,6 +11,16 @@
 - **May a factor be zero,** as for renewable electricity? It's refused, since there'd be no way back.
 - **Should 'ppm' convert to '%'?** Only if the table defines it as the bare number '1e-6'. Defined as
   '1 mg/kg', it's a share of mass, and converts to 'g/t' but not to '%' or to ppm by volume.
+- **Should '1.9 ppm CH4' convert to 'mL CH4/m3'?** It's refused if 'ppm' is defined as a share, since a
+  label covers the whole word, and not just what's above its line.
+- **Should 't/yr CO2e' be read as 't CO2e/yr'?** It's refused, since the label follows the year. Moving
+  it would be a guess in 'kg/t CO2e'.
+- **May a factor apply to a bare share?** It does, so with the factor '0.2 kg CO2e/kWh', the entry
+  '50 %' is 0.1 kg CO2e/kWh. It could be refused, as an answer to some other question.
+- **How long may an entry be?** There's no limit, in the library or the importer, so one supplier can
+  hold up an import (README.md has times). A limit of 1 KB would end that, and refuse longer entries.
+- **Should an entry be refused if its unit can't be written back?** It's read. That takes a table in
+  which both 'C' and 'tC' have other meanings, as the last rule below says.
 
 ## Rules that must always hold
 1. A quantity never becomes one of another dimension or substance, unless I supplied a factor for that.
@@ -71,5 +81,5 @@
 - A half is rounded away from zero. The text has no exponent or separators, and ends with the
   expected unit as the office wrote it.
 - A reading's original unit is written so that it reads back: 't·coal' if the table has 't coal' as a
-  word of its own, and 'tC' if 'C' alone is ambiguous. If 'C' was filled in and 'tC' is ambiguous
-  too, the entry is still read, but converting back to that text is refused.
+  word of its own, and 'tC' if 'C' alone is ambiguous. If 'C' was filled in and 'tC' has another
+  meaning too, the entry is still read, but converting back to that text is refused.

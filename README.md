@@ -77,7 +77,7 @@ An entry that names no substance takes the expected unit's, and its first step s
 [NOTES.md](NOTES.md) has the finer rules.
 
 An ordinary entry takes about 50 µs. Length isn't limited, and the time can grow with its square: 8 KB
-of units chosen to be slow took 2 s, and 32 KB took 30 s. So limit the size of a public form's fields.
+of units chosen to be slow took 3 s, and 32 KB took 50 s. So limit the size of a public form's fields.
 
 ## What's proved
 These hold for every table, and every call that returns. The numbers are those of the rules in
@@ -107,7 +107,8 @@ are in the files `core/*_meaning.stet`.
 
 **Ambiguity (2)**
 - Each word of a unit that's accepted is the longest that the table knows at that point, and has just
-  one meaning, counting joined words such as `tonCO2e`.
+  one meaning, counting joined words such as `tonCO2e`. A word that's listed as a substance doesn't
+  count as a joined one, and if that's its only listing, it's never ambiguous.
 - If reading any argument comes to a word with several meanings, the whole call is refused as
   ambiguous, with that word and every meaning. Their order, and which argument is blamed, are only
   tested.
@@ -118,7 +119,8 @@ are in the files `core/*_meaning.stet`.
 
 **The value (4)**
 - The value is the entry's number times its unit's size and any factor, divided by the expected unit's
-  size, and the steps multiply out to it. A factor is turned over just when it leads the other way.
+  size, and the steps multiply out to it. The same goes for `Convert`. A factor is turned over just
+  when it leads the other way.
 - A number is what its digits say, and a unit's size is the product of its counts and of its words'
   sizes to their powers. That a count such as the 100 of `L/100 km` goes below the line is only tested.
 
@@ -132,8 +134,9 @@ are in the files `core/*_meaning.stet`.
   left over. Its unit has each of those words, labels and counts just as often as they were written, and
   each unit word keeps its power and its side of the line.
 - That proof starts once typography such as `₂`, `³` and `·` has been made plain. That rewriting, where
-  a word may end, where signs and brackets may stand, that ranges are refused, and the reason that's
-  given for a refusal, are only tested.
+  a word may end, where signs and brackets may stand, and the reason that's given for a refusal, are
+  only tested. So is refusing text that could mean two things: a range, a number that's said twice, or
+  a factor such as `2/100 yr`.
 
 ## What's only tested
 Besides what's named above, the messages, the steps' explanations and all of the Go code. That nothing
@@ -144,6 +147,6 @@ The Go tests in go/quantity compare the library with plain models that share no 
 | Test | What it makes up |
 |-|-|
 | model_test.go | 20,000 entries of a labelled mass, and 50,000 damaged ones that have to be refused or convert back |
-| compound_test.go | 20,000 calls with missing labels, labels on either side, counts, shares and factors of any kind |
-| damaged_test.go | 40,000 entries, most of them damaged, that a second reader judges, and 5,000 ranges |
+| compound_test.go | 20,000 calls with missing labels, labels on either side, counts, shares and factors of any kind, and 3,000 factors with a slash in their amount |
+| damaged_test.go | 40,000 entries, most of them damaged, that a second reader judges, 5,000 ranges, and 5,000 entries that restate a word |
 | tables_test.go | 2,000 tables whose words collide, with each word and definition read back |
