@@ -3,7 +3,7 @@
 import big
 import unicode
 
-import ./core/conversion { convert, is_scaled, leads_to, scaling_reverses }
+import ./core/conversion { Step, convert, is_scaled, leads_to, scaling_reverses }
 import ./core/entry { parse_entry }
 import ./core/fraction { Fraction, bottom_of, top_of }
 import ./core/labels { fill_labels, fits, only_adds_labels, takes_labels_from, ways }
@@ -105,6 +105,36 @@ pub proof fn no_conversion_without_a_factor(
     target = units.unit(to, :expected_unit)
     is_justified(source.measure(), target.measure(), units.factors(factors))
   }
+}
+
+// Whatever factors are supplied, a bare number is never taken for a quantity of something, nor such
+// a quantity for a bare number. The most that an entry can gain is the expected unit's label.
+pub proof fn no_factor_touches_a_number(
+  units: Table,
+  value: Fraction,
+  from: Str,
+  to: Str,
+  factors: [Text],
+) {
+  claim if units.convert(value, from, to, factors) returns conversion {
+    source = parse_unit(from, units.units.words)
+    target = parse_unit(to, units.units.words)
+    if source.has_only_numbers() or target.has_only_numbers() {
+      measure_alike(source, target) and uses_no_factor(conversion.steps)
+    }
+  }
+
+  claim if units.read_entry(from, to, factors) returns reading {
+    written = parse_entry(from, units.units).unit
+    target = parse_unit(to, units.units.words)
+    if written.has_only_numbers() or target.has_only_numbers() {
+      measure_alike(fill_labels(written, target, []), target) and uses_no_factor(reading.steps)
+    }
+  }
+}
+
+pub spec fn uses_no_factor(steps: [Step]) -> Bool {
+  every step in steps { step.kind is not :apply_factor }
 }
 
 // Coming back to the same fraction doesn't show that it went the right way. The answer is the value

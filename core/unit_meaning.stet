@@ -66,6 +66,13 @@ spec fn has_word(tokens: [Token]) -> Bool {
   any token in tokens { token is :unit(_, _) | :label(_) }
 }
 
+// Whether every word is a bare number, such as "%" or "million", and none has a label.
+pub spec fn Unit.has_only_numbers(self) -> Bool {
+  every group in @groups {
+    group.label is none and every term in group.terms { term.unit.dimensions.is_empty() }
+  }
+}
+
 // How much of an axis one word brings. A label moves its dimensions onto that substance's axes.
 pub spec fn Group.exponent_of(self, term: Term, axis: Axis) -> Exponent? {
   match axis {

@@ -242,6 +242,36 @@ func TestCompoundUnitsMatchThePlainModel(t *testing.T) {
 		string(DifferentDimension), string(DifferentSubstance), string(UnclearSubstance), string(SeveralFactors))
 }
 
+// Where either unit is just a number, a call answers as if it had no factors, however well they fit.
+func TestFactorsMakeNoDifferenceToANumber(t *testing.T) {
+	t.Parallel()
+	table, r, seen := compoundTable(t), rand.New(rand.NewPCG(17, 18)), tally{}
+	numbers := []string{"%", "million", "per cent million", "/million", "% per 100 million"}
+	for range 3000 {
+		text, _ := randomUnit(r).spell(r)
+		number, label := pick(r, numbers...), pick(r, "", " CO2e")
+		from, to := number, pick(r, text, "%"+label, "%"+label+" "+text)
+		if r.IntN(2) == 0 {
+			from, to = to, from
+		}
+		factors := []string{"28 " + text, "3 %" + label, "2.68 " + text}[:1+r.IntN(3)]
+
+		got, err := table.Read("50 "+from, to, factors...)
+		want, wantErr := table.Read("50 "+from, to)
+		if fmt.Sprint(got, err) != fmt.Sprint(want, wantErr) {
+			t.Fatalf("reading %q as %q with %q: got %v, %v", from, to, factors, got, err)
+		}
+		seen[fmt.Sprint("accepted: ", err == nil)]++
+
+		converted, err := table.Convert(rat("50"), from, to, factors...)
+		wantConverted, wantErr := table.Convert(rat("50"), from, to)
+		if fmt.Sprint(converted, err) != fmt.Sprint(wantConverted, wantErr) {
+			t.Fatalf("converting %q to %q with %q: got %v, %v", from, to, factors, converted, err)
+		}
+	}
+	seen.require(t, 100, "accepted: true", "accepted: false")
+}
+
 // The slash of "2/100 yr" may make a fraction, or mean "per". Whichever the office meant, it gets
 // that answer or a refusal. A rate leaves no doubt, so it isn't refused.
 func TestASlashInAFactorIsNeverMisread(t *testing.T) {

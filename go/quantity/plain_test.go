@@ -126,6 +126,13 @@ func (u unit) hasPower() bool {
 	return slices.ContainsFunc(slices.Collect(maps.Values(u.measure())), func(e exponent) bool { return e.power != 0 })
 }
 
+// isNumber says whether the unit has only words that are bare numbers, and no label.
+func (u unit) isNumber() bool {
+	return !slices.ContainsFunc(u, func(g group) bool {
+		return g.substance != "" || slices.ContainsFunc(g.terms, func(t term) bool { return !t.isNumber() })
+	})
+}
+
 type factor struct {
 	amount *big.Rat
 	unit   unit
@@ -160,6 +167,9 @@ func plainConvert(from, to unit, factors []factor) answer {
 		return answer{scale: scale, steps: []StepKind{ToBaseUnits, FromBaseUnits}}
 	}
 
+	if from.isNumber() || to.isNumber() {
+		factors = nil
+	}
 	var fitting []*big.Rat
 	for _, f := range factors {
 		size := times(f.amount, f.unit.size())
@@ -198,6 +208,9 @@ func (u unit) repeatsANumber() bool {
 func plainRead(written, expected unit, factors []factor) answer {
 	if written.repeatsANumber() {
 		return answer{reason: BadUnit}
+	}
+	if written.isNumber() {
+		factors = nil
 	}
 	asWritten := plainConvert(written, expected, factors)
 	labelled, isChanged := written.withLabelsOf(expected)
