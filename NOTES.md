@@ -15,8 +15,6 @@
   label covers the whole word, and not just what's above its line.
 - **Should 't/yr CO2e' be read as 't CO2e/yr'?** It's refused, since the label follows the year. Moving
   it would be a guess in 'kg/t CO2e'.
-- **May a factor apply to a bare share?** It does, so with the factor '0.2 kg CO2e/kWh', the entry
-  '50 %' is 0.1 kg CO2e/kWh. It could be refused, as an answer to some other question.
 - **How long may an entry be?** There's no limit, in the library or the importer, so one supplier can
   hold up an import (README.md has times). A limit of 1 KB would end that, and refuse longer entries.
 - **Should an entry be refused if its unit can't be written back?** It's read. That takes a table in
@@ -29,6 +27,7 @@
 4. The value is exactly what the entry and my table say, and the steps multiply out to it.
 5. The text is never off by more than half of the entry's last digit.
 6. No part of an entry is ignored. What can't be read is refused, with the reason.
+7. No factor ever turns something that's just a number into anything else, or anything else into one.
 
 ## Other rules
 **Words**
@@ -76,6 +75,11 @@
   slash is always a fraction.
 - A factor works in either direction, and is only used if it's needed. Factors aren't chained, and if
   two fit, the call is refused.
+- A unit is just a number if all of its words are bare numbers, such as '%' or 'million', and it has
+  no label. If the entry's unit as written, or the expected unit, is one, then `Read` and `Convert`
+  answer as if there were no factors, though a badly written factor is still refused. A share of
+  something, such as 'kWh/MWh', does take factors.
+- A word whose definition leaves no dimension and no share, such as '0.01 %', is a bare number too.
 
 **Text**
 - A half is rounded away from zero. The text has no exponent or separators, and ends with the

@@ -102,8 +102,13 @@ are in the files `core/*_meaning.stet`.
   the one part of it with the same dimensions on the same side of the line. The first step says so
   just when one was filled in. That step's wording is only tested.
 - Once its texts have been parsed, a call is accepted exactly when the units match, or there's just one
-  way from one to the other, by a factor, by filling in labels or by both. That well-formed text does
-  parse is only tested.
+  way from one to the other, by a factor that it may use, by filling in labels or by both. That
+  well-formed text does parse is only tested.
+
+**Bare numbers (7)**
+- If the entry's unit as written, or the expected unit, is just a number, then no factor is used, and
+  the two have to measure the same thing once any label is filled in. The same goes for `Convert`.
+  Every other call may use all of the supplied factors.
 
 **Ambiguity (2)**
 - Each word of a unit that's accepted is the longest that the table knows at that point, and has just
@@ -147,6 +152,6 @@ The Go tests in go/quantity compare the library with plain models that share no 
 | Test | What it makes up |
 |-|-|
 | model_test.go | 20,000 entries of a labelled mass, and 50,000 damaged ones that have to be refused or convert back |
-| compound_test.go | 20,000 calls with missing labels, labels on either side, counts, shares and factors of any kind, and 3,000 factors with a slash in their amount |
+| compound_test.go | 20,000 calls with missing labels, labels on either side, counts, shares and factors of any kind, 3,000 calls with a bare number, and 3,000 factors with a slash in their amount |
 | damaged_test.go | 40,000 entries, most of them damaged, that a second reader judges, 5,000 ranges, and 5,000 entries that restate a word |
 | tables_test.go | 2,000 tables whose words collide, with each word and definition read back |

@@ -10,7 +10,7 @@ import ./core/labels { fill_labels, fits, only_adds_labels, takes_labels_from, w
 import ./core/measure { Axis, Measure }
 import ./core/number { is_suffix, read_number, taken }
 import ./core/precision { is_within_half, printed_bottom, printed_top }
-import ./core/route { Factor, find_route, route_reverses }
+import ./core/route { Factor, find_route, route_reverses, usable_factors }
 import ./core/tokens { covers, tokenize }
 import ./core/unit { Group, Term, Unit, parse_unit }
 import ./core/unit_table { Quantity, Rows, lists_rows }
@@ -32,8 +32,8 @@ pub fn there_and_back(
   there = units.convert(value, from, to, factors) catch _ { return none }
   spec source = units.unit(from, :entry)
   spec target = units.unit(to, :expected_unit)
-  spec supplied = units.factors(factors)
-  proof route_reverses(source.measure(), target.measure(), supplied)
+  spec usable = usable_factors(source, target, units.factors(factors))
+  proof route_reverses(source.measure(), target.measure(), usable)
 
   back = units.convert(there.value, to, from, factors)
   proof scaling_reverses(
@@ -41,8 +41,8 @@ pub fn there_and_back(
     there.value,
     back.value,
     source.size(),
-    find_route(source.measure(), target.measure(), supplied).multiplier(supplied),
-    find_route(target.measure(), source.measure(), supplied).multiplier(supplied),
+    find_route(source.measure(), target.measure(), usable).multiplier(usable),
+    find_route(target.measure(), source.measure(), usable).multiplier(usable),
     target.size(),
   )
   back.value
@@ -149,8 +149,8 @@ pub proof fn a_value_is_converted(
   claim if units.convert(value, from, to, factors) returns conversion {
     source = parse_unit(from, units.units.words)
     target = parse_unit(to, units.units.words)
-    supplied = units.factors(factors)
-    factor = find_route(source.measure(), target.measure(), supplied).multiplier(supplied)
+    usable = usable_factors(source, target, units.factors(factors))
+    factor = find_route(source.measure(), target.measure(), usable).multiplier(usable)
     is_scaled(conversion.value, value, source.size(), factor, target.size())
       and leads_to(value, conversion.steps, conversion.value)
   }
@@ -162,11 +162,12 @@ pub proof fn an_entry_is_converted(units: Table, text: Str, expected: Str, facto
     entry = parse_entry(text, units.units)
     target = units.unit(expected, :expected_unit)
     supplied = units.factors(factors)
-    source = fill_labels(entry.unit, target, supplied)
+    usable = usable_factors(entry.unit, target, supplied)
+    source = fill_labels(entry.unit, target, usable)
     only_adds_labels(entry.unit, source)
       and is_justified(source.measure(), target.measure(), supplied)
       and reading.original == entry.number.value
-      and reading.value == convert(reading.original, source, target, supplied, units.units).value
+      and reading.value == convert(reading.original, source, target, usable, units.units).value
       and leads_to(reading.original, reading.steps, reading.value)
   }
 }
@@ -177,7 +178,7 @@ pub proof fn a_label_is_owned_up_to(units: Table, text: Str, expected: Str, fact
   claim if units.read_entry(text, expected, factors) returns reading {
     written = parse_entry(text, units.units).unit
     target = units.unit(expected, :expected_unit)
-    source = fill_labels(written, target, units.factors(factors))
+    source = fill_labels(written, target, usable_factors(written, target, units.factors(factors)))
     (identical(source, written) or takes_labels_from(target, written, source))
       and reading.owns_up_to(written, source, units.units)
   }
@@ -193,9 +194,10 @@ pub proof fn an_entry_that_fits_is_accepted(
   claim if parse_entry(text, units.units) returns entry
       and units.unit(expected, :expected_unit) returns target
       and units.factors(factors) returns supplied {
-    (if units.read_entry(text, expected, factors) returns _ { fits(entry.unit, target, supplied) })
+    usable = usable_factors(entry.unit, target, supplied)
+    (if units.read_entry(text, expected, factors) returns _ { fits(entry.unit, target, usable) })
       and if units.read_entry(text, expected, factors) fails _ {
-        not fits(entry.unit, target, supplied)
+        not fits(entry.unit, target, usable)
       }
   }
 }
@@ -211,8 +213,9 @@ pub proof fn a_unit_that_fits_is_converted(
   claim if units.unit(from, :entry) returns source
       and units.unit(to, :expected_unit) returns target
       and units.factors(factors) returns supplied {
-    (if units.convert(value, from, to, factors) returns _ { ways(source, target, supplied) == 1 })
-      and if units.convert(value, from, to, factors) fails _ { ways(source, target, supplied) != 1 }
+    usable = usable_factors(source, target, supplied)
+    (if units.convert(value, from, to, factors) returns _ { ways(source, target, usable) == 1 })
+      and if units.convert(value, from, to, factors) fails _ { ways(source, target, usable) != 1 }
   }
 }
 
@@ -239,9 +242,9 @@ pub proof fn the_text_is_near(units: Table, text: Str, expected: Str, factors: [
   claim if units.read_entry(text, expected, factors) returns reading {
     entry = parse_entry(text, units.units)
     target = units.unit(expected, :expected_unit)
-    supplied = units.factors(factors)
-    source = fill_labels(entry.unit, target, supplied)
-    factor = find_route(source.measure(), target.measure(), supplied).multiplier(supplied)
+    usable = usable_factors(entry.unit, target, units.factors(factors))
+    source = fill_labels(entry.unit, target, usable)
+    factor = find_route(source.measure(), target.measure(), usable).multiplier(usable)
     top = source.size().top() * factor.top() * target.size().bottom()
     bottom = source.size().bottom() * factor.bottom() * target.size().top()
     place = entry.number.last_place
@@ -259,10 +262,10 @@ pub proof fn the_text_is_near(units: Table, text: Str, expected: Str, factors: [
   if units.read_entry(text, expected, factors) returns reading {
     spec entry = parse_entry(text, units.units)
     spec target = units.unit(expected, :expected_unit)
-    spec supplied = units.factors(factors)
-    spec source = fill_labels(entry.unit, target, supplied)
-    spec factor = find_route(source.measure(), target.measure(), supplied).multiplier(supplied)
-    spec multipliers = convert(entry.number.value, source, target, supplied, units.units).steps
+    spec usable = usable_factors(entry.unit, target, units.factors(factors))
+    spec source = fill_labels(entry.unit, target, usable)
+    spec factor = find_route(source.measure(), target.measure(), usable).multiplier(usable)
+    spec multipliers = convert(entry.number.value, source, target, usable, units.units).steps
       .map(step => step.multiplier)
     spec place = entry.number.last_place
     prove top_of(multipliers) == source.size().top() * factor.top() * target.size().bottom()

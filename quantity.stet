@@ -4,7 +4,7 @@ import ./core/conversion { Conversion, convert, parse_factor }
 import ./core/entry { Reading, parse_entry, rewrite }
 import ./core/fraction { Fraction }
 import ./core/problem { Problem }
-import ./core/route { Factor }
+import ./core/route { Factor, usable_factors }
 import ./core/unit { Unit, parse_unit }
 import ./core/unit_table { Rows, UnitTable, build_table }
 import ./core/vocabulary { Vocabulary }
@@ -29,6 +29,7 @@ export fn Table.new(rows: Rows) -> Table fails Problem { Table { units: build_ta
 
 // Reads an entry such as "1.2 kt CO2e", and rewrites it in the expected unit. A factor, such as
 // "28 kg CO2e per kg CH4", is used if the two measure different things and it alone connects them.
+// None is used if either unit is just a number, such as "%".
 export fn Table.read_entry(self, entry: Str, expected: Str, factors: [Text]) -> Reading
     fails Refusal {
   claim every Vocabulary.first_word failed problem { fails refusal and refusal.passes_on(problem) }
@@ -36,9 +37,9 @@ export fn Table.read_entry(self, entry: Str, expected: Str, factors: [Text]) -> 
   // The office's arguments come first, so that a supplier isn't asked to mend what can't succeed.
   expected_unit = @unit(expected, :expected_unit)
   supplied = @factors(factors)
-  rewrite(parse_entry(entry, @units), expected_unit, expected, supplied, @units) catch problem {
-    fail blame(problem)
-  }
+  written = parse_entry(entry, @units) catch problem { fail Refusal { input: :entry, problem } }
+  usable = usable_factors(written.unit, expected_unit, supplied)
+  rewrite(written, expected_unit, expected, usable, @units) catch problem { fail blame(problem) }
 }
 
 // Converts an exact value, using factors as `read_entry` does. Here `from` counts as the entry.
@@ -49,7 +50,8 @@ export fn Table.convert(self, value: Fraction, from: Str, to: Str, factors: [Tex
   to_unit = @unit(to, :expected_unit)
   supplied = @factors(factors)
   from_unit = @unit(from, :entry)
-  convert(value, from_unit, to_unit, supplied, @units) catch problem { fail blame(problem) }
+  usable = usable_factors(from_unit, to_unit, supplied)
+  convert(value, from_unit, to_unit, usable, @units) catch problem { fail blame(problem) }
 }
 
 pub fn Table.unit(self, text: Str, input: Input) -> Unit fails Refusal {

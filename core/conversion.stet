@@ -101,7 +101,9 @@ pub fn convert(
   claim if succeeds { result.value.is_in_lowest_terms() }
   claim if succeeds { leads_to(value, result.steps, result.value) }
   claim if succeeds {
-    every step in result.steps { step.kind is not :assume_substance }
+    every step in result.steps {
+      step.kind is not :assume_substance and (step.kind is not :apply_factor or factors.size > 0)
+    }
   }
 
   route = find_route(from.measure(), to.measure(), factors)

@@ -3,6 +3,7 @@
 import ./fraction { Fraction }
 import ./measure { Measure, bridges }
 import ./problem { Problem, problem }
+import ./unit { Unit }
 
 // A supplied factor, such as "28 kg CO2e per kg CH4". Its size is in base units.
 pub data Factor { text: Text, measure: Measure, size: Fraction } where size.is_positive()
@@ -12,6 +13,18 @@ pub type Route = direct | multiply(Int) | divide(Int)
 
 pub fn Factor.connects(self, from: Measure, to: Measure) -> Bool {
   bridges(from, @measure, to) or bridges(to, @measure, from)
+}
+
+// Every factor would turn "%" into its own unit, which answers some other question. For an entry,
+// `from` is the unit as it was written, before any label is filled in.
+pub fn usable_factors(from: Unit, to: Unit, supplied: [Factor]) -> [Factor] {
+  claim if from.has_only_numbers() or to.has_only_numbers() {
+    result.is_empty()
+  } else {
+    identical(result, supplied)
+  }
+
+  if from.is_number() or to.is_number() { [] } else { supplied }
 }
 
 pub fn find_route(from: Measure, to: Measure, factors: [Factor]) -> Route fails Problem {

@@ -157,6 +157,15 @@ fn group_terms(section: [Token], is_below: Bool) -> List<Group> {
   groups + [positive, negative].filter(group => not group.terms.is_empty())
 }
 
+// A share of something, such as "kWh/MWh", isn't just a number, and nor is "% CO2".
+pub fn Unit.is_number(self) -> Bool {
+  claim result == @has_only_numbers()
+
+  @groups.all(group => {
+    group.label is none and group.terms.all(term => term.unit.dimensions.is_empty())
+  })
+}
+
 pub fn Unit.measure(self) -> Measure {
   claim every axis: Axis {
     result.power(axis) == @power(axis) and result.canceled(axis) == @share(axis)

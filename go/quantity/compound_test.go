@@ -279,7 +279,8 @@ func TestASlashInAFactorIsNeverMisread(t *testing.T) {
 	table, r, seen := compoundTable(t), rand.New(rand.NewPCG(15, 16)), tally{}
 	for range 3000 {
 		text, u := randomUnit(r).spell(r)
-		got, err := table.Convert(rat("1"), "%", text, "2/100 "+text)
+		timesHours, _ := append(unit{{terms: []term{{word{"h", rat("3600"), duration}, 1}}}}, u...).spellPlainly()
+		got, err := table.Convert(rat("1"), "h", timesHours, "2/100 "+text)
 		if err != nil {
 			isRefused := refusalOf(t, err).Input == InFactor
 			if isRefused && u.isRate() {
@@ -290,7 +291,7 @@ func TestASlashInAFactorIsNeverMisread(t *testing.T) {
 		}
 		seen["accepted"]++
 		for _, meant := range []string{"0.02 " + text, "2 per 100 " + text} {
-			if want, err := table.Convert(rat("1"), "%", text, meant); err == nil && want.Value.Cmp(got.Value) != 0 {
+			if want, err := table.Convert(rat("1"), "h", timesHours, meant); err == nil && want.Value.Cmp(got.Value) != 0 {
 				t.Fatalf("2/100 %s gives %v, but %s gives %v", text, got.Value, meant, want.Value)
 			}
 		}

@@ -70,6 +70,7 @@ func NewTable(rows Rows) (*Table, error) {
 
 // Read reads an entry such as "1.2 kt CO2e", and rewrites it in the expected unit. A factor, such
 // as "28 kg CO2e per kg CH4", is used if the two measure different things and it alone connects them.
+// None is used if either unit is just a number, such as "%".
 func (t *Table) Read(entry, expected string, factors ...string) (*Reading, error) {
 	var args arguments
 	defer args.release()
