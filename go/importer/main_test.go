@@ -60,3 +60,11 @@ func TestASuppliersTextStaysOnItsLine(t *testing.T) {
 		}
 	}
 }
+
+func TestALongEntryDoesNotStopTheImport(t *testing.T) {
+	code, out, log := runOn(t, "supplier,entry,unit,factors\nAsh,"+slowEntry+",t,\nElm,5 t,kg,\n")
+	out = strings.Replace(out, slowEntry, "…", 1)
+	if code != 1 || !strings.HasPrefix(out, `Ash: "…" -> too long: `) || !strings.Contains(out, "\nElm: \"5 t\" -> 5000 kg\n") {
+		t.Errorf("exit %d\n%.200s\n%s", code, out, log)
+	}
+}

@@ -5,6 +5,7 @@ package main
 import (
 	"errors"
 	"math/big"
+	"strings"
 	"testing"
 
 	"quantity.example/quantity"
@@ -71,5 +72,42 @@ func TestNumbersAndSharesAreRead(t *testing.T) {
 		if reading, err := table.Read(c.entry, c.expected, c.factor); err != nil || reading.Text != c.want {
 			t.Errorf("%q as %q: got %+v, %v", c.entry, c.expected, reading, err)
 		}
+	}
+}
+
+// slowEntry takes seconds to work out, since its unit's size has hundreds of thousands of digits.
+var slowEntry = "1 t " + strings.Repeat("lb9 ", 2000) + "/" + strings.Repeat("kg9 ", 2000)
+
+func spaces(count int) string { return strings.Repeat(" ", count) }
+
+func TestALongEntryIsRefused(t *testing.T) {
+	table := sampleTable(t)
+	if reading, err := table.Read("5 t"+spaces(997), "kg"); err != nil || reading.Text != "5000 kg" {
+		t.Errorf("1,000 bytes: got %+v, %v", reading, err)
+	}
+
+	for _, c := range []struct{ entry, expected string }{
+		{"5 t" + spaces(998), "kg"},
+		{"5 ton" + spaces(996), "kg"},
+		{"5 m\xb3" + spaces(997), "L"},
+		{slowEntry, "t"},
+	} {
+		if _, err := table.Read(c.entry, c.expected); !isRefusal(err, quantity.InEntry, "too long") {
+			t.Errorf("%.10q, of %d bytes: got the error %.100v", c.entry, len(c.entry), err)
+		}
+	}
+
+	if _, err := table.Read("5 t"+spaces(998), "parsec"); !isRefusal(err, quantity.InExpectedUnit, quantity.UnknownWord) {
+		t.Errorf("the office's mistake: got %v", err)
+	}
+}
+
+func TestTheOfficesTextsHaveNoLimit(t *testing.T) {
+	table, padding := sampleTable(t), spaces(2000)
+	if got, err := table.Convert(big.NewRat(5, 1), "t"+padding, "kg"+padding); err != nil || got.Value.RatString() != "5000" {
+		t.Errorf("got %+v, %v", got, err)
+	}
+	if got, err := table.Read("5 MWh", "t CO2e"+padding, grid+padding); err != nil || got.Text != "1.0 t CO2e" {
+		t.Errorf("got %+v, %v", got, err)
 	}
 }
