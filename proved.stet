@@ -219,6 +219,11 @@ pub proof fn a_unit_that_fits_is_converted(
   }
 }
 
+// The time that an entry takes can grow with the square of its length, and anyone can send one.
+pub proof fn no_long_entry_is_accepted(units: Table, text: Str, expected: Str, factors: [Text]) {
+  claim if units.read_entry(text, expected, factors) returns _ { text.size <= 1000 }
+}
+
 // An entry that's accepted is a number and then some tokens, with nothing left over, and its unit
 // has every word and number among those tokens. `covers` also says that each word has one meaning.
 pub proof fn no_part_is_ignored(units: Table, text: Str, expected: Str, factors: [Text]) {
