@@ -15,8 +15,6 @@
   label covers the whole word, and not just what's above its line.
 - **Should 't/yr CO2e' be read as 't CO2e/yr'?** It's refused, since the label follows the year. Moving
   it would be a guess in 'kg/t CO2e'.
-- **How long may an entry be?** There's no limit, in the library or the importer, so one supplier can
-  hold up an import (README.md has times). A limit of 1 KB would end that, and refuse longer entries.
 - **Should an entry be refused if its unit can't be written back?** It's read. That takes a table in
   which both 'C' and 'tC' have other meanings, as the last rule below says.
 
@@ -28,8 +26,15 @@
 5. The text is never off by more than half of the entry's last digit.
 6. No part of an entry is ignored. What can't be read is refused, with the reason.
 7. No factor ever turns something that's just a number into anything else, or anything else into one.
+8. No entry of more than 1,000 bytes is accepted.
 
 ## Other rules
+**Length**
+- The spaces around an entry count toward its 1,000 bytes. A longer one is refused as too long, even
+  if it also has an unknown or ambiguous word, or isn't UTF-8. The message gives the limit, and doesn't
+  repeat the entry. A mistake in the expected unit or a factor is reported first.
+- Expected units, factors, the table and all of `Convert`'s arguments may be of any length.
+
 **Words**
 - Case matters, except in 'per' and 'of'. Plurals and other spellings have to be listed.
 - The longest listed spelling wins, so 'short ton' isn't ambiguous.

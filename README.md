@@ -76,8 +76,9 @@ base of a dimension, or is defined from the rows above it, as in `3600 J`, `1/60
 An entry that names no substance takes the expected unit's, and its first step says so.
 [NOTES.md](NOTES.md) has the finer rules.
 
-An ordinary entry takes about 50 µs. Length isn't limited, and the time can grow with its square: 8 KB
-of units chosen to be slow took 3 s, and 32 KB took 50 s. So limit the size of a public form's fields.
+`Read` refuses an entry of more than 1,000 bytes as `too long`. An ordinary entry takes about 50 µs,
+and the slowest that was found within the limit took 50 ms. The office's own texts have no limit, and
+the time can grow with the square of their length, so don't pass a supplier's text to `Convert`.
 
 ## What's proved
 These hold for every table, and every call that returns. The numbers are those of the rules in
@@ -143,6 +144,11 @@ are in the files `core/*_meaning.stet`.
   only tested. So is refusing text that could mean two things: a range, a number that's said twice, or
   a factor such as `2/100 yr`.
 
+**Length (8)**
+- No entry of more than 1,000 bytes is accepted. If the expected unit and the factors can be read, it's
+  refused as too long, with the entry at fault. That no shorter entry is refused as too long is only
+  tested.
+
 ## What's only tested
 Besides what's named above, the messages, the steps' explanations and all of the Go code. That nothing
 panics is only tested too. A panic would end just that call, with an error.
@@ -153,5 +159,5 @@ The Go tests in go/quantity compare the library with plain models that share no 
 |-|-|
 | model_test.go | 20,000 entries of a labelled mass, and 50,000 damaged ones that have to be refused or convert back |
 | compound_test.go | 20,000 calls with missing labels, labels on either side, counts, shares and factors of any kind, 3,000 calls with a bare number, and 3,000 factors with a slash in their amount |
-| damaged_test.go | 40,000 entries, most of them damaged, that a second reader judges, 5,000 ranges, and 5,000 entries that restate a word |
+| damaged_test.go | 40,000 entries, most of them damaged, that a second reader judges, 5,000 ranges, 5,000 entries padded to either side of the limit, and 5,000 entries that restate a word |
 | tables_test.go | 2,000 tables whose words collide, with each word and definition read back |

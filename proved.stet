@@ -222,6 +222,15 @@ pub proof fn a_unit_that_fits_is_converted(
 // The time that an entry takes can grow with the square of its length, and anyone can send one.
 pub proof fn no_long_entry_is_accepted(units: Table, text: Str, expected: Str, factors: [Text]) {
   claim if units.read_entry(text, expected, factors) returns _ { text.size <= 1000 }
+
+  // Only a mistake of the office's is reported ahead of the length.
+  claim if text.size > 1000
+      and units.unit(expected, :expected_unit) returns _
+      and units.factors(factors) returns _ {
+    units.read_entry(text, expected, factors) fails refusal
+      and refusal.input == :entry
+      and refusal.problem.reason == :too_long
+  }
 }
 
 // An entry that's accepted is a number and then some tokens, with nothing left over, and its unit

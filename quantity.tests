@@ -107,6 +107,15 @@ test "an entry that's more or less than one quantity is refused" {
   expect reason("5 t CH4", "t CO2e") == :different_substance
 }
 
+test "only an entry has a limit on its length" {
+  expect rewritten("5 t".pad_end(1000), "kg".pad_end(2000), [warming.pad_end(2000)]) == "5000 kg"
+  expect reason(each("5 t", "5 ton", "5 parsec", "").pad_end(1001), "kg") == :too_long
+  expect reason("5 t" + "\u{a0}".repeat(499), "kg") == :too_long
+  expect reason("5 t".pad_end(1001), "parsec") == :unknown_word
+  expect sample().convert(Fraction.whole(5), "t".pad_end(2001), "kg", []).value
+    == Fraction.whole(5000)
+}
+
 test "a range or a footnote isn't read as a power of a number" {
   expect reason(each("2 million-3 million t", "2 million–3 million t", "2 million² t"), "t")
     == :bad_unit

@@ -13,6 +13,9 @@ import ./tokens { Token, tokenize }
 import ./unit { Unit, unit_of }
 import ./unit_table { UnitTable }
 
+// In bytes. Entries come from a public form, and the time for one can grow with its size squared.
+export const max_entry_size = 1000
+
 pub data Entry { number: Number, unit: Unit }
 
 pub data Reading {
@@ -41,6 +44,11 @@ pub spec fn Reading.owns_up_to(self, written: Unit, source: Unit, units: UnitTab
 }
 
 pub fn parse_entry(text: Str, units: UnitTable) -> Entry fails Problem {
+  if text.size > max_entry_size {
+    limit = max_entry_size.with_commas()
+    fail problem(:too_long, "an entry can have at most {limit} bytes, counting spaces")
+  }
+
   (number, rest) = read_number(unicode.trim(text))
 
   // Otherwise "1/2 %" would be read as 1 per 2 %.

@@ -11,6 +11,7 @@ pub type Reason =
   | unclear_substance
   | several_factors
   | bad_table
+  | too_long
 
 pub data Problem {
   reason: Reason,

@@ -92,7 +92,7 @@ func TestALongEntryIsRefused(t *testing.T) {
 		{"5 m\xb3" + spaces(997), "L"},
 		{slowEntry, "t"},
 	} {
-		if _, err := table.Read(c.entry, c.expected); !isRefusal(err, quantity.InEntry, "too long") {
+		if _, err := table.Read(c.entry, c.expected); !isRefusal(err, quantity.InEntry, quantity.TooLong) {
 			t.Errorf("%.10q, of %d bytes: got the error %.100v", c.entry, len(c.entry), err)
 		}
 	}

@@ -13,6 +13,7 @@ import (
 	"fmt"
 	"math/big"
 	"runtime"
+	"strings"
 	"unicode/utf8"
 	"unsafe"
 )
@@ -70,8 +71,14 @@ func NewTable(rows Rows) (*Table, error) {
 
 // Read reads an entry such as "1.2 kt CO2e", and rewrites it in the expected unit. A factor, such
 // as "28 kg CO2e per kg CH4", is used if the two measure different things and it alone connects them.
-// None is used if either unit is just a number, such as "%".
+// None is used if either unit is just a number, such as "%". An entry may have up to 1,000 bytes.
 func (t *Table) Read(entry, expected string, factors ...string) (*Reading, error) {
+	// A long entry is refused for its length even if it isn't UTF-8, which the library can't be given.
+	// So it gets a stand-in, and can still report the office's mistakes first.
+	if len(entry) > C.quantity_max_entry_size {
+		entry = strings.Repeat(" ", C.quantity_max_entry_size+1)
+	}
+
 	var args arguments
 	defer args.release()
 	cExpected := args.str(InExpectedUnit, expected)
@@ -329,4 +336,5 @@ var reasons = [...]Reason{
 	C.quantity_Reason_unclear_substance:   UnclearSubstance,
 	C.quantity_Reason_several_factors:     SeveralFactors,
 	C.quantity_Reason_bad_table:           BadTable,
+	C.quantity_Reason_too_long:            TooLong,
 }

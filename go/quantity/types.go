@@ -108,4 +108,5 @@ const (
 	UnclearSubstance   Reason = "unclear substance" // it has no label, and could be two things
 	SeveralFactors     Reason = "several factors"
 	BadTable           Reason = "bad table"
+	TooLong            Reason = "too long" // the entry has more than 1,000 bytes
 )
