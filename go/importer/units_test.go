@@ -3,8 +3,10 @@ package main
 // These tests call the library with the importer's sample table.
 
 import (
+	"encoding/json"
 	"errors"
 	"math/big"
+	"os"
 	"strings"
 	"testing"
 
@@ -13,9 +15,15 @@ import (
 
 const grid = "0.2 kg CO2e/kWh"
 
-func sampleTable(t *testing.T) *quantity.Table {
+func sampleTable(t *testing.T, added ...quantity.Unit) *quantity.Table {
 	t.Helper()
-	table, err := loadTable("units.json")
+	var rows quantity.Rows
+	text, err := os.ReadFile("units.json")
+	if err := errors.Join(err, json.Unmarshal(text, &rows)); err != nil {
+		t.Fatal(err)
+	}
+	rows.Units = append(rows.Units, added...)
+	table, err := quantity.NewTable(rows)
 	if err != nil {
 		t.Fatal(err)
 	}
@@ -71,6 +79,20 @@ func TestNumbersAndSharesAreRead(t *testing.T) {
 	} {
 		if reading, err := table.Read(c.entry, c.expected, c.factor); err != nil || reading.Text != c.want {
 			t.Errorf("%q as %q: got %+v, %v", c.entry, c.expected, reading, err)
+		}
+	}
+}
+
+func TestAMismatchQuotesBothUnits(t *testing.T) {
+	table := sampleTable(t, quantity.Unit{Name: "ppmv", Spellings: []string{"ppmv"}, Definition: "1 mL/m3"})
+	for _, c := range []struct{ number, unit, expected string }{
+		{"1.9", "ppmv CH4", "mL CH4/L CH4"},
+		{"120", "g/km CO2", "g CO2/km"},
+	} {
+		_, err := table.Read(c.number+" "+c.unit, c.expected)
+		if !isRefusal(err, quantity.InEntry, quantity.DifferentSubstance) ||
+			!strings.Contains(err.Error(), c.unit) || !strings.Contains(err.Error(), c.expected) {
+			t.Errorf("%q as %q: got the error %v", c.unit, c.expected, err)
 		}
 	}
 }
