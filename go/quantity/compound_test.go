@@ -7,6 +7,7 @@ import (
 	"math/big"
 	"math/rand/v2"
 	"slices"
+	"strings"
 	"testing"
 )
 
@@ -240,6 +241,34 @@ func TestCompoundUnitsMatchThePlainModel(t *testing.T) {
 		"[to base units from base units]", "[to base units apply factor from base units]",
 		"[assume substance to base units from base units]", "[assume substance to base units apply factor from base units]",
 		string(DifferentDimension), string(DifferentSubstance), string(UnclearSubstance), string(SeveralFactors))
+}
+
+// Two measures can read alike, so whoever gets a mismatch has to see both units as they were written.
+func TestEveryMismatchQuotesBothUnits(t *testing.T) {
+	t.Parallel()
+	table, r, seen := compoundTable(t), rand.New(rand.NewPCG(21, 22)), tally{}
+	for range 5000 {
+		q := randomQuestion(r)
+		_, readErr := table.Read("340 "+q.fromText+" ", " "+q.toText, q.factorTexts...)
+		_, convertErr := table.Convert(rat("340"), q.fromText+" ", " "+q.toText, q.factorTexts...)
+		for call, err := range map[string]error{"Read": readErr, "Convert": convertErr} {
+			if err == nil {
+				continue
+			}
+			refusal := refusalOf(t, err)
+			if refusal.Reason != DifferentDimension && refusal.Reason != DifferentSubstance {
+				continue
+			}
+			seen[call+": "+string(refusal.Reason)]++
+			for _, text := range []string{q.fromText, q.toText} {
+				if !strings.Contains(refusal.Message, "'"+strings.TrimSpace(text)+"'") {
+					t.Fatalf("%s of %q as %q: %q isn't quoted in %q", call, q.fromText, q.toText, text, refusal.Message)
+				}
+			}
+		}
+	}
+	seen.require(t, 100, "Read: different dimension", "Read: different substance",
+		"Convert: different dimension", "Convert: different substance")
 }
 
 // Where either unit is just a number, a call answers as if it had no factors, however well they fit.
