@@ -87,6 +87,8 @@
 - A word whose definition leaves no dimension and no share, such as '0.01 %', is a bare number too.
 
 **Text**
+- A refusal for a different dimension or substance quotes both units as they were written, and says
+  what each one measures.
 - A half is rounded away from zero. The text has no exponent or separators, and ends with the
   expected unit as the office wrote it.
 - A reading's original unit is written so that it reads back: 't·coal' if the table has 't coal' as a

@@ -158,6 +158,6 @@ The Go tests in go/quantity compare the library with plain models that share no 
 | Test | What it makes up |
 |-|-|
 | model_test.go | 20,000 entries of a labelled mass, and 50,000 damaged ones that have to be refused or convert back |
-| compound_test.go | 20,000 calls with missing labels, labels on either side, counts, shares and factors of any kind, 3,000 calls with a bare number, and 3,000 factors with a slash in their amount |
+| compound_test.go | 20,000 calls with missing labels, labels on either side, counts, shares and factors of any kind, 5,000 more for the message of a mismatch, 3,000 calls with a bare number, and 3,000 factors with a slash in their amount |
 | damaged_test.go | 40,000 entries, most of them damaged, that a second reader judges, 5,000 ranges, 5,000 entries padded to either side of the limit, and 5,000 entries that restate a word |
 | tables_test.go | 2,000 tables whose words collide, with each word and definition read back |

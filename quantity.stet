@@ -1,5 +1,7 @@
 // Reads quantities from suppliers' returns, and rewrites them in a report's units.
 
+import unicode
+
 import ./core/conversion { Conversion, convert, parse_factor }
 import ./core/entry { Reading, parse_entry, rewrite }
 import ./core/fraction { Fraction }
@@ -39,7 +41,9 @@ export fn Table.read_entry(self, entry: Str, expected: Str, factors: [Text]) -> 
   supplied = @factors(factors)
   written = parse_entry(entry, @units) catch problem { fail Refusal { input: :entry, problem } }
   usable = usable_factors(written.unit, expected_unit, supplied)
-  rewrite(written, expected_unit, expected, usable, @units) catch problem { fail blame(problem) }
+  rewrite(written, expected_unit, expected, usable, @units) catch problem {
+    fail refuse(problem, written.unit_text, expected)
+  }
 }
 
 // Converts an exact value, using factors as `read_entry` does. Here `from` counts as the entry.
@@ -51,7 +55,9 @@ export fn Table.convert(self, value: Fraction, from: Str, to: Str, factors: [Tex
   supplied = @factors(factors)
   from_unit = @unit(from, :entry)
   usable = usable_factors(from_unit, to_unit, supplied)
-  convert(value, from_unit, to_unit, usable, @units) catch problem { fail blame(problem) }
+  convert(value, from_unit, to_unit, usable, @units) catch problem {
+    fail refuse(problem, from, to)
+  }
 }
 
 pub fn Table.unit(self, text: Str, input: Input) -> Unit fails Refusal {
@@ -75,7 +81,13 @@ pub fn Table.factors(self, texts: [Text]) -> List<Factor> fails Refusal {
   })
 }
 
-// Once the office's arguments have been read, only a choice of factors can still be its fault.
-fn blame(problem: Problem) -> Refusal {
+// The refusal for two units that were read, but don't convert. Only a choice of factors can still
+// be the office's fault.
+fn refuse(take problem: Problem, from: Str, to: Str) -> Refusal {
+  // Two measures can read alike, as those of "ppmv CH4" and "mL CH4/L CH4" do.
+  if problem.reason is :different_dimension | :different_substance {
+    problem.message = "'{unicode.trim(from)}' doesn't fit '{unicode.trim(to)}': {problem.message}"
+  }
+
   Refusal { input: if problem.reason is :several_factors { :factor } else { :entry }, problem }
 }

@@ -16,7 +16,8 @@ import ./unit_table { UnitTable }
 // In bytes. Entries come from a public form, and the time for one can grow with its size squared.
 export const max_entry_size = 1000
 
-pub data Entry { number: Number, unit: Unit }
+// `unit_text` is the unit as the supplier wrote it.
+pub data Entry { number: Number, unit: Unit, unit_text: Text }
 
 pub data Reading {
   // The exact value, in the expected unit.
@@ -58,7 +59,7 @@ pub fn parse_entry(text: Str, units: UnitTable) -> Entry fails Problem {
   unit = unit_of(tokens)
   check_is_no_range(tokens)
   check_says_numbers_once(unit)
-  Entry { number, unit }
+  Entry { number, unit, unit_text: rest }
 }
 
 // The range "500 g-1 kg" would otherwise be read as kilograms per gram. The office's own units

@@ -17,5 +17,5 @@ Elm: "62 gCO2e per tonne-km" -> 0.062 kg CO2e/tkm
     × 1/1000000000 = 31/500000000 kg of CO2e per kg × m  [1 g = 1/1000 kg, 1 tonne = 1000 kg, 1 km = 1000 m]
     × 1000000 = 31/500 kg CO2e/tkm  [1 kg = 1 kg, 1 tkm = 1000000 kg × m]
 Fir: "80 tons CO2e" -> ambiguous: 'tons' could mean tonne or short ton or long ton
-Gorse: "15 t N2O" -> different substance: no factor converts mass of N2O into mass of CO2e
-Hazel: "900 MWh" -> different dimension: no factor converts energy into mass of CO2e
+Gorse: "15 t N2O" -> different substance: 't N2O' doesn't fit 't CO2e': no factor converts mass of N2O into mass of CO2e
+Hazel: "900 MWh" -> different dimension: 'MWh' doesn't fit 't CO2e': no factor converts energy into mass of CO2e
