@@ -213,3 +213,19 @@ test "an original unit that the table can't spell is ambiguous, and isn't misrea
     ..,
   }
 }
+
+test "an original unit isn't written as the name of another substance" {
+  var rows = sample_rows()
+  rows.units.extend([base("newton", "N", "force"), defined("tonne", ["T"], "1 t")])
+  rows.substances.extend([
+    SubstanceRow { name: "nitrogen", spellings: ["N"] },
+    SubstanceRow { name: "total nitrogen", spellings: ["TN"] },
+  ])
+  units = Table(rows)
+  (entry, expected) = each(("5 T", "kgN"), ("5 km T", "km kgN"))
+  reading = units.read_entry(entry, expected, [])
+  expect units.convert(reading.value, expected, reading.original_unit, []) fails Refusal {
+    problem: Problem { reason: :ambiguous, word: "N", .. },
+    ..,
+  }
+}
