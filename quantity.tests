@@ -229,3 +229,24 @@ test "an original unit isn't written as the name of another substance" {
     ..,
   }
 }
+
+test "whatever else a table lists, the way back is exact or is refused as ambiguous" {
+  var rows = sample_rows()
+  rows.substances.push(SubstanceRow { name: "carbon", spellings: ["C"] })
+  for spelling in ["C", "tC", "t C"] {
+    if each(false, true) { rows.units.push(defined("other", [spelling], "2 h")) }
+    if spelling != "C" and each(false, true) {
+      rows.substances.push(SubstanceRow { name: "other", spellings: [spelling] })
+    }
+  }
+
+  units = Table(rows)
+  (entry, expected) = each(("5 t", "kgC"), ("5 km t", "m kgC"), ("5 J/10 t2", "J/kg kgC"))
+  reading = units.read_entry(entry, expected, [])
+  back = units.convert(reading.value, expected, reading.original_unit, []) catch e {
+    expect e.problem.reason == :ambiguous and units.units.words.is_ambiguous("C")
+    return
+  }
+
+  expect back.value == Fraction.whole(5)
+}
