@@ -328,8 +328,11 @@ fn Group.runs_together(self, words: Vocabulary) -> Bool {
 
 fn Group.needs_joined_label(self, words: Vocabulary) -> Bool {
   label = @label else return false
-  words.is_ambiguous(label.spelling)
-    or (@terms.last() is some(term) and words.is_ambiguous(term.unit.spelling))
+  term = @terms.last() else return false
+
+  // A join that's a substance's name would be misread. Apart, the words are only ambiguous.
+  if words.is_substance(term.unit.spelling + label.spelling) { return false }
+  words.is_ambiguous(label.spelling) or words.is_ambiguous(term.unit.spelling)
 }
 
 // Puts a "·" between all of the words, since no spelling can have one.

@@ -110,7 +110,7 @@ fn Vocabulary.labelled_units(self, spelling: Str) -> List<Meaning> {
   }
 
   var found = List<Meaning>()
-  if @listed(spelling).any(each => each is :label(_)) { return found }
+  if @is_substance(spelling) { return found }
 
   for split in 1..spelling.size {
     invariant found.size == range_list(1, split).sum(each => @join_count(spelling, each))
@@ -198,6 +198,10 @@ pub fn Vocabulary.starts_with_longer_word(self, text: Str, size: Size) -> Bool {
 }
 
 pub fn Vocabulary.is_ambiguous(self, spelling: Str) -> Bool { @count_meanings(spelling) > 1 }
+
+pub fn Vocabulary.is_substance(self, spelling: Str) -> Bool {
+  @listed(spelling).any(each => each is :label(_))
+}
 
 fn Vocabulary.count_meanings(self, spelling: Str) -> Int {
   @listed(spelling).size + @labelled_units(spelling).size
