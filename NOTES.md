@@ -1,22 +1,7 @@
 # Notes
 
 ## Open questions
-- **What is an entry with no substance label?** SPEC.md says that '340 g per kWh' means emissions, so
-  an unlabelled unit takes the label that the expected unit has in the same place, and a step says so.
-  A supplier who meant methane and didn't say so is read as having answered the question that was asked.
-- **Is '1,200' twelve hundred?** It's read so, and the point is the only decimal mark. '1,2' and
-  '0,200' are refused. Forms from countries that write a decimal comma would need a setting.
-- **What is a matching precision?** The entry's last digit is converted too, and the text stops at the
-  largest power of ten that's no larger than that. Every written digit counts, even the 0 of '340'.
-- **May a factor be zero,** as for renewable electricity? It's refused, since there'd be no way back.
-- **Should 'ppm' convert to '%'?** Only if the table defines it as the bare number '1e-6'. Defined as
-  '1 mg/kg', it's a share of mass, and converts to 'g/t' but not to '%' or to ppm by volume.
-- **Should '1.9 ppm CH4' convert to 'mL CH4/m3'?** It's refused if 'ppm' is defined as a share, since a
-  label covers the whole word, and not just what's above its line.
-- **Should 't/yr CO2e' be read as 't CO2e/yr'?** It's refused, since the label follows the year. Moving
-  it would be a guess in 'kg/t CO2e'.
-- **Should an entry be refused if its unit can't be written back?** It's read. That takes a table in
-  which both 'C' and 'tC' have other meanings, as the last rule below says.
+None.
 
 ## Rules that must always hold
 1. A quantity never becomes one of another dimension or substance, unless I supplied a factor for that.
@@ -50,10 +35,14 @@
   a word with another size.
 
 **Notation**
+- The point is the only decimal mark. '1,200' is twelve hundred, '1.200' is 1.2, and '1,2' and '0,200'
+  are refused.
 - Everything after the first 'per' or '/' is below the line. Brackets can't hold one, and a negative
   power can't follow one.
 - A label covers the units on its side of the line, back to the last label there or 'per'. So
   'g/kWh CO2e' and 'g kWh-1 CO2e' label the kWh, and are refused where 'g CO2e/kWh' is expected.
+  Nor is 't/yr CO2e' read as 't CO2e/yr'.
+- A label covers the whole of a word that's a share, so 'ppm CH4' isn't read as 'mL CH4/m3'.
 - A power has one digit, and a number's exponent has at most three. In a table's definition, each
   dimension's power is from -9 to 9.
 - A word that's just a number, such as 'million' or '%', takes no power.
@@ -65,12 +54,15 @@
 - Units only scale. There are no offsets, such as the one between °C and °F.
 
 **Substances and factors**
+- An unlabelled entry takes the substance that the expected unit has in the same place, and a step says
+  so.
 - A label is never dropped, so 't CH4' is refused where plain 't' is expected.
 - Only `Read` fills in a label, and never from a factor. '500 L' doesn't fit a factor for 'L diesel',
   and '500 L diesel' doesn't fit one for plain 'L'.
 - An unlabelled entry that could be the expected substance, and also fits a factor as written, is refused.
 - A share keeps what it's a share of, so 'g/kg', 'mL/L' and '%' are never converted into each other.
   Nor are 'kWh/kW' and 'h'. A unit that's defined as '1 mg/kg' is a share of mass too.
+- 'ppm' converts to '%' only if the table defines it as a bare number, such as '1e-6'.
 - A dimension only makes a share if it cancels completely, and was positive. So 'L/km' converts to
   'm2', and if the watt is '1 J/s', 'kW/kW' converts to 'kWh/kWh'.
 - A factor that holds a share, such as '3 g CH4/t CH4 per yr', only fits a quantity that has some of
@@ -78,6 +70,7 @@
 - A factor's amount may be a fraction if its unit is a rate, as in '44/12 t CO2/t C' or '2/100 per yr'.
   '2/100 yr' is refused, since it could be 0.02 yr or 2 per 100 yr. In a table's definition, such a
   slash is always a fraction.
+- A factor of zero is refused, since there'd be no way back.
 - A factor works in either direction, and is only used if it's needed. Factors aren't chained, and if
   two fit, the call is refused.
 - A unit is just a number if all of its words are bare numbers, such as '%' or 'million', and it has
@@ -89,8 +82,11 @@
 **Text**
 - A refusal for a different dimension or substance quotes both units as they were written, and says
   what each one measures.
+- Precision follows the entry's last digit. That digit is converted too, and the text stops at the
+  largest power of ten that's no larger. Every written digit counts, even the 0 of '340'.
 - A half is rounded away from zero. The text has no exponent or separators, and ends with the
   expected unit as the office wrote it.
 - A reading's original unit is written so that it reads back: 't·coal' if the table has 't coal' as a
-  word of its own, and 'tC' if 'C' alone is ambiguous. If 'C' was filled in and 'tC' has another
-  meaning too, the entry is still read, but converting back to that text is refused.
+  word of its own, and 'tC' if 'C' alone is ambiguous.
+- An entry whose original unit the table can't spell is still read, as when 'C' was filled in and both
+  'C' and 'tC' have other meanings. The way back is refused as ambiguous, and is never misread.

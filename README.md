@@ -73,6 +73,9 @@ base of a dimension, or is defined from the rows above it, as in `3600 J`, `1/60
 | Power | `m3`, `m^3`, `m³` |
 | Substance | `t CO2e`, `tCO₂e`, `t-CO2e`, `t of CO2e`, `t (CO2e)` |
 
+**The point is the only decimal mark.** If a supplier writes `1.200` and means twelve hundred, it's read
+as 1.2, and nothing is refused. So say on the form how to write numbers.
+
 An entry that names no substance takes the expected unit's, and its first step says so.
 [NOTES.md](NOTES.md) has the finer rules.
 
