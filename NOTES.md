@@ -46,7 +46,8 @@ None.
 - A power has one digit, and a number's exponent has at most three. In a table's definition, each
   dimension's power is from -9 to 9.
 - A word that's just a number, such as 'million' or '%', takes no power.
-- Ranges, bounds such as '<5', sums, fractions such as '1/2' and bare numbers are refused as entries.
+- Ranges, bounds such as '<5', sums, fractions such as '1/2' and numbers with no unit are refused as
+  entries.
 - In an entry, a positive power can't come between a negative one and the first 'per' or the end.
   It could be a range, as '500 g-1 kg' is. The office's own units may have one.
 - An entry can't say the same number or share twice, in any spelling, as in '45 percent (%)' or

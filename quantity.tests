@@ -168,6 +168,16 @@ test "a label that was written is never replaced or dropped" {
   expect reason("340 g/kWh CO2e", "g CO2e/kWh") == :different_substance
 }
 
+test "a label isn't moved to where it was expected" {
+  expect reason("5 t/yr CO2e", "t CO2e/yr") == :different_substance
+  expect reason("1.9 ppmv CH4", "mL CH4/m3") == :different_substance
+}
+
+test "the point is the only decimal mark" {
+  expect rewritten("1.200 t", "kg") == "1200 kg"
+  expect rewritten("1,200 kg", "t") == "1.200 t"
+}
+
 test "a label isn't taken from a factor" {
   expect reason("500 L", "t CO2e", ["2.68 kg CO2e/L diesel"]) == :different_dimension
   expect rewritten("500 kWh", "t CO2e", ["0.2 kg CO2e/kWh"]) == "0.1000 t CO2e"
