@@ -4,7 +4,8 @@
 None.
 
 ## Rules that must always hold
-1. A quantity never becomes one of another dimension or substance, unless I supplied a factor for that.
+1. A quantity never becomes one of another dimension or substance, unless I supplied a factor for that,
+   or a chain of them.
 2. A word with several meanings in my table comes back as ambiguous. None is picked for me.
 3. Converting there and back gives exactly the fraction that I started with.
 4. The value is exactly what the entry and my table say, and the steps multiply out to it.
@@ -12,6 +13,11 @@ None.
 6. No part of an entry is ignored. What can't be read is refused, with the reason.
 7. No factor ever turns something that's just a number into anything else, or anything else into one.
 8. No entry of more than 1,000 bytes is accepted.
+9. A chain gives exactly what its factors, multiplied out by hand into one, would give.
+10. No chain is picked over another that's as short, and reordering my factors never changes a value,
+    or whether a call is refused.
+11. A call that needs one factor or none gets the same answer as if there were no chains, unless a
+    chain makes its substance unclear.
 
 ## Other rules
 **Length**
@@ -60,7 +66,8 @@ None.
 - A label is never dropped, so 't CH4' is refused where plain 't' is expected.
 - Only `Read` fills in a label, and never from a factor. '500 L' doesn't fit a factor for 'L diesel',
   and '500 L diesel' doesn't fit one for plain 'L'.
-- An unlabelled entry that could be the expected substance, and also fits a factor as written, is refused.
+- An unlabelled entry that reaches the expected unit both as written and with the label filled in is
+  refused as unclear. A chain counts on either side of that, even if the other way is shorter.
 - A share keeps what it's a share of, so 'g/kg', 'mL/L' and '%' are never converted into each other.
   Nor are 'kWh/kW' and 'h'. A unit that's defined as '1 mg/kg' is a share of mass too.
 - 'ppm' converts to '%' only if the table defines it as a bare number, such as '1e-6'.
@@ -72,13 +79,30 @@ None.
   '2/100 yr' is refused, since it could be 0.02 yr or 2 per 100 yr. In a table's definition, such a
   slash is always a fraction.
 - A factor of zero is refused, since there'd be no way back.
-- A factor works in either direction, and is only used if it's needed. Factors aren't chained, and if
-  two fit, the call is refused.
+- A factor works in either direction, and is only used if it's needed. If two fit, the call is
+  refused.
 - A unit is just a number if all of its words are bare numbers, such as '%' or 'million', and it has
   no label. If the entry's unit as written, or the expected unit, is one, then `Read` and `Convert`
   answer as if there were no factors, though a badly written factor is still refused. A share of
   something, such as 'kWh/MWh', does take factors.
 - A word whose definition leaves no dimension and no share, such as '0.01 %', is a bare number too.
+
+**Chains**
+- If no single factor fits, two, three or four may be chained. All that's below each one's line has to
+  measure the same as all that's above the line of the one before, in dimension, substance and share.
+- A word with a negative power is below the line. A word such as 'kW' is wholly on the side where it's
+  written, whatever its definition.
+- A factor may be turned over to make a link only if it has a label on each side, and all of its labels
+  name one substance. It may have unlabelled words too, as '3 g CH4/t CH4 per yr' does.
+- A factor with nothing, or only bare numbers, on one side is never in a chain. '% CH4' isn't a bare
+  number. No factor is used twice.
+- A chain acts as one factor, with the last one's top over the first one's bottom, and every rule for a
+  factor applies to it.
+- The fewest factors win. If two of the shortest chains fit, the call is refused, even if they agree,
+  and the message quotes two. A chain read from its other end is the same chain, but a factor that's
+  listed twice makes two.
+- Each factor has a step, with the value so far in base units. They start from the end of the chain that
+  the entry has, above or below its line.
 
 **Text**
 - A refusal for a different dimension or substance quotes both units as they were written, and says
