@@ -52,17 +52,19 @@ pub fn there_and_back(
 // by exactly one of the factors.
 pub spec fn is_justified(from: Measure, to: Measure, factors: [Factor]) -> Bool {
   (every axis: Axis { from.agrees_on(to, axis) }) or any factor in factors {
-    is_difference(from, factor.measure, to) or is_difference(to, factor.measure, from)
+    is_difference(from, factor.top, factor.bottom, to)
+      or is_difference(to, factor.top, factor.bottom, from)
   }
 }
 
 // A share only comes or goes where the factor has a power, and one that the factor holds is only
 // applied to something that it's a share of.
-pub spec fn is_difference(from: Measure, factor: Measure, to: Measure) -> Bool {
+pub spec fn is_difference(from: Measure, top: Measure, bottom: Measure, to: Measure) -> Bool {
   every axis: Axis {
-    to.power(axis) - from.power(axis) == factor.power(axis)
-      and (from.canceled(axis) == to.canceled(axis) or factor.power(axis) != 0)
-      and (factor.canceled(axis) == 0 or (from.has(axis) and to.has(axis)))
+    power = top.power(axis) - bottom.power(axis)
+    to.power(axis) - from.power(axis) == power
+      and (from.canceled(axis) == to.canceled(axis) or power != 0)
+      and (top.canceled_by(bottom, axis) == 0 or (from.has(axis) and to.has(axis)))
   }
 }
 
@@ -71,8 +73,8 @@ proof fn a_route_is_justified(from: Measure, to: Measure, factors: [Factor]) {
   claim if find_route(from, to, factors) succeeds { is_justified(from, to, factors) }
 
   if find_route(from, to, factors) returns route {
-    prove if route is :multiply(at) { is_difference(from, factors[at].measure, to) }
-    prove if route is :divide(at) { is_difference(to, factors[at].measure, from) }
+    prove if route is :multiply(at) { is_difference(from, factors[at].top, factors[at].bottom, to) }
+    prove if route is :divide(at) { is_difference(to, factors[at].top, factors[at].bottom, from) }
   }
 }
 
@@ -85,8 +87,8 @@ pub proof fn a_factor_is_the_right_way_up(from: Measure, to: Measure, factors: [
       used.equals(1, 1)
     } else {
       any factor in factors {
-        (is_difference(from, factor.measure, to) and used == factor.size)
-          or (is_difference(to, factor.measure, from)
+        (is_difference(from, factor.top, factor.bottom, to) and used == factor.size)
+          or (is_difference(to, factor.top, factor.bottom, from)
             and used.equals(factor.size.bottom(), factor.size.top()))
       }
     }

@@ -52,14 +52,20 @@ pub fn parse_factor(text: Str, units: UnitTable) -> Factor fails Problem {
   claim if succeeds {
     (written, after) = read_exact(unicode.trim(text))
     its_unit = parse_unit(after, units.words)
-    identical(result.measure, its_unit.measure())
+    its_unit.has_side(result.top, false)
+      and its_unit.has_side(result.bottom, true)
       and result.size.is_product(written, its_unit.size())
   }
 
   (amount, rest) = read_exact(unicode.trim(text))
   unit = parse_unit(rest, units.words)
   check_slash(unicode.trim(text), unit)
-  Factor { text: unicode.trim(text), measure: unit.measure(), size: amount.times(unit.size()) }
+  Factor {
+    text: unicode.trim(text),
+    top: unit.side(is_below: false),
+    bottom: unit.side(is_below: true),
+    size: amount.times(unit.size()),
+  }
 }
 
 // "2/100 yr" could be 0.02 yr, or 2 per 100 yr. A factor works in either direction, so both would

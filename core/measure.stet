@@ -63,34 +63,47 @@ pub spec fn Measure.agrees_on(self, other: Measure, axis: Axis) -> Bool {
   @power(axis) == other.power(axis) and @canceled(axis) == other.canceled(axis)
 }
 
-// Whether multiplying by a quantity that measures `factor` turns `from` into `to`.
-pub fn bridges(from: Measure, factor: Measure, to: Measure) -> Bool {
-  // The factor accounts for every difference, and what it doesn't mention stays as it was. If it
-  // holds a share, such as "g CH4/t CH4" each year, it's only for a quantity that has some of that.
-  claim result == every axis: Axis {
-    from.power(axis) + factor.power(axis) == to.power(axis)
-      and (factor.power(axis) != 0 or from.agrees_on(to, axis))
-      and (factor.canceled(axis) == 0 or from.has(axis))
-  }
+// Whether multiplying by a factor of `top` per `bottom` turns `from` into `to`.
+pub fn bridges(from: Measure, top: Measure, bottom: Measure, to: Measure) -> Bool {
+  claim result == is_bridged(from, top, bottom, to)
 
-  from.all_axes(axis => bridges_on(from, factor, to, axis))
-    and factor.all_axes(axis => bridges_on(from, factor, to, axis))
-    and to.all_axes(axis => bridges_on(from, factor, to, axis))
+  from.all_axes(axis => bridges_on(from, top, bottom, to, axis))
+    and top.all_axes(axis => bridges_on(from, top, bottom, to, axis))
+    and bottom.all_axes(axis => bridges_on(from, top, bottom, to, axis))
+    and to.all_axes(axis => bridges_on(from, top, bottom, to, axis))
+}
+
+// The factor accounts for every difference, and what it doesn't mention stays as it was. If it
+// holds a share, such as "g CH4/t CH4" each year, it's only for a quantity that has some of that.
+pub spec fn is_bridged(from: Measure, top: Measure, bottom: Measure, to: Measure) -> Bool {
+  every axis: Axis {
+    from.power(axis) + top.power(axis) - bottom.power(axis) == to.power(axis)
+      and (top.power(axis) != bottom.power(axis) or from.agrees_on(to, axis))
+      and (top.canceled_by(bottom, axis) == 0 or from.has(axis))
+  }
+}
+
+// What `canceled` would say of this measure per `bottom`.
+pub spec fn Measure.canceled_by(self, bottom: Measure, axis: Axis) -> Int {
+  if @power(axis) != bottom.power(axis) { return 0 }
+  max(@on_side(axis, false) + bottom.on_side(axis, true), 0)
 }
 
 pub fn Measure.is_same_as(self, other: Measure) -> Bool {
   claim result == every axis: Axis { @agrees_on(other, axis) }
 
-  bridges(self, Measure {}, other)
+  bridges(self, Measure {}, Measure {}, other)
 }
 
 fn Measure.all_axes(self, holds: fn(Axis) -> Bool) -> Bool {
   @above.all((axis, _) => holds(axis)) and @below.all((axis, _) => holds(axis))
 }
 
-fn bridges_on(from: Measure, factor: Measure, to: Measure, axis: Axis) -> Bool {
+fn bridges_on(from: Measure, top: Measure, bottom: Measure, to: Measure, axis: Axis) -> Bool {
   (from_above, from_below) = from.sides(axis)
-  (factor_above, factor_below) = factor.sides(axis)
+  (top_above, top_below) = top.sides(axis)
+  (bottom_above, bottom_below) = bottom.sides(axis)
+  (factor_above, factor_below) = (top_above + bottom_below, top_below + bottom_above)
   (to_above, to_below) = to.sides(axis)
   if from_above + factor_above - to_above != from_below + factor_below - to_below { return false }
 

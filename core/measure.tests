@@ -30,17 +30,18 @@ test "a share remembers what it's a share of" {
   expect not leak.is_same_as(ratio_of(["mass CO2"], ["mass CO2"]))
   expect not ratio_of(["mass"], ["mass"]).is_same_as(ratio_of(["volume"], ["volume"]))
 
+  (top, bottom) = (ratio_of(["mass CO2e"], []), ratio_of(["mass CH4"], []))
   warming = ratio_of(["mass CO2e"], ["mass CH4"])
-  expect bridges(leak, warming, warming)
-  expect not bridges(ratio_of(["mass CO2"], ["mass CO2"]), warming, warming)
+  expect bridges(leak, top, bottom, warming)
+  expect not bridges(ratio_of(["mass CO2"], ["mass CO2"]), top, bottom, warming)
 }
 
 test "a factor bridges in one direction" {
   fuel = ratio_of(["volume diesel"], ["length"])
   emissions = ratio_of(["mass CO2e"], ["length"])
-  factor = ratio_of(["mass CO2e"], ["volume diesel"])
-  expect bridges(fuel, factor, emissions)
-  expect not bridges(emissions, factor, fuel)
+  (top, bottom) = (ratio_of(["mass CO2e"], []), ratio_of(["volume diesel"], []))
+  expect bridges(fuel, top, bottom, emissions)
+  expect not bridges(emissions, top, bottom, fuel)
 }
 
 test "a measure is described in words" {

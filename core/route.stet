@@ -5,14 +5,16 @@ import ./measure { Measure, bridges }
 import ./problem { Problem, problem }
 import ./unit { Unit }
 
-// A supplied factor, such as "28 kg CO2e per kg CH4". Its size is in base units.
-pub data Factor { text: Text, measure: Measure, size: Fraction } where size.is_positive()
+// A supplied factor, such as "28 kg CO2e per kg CH4". `top` and `bottom` are what the two sides of
+// its line measure, and its size is in base units.
+pub data Factor { text: Text, top: Measure, bottom: Measure, size: Fraction }
+  where size.is_positive()
 
 // The number is a position in the list of factors.
 pub type Route = direct | multiply(Int) | divide(Int)
 
 pub fn Factor.connects(self, from: Measure, to: Measure) -> Bool {
-  bridges(from, @measure, to) or bridges(to, @measure, from)
+  bridges(from, @top, @bottom, to) or bridges(to, @top, @bottom, from)
 }
 
 // Every factor would turn "%" into its own unit, which answers some other question. For an entry,
@@ -32,8 +34,10 @@ pub fn find_route(from: Measure, to: Measure, factors: [Factor]) -> Route fails 
   claim if succeeds {
     match result {
       :direct => from.is_same_as(to)
-      :multiply(at) => 0 <= at < factors.size and bridges(from, factors[at].measure, to)
-      :divide(at) => 0 <= at < factors.size and bridges(to, factors[at].measure, from)
+      :multiply(at) =>
+        0 <= at < factors.size and bridges(from, factors[at].top, factors[at].bottom, to)
+      :divide(at) =>
+        0 <= at < factors.size and bridges(to, factors[at].top, factors[at].bottom, from)
     }
   }
 
@@ -45,7 +49,7 @@ pub fn find_route(from: Measure, to: Measure, factors: [Factor]) -> Route fails 
     fail problem(:several_factors, "more than one factor fits: {texts.join(" and ")}")
   }
 
-  if bridges(from, factors[at].measure, to) { :multiply(at) } else { :divide(at) }
+  if bridges(from, factors[at].top, factors[at].bottom, to) { :multiply(at) } else { :divide(at) }
 }
 
 fn mismatch(from: Measure, to: Measure) -> Problem {

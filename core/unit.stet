@@ -185,6 +185,26 @@ pub fn Unit.measure(self) -> Measure {
   measure
 }
 
+// What the words on one side of the line measure by themselves, so that the bottom of "g/kWh" is
+// an energy.
+pub fn Unit.side(self, is_below: Bool) -> Measure {
+  claim @has_side(result, is_below)
+
+  var measure = Measure {}
+  for at, group in @groups {
+    invariant every axis: Axis {
+      every side: Bool {
+        measure.on_side(axis, side) == from_side(@groups[..at], is_below, axis, side)
+      }
+    }
+
+    if group.is_below == is_below { group.add_to(edit measure) }
+  }
+
+  if is_below { swap(edit measure.above, edit measure.below) }
+  measure
+}
+
 fn Group.add_to(self, edit measure: Measure) {
   claim every axis: Axis {
     every is_below: Bool {

@@ -95,3 +95,9 @@ test "a unit's text reads back as the same unit" (choices: List<u8>) {
 test "any text is read or refused, without a panic" (text: Text) {
   _ = parsed(text) catch _ { return }
 }
+
+test "each side of the line has its own measure" {
+  unit = parsed(each("g CO2e/t steel/100 km", "g CO2e t-1 steel km-1"))
+  expect unit.side(is_below: false).is_same_as(parsed("t CO2e").measure())
+  expect unit.side(is_below: true).is_same_as(parsed("g steel km").measure())
+}

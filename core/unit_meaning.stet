@@ -103,6 +103,23 @@ pub spec fn Unit.on_side(self, axis: Axis, is_below: Bool) -> Int {
   @groups.sum(group => group.on_side(axis, is_below))
 }
 
+// The part of `on_side` that comes from the groups that are written on one side of the line.
+pub spec fn from_side(groups: [Group], written_below: Bool, axis: Axis, is_below: Bool) -> Int {
+  groups.sum(group => if group.is_below == written_below {
+    group.on_side(axis, is_below)
+  } else {
+    0
+  })
+}
+
+// Whether `side` is what's written on one side of the line, turned over if that's below it.
+pub spec fn Unit.has_side(self, side: Measure, written_below: Bool) -> Bool {
+  every axis: Axis {
+    side.on_side(axis, written_below) == from_side(@groups, written_below, axis, false)
+      and side.on_side(axis, not written_below) == from_side(@groups, written_below, axis, true)
+  }
+}
+
 pub spec fn Unit.power(self, axis: Axis) -> Int { @on_side(axis, false) - @on_side(axis, true) }
 
 // The power that's both above and below the line, if that's all there is of the axis.
