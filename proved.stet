@@ -10,7 +10,7 @@ import ./core/labels { fill_labels, fits, only_adds_labels, takes_labels_from, w
 import ./core/measure { Axis, Measure }
 import ./core/number { is_suffix, read_number, taken }
 import ./core/precision { is_within_half, printed_bottom, printed_top }
-import ./core/route { Factor, find_route, route_reverses, usable_factors }
+import ./core/route { Factor, find_route, route_part, route_reverses, usable_factors }
 import ./core/tokens { covers, tokenize }
 import ./core/unit { Group, Term, Unit, parse_unit }
 import ./core/unit_table { Quantity, Rows, lists_rows }
@@ -41,8 +41,9 @@ pub fn there_and_back(
     there.value,
     back.value,
     source.size(),
-    find_route(source.measure(), target.measure(), usable).multiplier(usable),
-    find_route(target.measure(), source.measure(), usable).multiplier(usable),
+    find_route(source.measure(), target.measure(), usable),
+    find_route(target.measure(), source.measure(), usable),
+    usable,
     target.size(),
   )
   back.value
@@ -71,25 +72,21 @@ pub spec fn is_difference(from: Measure, top: Measure, bottom: Measure, to: Meas
 proof fn a_route_is_justified(from: Measure, to: Measure, factors: [Factor]) {
   about is_justified(from, to, factors)
   claim if find_route(from, to, factors) succeeds { is_justified(from, to, factors) }
-
-  if find_route(from, to, factors) returns route {
-    prove if route is :multiply(at) { is_difference(from, factors[at].top, factors[at].bottom, to) }
-    prove if route is :divide(at) { is_difference(to, factors[at].top, factors[at].bottom, from) }
-  }
 }
 
-// The claims on values say `multiplier`, as the code does. A value is multiplied by a factor that
-// leads to the expected unit, divided by one that leads from it, and left alone if none is needed.
+// The claims on values say `route_part`. A value is multiplied by a factor that leads to the
+// expected unit, divided by one that leads from it, and left alone if none is needed.
 pub proof fn a_factor_is_the_right_way_up(from: Measure, to: Measure, factors: [Factor]) {
   claim if find_route(from, to, factors) returns route {
-    used = route.multiplier(factors)
+    used = (route_part(route, factors, true), route_part(route, factors, false))
     if from.is_same_as(to) {
-      used.equals(1, 1)
+      used == (1, 1)
     } else {
       any factor in factors {
-        (is_difference(from, factor.top, factor.bottom, to) and used == factor.size)
+        (is_difference(from, factor.top, factor.bottom, to)
+            and used == (factor.size.top(), factor.size.bottom()))
           or (is_difference(to, factor.top, factor.bottom, from)
-            and used.equals(factor.size.bottom(), factor.size.top()))
+            and used == (factor.size.bottom(), factor.size.top()))
       }
     }
   }
@@ -152,8 +149,8 @@ pub proof fn a_value_is_converted(
     source = parse_unit(from, units.units.words)
     target = parse_unit(to, units.units.words)
     usable = usable_factors(source, target, units.factors(factors))
-    factor = find_route(source.measure(), target.measure(), usable).multiplier(usable)
-    is_scaled(conversion.value, value, source.size(), factor, target.size())
+    route = find_route(source.measure(), target.measure(), usable)
+    is_scaled(conversion.value, value, source.size(), route, usable, target.size())
       and leads_to(value, conversion.steps, conversion.value)
   }
 }
@@ -260,9 +257,9 @@ pub proof fn the_text_is_near(units: Table, text: Str, expected: Str, factors: [
     target = units.unit(expected, :expected_unit)
     usable = usable_factors(entry.unit, target, units.factors(factors))
     source = fill_labels(entry.unit, target, usable)
-    factor = find_route(source.measure(), target.measure(), usable).multiplier(usable)
-    top = source.size().top() * factor.top() * target.size().bottom()
-    bottom = source.size().bottom() * factor.bottom() * target.size().top()
+    route = find_route(source.measure(), target.measure(), usable)
+    top = source.size().top() * route_part(route, usable, true) * target.size().bottom()
+    bottom = source.size().bottom() * route_part(route, usable, false) * target.size().top()
     place = entry.number.last_place
     is_exact = reading.value.equals(printed_top(reading.number), printed_bottom(reading.number))
     is_within_half(
@@ -280,12 +277,14 @@ pub proof fn the_text_is_near(units: Table, text: Str, expected: Str, factors: [
     spec target = units.unit(expected, :expected_unit)
     spec usable = usable_factors(entry.unit, target, units.factors(factors))
     spec source = fill_labels(entry.unit, target, usable)
-    spec factor = find_route(source.measure(), target.measure(), usable).multiplier(usable)
+    spec route = find_route(source.measure(), target.measure(), usable)
     spec multipliers = convert(entry.number.value, source, target, usable, units.units).steps
       .map(step => step.multiplier)
     spec place = entry.number.last_place
-    prove top_of(multipliers) == source.size().top() * factor.top() * target.size().bottom()
-    prove bottom_of(multipliers) == source.size().bottom() * factor.bottom() * target.size().top()
+    prove top_of(multipliers)
+      == source.size().top() * route_part(route, usable, true) * target.size().bottom()
+    prove bottom_of(multipliers)
+      == source.size().bottom() * route_part(route, usable, false) * target.size().top()
     prove is_within_half(
       reading.number,
       reading.value,

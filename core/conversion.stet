@@ -3,9 +3,10 @@
 import unicode
 
 import ./fraction { Fraction, bottom_of, lowest_terms_are_unique, top_of }
+import ./measure { Measure }
 import ./number { divisor_in, read_exact, read_positive }
 import ./problem { Problem, problem }
-import ./route { Factor, Route, find_route }
+import ./route { Factor, Link, find_route, route_part }
 import ./unit { Group, Term, Unit, parse_unit }
 import ./unit_table { UnitTable }
 import ./vocabulary { NamedUnit }
@@ -26,17 +27,18 @@ pub data Step {
 
 pub data Conversion { value: Fraction, steps: List<Step> }
 
-// Whether `scaled` is `value * from * factor / to`.
+// Whether `scaled` is `value * from / to`, times each factor of the route.
 pub spec fn is_scaled(
   scaled: Fraction,
   value: Fraction,
   from: Fraction,
-  factor: Fraction,
+  route: [Link],
+  factors: [Factor],
   to: Fraction,
 ) -> Bool {
   scaled.equals(
-    value.top() * from.top() * factor.top() * to.bottom(),
-    value.bottom() * from.bottom() * factor.bottom() * to.top(),
+    value.top() * from.top() * route_part(route, factors, true) * to.bottom(),
+    value.bottom() * from.bottom() * route_part(route, factors, false) * to.top(),
   )
 }
 
@@ -94,14 +96,15 @@ pub fn convert(
   claim succeeds == (find_route(from.measure(), to.measure(), factors) succeeds)
   claim if succeeds {
     way = find_route(from.measure(), to.measure(), factors)
-    is_scaled(result.value, value, from.size(), way.multiplier(factors), to.size())
+    is_scaled(result.value, value, from.size(), way, factors, to.size())
   }
 
   claim if succeeds {
-    used = find_route(from.measure(), to.measure(), factors).multiplier(factors)
+    way = find_route(from.measure(), to.measure(), factors)
     multipliers = result.steps.map(step => step.multiplier)
-    top_of(multipliers) == from.size().top() * used.top() * to.size().bottom()
-      and bottom_of(multipliers) == from.size().bottom() * used.bottom() * to.size().top()
+    top_of(multipliers) == from.size().top() * route_part(way, factors, true) * to.size().bottom()
+      and bottom_of(multipliers)
+        == from.size().bottom() * route_part(way, factors, false) * to.size().top()
   }
 
   claim if succeeds { result.value.is_in_lowest_terms() }
@@ -112,55 +115,36 @@ pub fn convert(
     }
   }
 
-  route = find_route(from.measure(), to.measure(), factors)
-  from_size = from.size()
-  factor = route.multiplier(factors)
-  to_size = to.size()
-  in_base = value.times(from_size)
-  bridged = in_base.times(factor)
-  converted = bridged.times(to_size.inverse())
-  proof three_steps(value, from_size, in_base, factor, bridged, to_size, converted)
-  prove if route is :direct { bridged == in_base } by { lowest_terms_are_unique(bridged, in_base) }
-  spec used = if route is :direct {
-    [from_size, to_size.inverse()]
-  } else {
-    [from_size, factor, to_size.inverse()]
+  (source, target) = (from.measure(), to.measure())
+  route = find_route(source, target, factors)
+  var done = Conversion { value, steps: [] }
+  done.add(:to_base_units, sizes_in(from, units), from.size(), in_base_units(source, units))
+  for link in route {
+    done.add(
+      :apply_factor,
+      link.explain(factors),
+      link.multiplier(factors),
+      in_base_units(target, units),
+    )
   }
 
-  var steps = List<Step>()
-  steps.push(Step {
-    kind: :to_base_units,
-    explanation: sizes_in(from, units),
-    multiplier: from_size,
-    value: in_base,
-    unit: in_base_units(from, units),
-  })
-
-  if route is not :direct {
-    steps.push(Step {
-      kind: :apply_factor,
-      explanation: route.explain(factors),
-      multiplier: factor,
-      value: bridged,
-      unit: in_base_units(to, units),
-    })
-  }
-
-  steps.push(Step {
-    kind: :from_base_units,
-    explanation: sizes_in(to, units),
-    multiplier: to_size.inverse(),
-    value: converted,
-    unit: "{to}",
-  })
-
-  prove steps.map(step => step.multiplier) == used
-  proof short_product(used)
-  Conversion { value: converted, steps }
+  done.add(:from_base_units, sizes_in(to, units), to.size().inverse(), "{to}")
+  done
 }
 
-fn in_base_units(unit: Unit, units: UnitTable) -> Text {
-  unit.measure().describe(dimension => {
+fn Conversion.add(
+  edit self,
+  kind: StepKind,
+  take explanation: Text,
+  take multiplier: Fraction,
+  take unit: Text,
+) {
+  @value = @value.times(multiplier)
+  @steps.push(Step { kind, explanation, multiplier, value: @value, unit })
+}
+
+fn in_base_units(measure: Measure, units: UnitTable) -> Text {
+  measure.describe(dimension => {
     units.base_units.get(dimension) else panic("every dimension comes from a base unit")
   })
 }
@@ -180,5 +164,5 @@ fn size_of(unit: NamedUnit, units: UnitTable) -> Text {
   if unit.dimensions.is_empty() { return equation }
 
   alone = Unit { groups: [Group { is_below: false, terms: [Term { unit, power: 1 }] }] }
-  "{equation} {in_base_units(alone, units).trim_prefix("a number ")}"
+  "{equation} {in_base_units(alone.measure(), units).trim_prefix("a number ")}"
 }

@@ -1,17 +1,18 @@
 // Decides whether one measure may become another, and by which of the supplied factors.
 
-import ./fraction { Fraction }
+import ./fraction { Fraction, product_of }
 import ./measure { Measure, bridges }
 import ./problem { Problem, problem }
-import ./unit { Unit }
+import ./unit { Unit, part_of }
 
 // A supplied factor, such as "28 kg CO2e per kg CH4". `top` and `bottom` are what the two sides of
 // its line measure, and its size is in base units.
 pub data Factor { text: Text, top: Measure, bottom: Measure, size: Fraction }
   where size.is_positive()
 
-// The number is a position in the list of factors.
-pub type Route = direct | multiply(Int) | divide(Int)
+// One use of a factor, which `at` finds in the list of factors. A route is a list of these, and is
+// empty if no factor is needed.
+pub data Link { at: Size, is_divided: Bool }
 
 pub fn Factor.connects(self, from: Measure, to: Measure) -> Bool {
   bridges(from, @top, @bottom, to) or bridges(to, @top, @bottom, from)
@@ -29,19 +30,18 @@ pub fn usable_factors(from: Unit, to: Unit, supplied: [Factor]) -> [Factor] {
   if from.is_number() or to.is_number() { [] } else { supplied }
 }
 
-pub fn find_route(from: Measure, to: Measure, factors: [Factor]) -> Route fails Problem {
+pub fn find_route(from: Measure, to: Measure, factors: [Factor]) -> List<Link> fails Problem {
   claim succeeds == (from.is_same_as(to) or factors.count(each => each.connects(from, to)) == 1)
   claim if succeeds {
     match result {
-      :direct => from.is_same_as(to)
-      :multiply(at) =>
-        0 <= at < factors.size and bridges(from, factors[at].top, factors[at].bottom, to)
-      :divide(at) =>
-        0 <= at < factors.size and bridges(to, factors[at].top, factors[at].bottom, from)
+      [] => from.is_same_as(to)
+      [link] =>
+        link.at < factors.size and bridges(from, link.gives(factors), link.takes(factors), to)
+      else => false
     }
   }
 
-  if from.is_same_as(to) { return :direct }
+  if from.is_same_as(to) { return [] }
 
   at = factors.find_where(each => each.connects(from, to)) else fail mismatch(from, to)
   if factors.count(each => each.connects(from, to)) > 1 {
@@ -49,7 +49,7 @@ pub fn find_route(from: Measure, to: Measure, factors: [Factor]) -> Route fails 
     fail problem(:several_factors, "more than one factor fits: {texts.join(" and ")}")
   }
 
-  if bridges(from, factors[at].top, factors[at].bottom, to) { :multiply(at) } else { :divide(at) }
+  [Link { at, is_divided: not bridges(from, factors[at].top, factors[at].bottom, to) }]
 }
 
 fn mismatch(from: Measure, to: Measure) -> Problem {
@@ -60,29 +60,43 @@ fn mismatch(from: Measure, to: Measure) -> Problem {
   )
 }
 
-// What the route multiplies a value in base units by.
-pub fn Route.multiplier(self, factors: [Factor]) -> Fraction {
-  match self {
-    :direct => Fraction.whole(1)
-    :multiply(at) => factors[at].size
-    :divide(at) => factors[at].size.inverse()
-  }
+// What a link uses up, such as the diesel of "kg CO2e/L diesel".
+pub fn Link.takes(self, factors: [Factor]) -> read Measure {
+  if @is_divided { factors[@at].top } else { factors[@at].bottom }
 }
 
-pub fn Route.explain(self, factors: [Factor]) -> Text {
-  match self {
-    :direct => "no factor"
-    :multiply(at) => "multiplied by {factors[at].text}"
-    :divide(at) => "divided by {factors[at].text}"
-  }
+pub fn Link.gives(self, factors: [Factor]) -> read Measure {
+  if @is_divided { factors[@at].bottom } else { factors[@at].top }
+}
+
+// What a link multiplies a value in base units by.
+pub fn Link.multiplier(self, factors: [Factor]) -> Fraction {
+  if @is_divided { factors[@at].size.inverse() } else { factors[@at].size }
+}
+
+pub fn Link.explain(self, factors: [Factor]) -> Text {
+  "{if @is_divided { "divided" } else { "multiplied" }} by {factors[@at].text}"
+}
+
+// The numerator of the route's factors multiplied out into one, or else the denominator.
+pub spec fn route_part(route: [Link], factors: [Factor], is_top: Bool) -> Int {
+  claim result > 0
+
+  product_of(route.map(link => link.size_part(factors, is_top)))
+}
+
+pub spec fn Link.size_part(self, factors: [Factor], is_top: Bool) -> Int {
+  factor = factors.get(@at) else return 1
+  part_of(factor.size, is_top != @is_divided)
 }
 
 // The way back exists, and its multiplier is the inverse.
 pub proof fn route_reverses(from: Measure, to: Measure, factors: [Factor]) {
   require find_route(from, to, factors) succeeds
 
-  spec there = find_route(from, to, factors).multiplier(factors)
-  spec back = find_route(to, from, factors).multiplier(factors)
+  spec there = find_route(from, to, factors)
+  spec back = find_route(to, from, factors)
   claim find_route(to, from, factors) succeeds
-  claim there.top() > 0 and there.top() == back.bottom() and there.bottom() == back.top()
+  claim route_part(there, factors, true) == route_part(back, factors, false)
+  claim route_part(there, factors, false) == route_part(back, factors, true)
 }
