@@ -6,7 +6,7 @@ import ./fraction { Fraction, bottom_of, lowest_terms_are_unique, top_of }
 import ./measure { Measure }
 import ./number { divisor_in, read_exact, read_positive }
 import ./problem { Problem, problem }
-import ./route { Factor, Link, find_route, route_part }
+import ./route { Factor, Link, find_route, linking_of, route_part }
 import ./unit { Group, Term, Unit, parse_unit }
 import ./unit_table { UnitTable }
 import ./vocabulary { NamedUnit }
@@ -67,6 +67,7 @@ pub fn parse_factor(text: Str, units: UnitTable) -> Factor fails Problem {
     top: unit.side(is_below: false),
     bottom: unit.side(is_below: true),
     size: amount.times(unit.size()),
+    linking: linking_of(unit),
   }
 }
 
@@ -119,12 +120,18 @@ pub fn convert(
   route = find_route(source, target, factors)
   var done = Conversion { value, steps: [] }
   done.add(:to_base_units, sizes_in(from, units), from.size(), in_base_units(source, units))
-  for link in route {
+  for at, link in route {
+    so_far = if at == route.size - 1 {
+      target
+    } else {
+      source.replacing(route[0].takes(factors), link.gives(factors))
+    }
+
     done.add(
       :apply_factor,
       link.explain(factors),
       link.multiplier(factors),
-      in_base_units(target, units),
+      in_base_units(so_far, units),
     )
   }
 

@@ -70,7 +70,7 @@ test "a supplied factor is used either way round, and inside a ratio" {
   expect value_of("1", "t CO2e", "kg CO2e", factors) == "1000"
 }
 
-test "a factor for something else is no help, and factors aren't chained" {
+test "a factor for something else is no help, and nor are two that don't link" {
   expect converted("1", "t CO2", "t CO2e", [warming]) fails Problem {
     reason: :different_substance,
     ..,
@@ -136,4 +136,73 @@ test "the steps show where each multiplier comes from" {
     "multiplied by 28 kg CO2e per kg CH4: ×28 = 7/180000000 kg of CO2e per J",
     "1 t = 1000 kg, 1 GWh = 3600000000000 J: ×3600000000 = 140 t CO2e/GWh",
   ]
+}
+
+const density = "0.84 kg diesel/L diesel"
+const mileage = "8 L diesel/100 km"
+
+test "factors are chained where no single one fits, in either direction" {
+  factors: List<Text> = each([density, burning, mileage], [mileage, burning, density])
+  expect value_of("10.5", "t diesel", "t CO2e", factors) == "67/2"
+  expect value_of("33.5", "t CO2e", "t diesel", factors) == "21/2"
+  expect value_of("100", "km/h", "kg CO2e/h", factors) == "536/25"
+  expect value_of("1", "J/km", "J/g diesel", factors) == "5/336"
+}
+
+test "a chain's steps each give the unit so far" {
+  expect converted("21", "t diesel/s", "t CO2e/s", [burning, density]).steps[1..3].map(shown) == [
+    "divided by 0.84 kg diesel/L diesel: ×1/840 = 25 m^3 of diesel per s",
+    "multiplied by 2.68 kg CO2e/L diesel: ×2680 = 67000 kg of CO2e per s",
+  ]
+}
+
+test "only a factor about one substance is turned over to make a link" {
+  expect value_of("6", "L diesel", "J diesel", ["2 kg diesel/L diesel", "3 kg diesel/J diesel"])
+    == "4"
+  expect value_of("6", "L CH4", "J CH4", ["2 kg CH4/L CH4", "3 kg methane/J CH4"]) == "4"
+  (to, other) =
+    each(("kWh", "0.2 kg CO2e/kWh"), ("kWh CO2e km steel", "0.2 kg CO2e/kWh CO2e km steel"))
+  expect converted("1", "L diesel", to, [burning, other]) fails Problem {
+    reason: :different_dimension,
+    ..,
+  }
+
+  expect converted("1", "L", "J", ["2 kg/L", "3 kg/J"]) fails Problem {
+    reason: :different_dimension,
+    ..,
+  }
+}
+
+test "a link needs the whole side, with its share" {
+  expect value_of("1", "h", "J", ["2 ppmv/h", "3 J/ppmv"]) == "6"
+  expect value_of("1", "h", "J", ["2 % CH4/h", "3 J/% CH4"]) == "6"
+  (first, second) = each(
+    ("2 ppmv/h", "3 J/ppmw"),
+    ("2 t km/h", "3 J/t"),
+    ("2 %/h", "3 J/%"),
+    ("2 L/h", "3 J/L diesel"),
+  )
+  expect converted("1", "h", "J", [first, second]) fails Problem {
+    reason: :different_dimension,
+    ..,
+  }
+}
+
+test "a chain that comes to a share is only for what it's a share of" {
+  factors: List<Text> = ["2 J/t CH4 yr", "3 g CH4/J"]
+  expect value_of("5", "t CH4 yr", "g CH4", factors) == "30"
+  expect converted("5", "t CO2 yr", "t CO2", factors) fails Problem {
+    reason: :different_dimension,
+    ..,
+  }
+}
+
+test "a chain is the same from either end, but a factor that's listed twice makes two" {
+  heat = "36 MJ diesel/L diesel"
+  expect value_of("0.84", "kg diesel", "MJ diesel", [density, heat]) == "36"
+  expect converted("1", "kg diesel", "MJ diesel", [density, heat, heat]) fails Problem {
+    reason: :several_factors,
+    message: "more than one chain of factors fits: '0.84 kg diesel/L diesel' then '36 MJ diesel/L diesel', and '0.84 kg diesel/L diesel' then '36 MJ diesel/L diesel'",
+    ..,
+  }
 }

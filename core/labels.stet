@@ -2,7 +2,7 @@
 
 import ./measure { Axis }
 import ./problem { Problem, problem }
-import ./route { Factor }
+import ./route { Factor, route_count, shortest_routes }
 import ./unit { Group, Unit }
 import ./vocabulary { Label }
 
@@ -36,15 +36,9 @@ pub spec fn fits(written: Unit, expected: Unit, factors: [Factor]) -> Bool {
     or ways(written, expected, factors) + with_labels == 1
 }
 
-// In how many ways one unit can become another: directly, or else by each factor that fits.
+// In how many ways one unit can become another with the fewest factors. 2 stands for several.
 pub spec fn ways(from: Unit, to: Unit, factors: [Factor]) -> Int {
-  source = from.measure()
-  target = to.measure()
-  if source.is_same_as(target) {
-    1
-  } else {
-    factors.count(factor => factor.connects(source, target))
-  }
+  route_count(from.measure(), to.measure(), factors)
 }
 
 fn with_implied_labels(written: Unit, expected: Unit) -> Unit {
@@ -110,7 +104,5 @@ fn unlabelled(group: Group) -> Unit { Unit { groups: [Group { ..group, label: no
 fn can_reach(from: Unit, to: Unit, factors: [Factor]) -> Bool {
   claim result == (ways(from, to, factors) > 0)
 
-  source = from.measure()
-  target = to.measure()
-  source.is_same_as(target) or factors.any(factor => factor.connects(source, target))
+  not shortest_routes(from.measure(), to.measure(), factors).is_empty()
 }

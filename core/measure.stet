@@ -116,6 +116,21 @@ fn Measure.sides(self, axis: Axis) -> (i128, i128) {
   (i128(@above.get(axis) else 0), i128(@below.get(axis) else 0))
 }
 
+// This measure with `given` in place of `taken`, above the line.
+pub fn Measure.replacing(self, taken: Measure, given: Measure) -> Measure {
+  // `given` comes first, since `describe` needs a substance to come after its dimensions.
+  var measure = Measure {}
+  measure.add_all(given, 1)
+  measure.add_all(self, 1)
+  measure.add_all(taken, -1)
+  measure
+}
+
+fn Measure.add_all(edit self, other: Measure, times: Int) {
+  for axis, power in other.above { @add(axis, times * power, is_below: false) }
+  for axis, power in other.below { @add(axis, times * power, is_below: true) }
+}
+
 pub fn Measure.without_substances(self) -> Measure {
   var plain = Measure {}
   for axis, power in @above { plain.add_dimension(axis, power, is_below: false) }

@@ -1,22 +1,30 @@
 // Decides whether one measure may become another, and by which of the supplied factors.
 
 import ./fraction { Fraction, product_of }
-import ./measure { Measure, bridges }
+import ./measure { Measure, bridges, is_bridged }
 import ./problem { Problem, problem }
 import ./unit { Unit, part_of }
 
+part route_meaning, route_search
+
 // A supplied factor, such as "28 kg CO2e per kg CH4". `top` and `bottom` are what the two sides of
 // its line measure, and its size is in base units.
-pub data Factor { text: Text, top: Measure, bottom: Measure, size: Fraction }
+pub data Factor { text: Text, top: Measure, bottom: Measure, size: Fraction, linking: Linking }
   where size.is_positive()
+
+// Whether a factor may be in a chain, and whether it may be turned over to make a link.
+pub type Linking = alone | one_way | either_way
+
+// Only a factor about one substance, such as a density, may be turned over. Otherwise diesel would
+// become electricity because both have an emission factor.
+pub fn linking_of(unit: Unit) -> Linking {
+  if unit.side_is_number(is_below: false) or unit.side_is_number(is_below: true) { return :alone }
+  if unit.is_about_one_substance() { :either_way } else { :one_way }
+}
 
 // One use of a factor, which `at` finds in the list of factors. A route is a list of these, and is
 // empty if no factor is needed.
 pub data Link { at: Size, is_divided: Bool }
-
-pub fn Factor.connects(self, from: Measure, to: Measure) -> Bool {
-  bridges(from, @top, @bottom, to) or bridges(to, @top, @bottom, from)
-}
 
 // Every factor would turn "%" into its own unit, which answers some other question. For an entry,
 // `from` is the unit as it was written, before any label is filled in.
@@ -31,25 +39,44 @@ pub fn usable_factors(from: Unit, to: Unit, supplied: [Factor]) -> [Factor] {
 }
 
 pub fn find_route(from: Measure, to: Measure, factors: [Factor]) -> List<Link> fails Problem {
-  claim succeeds == (from.is_same_as(to) or factors.count(each => each.connects(from, to)) == 1)
-  claim if succeeds {
-    match result {
-      [] => from.is_same_as(to)
-      [link] =>
-        link.at < factors.size and bridges(from, link.gives(factors), link.takes(factors), to)
-      else => false
+  claim succeeds == (route_count(from, to, factors) == 1)
+  claim if succeeds { is_best(from, result, to, factors) }
+
+  routes = shortest_routes(from, to, factors)
+  if routes.is_empty() { fail mismatch(from, to) }
+  if routes.size > 1 { fail several(routes, factors) }
+  routes[0]
+}
+
+// Returns the routes that have the fewest factors. If those are chains, it only returns two.
+pub fn shortest_routes(from: Measure, to: Measure, factors: [Factor]) -> List<List<Link>> {
+  claim min(result.size, 2) == route_count(from, to, factors)
+  claim if result.size == 1 { is_best(from, result[0], to, factors) }
+
+  if from.is_same_as(to) { return [[]] }
+
+  var singles = List<List<Link>>()
+  for at, factor in factors {
+    if bridges(from, factor.top, factor.bottom, to) {
+      singles.push([Link { at, is_divided: false }])
+    } else if bridges(from, factor.bottom, factor.top, to) {
+      singles.push([Link { at, is_divided: true }])
     }
   }
 
-  if from.is_same_as(to) { return [] }
+  if singles.is_empty() { shortest_chains(from, to, factors) } else { singles }
+}
 
-  at = factors.find_where(each => each.connects(from, to)) else fail mismatch(from, to)
-  if factors.count(each => each.connects(from, to)) > 1 {
-    texts = factors.filter(each => each.connects(from, to)).map(each => "'{each.text}'")
-    fail problem(:several_factors, "more than one factor fits: {texts.join(" and ")}")
-  }
-
-  [Link { at, is_divided: not bridges(from, factors[at].top, factors[at].bottom, to) }]
+fn several(routes: [List<Link>], factors: [Factor]) -> Problem {
+  texts = routes.map(route => route.map(link => "'{factors[link.at].text}'").join(" then "))
+  problem(
+    :several_factors,
+    if routes[0].size == 1 {
+      "more than one factor fits: {texts.join(" and ")}"
+    } else {
+      "more than one chain of factors fits: {texts.join(", and ")}"
+    },
+  )
 }
 
 fn mismatch(from: Measure, to: Measure) -> Problem {
@@ -76,18 +103,6 @@ pub fn Link.multiplier(self, factors: [Factor]) -> Fraction {
 
 pub fn Link.explain(self, factors: [Factor]) -> Text {
   "{if @is_divided { "divided" } else { "multiplied" }} by {factors[@at].text}"
-}
-
-// The numerator of the route's factors multiplied out into one, or else the denominator.
-pub spec fn route_part(route: [Link], factors: [Factor], is_top: Bool) -> Int {
-  claim result > 0
-
-  product_of(route.map(link => link.size_part(factors, is_top)))
-}
-
-pub spec fn Link.size_part(self, factors: [Factor], is_top: Bool) -> Int {
-  factor = factors.get(@at) else return 1
-  part_of(factor.size, is_top != @is_divided)
 }
 
 // The way back exists, and its multiplier is the inverse.

@@ -161,9 +161,27 @@ fn group_terms(section: [Token], is_below: Bool) -> List<Group> {
 pub fn Unit.is_number(self) -> Bool {
   claim result == @has_only_numbers()
 
-  @groups.all(group => {
-    group.label is none and group.terms.all(term => term.unit.dimensions.is_empty())
-  })
+  @groups.all(group => group.is_number())
+}
+
+// Whether one side of the line has nothing, or only bare numbers.
+pub fn Unit.side_is_number(self, is_below: Bool) -> Bool {
+  @groups.all(group => group.is_below != is_below or group.is_number())
+}
+
+fn Group.is_number(self) -> Bool {
+  @label is none and @terms.all(term => term.unit.dimensions.is_empty())
+}
+
+// Whether there's a label on each side of the line, and all of the labels name one substance.
+pub fn Unit.is_about_one_substance(self) -> Bool {
+  above =
+    @groups.first_where(group => not group.is_below and group.label is not none) else return false
+  label = above.label else return false
+  @groups.any(group => group.is_below and group.label is not none)
+    and @groups.all(
+      group => not (group.label is some(other) and other.substance != label.substance)
+    )
 }
 
 pub fn Unit.measure(self) -> Measure {

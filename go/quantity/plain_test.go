@@ -1,7 +1,7 @@
 package quantity
 
-// A plain model of the rules in NOTES.md on labels, shares and factors. It shares nothing with the
-// library.
+// A plain model of the rules in NOTES.md on labels, shares, factors and chains. It shares nothing
+// with the library.
 
 import (
 	"errors"
@@ -116,10 +116,7 @@ func (u unit) withLabelsOf(expected unit) (labelled unit, isChanged bool) {
 
 // isRate says whether something is measured below the line, and also above it if there's anything there.
 func (u unit) isRate() bool {
-	side := func(below bool) unit {
-		return slices.DeleteFunc(slices.Clone(u), func(g group) bool { return g.below != below })
-	}
-	return side(true).hasPower() && (len(side(false)) == 0 || side(false).hasPower())
+	return u.side(true).hasPower() && (len(u.side(false)) == 0 || u.side(false).hasPower())
 }
 
 func (u unit) hasPower() bool {
@@ -154,6 +151,86 @@ func (f factor) turns(from, to measure) bool {
 	return true
 }
 
+// side returns the groups on one side of the line.
+func (u unit) side(below bool) unit {
+	return slices.DeleteFunc(slices.Clone(u), func(g group) bool { return g.below != below })
+}
+
+func (u unit) substances() (names []string) {
+	for _, g := range u {
+		if g.substance != "" && !slices.Contains(names, g.substance) {
+			names = append(names, g.substance)
+		}
+	}
+	return names
+}
+
+// A link is one of the call's factors, as it was written or turned over.
+type link struct {
+	at          int
+	isTurned    bool
+	top, bottom unit // as they'd be written, so bottom's groups are below the line
+	size        *big.Rat
+}
+
+func linksOf(factors []factor) (links []link) {
+	for at, f := range factors {
+		top, bottom, size := f.unit.side(false), f.unit.side(true), times(f.amount, f.unit.size())
+		if top.isNumber() || bottom.isNumber() {
+			continue
+		}
+		links = append(links, link{at, false, top, bottom, size})
+		if len(top.substances()) == 1 && slices.Equal(top.substances(), bottom.substances()) {
+			links = append(links, link{at, true, bottom.inverse(), top.inverse(), new(big.Rat).Inv(size)})
+		}
+	}
+	return links
+}
+
+// longer returns every chain that's one of these with one more link.
+func longer(chains [][]link, links []link) (all [][]link) {
+	for _, chain := range chains {
+		for _, next := range links {
+			isUsed := slices.ContainsFunc(chain, func(l link) bool { return l.at == next.at })
+			if !isUsed && (len(chain) == 0 || next.bottom.inverse().isSameAs(chain[len(chain)-1].top)) {
+				all = append(all, append(slices.Clone(chain), next))
+			}
+		}
+	}
+	return all
+}
+
+// shortestChains tries every chain. It returns what each of the shortest that fit multiplies by, and
+// how many factors they have.
+func shortestChains(from, to measure, factors []factor) (fitting []*big.Rat, count int) {
+	links := linksOf(factors)
+	chains := longer([][]link{nil}, links)
+	for count = 2; count <= 4; count++ {
+		chains = longer(chains, links)
+		seen := map[string]bool{}
+		for _, chain := range chains {
+			size, name, fromOtherEnd := rat("1"), "", ""
+			for _, l := range chain {
+				size = times(size, l.size)
+				name, fromOtherEnd = name+fmt.Sprint(l.at, l.isTurned), fmt.Sprint(l.at, !l.isTurned)+fromOtherEnd
+			}
+			if seen[name] = true; seen[fromOtherEnd] {
+				continue
+			}
+			whole := factor{unit: slices.Concat(chain[count-1].top, chain[0].bottom)}
+			if whole.turns(from, to) {
+				fitting = append(fitting, size)
+			} else if whole.turns(to, from) {
+				fitting = append(fitting, size.Inv(size))
+			}
+		}
+		if fitting != nil {
+			break
+		}
+	}
+	return fitting, count
+}
+
 // An answer is either a reason for refusing, or what a value is multiplied by and in which steps.
 type answer struct {
 	reason Reason
@@ -179,9 +256,14 @@ func plainConvert(from, to unit, factors []factor) answer {
 			fitting = append(fitting, size.Inv(size))
 		}
 	}
+	count := 1
+	if fitting == nil {
+		fitting, count = shortestChains(from.measure(), to.measure(), factors)
+	}
 	switch {
 	case len(fitting) == 1:
-		return answer{scale: times(scale, fitting[0]), steps: []StepKind{ToBaseUnits, ApplyFactor, FromBaseUnits}}
+		applied := slices.Repeat([]StepKind{ApplyFactor}, count)
+		return answer{scale: times(scale, fitting[0]), steps: slices.Concat([]StepKind{ToBaseUnits}, applied, []StepKind{FromBaseUnits})}
 	case len(fitting) > 1:
 		return answer{reason: SeveralFactors}
 	case from.unlabelled().isSameAs(to.unlabelled()):

@@ -1,0 +1,64 @@
+// Which lists of factors lead from one measure to another, in the words of NOTES.md. The search in
+// route_search.stet is proved to agree with it.
+
+part of route
+
+// Whether the route is empty and none is needed, or is a factor or a chain that fits.
+pub spec fn leads(from: Measure, route: [Link], to: Measure, factors: [Factor]) -> Bool {
+  if route.size == 0 { return from.is_same_as(to) }
+
+  (every link in route { link.at < factors.size })
+    and (route.size == 1 or is_chain(route, factors))
+    and is_bridged(from, route[route.size - 1].gives(factors), route[0].takes(factors), to)
+}
+
+// Each factor takes up what the one before it gave, and none is used twice. Those that can't be
+// turned over all multiply, or else all divide.
+pub spec fn is_chain(route: [Link], factors: [Factor]) -> Bool {
+  2 <= route.size <= 4
+    and (faces(route, false, factors) or faces(route, true, factors))
+    and (every at in 1..route.size {
+      route[at].takes(factors).is_same_as(route[at - 1].gives(factors))
+    })
+    and has_no_repeat(route)
+}
+
+pub spec fn faces(route: [Link], is_divided: Bool, factors: [Factor]) -> Bool {
+  every link in route { link.may_face(is_divided, factors) }
+}
+
+pub spec fn Link.may_face(self, is_divided: Bool, factors: [Factor]) -> Bool {
+  factor = factors.get(@at) else return false
+  factor.linking is :either_way or (factor.linking is :one_way and @is_divided == is_divided)
+}
+
+pub spec fn has_no_repeat(route: [Link]) -> Bool {
+  every later in 0..route.size {
+    every earlier in 0..later { route[earlier].at != route[later].at }
+  }
+}
+
+// Whether the route leads there, and any other that does has more factors.
+pub spec fn is_best(from: Measure, route: [Link], to: Measure, factors: [Factor]) -> Bool {
+  leads(from, route, to, factors) and every other: List<Link> {
+    if leads(from, other, to, factors) { other.size > route.size or other == route }
+  }
+}
+
+// How many of the shortest routes there are, where 2 stands for several.
+pub spec fn route_count(from: Measure, to: Measure, factors: [Factor]) -> Int {
+  if any route: List<Link> { is_best(from, route, to, factors) } { return 1 }
+  if any route: List<Link> { leads(from, route, to, factors) } { 2 } else { 0 }
+}
+
+// The numerator of the route's factors multiplied out into one, or else the denominator.
+pub spec fn route_part(route: [Link], factors: [Factor], is_top: Bool) -> Int {
+  claim result > 0
+
+  product_of(route.map(link => link.size_part(factors, is_top)))
+}
+
+pub spec fn Link.size_part(self, factors: [Factor], is_top: Bool) -> Int {
+  factor = factors.get(@at) else return 1
+  part_of(factor.size, is_top != @is_divided)
+}
