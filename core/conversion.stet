@@ -2,6 +2,7 @@
 
 import unicode
 
+import ./chain_order { measure_after, works_below }
 import ./fraction { Fraction, bottom_of, lowest_terms_are_unique, top_of }
 import ./measure { Measure }
 import ./number { divisor_in, read_exact, read_positive }
@@ -120,19 +121,16 @@ pub fn convert(
   route = find_route(source, target, factors)
   var done = Conversion { value, steps: [] }
   done.add(:to_base_units, sizes_in(from, units), from.size(), in_base_units(source, units))
-  for at, link in route {
-    so_far = if at == route.size - 1 {
-      target
+  is_below = works_below(source, route, target, factors)
+  links = if is_below { route.reversed() } else { route }
+  for at, link in links {
+    unit = if at == links.size - 1 {
+      in_base_units(target, units)
     } else {
-      source.replacing(route[0].takes(factors), link.gives(factors))
+      in_base_units(measure_after(source, links[0], link, is_below, factors), units)
     }
 
-    done.add(
-      :apply_factor,
-      link.explain(factors),
-      link.multiplier(factors),
-      in_base_units(so_far, units),
-    )
+    done.add(:apply_factor, link.explain(factors), link.multiplier(factors), unit)
   }
 
   done.add(:from_base_units, sizes_in(to, units), to.size().inverse(), "{to}")

@@ -206,3 +206,18 @@ test "a chain is the same from either end, but a factor that's listed twice make
     ..,
   }
 }
+
+test "a chain starts from the end that the entry has, above or below its line" {
+  (from, to, first, between) = each(
+    ("J/km", "J/kg CO2e", "divided by {mileage}", "J per m^3 of diesel"),
+    ("J/kg CO2e", "J/km", "multiplied by {burning}", "J per m^3 of diesel"),
+    ("L/kg CO2e", "L/km", "multiplied by {burning}", "m^3 per m^3 of diesel"),
+    ("km/L", "kg CO2e/L", "multiplied by {mileage}", "m^3 of diesel per m^3"),
+    ("kg CO2e/t CO2e", "kg CO2e/km", "multiplied by {burning}", "kg of CO2e per m^3 of diesel"),
+    ("kg CO2e/t CO2e", "km/t CO2e", "divided by {burning}", "m^3 of diesel per kg of CO2e"),
+    ("W/kg CO2e", "J/km h", "multiplied by {burning}", "J per s × m^3 of diesel"),
+    ("h", "kg CO2e h/km", "multiplied by {mileage}", "m^3 of diesel × s per m"),
+  )
+  step = converted("1", from, to, [mileage, burning]).steps[1]
+  expect step.explanation == first and step.unit == between
+}

@@ -116,19 +116,30 @@ fn Measure.sides(self, axis: Axis) -> (i128, i128) {
   (i128(@above.get(axis) else 0), i128(@below.get(axis) else 0))
 }
 
-// This measure with `given` in place of `taken`, above the line.
-pub fn Measure.replacing(self, taken: Measure, given: Measure) -> Measure {
-  // `given` comes first, since `describe` needs a substance to come after its dimensions.
+// What's above the line, by itself.
+pub fn Measure.top(self) -> Measure { Measure { above: @above } }
+
+// Whether there's some of each thing that `other` has a power of, on this side of the line.
+pub fn Measure.includes(self, other: Measure, is_below: Bool) -> Bool {
+  other.all_axes(axis => {
+    wanted = other.exponent(axis).power.sign() * if is_below { -1 } else { 1 }
+    wanted == 0 or wanted == @exponent(axis).power.sign()
+  })
+}
+
+// This measure with `added` in place of `removed`, on one side of the line.
+pub fn Measure.replacing(self, removed: Measure, added: Measure, is_below: Bool) -> Measure {
+  // `added` comes first, since `describe` needs a substance to come after its dimensions.
   var measure = Measure {}
-  measure.add_all(given, 1)
-  measure.add_all(self, 1)
-  measure.add_all(taken, -1)
+  measure.add_all(added, 1, is_below)
+  measure.add_all(self, 1, is_below: false)
+  measure.add_all(removed, -1, is_below)
   measure
 }
 
-fn Measure.add_all(edit self, other: Measure, times: Int) {
-  for axis, power in other.above { @add(axis, times * power, is_below: false) }
-  for axis, power in other.below { @add(axis, times * power, is_below: true) }
+fn Measure.add_all(edit self, other: Measure, times: Int, is_below: Bool) {
+  for axis, power in other.above { @add(axis, times * power, is_below) }
+  for axis, power in other.below { @add(axis, times * power, not is_below) }
 }
 
 pub fn Measure.without_substances(self) -> Measure {
