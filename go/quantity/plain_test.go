@@ -189,10 +189,11 @@ func linksOf(factors []factor) (links []link) {
 
 // longer returns every chain that's one of these with one more link.
 func longer(chains [][]link, links []link) (all [][]link) {
+	bottoms := mapped(links, func(l *link) measure { return l.bottom.inverse().measure() })
 	for _, chain := range chains {
-		for _, next := range links {
-			isUsed := slices.ContainsFunc(chain, func(l link) bool { return l.at == next.at })
-			if !isUsed && (len(chain) == 0 || next.bottom.inverse().isSameAs(chain[len(chain)-1].top)) {
+		given := chain[len(chain)-1].top.measure()
+		for i, next := range links {
+			if maps.Equal(bottoms[i], given) && !slices.ContainsFunc(chain, func(l link) bool { return l.at == next.at }) {
 				all = append(all, append(slices.Clone(chain), next))
 			}
 		}
@@ -204,7 +205,7 @@ func longer(chains [][]link, links []link) (all [][]link) {
 // how many factors they have.
 func shortestChains(from, to measure, factors []factor) (fitting []*big.Rat, count int) {
 	links := linksOf(factors)
-	chains := longer([][]link{nil}, links)
+	chains := mapped(links, func(l *link) []link { return []link{*l} })
 	for count = 2; count <= 4; count++ {
 		chains = longer(chains, links)
 		seen := map[string]bool{}
