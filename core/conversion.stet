@@ -7,8 +7,8 @@ import ./fraction { Fraction, bottom_of, lowest_terms_are_unique, top_of }
 import ./measure { Measure }
 import ./number { divisor_in, read_exact, read_positive }
 import ./problem { Problem, problem }
-import ./route { Factor, Link, find_route, linking_of, route_part }
-import ./unit { Group, Term, Unit, parse_unit }
+import ./route { Factor, Link, either_order, find_route, linking_of, one_more_link, route_part }
+import ./unit { Group, Term, Unit, parse_unit, part_of }
 import ./unit_table { UnitTable }
 import ./vocabulary { NamedUnit }
 
@@ -51,12 +51,19 @@ pub spec fn leads_to(start: Fraction, steps: [Step], end: Fraction) -> Bool {
   }
 }
 
+// The numerator of the steps' multipliers multiplied out, or else the denominator.
+pub spec fn steps_part(steps: [Step], is_top: Bool) -> Int {
+  last = steps.last() else return 1
+  steps_part(steps[..steps.size - 1], is_top) * part_of(last.multiplier, is_top)
+}
+
 pub fn parse_factor(text: Str, units: UnitTable) -> Factor fails Problem {
   claim if succeeds {
     (written, after) = read_exact(unicode.trim(text))
     its_unit = parse_unit(after, units.words)
     its_unit.has_side(result.top, false)
       and its_unit.has_side(result.bottom, true)
+      and result.linking == linking_of(its_unit)
       and result.size.is_product(written, its_unit.size())
   }
 
@@ -121,20 +128,64 @@ pub fn convert(
   route = find_route(source, target, factors)
   var done = Conversion { value, steps: [] }
   done.add(:to_base_units, sizes_in(from, units), from.size(), in_base_units(source, units))
-  is_below = works_below(source, route, target, factors)
-  links = if is_below { route.reversed() } else { route }
-  for at, link in links {
-    unit = if at == links.size - 1 {
-      in_base_units(target, units)
-    } else {
-      in_base_units(measure_after(source, links[0], link, is_below, factors), units)
-    }
+  spec in_base = done.steps
+  done.apply_route(source, route, target, factors, units)
+  spec bridged = done.steps
+  done.add(:from_base_units, sizes_in(to, units), to.size().inverse(), "{to}")
+  proof three_parts(in_base, bridged, done.steps, from.size(), route, factors, to.size())
+  proof steps_scale(value, done.steps, done.value, from.size(), route, factors, to.size())
+  proof parts_are_products(done.steps)
+  done
+}
 
-    done.add(:apply_factor, link.explain(factors), link.multiplier(factors), unit)
+// Adds a step for each factor, from the entry's end of the route.
+fn Conversion.apply_route(
+  edit self,
+  from: Measure,
+  route: [Link],
+  to: Measure,
+  factors: [Factor],
+  units: UnitTable,
+) {
+  spec before = old @steps
+  claim every start: Fraction {
+    if leads_to(start, before, old @value) { leads_to(start, @steps, @value) }
   }
 
-  done.add(:from_base_units, sizes_in(to, units), to.size().inverse(), "{to}")
-  done
+  claim every is_top: Bool {
+    steps_part(@steps, is_top) == steps_part(before, is_top) * route_part(route, factors, is_top)
+  }
+
+  claim every step in @steps {
+    before.has(step) or (step.kind is :apply_factor and factors.size > 0)
+  }
+
+  is_below = works_below(from, route, to, factors)
+  links = if is_below { route.reversed() } else { copy route }
+  proof either_order(route, factors)
+  for at, link in links {
+    invariant every start: Fraction {
+      if leads_to(start, before, old @value) { leads_to(start, @steps, @value) }
+    }
+
+    invariant every is_top: Bool {
+      steps_part(@steps, is_top)
+        == steps_part(before, is_top) * route_part(links[..at], factors, is_top)
+    }
+
+    invariant every step in @steps {
+      before.has(step) or (step.kind is :apply_factor and factors.size > 0)
+    }
+
+    unit = if at == links.size - 1 {
+      in_base_units(to, units)
+    } else {
+      in_base_units(measure_after(from, links[0], link, is_below, factors), units)
+    }
+
+    proof one_more_link(links, at, factors)
+    @add(:apply_factor, link.explain(factors), link.multiplier(factors), unit)
+  }
 }
 
 fn Conversion.add(
@@ -144,6 +195,19 @@ fn Conversion.add(
   take multiplier: Fraction,
   take unit: Text,
 ) {
+  spec before = old @steps
+  claim @value.is_in_lowest_terms()
+  claim if before.size == 0 { leads_to(old @value, @steps, @value) }
+  claim every start: Fraction {
+    if leads_to(start, before, old @value) { leads_to(start, @steps, @value) }
+  }
+
+  claim every is_top: Bool {
+    steps_part(@steps, is_top) == steps_part(before, is_top) * part_of(old multiplier, is_top)
+  }
+
+  claim every step in @steps { before.has(step) or step.kind == kind }
+
   @value = @value.times(multiplier)
   @steps.push(Step { kind, explanation, multiplier, value: @value, unit })
 }

@@ -8,6 +8,81 @@ proof fn substitute(top: Int, bottom: Int, a: Int, b: Int, m: Int, n: Int, c: In
   claim c * (bottom * n) == top * m * d
 }
 
+proof fn steps_multiply_out(start: Fraction, steps: [Step], end: Fraction) {
+  require leads_to(start, steps, end)
+  claim end.equals(start.top() * steps_part(steps, true), start.bottom() * steps_part(steps, false))
+
+  if steps.size > 1 {
+    spec earlier = steps[..steps.size - 1]
+    spec before = steps[steps.size - 2].value
+    spec last = steps[steps.size - 1].multiplier
+    steps_multiply_out(start, earlier, before)
+    substitute(
+      start.top() * steps_part(earlier, true),
+      start.bottom() * steps_part(earlier, false),
+      before.top(),
+      before.bottom(),
+      last.top(),
+      last.bottom(),
+      end.top(),
+      end.bottom(),
+    )
+  }
+}
+
+// Whether the steps' multipliers come to `from / to`, times each factor of the route.
+spec fn come_to(
+  steps: [Step],
+  from: Fraction,
+  route: [Link],
+  factors: [Factor],
+  to: Fraction,
+) -> Bool {
+  steps_part(steps, true) == from.top() * route_part(route, factors, true) * to.bottom()
+    and steps_part(steps, false) == from.bottom() * route_part(route, factors, false) * to.top()
+}
+
+proof fn three_parts(
+  in_base: [Step],
+  bridged: [Step],
+  all: [Step],
+  from: Fraction,
+  route: [Link],
+  factors: [Factor],
+  to: Fraction,
+) {
+  require steps_part(in_base, true) == from.top(), steps_part(in_base, false) == from.bottom()
+  require steps_part(bridged, true) == steps_part(in_base, true) * route_part(route, factors, true)
+  require steps_part(bridged, false)
+    == steps_part(in_base, false) * route_part(route, factors, false)
+  require steps_part(all, true) == steps_part(bridged, true) * to.bottom()
+  require steps_part(all, false) == steps_part(bridged, false) * to.top()
+  claim come_to(all, from, route, factors, to)
+}
+
+proof fn steps_scale(
+  start: Fraction,
+  steps: [Step],
+  end: Fraction,
+  from: Fraction,
+  route: [Link],
+  factors: [Factor],
+  to: Fraction,
+) {
+  require leads_to(start, steps, end), come_to(steps, from, route, factors, to)
+  claim is_scaled(end, start, from, route, factors, to)
+
+  steps_multiply_out(start, steps, end)
+}
+
+proof fn parts_are_products(steps: [Step]) {
+  spec multipliers = steps.map(step => step.multiplier)
+  claim top_of(multipliers) == steps_part(steps, true)
+  claim bottom_of(multipliers) == steps_part(steps, false)
+
+  if steps.size > 0 { parts_are_products(steps[..steps.size - 1]) }
+}
+
 // Multiplying by m/n and then by n/m changes nothing.
 proof fn cancel(top: Int, bottom: Int, a: Int, b: Int, m: Int, n: Int, c: Int, d: Int) {
   require b > 0, m > 0, n > 0, a * (bottom * n) == top * m * b, c * (b * m) == a * n * d

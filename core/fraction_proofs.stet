@@ -52,6 +52,17 @@ proof fn product_of_joined(a: [Int], b: [Int]) {
   if b.size > 0 { product_of_joined(a, b[..b.size - 1]) }
 }
 
+pub proof fn product_reversed(numbers: [Int]) {
+  claim product_of(numbers.reversed()) == product_of(numbers)
+
+  if numbers.last() is some(last) {
+    spec earlier = numbers[..numbers.size - 1]
+    product_reversed(earlier)
+    product_of_joined([last], earlier.reversed())
+    prove numbers.reversed() == [last] + earlier.reversed()
+  }
+}
+
 pub proof fn products_multiply(a: [Fraction], b: [Fraction]) {
   claim top_of(a + b) == top_of(a) * top_of(b)
   claim bottom_of(a + b) == bottom_of(a) * bottom_of(b)

@@ -76,6 +76,8 @@ pub fn bridges(from: Measure, top: Measure, bottom: Measure, to: Measure) -> Boo
 // The factor accounts for every difference, and what it doesn't mention stays as it was. If it
 // holds a share, such as "g CH4/t CH4" each year, it's only for a quantity that has some of that.
 pub spec fn is_bridged(from: Measure, top: Measure, bottom: Measure, to: Measure) -> Bool {
+  opaque
+
   every axis: Axis {
     from.power(axis) + top.power(axis) - bottom.power(axis) == to.power(axis)
       and (top.power(axis) != bottom.power(axis) or from.agrees_on(to, axis))

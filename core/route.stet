@@ -1,11 +1,11 @@
 // Decides whether one measure may become another, and by which of the supplied factors.
 
-import ./fraction { Fraction, product_of }
+import ./fraction { Fraction, product_of, product_reversed }
 import ./measure { Measure, bridges, is_bridged }
 import ./problem { Problem, problem }
 import ./unit { Unit, part_of }
 
-part route_meaning, route_search
+part route_meaning, route_proofs, route_search
 
 // A supplied factor, such as "28 kg CO2e per kg CH4". `top` and `bottom` are what the two sides of
 // its line measure, and its size is in base units.
@@ -18,6 +18,9 @@ pub type Linking = alone | one_way | either_way
 // Only a factor about one substance, such as a density, may be turned over. Otherwise diesel would
 // become electricity because both have an emission factor.
 pub fn linking_of(unit: Unit) -> Linking {
+  claim (result is :alone) == (unit.has_only_numbers_on(false) or unit.has_only_numbers_on(true))
+  claim result is :alone or (result is :either_way) == unit.has_one_substance_on_both_sides()
+
   if unit.side_is_number(is_below: false) or unit.side_is_number(is_below: true) { return :alone }
   if unit.is_about_one_substance() { :either_way } else { :one_way }
 }
@@ -53,18 +56,36 @@ pub fn shortest_routes(from: Measure, to: Measure, factors: [Factor]) -> List<Li
   claim min(result.size, 2) == route_count(from, to, factors)
   claim if result.size == 1 { is_best(from, result[0], to, factors) }
 
-  if from.is_same_as(to) { return [[]] }
+  var routes = if from.is_same_as(to) { [[]] } else { single_factors(from, to, factors) }
+  if routes.is_empty() { routes = shortest_chains(from, to, factors) }
+  proof shortest_are_counted(from, routes, to, factors)
+  routes
+}
 
-  var singles = List<List<Link>>()
+fn single_factors(from: Measure, to: Measure, factors: [Factor]) -> List<List<Link>> {
+  claim if not from.is_same_as(to) { are_routes_of(1, from, result, to, factors) }
+
+  var routes = List<List<Link>>()
   for at, factor in factors {
+    invariant every route in routes {
+      route.size == 1 and route[0].at < at and leads(from, route, to, factors)
+    }
+
+    invariant routes.size < 2 or routes[0] != routes[1]
+    invariant from.is_same_as(to) or every route: List<Link> {
+      if route.size == 1 and route[0].at < at and leads(from, route, to, factors) {
+        routes.has(route)
+      }
+    }
+
     if bridges(from, factor.top, factor.bottom, to) {
-      singles.push([Link { at, is_divided: false }])
+      routes.push([Link { at, is_divided: false }])
     } else if bridges(from, factor.bottom, factor.top, to) {
-      singles.push([Link { at, is_divided: true }])
+      routes.push([Link { at, is_divided: true }])
     }
   }
 
-  if singles.is_empty() { shortest_chains(from, to, factors) } else { singles }
+  routes
 }
 
 fn several(routes: [List<Link>], factors: [Factor]) -> Problem {
@@ -98,20 +119,11 @@ pub fn Link.gives(self, factors: [Factor]) -> read Measure {
 
 // What a link multiplies a value in base units by.
 pub fn Link.multiplier(self, factors: [Factor]) -> Fraction {
+  claim result.top() == @size_part(factors, true) and result.bottom() == @size_part(factors, false)
+
   if @is_divided { factors[@at].size.inverse() } else { factors[@at].size }
 }
 
 pub fn Link.explain(self, factors: [Factor]) -> Text {
   "{if @is_divided { "divided" } else { "multiplied" }} by {factors[@at].text}"
-}
-
-// The way back exists, and its multiplier is the inverse.
-pub proof fn route_reverses(from: Measure, to: Measure, factors: [Factor]) {
-  require find_route(from, to, factors) succeeds
-
-  spec there = find_route(from, to, factors)
-  spec back = find_route(to, from, factors)
-  claim find_route(to, from, factors) succeeds
-  claim route_part(there, factors, true) == route_part(back, factors, false)
-  claim route_part(there, factors, false) == route_part(back, factors, true)
 }

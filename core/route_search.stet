@@ -7,18 +7,25 @@ const max_chain_size = 4
 
 // Returns the shortest chains that lead from one measure to the other, but stops at two.
 fn shortest_chains(from: Measure, to: Measure, factors: [Factor]) -> List<List<Link>> {
+  claim if none_is_under(2, from, to, factors) { are_shortest(from, result, to, factors) }
+
   if factors.size < 2 { return [] }
 
   multiplying = Search(from, to, factors, is_divided: false)
   dividing = Search(from, to, factors, is_divided: true)
-  var found = List<List<Link>>()
-  for size in 2..=max_chain_size {
+  for size in 2..max_chain_size + 1 {
+    invariant if none_is_under(2, from, to, factors) { none_is_under(size, from, to, factors) }
+
+    var found = List<List<Link>>()
     multiplying.add_chains(size, edit found)
     dividing.add_chains(size, edit found)
-    if not found.is_empty() { break }
+    proof search_finds_chains(multiplying, from, to, factors, false)
+    proof search_finds_chains(dividing, from, to, factors, true)
+    prove are_routes_of(size, from, found, to, factors)
+    if not found.is_empty() { return found }
   }
 
-  found
+  []
 }
 
 // A search for the chains whose one-way factors all multiply, or for those where they all divide.
@@ -29,23 +36,45 @@ type Search {
   // A number for each side of each factor. Sides that measure the same share one.
   tops: List<Int>,
   bottoms: List<Int>,
-}
+} where lasts.size == links.size
+  claim every link in @links { link.at < @tops.size and link.at < @bottoms.size }
 
 fn Search.new(from: Measure, to: Measure, factors: [Factor], is_divided: Bool) -> Search {
+  claim result.is_for(from, to, factors, is_divided)
+
   links = links_facing(is_divided, factors)
   Search {
     links,
-    lasts: links.map(first => {
-      links.filter(last => bridges(from, last.gives(factors), first.takes(factors), to))
-    }),
+    lasts: links.map(first => lasts_for(from, first, links, to, factors)),
     tops: factors.map(factor => number_of(factor.top, factors)),
     bottoms: factors.map(factor => number_of(factor.bottom, factors)),
   }
 }
 
+fn lasts_for(
+  from: Measure,
+  first: Link,
+  links: [Link],
+  to: Measure,
+  factors: [Factor],
+) -> List<Link> {
+  claim every last: Link {
+    result.has(last)
+      == (links.has(last) and is_bridged(from, last.gives(factors), first.takes(factors), to))
+  }
+
+  links.filter(last => bridges(from, last.gives(factors), first.takes(factors), to))
+}
+
 fn links_facing(is_divided: Bool, factors: [Factor]) -> List<Link> {
+  claim every link: Link { result.has(link) == link.may_face(is_divided, factors) }
+
   var links = List<Link>()
   for at, factor in factors {
+    invariant every link: Link {
+      links.has(link) == (link.at < at and link.may_face(is_divided, factors))
+    }
+
     if factor.linking is not :alone { links.push(Link { at, is_divided }) }
     if factor.linking is :either_way { links.push(Link { at, is_divided: not is_divided }) }
   }
@@ -55,6 +84,8 @@ fn links_facing(is_divided: Bool, factors: [Factor]) -> List<Link> {
 
 // The position of the first side that measures the same, counting the tops and then the bottoms.
 fn number_of(side: Measure, factors: [Factor]) -> Int {
+  claim is_number_of(result, side, factors)
+
   if factors.find_where(factor => factor.top.is_same_as(side)) is some(at) { return at }
 
   at = factors.find_where(factor => factor.bottom.is_same_as(side))
@@ -71,12 +102,56 @@ fn Search.gives(self, link: Link) -> Int {
 }
 
 fn Search.add_chains(self, size: Int, edit found: List<List<Link>>) {
-  for at, first in @links { @extend([first], size - 1, @lasts[at], edit found) }
+  proved require size >= 2,
+    every lasts in @lasts {
+      every last in lasts { @links.has(last) }
+    }
+
+  claim keeps(found, old found)
+  claim every route in found {
+    (old found).has(route) or (route.size == size and @finds(route))
+  }
+
+  claim found.size >= 2 or every route: List<Link> {
+    if route.size == size and @finds(route) { found.has(route) }
+  }
+
+  for at, first in @links {
+    invariant keeps(found, old found)
+    invariant every route in found {
+      (old found).has(route) or (route.size == size and @finds(route))
+    }
+
+    invariant found.size >= 2 or every route: List<Link> {
+      every done in 0..at {
+        if route.size == size
+            and @is_path(route)
+            and route[0] == @links[done]
+            and @lasts[done].has(route[size - 1]) {
+          found.has(route)
+        }
+      }
+    }
+
+    @extend([first], size - 1, @lasts[at], edit found)
+  }
 }
 
 // Adds the chains that go on from `start` for `more` links and end with one of `lasts`, until two
 // have been found.
 fn Search.extend(self, start: [Link], more: Int, lasts: [Link], edit found: List<List<Link>>) {
+  proved require start.size > 0, more >= 0, @is_path(start)
+  proved require every last in lasts { @links.has(last) }
+  proved require more > 0 or lasts.has(start[start.size - 1])
+  claim keeps(found, old found)
+  claim every route in found {
+    (old found).has(route) or @completes(route, start, more, lasts)
+  }
+
+  claim found.size >= 2 or every route: List<Link> {
+    if @completes(route, start, more, lasts) { found.has(route) }
+  }
+
   if found.size >= 2 or lasts.is_empty() { return }
 
   // Both searches find a chain whose factors can all be turned over.
@@ -86,7 +161,19 @@ fn Search.extend(self, start: [Link], more: Int, lasts: [Link], edit found: List
   }
 
   given = @gives(start[start.size - 1])
-  for link in @leading_to(lasts, more - 1) {
+  links = @leading_to(lasts, more - 1)
+  for at, link in links {
+    invariant keeps(found, old found)
+    invariant every route in found {
+      (old found).has(route) or @completes(route, start, more, lasts)
+    }
+
+    invariant found.size >= 2 or every route: List<Link> {
+      if @completes(route, start, more, lasts) and links[..at].has(route[start.size]) {
+        found.has(route)
+      }
+    }
+
     if @takes(link) == given and start.all(used => used.at != link.at) {
       @extend(start + [link], more - 1, lasts, edit found)
     }
@@ -95,6 +182,17 @@ fn Search.extend(self, start: [Link], more: Int, lasts: [Link], edit found: List
 
 // Returns the links that could come `distance` places before one of `lasts`.
 fn Search.leading_to(self, lasts: [Link], distance: Int) -> List<Link> {
+  proved require distance >= 0
+  claim every link in result {
+    if distance == 0 { lasts.has(link) } else { @links.has(link) }
+  }
+
+  claim every route: List<Link> {
+    if distance < route.size and @is_path(route) and lasts.has(route[route.size - 1]) {
+      result.has(route[route.size - 1 - distance])
+    }
+  }
+
   if distance == 0 { return copy lasts }
 
   var wanted = Set<Int>()

@@ -166,6 +166,8 @@ pub fn Unit.is_number(self) -> Bool {
 
 // Whether one side of the line has nothing, or only bare numbers.
 pub fn Unit.side_is_number(self, is_below: Bool) -> Bool {
+  claim result == @has_only_numbers_on(is_below)
+
   @groups.all(group => group.is_below != is_below or group.is_number())
 }
 
@@ -175,6 +177,8 @@ fn Group.is_number(self) -> Bool {
 
 // Whether there's a label on each side of the line, and all of the labels name one substance.
 pub fn Unit.is_about_one_substance(self) -> Bool {
+  claim result == @has_one_substance_on_both_sides()
+
   above =
     @groups.first_where(group => not group.is_below and group.label is not none) else return false
   label = above.label else return false

@@ -73,6 +73,23 @@ pub spec fn Unit.has_only_numbers(self) -> Bool {
   }
 }
 
+pub spec fn Unit.has_only_numbers_on(self, is_below: Bool) -> Bool {
+  every group in @groups {
+    group.is_below != is_below
+      or (group.label is none and every term in group.terms { term.unit.dimensions.is_empty() })
+  }
+}
+
+// Whether some substance is named both above and below the line, and no other is named at all.
+pub spec fn Unit.has_one_substance_on_both_sides(self) -> Bool {
+  any above in @groups {
+    not above.is_below
+      and above.label is some(label)
+      and (any below in @groups { below.is_below and below.names(label.substance) })
+      and every group in @groups { group.label is none or group.names(label.substance) }
+  }
+}
+
 // How much of an axis one word brings. A label moves its dimensions onto that substance's axes.
 pub spec fn Group.exponent_of(self, term: Term, axis: Axis) -> Exponent? {
   match axis {
