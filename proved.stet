@@ -3,20 +3,22 @@
 import big
 import unicode
 
-import ./core/conversion { Step, convert, is_scaled, leads_to, scaling_reverses }
+import ./core/conversion { Step, convert, is_scaled, leads_to, scaling_is_unique, scaling_reverses }
 import ./core/entry { parse_entry }
 import ./core/fraction { Fraction, bottom_of, top_of }
-import ./core/labels { fill_labels, fits, only_adds_labels, takes_labels_from, ways }
+import ./core/labels {
+  fill_labels, fits, labels_ignore_order, only_adds_labels, takes_labels_from, ways,
+}
 import ./core/measure { Axis, Measure }
 import ./core/number { is_suffix, read_number, taken }
 import ./core/precision { is_within_half, printed_bottom, printed_top }
 import ./core/route {
-  Factor, Link, find_route, is_best, is_chain, leads, route_count, route_part, route_reverses,
-  usable_factors,
+  Factor, Link, find_route, is_best, is_chain, is_reordered, leads, routes_ignore_order,
+  route_count, route_part, route_reverses, usable_factors,
 }
 import ./core/tokens { covers, tokenize }
 import ./core/unit { Group, Term, Unit, parse_unit }
-import ./core/unit_table { Quantity, Rows, lists_rows }
+import ./core/unit_table { Quantity, Rows, UnitTable, lists_rows }
 import ./core/vocabulary { Meaning, NamedUnit, normalize }
 import ./quantity { Table }
 
@@ -320,6 +322,100 @@ pub proof fn a_unit_that_fits_is_converted(
     usable = usable_factors(source, target, supplied)
     (if units.convert(value, from, to, factors) returns _ { ways(source, target, usable) == 1 })
       and if units.convert(value, from, to, factors) fails _ { ways(source, target, usable) != 1 }
+  }
+}
+
+// Once the factors have been parsed, their order changes neither a conversion's value nor whether
+// it's refused.
+pub proof fn a_conversion_ignores_order(
+  units: Table,
+  value: Fraction,
+  from: Str,
+  to: Str,
+  factors: [Text],
+  places: [Size],
+  others: [Text],
+  origins: [Size],
+) {
+  require is_reordered(factors, places, others, origins)
+  claim if units.convert(value, from, to, factors) returns first
+      and units.factors(others) returns _ {
+    (if units.convert(value, from, to, others) fails _ { false })
+      and if units.convert(value, from, to, others) returns second { second.value == first.value }
+  }
+
+  if units.convert(value, from, to, factors) returns _ and units.factors(others) returns reordered {
+    spec source = units.unit(from, :entry)
+    spec target = units.unit(to, :expected_unit)
+    spec usable = usable_factors(source, target, units.factors(factors))
+    spec other_usable = usable_factors(source, target, reordered)
+    prove is_reordered(units.factors(factors), places, reordered, origins)
+    if usable.size == 0 {
+      units_ignore_order(units.units, value, source, target, usable, [], other_usable, [])
+    } else {
+      units_ignore_order(units.units, value, source, target, usable, places, other_usable, origins)
+    }
+  }
+}
+
+// The same goes for an entry, whether or not a label is filled in.
+pub proof fn an_entry_ignores_order(
+  units: Table,
+  text: Str,
+  expected: Str,
+  factors: [Text],
+  places: [Size],
+  others: [Text],
+  origins: [Size],
+) {
+  require is_reordered(factors, places, others, origins)
+  claim if units.read_entry(text, expected, factors) returns first
+      and units.factors(others) returns _ {
+    (if units.read_entry(text, expected, others) fails _ { false })
+      and if units.read_entry(text, expected, others) returns second { second.value == first.value }
+  }
+
+  if units.read_entry(text, expected, factors) returns _
+      and units.factors(others) returns reordered {
+    spec entry = parse_entry(text, units.units)
+    spec target = units.unit(expected, :expected_unit)
+    spec usable = usable_factors(entry.unit, target, units.factors(factors))
+    spec other_usable = usable_factors(entry.unit, target, reordered)
+    spec source = fill_labels(entry.unit, target, usable)
+    spec moves = if usable.size == 0 { places[..0] } else { places }
+    spec returns_to = if usable.size == 0 { origins[..0] } else { origins }
+    prove is_reordered(units.factors(factors), places, reordered, origins)
+    prove is_reordered(usable, moves, other_usable, returns_to)
+    labels_ignore_order(entry.unit, target, usable, moves, other_usable, returns_to)
+    units_ignore_order(
+      units.units, entry.number.value, source, target, usable, moves, other_usable, returns_to,
+    )
+  }
+}
+
+proof fn units_ignore_order(
+  units: UnitTable,
+  value: Fraction,
+  from: Unit,
+  to: Unit,
+  factors: [Factor],
+  places: [Size],
+  others: [Factor],
+  origins: [Size],
+) {
+  require is_reordered(factors, places, others, origins)
+  claim ways(from, to, factors) == ways(from, to, others)
+  claim if convert(value, from, to, factors, units) returns first
+      and convert(value, from, to, others, units) returns second {
+    first.value == second.value
+  }
+
+  routes_ignore_order(from.measure(), to.measure(), factors, places, others, origins)
+  if convert(value, from, to, factors, units) returns first
+      and convert(value, from, to, others, units) returns second {
+    spec route = find_route(from.measure(), to.measure(), factors)
+    prove is_scaled(second.value, value, from.size(), route, factors, to.size())
+    scaling_is_unique(first.value, second.value, value, from.size(), route, factors, to.size())
   }
 }
 

@@ -114,3 +114,29 @@ pub proof fn scaling_reverses(
   cancel(value.top(), value.bottom(), there.top(), there.bottom(), m, n, back.top(), back.bottom())
   lowest_terms_are_unique(back, value)
 }
+
+pub proof fn scaling_is_unique(
+  a: Fraction,
+  b: Fraction,
+  value: Fraction,
+  from: Fraction,
+  route: [Link],
+  factors: [Factor],
+  to: Fraction,
+) {
+  require a.is_in_lowest_terms(), b.is_in_lowest_terms(), to.top() > 0
+  require is_scaled(a, value, from, route, factors, to),
+    is_scaled(b, value, from, route, factors, to)
+  claim a == b
+
+  spec top = value.top() * from.top() * route_part(route, factors, true) * to.bottom()
+  spec bottom = value.bottom() * from.bottom() * route_part(route, factors, false) * to.top()
+  same_number(a.top(), a.bottom(), b.top(), b.bottom(), top, bottom)
+  lowest_terms_are_unique(a, b)
+}
+
+// If a/b and c/d are both top/bottom, they're equal.
+proof fn same_number(a: Int, b: Int, c: Int, d: Int, top: Int, bottom: Int) {
+  require bottom > 0, a * bottom == top * b, c * bottom == top * d
+  claim a * d == c * b
+}

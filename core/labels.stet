@@ -2,7 +2,7 @@
 
 import ./measure { Axis }
 import ./problem { Problem, problem }
-import ./route { Factor, route_count, shortest_routes }
+import ./route { Factor, is_reordered, route_count, routes_ignore_order, shortest_routes }
 import ./unit { Group, Unit }
 import ./vocabulary { Label }
 
@@ -105,4 +105,24 @@ fn can_reach(from: Unit, to: Unit, factors: [Factor]) -> Bool {
   claim result == (ways(from, to, factors) > 0)
 
   not shortest_routes(from.measure(), to.measure(), factors).is_empty()
+}
+
+pub proof fn labels_ignore_order(
+  written: Unit,
+  expected: Unit,
+  factors: [Factor],
+  places: [Size],
+  others: [Factor],
+  origins: [Size],
+) {
+  require is_reordered(factors, places, others, origins)
+  claim fits(written, expected, factors) == fits(written, expected, others)
+  claim if fill_labels(written, expected, factors) returns first
+      and fill_labels(written, expected, others) returns second {
+    identical(first, second)
+  }
+
+  spec labelled = with_implied_labels(written, expected)
+  routes_ignore_order(written.measure(), expected.measure(), factors, places, others, origins)
+  routes_ignore_order(labelled.measure(), expected.measure(), factors, places, others, origins)
 }

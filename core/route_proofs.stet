@@ -72,6 +72,130 @@ pub proof fn route_reverses(from: Measure, to: Measure, factors: [Factor]) {
   way_back_inverts(there, factors, false)
 }
 
+// Whether `others` has each of `items` at the position that `places` gives, and nothing else.
+// `origins` leads back.
+pub spec fn is_reordered<T: Exact>(
+  items: [T],
+  places: [Size],
+  others: [T],
+  origins: [Size],
+) -> Bool {
+  places.size == items.size
+    and others.size == items.size
+    and origins.size == items.size
+    and (every at, place in places {
+      place < items.size and origins[place] == at and identical(others[place], items[at])
+    })
+    and every at, origin in origins {
+      origin < items.size and places[origin] == at and identical(items[origin], others[at])
+    }
+}
+
+// The same route, once its factors have moved.
+spec fn moved(route: [Link], places: [Size]) -> [Link] {
+  route.map(link => Link { ..link, at: places.get(link.at) else link.at })
+}
+
+proof fn moved_route_leads(
+  from: Measure,
+  route: [Link],
+  to: Measure,
+  factors: [Factor],
+  places: [Size],
+  others: [Factor],
+  origins: [Size],
+) {
+  require is_reordered(factors, places, others, origins), leads(from, route, to, factors)
+
+  spec other = moved(route, places)
+  claim leads(from, other, to, others) and moved(other, origins) == route
+  claim every is_top: Bool {
+    route_part(other, others, is_top) == route_part(route, factors, is_top)
+  }
+
+  prove every at, link in route {
+    other[at].at < others.size
+      and identical(others[other[at].at], factors[link.at])
+      and other[at].is_divided == link.is_divided
+  }
+
+  prove other.map(link => link.size_part(others, true))
+    == route.map(link => link.size_part(factors, true))
+  prove other.map(link => link.size_part(others, false))
+    == route.map(link => link.size_part(factors, false))
+}
+
+proof fn moved_route_is_best(
+  from: Measure,
+  route: [Link],
+  to: Measure,
+  factors: [Factor],
+  places: [Size],
+  others: [Factor],
+  origins: [Size],
+) {
+  require is_reordered(factors, places, others, origins), is_best(from, route, to, factors)
+  claim is_best(from, moved(route, places), to, others)
+
+  moved_route_leads(from, route, to, factors, places, others, origins)
+  prove every other: List<Link> {
+    if leads(from, other, to, others) { other.size > route.size or other == moved(route, places) }
+  } by {
+    moved_route_leads(from, other, to, others, origins, factors, places)
+  }
+}
+
+proof fn moved_routes_still_count(
+  from: Measure,
+  to: Measure,
+  factors: [Factor],
+  places: [Size],
+  others: [Factor],
+  origins: [Size],
+) {
+  require is_reordered(factors, places, others, origins)
+  claim if route_count(from, to, factors) == 1 { route_count(from, to, others) == 1 }
+  claim if route_count(from, to, factors) > 0 { route_count(from, to, others) > 0 }
+
+  prove every route: List<Link> {
+    if is_best(from, route, to, factors) { is_best(from, moved(route, places), to, others) }
+  } by {
+    moved_route_is_best(from, route, to, factors, places, others, origins)
+  }
+
+  prove every route: List<Link> {
+    if leads(from, route, to, factors) { leads(from, moved(route, places), to, others) }
+  } by {
+    moved_route_leads(from, route, to, factors, places, others, origins)
+  }
+}
+
+// In another order, the factors give as many routes, and the one that's used has the same product.
+pub proof fn routes_ignore_order(
+  from: Measure,
+  to: Measure,
+  factors: [Factor],
+  places: [Size],
+  others: [Factor],
+  origins: [Size],
+) {
+  require is_reordered(factors, places, others, origins)
+  claim route_count(from, to, factors) == route_count(from, to, others)
+  claim if find_route(from, to, factors) returns route
+      and find_route(from, to, others) returns other {
+    route_part(route, factors, true) == route_part(other, others, true)
+      and route_part(route, factors, false) == route_part(other, others, false)
+  }
+
+  moved_routes_still_count(from, to, factors, places, others, origins)
+  moved_routes_still_count(from, to, others, origins, factors, places)
+  if find_route(from, to, factors) returns route {
+    moved_route_leads(from, route, to, factors, places, others, origins)
+    moved_route_is_best(from, route, to, factors, places, others, origins)
+    prove if find_route(from, to, others) returns other { other == moved(route, places) }
+  }
+}
+
 // Whether these are the routes that have `size` factors, or at least two of them.
 spec fn are_routes_of(
   size: Int,
