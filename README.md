@@ -83,6 +83,33 @@ An entry that names no substance takes the expected unit's, and its first step s
 and the slowest that was found within the limit took 50 ms. The office's own texts have no limit, and
 the time can grow with the square of their length, so don't pass a supplier's text to `Convert`.
 
+## Chains of factors
+Where no single factor fits, `Read` and `Convert` use a chain of them, with a step for each.
+`10.5 t diesel` as `t CO2e`, with a density and a factor per litre, is `33.5 t CO2e`:
+```
+× 1000 = 10500 kg of diesel  [1 t = 1000 kg]
+× 1/840 = 25/2 m^3 of diesel  [divided by 0.84 kg diesel/L diesel]
+× 2680 = 33500 kg of CO2e  [multiplied by 2.68 kg CO2e/L diesel]
+× 1/1000 = 67/2 t CO2e  [1 t = 1000 kg]
+```
+- A chain has two, three or four factors, and none is used twice. All that's below each one's line has
+  to measure the same as all that's above the line of the one before. Plain `L` never links with
+  `L diesel`.
+- A factor is only turned over to make a link if it has the same substance on both sides and no other,
+  as a density does. The whole chain works in either direction, and on either side of the entry's line.
+- A factor with nothing, or only bare numbers, on one side, such as `1 yr`, is never in a chain.
+- The fewest factors win. If two of the shortest chains fit, the call is refused as `several factors`,
+  even if they agree. The order of your list doesn't matter.
+- An unlabelled entry is refused as `unclear substance` if it reaches the expected unit both as written
+  and with the label filled in, and a chain counts for either.
+
+**Label your fuels.** A factor for plain `kWh` links with any other for plain `kWh`. With
+`10 kWh/L diesel` and the grid's `0.2 kg CO2e/kWh`, diesel gets the emissions of electricity, and
+nothing is refused. Write `10 kWh diesel/L diesel`, and the two don't link.
+
+With 200 factors, a search takes about 10 ms, and the slowest call that was found took 0.2 s. The time
+and the memory grow with the square of their number.
+
 ## What's proved
 These hold for every table, and every call that returns. The numbers are those of the rules in
 NOTES.md. The claims about whole calls are in [proved.stet](proved.stet), and the terms that they use
@@ -98,16 +125,31 @@ are in the files `core/*_meaning.stet`.
 
 **Dimensions and substances (1)**
 - A value is only converted if the two units have the same power and share of every dimension and
-  substance, or differ by exactly one of the supplied factors. A factor leaves alone any share that it
-  has no power of, and a share in the factor is only applied to what it's a share of.
+  substance, or differ by exactly one of the supplied factors or a chain of them. A factor or a chain
+  leaves alone any share that it has no power of, and a share in it is only applied to what it's a
+  share of.
 - What a unit measures is the sum of what its words and labels do. Which words a label covers is only
   tested.
 - A label that the supplier wrote is never replaced. One that's filled in is the expected unit's, from
   the one part of it with the same dimensions on the same side of the line. The first step says so
   just when one was filled in. That step's wording is only tested.
 - Once its texts have been parsed, a call is accepted exactly when the units match, or there's just one
-  way from one to the other, by a factor that it may use, by filling in labels or by both. That
-  well-formed text does parse is only tested.
+  way from one to the other, by factors that it may use, by filling in labels or by both. With the
+  labels or without, only the ways with the fewest factors count. That well-formed text does parse is
+  only tested.
+
+**Chains (9, 10, 11)**
+- A chain that's used keeps to the limits above, and every other that fits is longer. The search misses
+  none. Which factors may be in a chain, and which may be turned over, follows from their words and
+  labels.
+- The value is multiplied by the exact product of the chain's factors. Their units, each the same way
+  up, multiply out to just the difference between the two units' powers.
+- Once the factors have been parsed, reordering them changes neither the value nor whether a call is
+  refused. That it doesn't change the steps, or a refusal's reason, is only tested.
+- Between two units that match, or that a single factor fits, no chain is used or causes a refusal. That
+  such an entry keeps its label, unless a chain makes it unclear, is only tested.
+- That each factor has its own step, the order and the units of those steps, the reason for a refusal
+  and the time that a search takes are only tested.
 
 **Bare numbers (7)**
 - If the entry's unit as written, or the expected unit, is just a number, then no factor is used, and
@@ -127,7 +169,7 @@ are in the files `core/*_meaning.stet`.
   That a reading converts back to its `OriginalUnit` is only tested, and NOTES.md has one exception.
 
 **The value (4)**
-- The value is the entry's number times its unit's size and any factor, divided by the expected unit's
+- The value is the entry's number times its unit's size and any factors, divided by the expected unit's
   size, and the steps multiply out to it. The same goes for `Convert`. A factor is turned over just
   when it leads the other way.
 - A number is what its digits say, and a unit's size is the product of its counts and of its words'
@@ -162,5 +204,6 @@ The Go tests in go/quantity compare the library with plain models that share no 
 |-|-|
 | model_test.go | 20,000 entries of a labelled mass, and 50,000 damaged ones that have to be refused or convert back |
 | compound_test.go | 20,000 calls with missing labels, labels on either side, counts, shares and factors of any kind, 5,000 more for the message of a mismatch, 3,000 calls with a bare number, and 3,000 factors with a slash in their amount |
+| chain_test.go | 10,000 calls with up to eight factors that may link, where the model tries every chain, and 5,000 with their factors shuffled |
 | damaged_test.go | 40,000 entries, most of them damaged, that a second reader judges, 5,000 ranges, 5,000 entries padded to either side of the limit, and 5,000 entries that restate a word |
 | tables_test.go | 2,000 tables whose words collide, with each word and definition read back |

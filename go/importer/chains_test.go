@@ -161,3 +161,14 @@ func TestTwoHundredFactorsTakeUnderASecond(t *testing.T) {
 		}
 	}
 }
+
+// README.md warns of this.
+func TestPlainUnitsLinkWhateverTheyWereMeantFor(t *testing.T) {
+	table := sampleTable(t)
+	if got, err := table.Read("500 L diesel", "kg CO2e", "10 kWh/L diesel", grid); err != nil || got.Text != "1000 kg CO2e" {
+		t.Errorf("got %+v, %v", got, err)
+	}
+	if got, err := table.Read("500 L diesel", "kg CO2e", "10 kWh diesel/L diesel", grid); !isRefusal(err, quantity.InEntry, quantity.DifferentDimension) {
+		t.Errorf("got %+v, %v", got, err)
+	}
+}

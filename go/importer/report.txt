@@ -19,3 +19,8 @@ Elm: "62 gCO2e per tonne-km" -> 0.062 kg CO2e/tkm
 Fir: "80 tons CO2e" -> ambiguous: 'tons' could mean tonne or short ton or long ton
 Gorse: "15 t N2O" -> different substance: 't N2O' doesn't fit 't CO2e': no factor converts mass of N2O into mass of CO2e
 Hazel: "900 MWh" -> different dimension: 'MWh' doesn't fit 't CO2e': no factor converts energy into mass of CO2e
+Ivy: "10.5 t diesel" -> 33.5 t CO2e
+    × 1000 = 10500 kg of diesel  [1 t = 1000 kg]
+    × 1/840 = 25/2 m^3 of diesel  [divided by 0.84 kg diesel/L diesel]
+    × 2680 = 33500 kg of CO2e  [multiplied by 2.68 kg CO2e/L diesel]
+    × 1/1000 = 67/2 t CO2e  [1 t = 1000 kg]
