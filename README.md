@@ -107,7 +107,7 @@ Where no single factor fits, `Read` and `Convert` use a chain of them, with a st
 `10 kWh/L diesel` and the grid's `0.2 kg CO2e/kWh`, diesel gets the emissions of electricity, and
 nothing is refused. Write `10 kWh diesel/L diesel`, and the two don't link.
 
-With 200 factors, a search takes about 10 ms, and the slowest call that was found took 0.2 s. The time
+With 200 factors, a search takes about 10 ms, and the slowest that was found took 50 ms. The time
 and the memory grow with the square of their number.
 
 ## What's proved

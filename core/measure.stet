@@ -67,9 +67,10 @@ pub spec fn Measure.agrees_on(self, other: Measure, axis: Axis) -> Bool {
 pub fn bridges(from: Measure, top: Measure, bottom: Measure, to: Measure) -> Bool {
   claim result == is_bridged(from, top, bottom, to)
 
-  from.all_axes(axis => bridges_on(from, top, bottom, to, axis))
-    and top.all_axes(axis => bridges_on(from, top, bottom, to, axis))
+  // A search tries many factors, and most fail on their own axes.
+  top.all_axes(axis => bridges_on(from, top, bottom, to, axis))
     and bottom.all_axes(axis => bridges_on(from, top, bottom, to, axis))
+    and from.all_axes(axis => bridges_on(from, top, bottom, to, axis))
     and to.all_axes(axis => bridges_on(from, top, bottom, to, axis))
 }
 

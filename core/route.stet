@@ -1,7 +1,7 @@
 // Decides whether one measure may become another, and by which of the supplied factors.
 
 import ./fraction { Fraction, product_of, product_reversed }
-import ./measure { Measure, bridges, is_bridged }
+import ./measure { Axis, Measure, bridges, is_bridged }
 import ./problem { Problem, problem }
 import ./unit { Unit, part_of }
 

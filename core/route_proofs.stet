@@ -246,6 +246,39 @@ pub proof fn no_factor_is_needed(from: Measure, to: Measure, factors: [Factor]) 
   if from.is_same_as(to) { prove is_best(from, [], to, factors) }
 }
 
+// Whether `lasts` has just the links that could end a chain whose first link takes `taken`.
+spec fn are_lasts(
+  lasts: [Link],
+  from: Measure,
+  taken: Measure,
+  links: [Link],
+  to: Measure,
+  factors: [Factor],
+) -> Bool {
+  every last: Link {
+    lasts.has(last) == (links.has(last) and is_bridged(from, last.gives(factors), taken, to))
+  }
+}
+
+proof fn equal_sides_share_lasts(
+  lasts: [Link],
+  from: Measure,
+  a: Measure,
+  b: Measure,
+  links: [Link],
+  to: Measure,
+  factors: [Factor],
+) {
+  require a == b, are_lasts(lasts, from, a, links, to, factors)
+  claim are_lasts(lasts, from, b, links, to, factors)
+
+  prove every axis: Axis {
+    a.above.get(axis) == b.above.get(axis) and a.below.get(axis) == b.below.get(axis)
+  }
+
+  prove every top: Measure { is_bridged(from, top, a, to) == is_bridged(from, top, b, to) }
+}
+
 // Whether the search has the links that may face this way, and knows which follow each other.
 spec fn Search.is_for(
   self,

@@ -45,25 +45,50 @@ fn Search.new(from: Measure, to: Measure, factors: [Factor], is_divided: Bool) -
   links = links_facing(is_divided, factors)
   Search {
     links,
-    lasts: links.map(first => lasts_for(from, first, links, to, factors)),
+    lasts: lasts_for_each(from, links, to, factors),
     tops: factors.map(factor => number_of(factor.top, factors)),
     bottoms: factors.map(factor => number_of(factor.bottom, factors)),
   }
 }
 
-fn lasts_for(
+// Links that take the same thing share one answer. Testing a pair that fits takes a pass over both
+// units, which is too slow to do for every pair if those are long.
+fn lasts_for_each(
   from: Measure,
-  first: Link,
   links: [Link],
   to: Measure,
   factors: [Factor],
-) -> List<Link> {
-  claim every last: Link {
-    result.has(last)
-      == (links.has(last) and is_bridged(from, last.gives(factors), first.takes(factors), to))
+) -> List<List<Link>> {
+  claim result.size == links.size
+  claim every at, lasts in result {
+    are_lasts(lasts, from, links[at].takes(factors), links, to, factors)
   }
 
-  links.filter(last => bridges(from, last.gives(factors), first.takes(factors), to))
+  var all = List<List<Link>>()
+  for at, first in links {
+    invariant all.size == at
+    invariant every done, lasts in all {
+      are_lasts(lasts, from, links[done].takes(factors), links, to, factors)
+    }
+
+    taken = first.takes(factors)
+    if links[..at].find_where(earlier => earlier.takes(factors) == taken) is some(earlier) {
+      proof equal_sides_share_lasts(
+        all[earlier],
+        from,
+        links[earlier].takes(factors),
+        taken,
+        links,
+        to,
+        factors,
+      )
+      all.push(copy all[earlier])
+    } else {
+      all.push(links.filter(last => bridges(from, last.gives(factors), taken, to)))
+    }
+  }
+
+  all
 }
 
 fn links_facing(is_divided: Bool, factors: [Factor]) -> List<Link> {

@@ -129,6 +129,7 @@ func withAmounts(count int, units ...string) (factors []string) {
 func TestTwoHundredFactorsTakeUnderASecond(t *testing.T) {
 	table := sampleTable(t)
 	fleet := withAmounts(50, "L diesel/100 km", "MJ diesel/L diesel", "kg CH4/TJ diesel", "kg CO2e/kg CH4")
+	wide := "EUR h m kWh lb CO2 EUR h m kWh lb CH4 EUR h m kWh lb N2O " + strings.Repeat("lb9 ", 220) + "CO2 "
 	var unlinked []string
 	for i := range 200 {
 		unlinked = append(unlinked, fmt.Sprintf("2 kg%d h%d diesel/m%d EUR%d diesel", 1+i%9, 1+i/9%9, 1+i%7, 1+i/7%9))
@@ -146,16 +147,18 @@ func TestTwoHundredFactorsTakeUnderASecond(t *testing.T) {
 		// Many pairs of ends fit, and there are many ways on from each, but none joins them.
 		{"5 kg diesel/h", "kg CO2e/h water", withAmounts(100, "L diesel/kg diesel", "kg CO2e/t CO2e"), quantity.InEntry, quantity.DifferentSubstance},
 		{"5 kg diesel/h", "kg CO2e/h water", withAmounts(100, "kg diesel/t diesel", "kg CO2e/t CO2e"), quantity.InEntry, quantity.DifferentSubstance},
+		{"5 " + wide + "kg diesel/h", wide + "kg CO2e/h water", withAmounts(100, "kg diesel/t diesel", "kg CO2e/t CO2e"), quantity.InEntry, quantity.DifferentSubstance},
 		{"5 kg diesel", "kg CO2e", append(withAmounts(199, "kg diesel/t diesel"), grid), quantity.InEntry, quantity.DifferentSubstance},
 		// Every chain that returns to its start has the right powers, and the wrong share.
 		{"5 g/kg", "mL diesel/L diesel", withAmounts(200, "kg diesel/t diesel"), quantity.InEntry, quantity.DifferentDimension},
 		// Both readings of the entry are searched, and hardly any two sides are alike.
+		{"5 " + wide + "t/km", wide + "t CO2e/h", unlinked, quantity.InEntry, quantity.DifferentDimension},
 		{"5 t/km", "t CO2e/h", unlinked, quantity.InEntry, quantity.DifferentDimension},
 	} {
 		start := time.Now()
 		_, err := table.Read(c.entry, c.expected, c.factors...)
 		took := time.Since(start)
-		t.Logf("%q as %q: %v", c.entry, c.expected, took)
+		t.Logf("%.20q as %.20q: %v", c.entry, c.expected, took)
 		if !isRefusal(err, c.input, c.reason) || took >= time.Second {
 			t.Errorf("%q as %q: got %v after %v", c.entry, c.expected, err, took)
 		}
