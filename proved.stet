@@ -98,6 +98,13 @@ proof fn a_route_is_justified(from: Measure, to: Measure, factors: [Factor]) {
   }
 }
 
+// A factor's top over its bottom measures just what its whole unit does, shares included.
+pub proof fn a_factor_is_its_two_sides(unit: Unit, top: Measure, bottom: Measure, axis: Axis) {
+  require unit.has_side(top, false), unit.has_side(bottom, true)
+  claim top.power(axis) - bottom.power(axis) == unit.power(axis)
+  claim top.canceled_by(bottom, axis) == unit.share(axis)
+}
+
 // The claims on values say `route_part`. A value is multiplied by a factor that leads to the
 // expected unit, divided by one that leads from it, and left alone if none is needed. No chain is
 // used in place of those.
@@ -136,10 +143,7 @@ pub proof fn single_factors_come_first(from: Measure, to: Measure, factors: [Fac
     a_factor_leads(from, first, to, factors)
     if factors[first + 1..].find_where(factor => connects(factor, from, to)) is some(gap) {
       a_factor_leads(from, first + 1 + gap, to, factors)
-      prove count >= 2
-      prove route_count(from, to, factors) == 2
     } else {
-      prove count == 1
       prove every other: List<Link> {
         if other.size <= 1 and leads(from, other, to, factors) {
           other == [only_link(from, first, to, factors)]
@@ -147,8 +151,6 @@ pub proof fn single_factors_come_first(from: Measure, to: Measure, factors: [Fac
       } by {
         if other.size == 1 { a_factor_leads(from, other[0].at, to, factors) }
       }
-
-      prove is_best(from, [only_link(from, first, to, factors)], to, factors)
     }
   }
 }

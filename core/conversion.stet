@@ -183,8 +183,9 @@ fn Conversion.apply_route(
       in_base_units(measure_after(from, links[0], link, is_below, factors), units)
     }
 
-    proof one_more_link(links, at, factors)
+    spec so_far = @steps
     @add(:apply_factor, link.explain(factors), link.multiplier(factors), unit)
+    proof one_more_step(before, so_far, @steps, links, at, factors)
   }
 }
 

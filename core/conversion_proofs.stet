@@ -30,6 +30,33 @@ proof fn steps_multiply_out(start: Fraction, steps: [Step], end: Fraction) {
   }
 }
 
+// A step for the next link keeps the steps' product in line with the route's.
+proof fn one_more_step(
+  before: [Step],
+  so_far: [Step],
+  all: [Step],
+  route: [Link],
+  at: Int,
+  factors: [Factor],
+) {
+  require 0 <= at < route.size
+  require every is_top: Bool {
+    steps_part(so_far, is_top)
+      == steps_part(before, is_top) * route_part(route[..at], factors, is_top)
+  }
+
+  require every is_top: Bool {
+    steps_part(all, is_top) == steps_part(so_far, is_top) * route[at].size_part(factors, is_top)
+  }
+
+  claim every is_top: Bool {
+    steps_part(all, is_top)
+      == steps_part(before, is_top) * route_part(route[..at + 1], factors, is_top)
+  }
+
+  one_more_link(route, at, factors)
+}
+
 // Whether the steps' multipliers come to `from / to`, times each factor of the route.
 spec fn come_to(
   steps: [Step],

@@ -59,7 +59,6 @@ pub proof fn product_reversed(numbers: [Int]) {
     spec earlier = numbers[..numbers.size - 1]
     product_reversed(earlier)
     product_of_joined([last], earlier.reversed())
-    prove numbers.reversed() == [last] + earlier.reversed()
   }
 }
 

@@ -40,6 +40,8 @@ proof fn way_back_is_best(from: Measure, route: [Link], to: Measure, factors: [F
   claim is_best(to, way_back(route), from, factors)
 
   way_back_leads(from, route, to, factors)
+
+  // A rival on the way back, read from its other end, would be a rival on the way there.
   prove every other: List<Link> {
     if leads(to, other, from, factors) { other.size > route.size or other == way_back(route) }
   } by {
@@ -67,7 +69,6 @@ pub proof fn route_reverses(from: Measure, to: Measure, factors: [Factor]) {
   }
 
   way_back_is_best(from, there, to, factors)
-  prove if find_route(to, from, factors) returns back { back == way_back(there) }
   way_back_inverts(there, factors, true)
   way_back_inverts(there, factors, false)
 }
@@ -232,9 +233,6 @@ proof fn shortest_are_counted(from: Measure, routes: [List<Link>], to: Measure, 
   claim if routes.size == 1 { is_best(from, routes[0], to, factors) }
 
   prove if routes.size == 1 { is_best(from, routes[0], to, factors) }
-  prove if routes.size >= 2 {
-    leads(from, routes[0], to, factors) and leads(from, routes[1], to, factors)
-  }
 }
 
 // Like measures convert in just one way, and with no factors they're the only ones that do.
@@ -275,8 +273,6 @@ proof fn equal_sides_share_lasts(
   prove every axis: Axis {
     a.above.get(axis) == b.above.get(axis) and a.below.get(axis) == b.below.get(axis)
   }
-
-  prove every top: Measure { is_bridged(from, top, a, to) == is_bridged(from, top, b, to) }
 }
 
 // Whether the search has the links that may face this way, and knows which follow each other.

@@ -21,6 +21,8 @@ fn shortest_chains(from: Measure, to: Measure, factors: [Factor]) -> List<List<L
     dividing.add_chains(size, edit found)
     proof search_finds_chains(multiplying, from, to, factors, false)
     proof search_finds_chains(dividing, from, to, factors, true)
+
+    // Every chain faces one way or the other, so between them the two searches miss none.
     prove are_routes_of(size, from, found, to, factors)
     if not found.is_empty() { return found }
   }
@@ -96,10 +98,6 @@ fn links_facing(is_divided: Bool, factors: [Factor]) -> List<Link> {
 
   var links = List<Link>()
   for at, factor in factors {
-    invariant every link: Link {
-      links.has(link) == (link.at < at and link.may_face(is_divided, factors))
-    }
-
     if factor.linking is not :alone { links.push(Link { at, is_divided }) }
     if factor.linking is :either_way { links.push(Link { at, is_divided: not is_divided }) }
   }
@@ -142,11 +140,6 @@ fn Search.add_chains(self, size: Int, edit found: List<List<Link>>) {
   }
 
   for at, first in @links {
-    invariant keeps(found, old found)
-    invariant every route in found {
-      (old found).has(route) or (route.size == size and @finds(route))
-    }
-
     invariant found.size >= 2 or every route: List<Link> {
       every done in 0..at {
         if route.size == size
@@ -188,11 +181,6 @@ fn Search.extend(self, start: [Link], more: Int, lasts: [Link], edit found: List
   given = @gives(start[start.size - 1])
   links = @leading_to(lasts, more - 1)
   for at, link in links {
-    invariant keeps(found, old found)
-    invariant every route in found {
-      (old found).has(route) or @completes(route, start, more, lasts)
-    }
-
     invariant found.size >= 2 or every route: List<Link> {
       if @completes(route, start, more, lasts) and links[..at].has(route[start.size]) {
         found.has(route)
