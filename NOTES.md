@@ -1,7 +1,10 @@
 # Notes
 
 ## Open questions
-None.
+- The ticket on capitals doesn't say what happens when a word matches several of mine. With the sample
+  table, 'MG' could be 'mg' or 'Mg', and 'mt' could be 'MT' or 'Mt'. Rule 2 decides it for now, so
+  they're ambiguous. So is 'MTCO2E', though 'MT CO2E' is read. Should a joined word go by a half that's
+  exact?
 
 ## Rules that must always hold
 1. A quantity never becomes one of another dimension or substance, unless I supplied a factor for that,
@@ -18,6 +21,9 @@ None.
     or whether a call is refused.
 11. A call that needs one factor or none gets the same answer as if there were no chains, unless a
     chain makes its substance unclear.
+12. An entry that can be read exactly as written gets the same answer as if capitals always mattered.
+13. An entry that's read in other capitals gives exactly the value and text that it would in my table's
+    own spelling.
 
 ## Other rules
 **Length**
@@ -27,7 +33,7 @@ None.
 - Expected units, factors, the table and all of `Convert`'s arguments may be of any length.
 
 **Words**
-- Case matters, except in 'per' and 'of'. Plurals and other spellings have to be listed.
+- Plurals and other spellings have to be listed.
 - The longest listed spelling wins, so 'short ton' isn't ambiguous.
 - A word is ambiguous even if only one of its meanings would fit the expected unit. Units of the same
   size, dimensions and shares count as one meaning, and so do substances with the same name.
@@ -39,6 +45,17 @@ None.
   goes for one that a prefix makes too.
 - A table is refused if a later row changes what an earlier definition says, as by listing 'lb ft' as
   a word with another size.
+
+**Capitals**
+- In an entry, a word that my table doesn't have exactly as written is read as the word that differs
+  from it only in the capitals of A to Z. In my own texts capitals matter, except in 'per' and 'of'.
+- If several of my words match, and they mean different things, it's ambiguous, with every meaning. If
+  they mean the same, as 'kL' and 'kl' do, the first is used.
+- A joined word is matched as a whole, so 'mgco2e' could be 'mgCO2e' or 'MgCO2e'.
+- The longest spelling wins whatever its capitals, so 'CO2 Equivalent' is one word, and so is 'ton (us)'
+  if I list 'ton (US)'. But it never replaces words that can all be read as written. If I list 't',
+  'Coal' and 't coal', then 't Coal' is two words, whatever the rest of the entry or the expected unit is.
+- The steps and the original unit have my spelling. A refusal has the supplier's capitals.
 
 **Notation**
 - The point is the only decimal mark. '1,200' is twelve hundred, '1.200' is 1.2, and '1,2' and '0,200'
