@@ -14,7 +14,7 @@
     {"name": "euro", "spellings": ["EUR", "€"], "dimension": "euros", "prefixes": ["kilo", "mega"]},
 
     {"name": "gram", "spellings": ["g", "gram", "grams"], "definition": "0.001 kg", "prefixes": ["milli", "kilo"]},
-    {"name": "tonne", "spellings": ["t", "tonne", "tonnes", "metric ton", "metric tons", "ton", "tons"], "definition": "1000 kg", "prefixes": ["kilo", "mega"]},
+    {"name": "tonne", "spellings": ["t", "MT", "Mg", "tonne", "tonnes", "metric ton", "metric tons", "ton", "tons"], "definition": "1000 kg", "prefixes": ["kilo", "mega"]},
     {"name": "pound", "spellings": ["lb", "lbs"], "definition": "0.45359237 kg"},
     {"name": "short ton", "spellings": ["short ton", "short tons", "ton", "tons"], "definition": "2000 lb", "prefixes": ["kilo", "mega"]},
     {"name": "long ton", "spellings": ["long ton", "long tons", "ton", "tons"], "definition": "2240 lb", "prefixes": ["kilo", "mega"]},
