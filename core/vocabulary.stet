@@ -4,7 +4,7 @@ import ./fraction { Fraction }
 import ./measure { Exponent }
 import ./problem { Problem }
 
-part vocabulary_meaning
+part vocabulary_capitals, vocabulary_meaning
 
 // One unit, such as "kt". Its size is in the base units of its dimensions.
 pub data NamedUnit { name: Text, spelling: Text, size: Fraction, dimensions: Map<Text, Exponent> }
@@ -25,22 +25,30 @@ pub fn Meaning.name(self) -> Text {
 
 // A table may reach one unit in two ways, such as "kg" in a row of its own and as kilo and gram.
 pub fn Meaning.is_same_as(self, other: Meaning) -> Bool {
-  if (self, other) is (:unit(a), :unit(b)) {
-    return a.size == b.size and a.dimensions == b.dimensions
-  }
-
+  if (self, other) is (:unit(a), :unit(b)) { return a.is_same_as(b) }
   self == other
+}
+
+fn NamedUnit.is_same_as(self, other: NamedUnit) -> Bool {
+  @size == other.size and @dimensions == other.dimensions
 }
 
 pub data Word { spelling: Str, meaning: Meaning }
 
-pub type Vocabulary { words: Map<Text, List<Meaning>>, longest_spelling: Size }
+pub type Vocabulary {
+  words: Map<Text, List<Meaning>>,
+  // The same meanings, by their spellings in lowercase.
+  by_lowercase: Map<List<u8>, List<Meaning>>,
+  longest_spelling: Size,
+}
   claim every spelling, meanings in @words {
     spelling.size <= @longest_spelling
       and every meaning in meanings { meaning.spelling() == spelling.bytes }
   }
 
-pub fn Vocabulary.new() -> Vocabulary { Vocabulary { words: Map(), longest_spelling: 0 } }
+pub fn Vocabulary.new() -> Vocabulary {
+  Vocabulary { words: Map(), by_lowercase: Map(), longest_spelling: 0 }
+}
 
 pub fn Vocabulary.listed(self, spelling: Str) -> [Meaning] {
   if @words.get(spelling) is some(meanings) { meanings } else { [] }
@@ -61,6 +69,7 @@ pub fn Vocabulary.add(edit self, spelling: Str, meaning: Meaning) {
 
   if @listed(spelling).any(each => each.is_same_as(meaning)) { return }
   @words.get_or_insert(spelling, []).push(meaning)
+  @by_lowercase.get_or_insert(spelling.bytes.lower_ascii(), []).push(meaning)
   @longest_spelling = max(@longest_spelling, spelling.size)
 }
 
@@ -82,17 +91,18 @@ pub fn Vocabulary.look_up(self, spelling: Str) -> Meaning? fails Problem {
   }
 
   meanings = @listed(spelling) + @labelled_units(spelling)
-  if meanings.size > 1 {
-    names = meanings.map(meaning => meaning.name())
-    fail Problem {
-      reason: :ambiguous,
-      message: "'{spelling}' could mean {names.join(" or ")}",
-      word: spelling,
-      meanings: names,
-    }
-  }
-
+  if meanings.size > 1 { fail ambiguity(spelling, meanings) }
   meanings.first()
+}
+
+fn ambiguity(word: Str, meanings: [Meaning]) -> Problem {
+  names = meanings.map(meaning => meaning.name())
+  Problem {
+    reason: :ambiguous,
+    message: "'{word}' could mean {names.join(" or ")}",
+    word,
+    meanings: names,
+  }
 }
 
 // Every way to split the word into a unit and a label. A substance's own name is never split, or
@@ -191,11 +201,13 @@ pub fn Vocabulary.first_word(self, text: Str) -> Word? fails Problem {
 pub fn Vocabulary.starts_with_longer_word(self, text: Str, size: Size) -> Bool {
   for end in size + 1..=min(text.size, 2 * @longest_spelling) {
     if not text.is_boundary(end) or not is_word_end(text[end..]) { continue }
-    if @count_meanings(text[..end]) > 0 { return true }
+    if @is_known(text[..end]) { return true }
   }
 
   false
 }
+
+pub fn Vocabulary.is_known(self, spelling: Str) -> Bool { @count_meanings(spelling) > 0 }
 
 pub fn Vocabulary.is_ambiguous(self, spelling: Str) -> Bool { @count_meanings(spelling) > 1 }
 

@@ -57,3 +57,54 @@ test "typography is made plain" {
   expect normalize(" g\u{a0}\tCO₂e·m⁻³ ") == "g CO2e*m^-3"
   expect normalize("\u{b5}g") == normalize("\u{3bc}g")
 }
+
+fn add_label(edit words: Vocabulary, substance: Str, spelling: Str) {
+  words.add(spelling, :label(Label { substance, spelling }))
+}
+
+test "a listed or joined word is found in any capitals, with the table's spelling" {
+  (word, spelling) = each(("T", "t"), ("TON (us)", "ton (US)"), ("co", "CO"), ("Gco2E", "gCO2e"))
+  expect sample_words().look_up_in_any_capitals(word)?.text() == spelling
+  expect sample_words().longest_in_any_capitals("{word}/yr") == word.size
+  expect sample_words().longest_in_any_capitals("{word}x") == if word.has(' ') { 3 } else { 0 }
+}
+
+test "only the capitals of A to Z are overlooked" {
+  var words = sample_words()
+  add_label(edit words, "oil", "kölÖ")
+  expect words.look_up_in_any_capitals("KöLÖ")?.text() == "kölÖ"
+  expect words.look_up_in_any_capitals(each("KÖLÖ", "kölö", "\u{212a}ölÖ", "")) is none
+}
+
+test "a word that matches several meanings is ambiguous, and they're in the table's order" {
+  var words = sample_words()
+  words.add("Ton", mass("refrigeration ton", "Ton", 5))
+  words.add("ton", mass("long ton", "ton", 1_016_047))
+  expect words.look_up_in_any_capitals("TON") fails Problem {
+    reason: :ambiguous,
+    word: "TON",
+    meanings: ["tonne", "short ton", "refrigeration ton", "long ton"],
+    ..,
+  }
+
+  add_label(edit words, "cobalt", "Co")
+  expect words.look_up_in_any_capitals("GCO") fails Problem {
+    meanings: ["gram of CO", "gram of cobalt"],
+    ..,
+  }
+}
+
+test "spellings of one thing aren't ambiguous, and the first is used" {
+  var words = sample_words()
+  words.add("Mg", mass("megagram", "Mg", 1_000_000))
+  words.add("MG", mass("tonne", "MG", 1_000_000))
+  add_label(edit words, "CO2e", "co2e")
+  (word, spelling) = each(("mg", "Mg"), ("CO2E", "CO2e"), ("mgCO2E", "MgCO2e"))
+  expect words.look_up_in_any_capitals(word)?.text() == spelling
+}
+
+test "a substance's name isn't split in other capitals either" {
+  var words = sample_words()
+  for name in ["oil", "toil"] { add_label(edit words, name, name) }
+  expect words.look_up_in_any_capitals("TOIL")?.name() == "toil"
+}
