@@ -32,7 +32,8 @@ export fn Table.new(rows: Rows) -> Table fails Problem { Table { units: build_ta
 // Reads an entry such as "1.2 kt CO2e", and rewrites it in the expected unit. A factor, such as
 // "28 kg CO2e per kg CH4", is used if the two measure different things and it alone connects them.
 // If none does, the one shortest chain of up to four factors is used. No factor is used if either
-// unit is just a number, such as "%".
+// unit is just a number, such as "%". Only the entry's words may be in other capitals than the
+// table's.
 export fn Table.read_entry(self, entry: Str, expected: Str, factors: [Text]) -> Reading
     fails Refusal {
   claim every Vocabulary.first_word failed problem { fails refusal and refusal.passes_on(problem) }

@@ -102,7 +102,7 @@ test "an entry that's more or less than one quantity is refused" {
   expect reason(each("", "n/a", "about 5 t", "<5 t", "1,5 t", "1/2 t", "1 / 2 t"), "t")
     == :bad_number
   expect reason(each("5", "5-10 t", "5 t 300 kg", "10³ t", "5 t/2023"), "t") == :bad_unit
-  expect reason(each("5 t approx", "5 to 10 t", "5 T", "5 t, 6 t"), "t") == :unknown_word
+  expect reason(each("5 t approx", "5 to 10 t", "5 Tonez", "5 t, 6 t"), "t") == :unknown_word
   expect reason("5 kWh", "t") == :different_dimension
   expect reason("5 t CH4", "t CO2e") == :different_substance
 }
@@ -259,4 +259,74 @@ test "whatever else a table lists, the way back is exact or is refused as ambigu
   }
 
   expect back.value == Fraction.whole(5)
+}
+
+test "an entry's words are read whatever their capitals" {
+  (entry, own, expected) = each(
+    ("900 KWH", "900 kWh", "MJ"),
+    ("5 T", "5 t", "kg CO2e"),
+    ("1.2 Kilotonnes CO₂E", "1.2 kilotonnes CO2e", "t CO2e"),
+    ("5 Short Ton OF Co2-EQ", "5 short ton of CO2-eq", "t CO2e"),
+    ("62 GCH4 PER Tonne-KM", "62 gCH4 per tonne-km", "kg CO2e/t km"),
+    ("8 l Diesel/100KM", "8 L diesel/100km", "L diesel/km"),
+    ("3 KG M⁻³", "3 kg m-3", "g/L"),
+    ("45 Per Cent", "45 per cent", "%"),
+  )
+  expect sample().read_entry(entry, expected, [warming])
+    == sample().read_entry(own, expected, [warming])
+}
+
+test "the office's texts keep to the table's capitals" {
+  one = Fraction.whole(1)
+  expect rewritten("5 T", "KG") fails Refusal { input: :expected_unit, .. }
+  expect rewritten("5 T", "kg", ["28 kg co2e/kg CH4"]) fails Refusal { input: :factor, .. }
+  expect sample().convert(one, "T", "kg", []) fails Refusal { input: :entry, .. }
+  expect sample().convert(one, "t", "KG", []) fails Refusal { input: :expected_unit, .. }
+
+  var rows = sample_rows()
+  rows.units.push(defined("stone", ["st"], "14 LB"))
+  expect Table(rows) fails Problem { reason: :bad_table, word: "LB", .. }
+}
+
+test "a longer spelling in other capitals wins over a word that's exact" {
+  var rows = sample_rows()
+  rows.units.push(defined("short ton", ["ton (US)"], "2000 lb"))
+  units = Table(rows)
+  expect units.read_entry("5 ton (us)", "lb", []).original_unit == "ton (US)"
+  expect units.read_entry("5 t CO2-EQ", "t CO2e", []).original_unit == "t CO2-eq"
+}
+
+test "words that can all be read as written aren't replaced by a longer spelling" {
+  var rows = sample_rows()
+  rows.units.extend([
+    defined("tonne of coal equivalent", ["t coal"], "29.3 GJ"),
+    defined("floor area", ["M2"], "3 m2"),
+    base("cent", "cent", "money"),
+  ])
+  rows.substances.extend([
+    SubstanceRow { name: "coal", spellings: ["Coal"] },
+    SubstanceRow { name: "coal gas", spellings: ["Coal gas"] },
+  ])
+  units = Table(rows)
+  (entry, unit) = each(
+    ("5 t Coal", "t Coal"),
+    ("5 t Coal/YR", "t Coal/yr"),
+    ("5 t Coal gas/YR", "t Coal gas/yr"),
+    ("5 t Coal GAS", "t Coal gas"),
+    ("5 t COAL", "t coal"),
+    ("5 KG/m2", "kg/m^2"),
+    ("5 KG Per cent", "kg/cent"),
+  )
+  expect units.read_entry(entry, unit, []).original_unit == unit
+  expect units.read_entry("5 t Coal", "GJ", []) fails Refusal {
+    problem: Problem { reason: :different_dimension, .. },
+    ..,
+  }
+}
+
+test "other capitals don't get an entry past a check" {
+  expect reason(each("5 TON", "5 Ton CO2e", "5 G/TONCH4", "5 PPM"), "t") == :ambiguous
+  expect reason(each("500 G-1 KG", "2 Million-3 Million T", "2 Million (MILLION) T"), "t")
+    == :bad_unit
+  expect reason("5 T".pad_end(1001), "t") == :too_long
 }

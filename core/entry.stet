@@ -2,6 +2,7 @@
 
 import unicode
 
+import ./capitals { respell }
 import ./conversion { Step, convert }
 import ./fraction { Fraction }
 import ./labels { fill_labels }
@@ -55,7 +56,8 @@ pub fn parse_entry(text: Str, units: UnitTable) -> Entry fails Problem {
   // Otherwise "1/2 %" would be read as 1 per 2 %.
   if divisor_in(rest) is not none { fail problem(:bad_number, "write a fraction as a decimal") }
 
-  tokens = tokenize(rest, units.words)
+  tokens = tokenize(rest, units.words) catch _ { tokenize(respell(rest, units.words), units.words) }
+
   unit = unit_of(tokens)
   check_is_no_range(tokens)
   check_says_numbers_once(unit)

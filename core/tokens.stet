@@ -3,7 +3,9 @@
 import ./fraction { Fraction }
 import ./number { is_suffix, is_value_of, read_positive, taken }
 import ./problem { Problem, problem }
-import ./vocabulary { Label, Meaning, NamedUnit, Vocabulary, delimiters, is_word_end, normalize }
+import ./vocabulary {
+  Label, Meaning, NamedUnit, Vocabulary, Word, delimiters, is_word_end, normalize,
+}
 
 part tokens_meaning
 
@@ -43,7 +45,7 @@ pub fn tokenize(text: Str, words: Vocabulary) -> List<Token> fails Problem {
 }
 
 // Adds what `text` starts with to `tokens`, and returns the text after it.
-fn read_token(text: Str, words: Vocabulary, edit tokens: List<Token>) -> Str {
+pub fn read_token(text: Str, words: Vocabulary, edit tokens: List<Token>) -> Str {
   spec count = (old tokens).size
   claim if succeeds {
     count < tokens.size and identical(tokens[..count], old tokens)
@@ -53,22 +55,7 @@ fn read_token(text: Str, words: Vocabulary, edit tokens: List<Token>) -> Str {
     is_suffix(result, text) and says(tokens[count..], text, text.size - result.size, words)
   }
 
-  if words.first_word(text) is some(word) {
-    rest = text[word.spelling.size..]
-    match word.meaning {
-      :unit(unit) => {
-        (power, after_power) = read_power(rest)
-        tokens.push(:unit(unit, power))
-        return after_power
-      }
-      :label(label) => tokens.push(:label(label))
-      :labelled_unit(unit, label) => tokens.extend([:unit(unit, 1), :label(label)])
-    }
-
-    // A label has no power, so a table that lists only "CO" doesn't know "CO2".
-    if starts_with_digit(rest) { fail unknown_word(text) }
-    return rest
-  }
+  if words.first_word(text) is some(word) { return read_word(text, word, edit tokens) }
 
   if starts_with_digit(text) {
     (value, rest) = read_positive(text)
@@ -81,6 +68,26 @@ fn read_token(text: Str, words: Vocabulary, edit tokens: List<Token>) -> Str {
   spelling = if delimiters.has(text[0]) { text[..1] } else { text.cut_in(delimiters).0 }
   tokens.push(connective(spelling.lower_ascii()) else fail unknown_word(text))
   text[spelling.size..]
+}
+
+// The same, for a text that starts with `word`.
+pub fn read_word(text: Str, word: Word, edit tokens: List<Token>) -> Str {
+  from text
+
+  rest = text[word.spelling.size..]
+  match word.meaning {
+    :unit(unit) => {
+      (power, after_power) = read_power(rest)
+      tokens.push(:unit(unit, power))
+      return after_power
+    }
+    :label(label) => tokens.push(:label(label))
+    :labelled_unit(unit, label) => tokens.extend([:unit(unit, 1), :label(label)])
+  }
+
+  // A label has no power, so a table that lists only "CO" doesn't know "CO2".
+  if starts_with_digit(rest) { fail unknown_word(text) }
+  rest
 }
 
 pub fn connective(spelling: Str) -> Token? {

@@ -4,6 +4,7 @@ package quantity
 // what any text means, so it can judge entries that nobody wrote on purpose.
 
 import (
+	"maps"
 	"math/big"
 	"regexp"
 	"slices"
@@ -97,49 +98,62 @@ func (v vocabulary) longestWord(text string) (string, []meaning) {
 	return "", nil
 }
 
+func plainText(text string) string {
+	return strings.Join(strings.FieldsFunc(typography.Replace(raisedRun.ReplaceAllString(text, "^$0")), unicode.IsSpace), " ")
+}
+
 func (v vocabulary) tokens(text string) (tokens []token, _ *Refusal) {
-	text = strings.Join(strings.FieldsFunc(typography.Replace(raisedRun.ReplaceAllString(text, "^$0")), unicode.IsSpace), " ")
-	for ; text != ""; text = strings.TrimPrefix(text, " ") {
-		spelling, found := v.longestWord(text)
-		text = text[len(spelling):]
-		switch {
-		case len(found) > 1:
-			names := mapped(found, func(m *meaning) string { return m.name })
-			return nil, &Refusal{Reason: Ambiguous, Word: spelling, Meanings: names}
-		case len(found) == 1 && found[0].substance == "":
-			power := 1
-			if anyPower.MatchString(text) {
-				parts := goodPower.FindStringSubmatch(text)
-				if parts == nil {
-					return nil, unreadable
-				}
-				power, _ = strconv.Atoi(parts[1])
-				text = text[len(parts[0])-len(parts[2]):]
-			}
-			tokens = append(tokens, token{letter: 'u', term: term{found[0].word, power}})
-		case len(found) == 1:
-			if startsWithDigit(text) {
-				return nil, unreadable
-			}
-			if found[0].size != nil {
-				tokens = append(tokens, token{letter: 'u', term: term{found[0].word, 1}})
-			}
-			tokens = append(tokens, token{letter: 'l', substance: found[0].substance})
-		case startsWithDigit(text):
-			count, _, rest := plainNumber(text)
-			if count == nil || count.Sign() == 0 {
-				return nil, unreadable
-			}
-			tokens, text = append(tokens, token{letter: 'n', count: count}), rest
-		case sign.MatchString(text):
-			parts := sign.FindStringSubmatch(text)
-			spelling = strings.ToLower(parts[1] + parts[2])
-			tokens, text = append(tokens, token{letter: letters[spelling]}), text[len(spelling):]
-		default:
-			return nil, unreadable
+	for text = plainText(text); text != ""; {
+		next, rest, refusal := v.firstTokens(text)
+		if refusal != nil {
+			return nil, refusal
 		}
+		tokens, text = append(tokens, next...), rest
 	}
 	return tokens, nil
+}
+
+// firstTokens reads one word with its power, one number or one sign.
+func (v vocabulary) firstTokens(text string) (tokens []token, rest string, _ *Refusal) {
+	spelling, found := v.longestWord(text)
+	text = text[len(spelling):]
+	switch {
+	case len(found) > 1:
+		names := mapped(found, func(m *meaning) string { return m.name })
+		return nil, "", &Refusal{Reason: Ambiguous, Word: spelling, Meanings: names}
+	case len(found) == 1 && found[0].substance == "":
+		power := 1
+		if anyPower.MatchString(text) {
+			parts := goodPower.FindStringSubmatch(text)
+			if parts == nil {
+				return nil, "", unreadable
+			}
+			power, _ = strconv.Atoi(parts[1])
+			text = text[len(parts[0])-len(parts[2]):]
+		}
+		tokens = append(tokens, token{letter: 'u', term: term{found[0].word, power}})
+	case len(found) == 1:
+		if startsWithDigit(text) {
+			return nil, "", unreadable
+		}
+		if found[0].size != nil {
+			tokens = append(tokens, token{letter: 'u', term: term{found[0].word, 1}})
+		}
+		tokens = append(tokens, token{letter: 'l', substance: found[0].substance})
+	case startsWithDigit(text):
+		count, _, rest := plainNumber(text)
+		if count == nil || count.Sign() == 0 {
+			return nil, "", unreadable
+		}
+		tokens, text = append(tokens, token{letter: 'n', count: count}), rest
+	case sign.MatchString(text):
+		parts := sign.FindStringSubmatch(text)
+		spelling = strings.ToLower(parts[1] + parts[2])
+		tokens, text = append(tokens, token{letter: letters[spelling]}), text[len(spelling):]
+	default:
+		return nil, "", unreadable
+	}
+	return tokens, strings.TrimPrefix(text, " "), nil
 }
 
 func isWellFormed(tokens []token) bool {
@@ -203,11 +217,95 @@ func (v vocabulary) entry(text string) (value, lastDigit *big.Rat, u unit, refus
 	if value == nil || divisor.MatchString(rest) || !utf8.ValidString(text) {
 		return nil, nil, nil, unreadable
 	}
+	if rest, refusal = v.respell(rest); refusal != nil {
+		return nil, nil, nil, refusal
+	}
 	u, refusal = v.unit(rest)
 	if refusal == nil && v.couldBeRange(rest) {
 		refusal = unreadable
 	}
 	return value, lastDigit, u, refusal
+}
+
+// respell writes an entry's unit in the table's capitals.
+func (v vocabulary) respell(text string) (done string, _ *Refusal) {
+	for text = plainText(text); text != ""; {
+		if end, variants := v.longestInAnyCapitals(text); variants != nil && !v.readsAsWritten(text, end) {
+			if names := v.namesOf(variants); len(names) > 1 {
+				return "", &Refusal{Reason: Ambiguous, Word: text[:end], Meanings: names}
+			}
+			text = variants[0] + text[end:]
+		}
+		_, rest, refusal := v.firstTokens(text)
+		if refusal != nil {
+			return "", refusal
+		}
+		done, text = done+text[:len(text)-len(rest)], rest
+	}
+	return done, nil
+}
+
+func (v vocabulary) readsAsWritten(text string, end int) bool {
+	if v.meanings(text[:end]) != nil {
+		return true
+	}
+	for rest := text; len(text)-len(rest) < end; {
+		var refusal *Refusal
+		if _, rest, refusal = v.firstTokens(rest); refusal != nil {
+			return false
+		}
+	}
+	return true
+}
+
+func lowercase(text string) string {
+	bytes := []byte(text)
+	for i, b := range bytes {
+		if 'A' <= b && b <= 'Z' {
+			bytes[i] += 'a' - 'A'
+		}
+	}
+	return string(bytes)
+}
+
+// longestInAnyCapitals compares the start of the text with every word, and every two joined together.
+func (v vocabulary) longestInAnyCapitals(text string) (end int, variants []string) {
+	startsWith := func(word string) bool {
+		return len(word) <= len(text) && lowercase(text[:len(word)]) == lowercase(word)
+	}
+	for first := range v {
+		if !startsWith(first) {
+			continue
+		}
+		for _, second := range append(slices.Collect(maps.Keys(v)), "") {
+			word := first + second
+			if len(word) < end || !startsWith(word) || v.meanings(word) == nil || !wordEnd.MatchString(text[len(word):]) {
+				continue
+			}
+			if len(word) > end {
+				end, variants = len(word), nil
+			}
+			variants = append(variants, word)
+		}
+	}
+	slices.Sort(variants)
+	return end, slices.Compact(variants)
+}
+
+// namesOf names each different thing that the words can mean.
+func (v vocabulary) namesOf(words []string) (names []string) {
+	var earlier []meaning
+	for _, word := range words {
+		for _, m := range v.meanings(word) {
+			if !slices.ContainsFunc(earlier, func(e meaning) bool {
+				return e.substance == m.substance && (e.isSameAs(m.word) || e.size == nil && m.size == nil)
+			}) {
+				names = append(names, m.name)
+			}
+		}
+		earlier = append(earlier, v.meanings(word)...)
+	}
+	return names
 }
 
 // couldBeRange says whether a positive power comes after a negative one, and before any "per".
