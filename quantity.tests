@@ -330,3 +330,24 @@ test "other capitals don't get an entry past a check" {
     == :bad_unit
   expect reason("5 T".pad_end(1001), "t") == :too_long
 }
+
+test "a refusal quotes the entry in the supplier's capitals" {
+  (entry, message) = each(
+    ("5 T ch4", "'T ch4' doesn't fit 't CO2e': no factor converts mass of methane into"),
+    ("5 T Tonez", "'Tonez' isn't in the unit table"),
+    ("5 T Diesel2", "'Diesel2' isn't in the unit table"),
+    ("5 TON", "'TON' could mean tonne or short ton or long ton"),
+    ("5 KM^0 KG", "expected a power from 1 to 9 at '^0 KG'"),
+    ("5 T CO2E Diesel", "'Diesel' has to follow a unit"),
+    ("5 MILLION2 T", "'MILLION' is just a number, so it can't have a power"),
+    ("5 % PER CENT", "'PER CENT' would be applied more than once"),
+    ("5 Million TONNES", "'Million·TONNES' could be 'million·tonnes CO2e', or what a factor is"),
+    ("5 million tonnes", "'million·tonnes' could be 'million·tonnes CO2e', or what a factor is"),
+  )
+  _ = rewritten(entry, "t CO2e", ["0.5 t CO2e per t"]) catch e {
+    expect e.input == :entry and e.problem.message.first_bytes(message.size) == message
+    return
+  }
+
+  expect false
+}

@@ -4,13 +4,20 @@ import ./problem { Problem }
 import ./tokens { Token, read_token, read_word }
 import ./vocabulary { Vocabulary, Word, normalize }
 
-// Returns the text of a unit with its typography made plain, and its words as the table has them.
-pub fn respell(text: Str, words: Vocabulary) -> Text fails Problem {
+pub data Respelling {
+  // The unit with its typography made plain, and its words as the table has them.
+  text: Text,
+  // Its tokens in the supplier's capitals, for a refusal to quote.
+  as_written: List<Token>,
+}
+
+pub fn respell(text: Str, words: Vocabulary) -> Respelling fails Problem {
   plain = normalize(text)
   var respelled = "", tokens = List<Token>(), rest: Str = plain
   while not rest.is_empty() {
     (spelling, after) = if word_to_respell(rest, words) is some(word) {
-      (word.meaning.text(), read_word(rest, word, edit tokens).trim_start())
+      written = Word { ..word, meaning: word.meaning.spelled_as(word.spelling) }
+      (word.meaning.text(), read_word(rest, written, edit tokens).trim_start())
     } else {
       ("", read_token(rest, words, edit tokens).trim_start())
     }
@@ -20,7 +27,7 @@ pub fn respell(text: Str, words: Vocabulary) -> Text fails Problem {
     rest = after
   }
 
-  respelled
+  Respelling { text: respelled, as_written: tokens }
 }
 
 // Returns the longest word that `text` starts with in any capitals, unless that much of it can be

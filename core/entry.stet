@@ -17,8 +17,15 @@ import ./unit_table { UnitTable }
 // In bytes. Entries come from a public form, and the time for one can grow with its size squared.
 export const max_entry_size = 1000
 
-// `unit_text` is the unit as the supplier wrote it.
-pub data Entry { number: Number, unit: Unit, unit_text: Text }
+pub data Entry {
+  number: Number,
+  // In the table's spelling.
+  unit: Unit,
+  // The unit as the supplier wrote it.
+  unit_text: Text,
+  // How `unit` is shown in the supplier's capitals, if those aren't the table's.
+  quoted: Text? = none,
+}
 
 pub data Reading {
   // The exact value, in the expected unit.
@@ -56,12 +63,24 @@ pub fn parse_entry(text: Str, units: UnitTable) -> Entry fails Problem {
   // Otherwise "1/2 %" would be read as 1 per 2 %.
   if divisor_in(rest) is not none { fail problem(:bad_number, "write a fraction as a decimal") }
 
-  tokens = tokenize(rest, units.words) catch _ { tokenize(respell(rest, units.words), units.words) }
+  words = units.words
+  tokens = tokenize(rest, words) catch _ {
+    respelling = respell(rest, words)
 
+    // What the supplier wrote is checked first, so that a refusal has their capitals.
+    quoted = "{checked_unit(respelling.as_written)}"
+    unit = checked_unit(tokenize(respelling.text, words))
+    return Entry { number, unit, unit_text: rest, quoted }
+  }
+
+  Entry { number, unit: checked_unit(tokens), unit_text: rest }
+}
+
+fn checked_unit(tokens: [Token]) -> Unit fails Problem {
   unit = unit_of(tokens)
   check_is_no_range(tokens)
   check_says_numbers_once(unit)
-  Entry { number, unit, unit_text: rest }
+  unit
 }
 
 // The range "500 g-1 kg" would otherwise be read as kilograms per gram. The office's own units
@@ -102,7 +121,11 @@ pub fn rewrite(
   factors: [Factor],
   units: UnitTable,
 ) -> Reading fails Problem {
-  unit = fill_labels(entry.unit, expected, factors)
+  unit = fill_labels(entry.unit, expected, factors) catch unclear {
+    quoted = entry.quoted else "{entry.unit}"
+    fail Problem { ..unclear, message: "'{quoted}' {unclear.message}" }
+  }
+
   conversion = convert(entry.number.value, unit, expected, factors, units)
   multipliers = conversion.steps.map(step => step.multiplier)
   printed = print_value(conversion.value, entry.number.last_place, multipliers)

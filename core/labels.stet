@@ -7,7 +7,7 @@ import ./unit { Group, Unit }
 import ./vocabulary { Label }
 
 // Returns the unit that an entry is taken to have. A label is only filled in where that's the one
-// way to reach the expected unit.
+// way to reach the expected unit. A problem's message is to follow a quote of the entry's unit.
 pub fn fill_labels(written: Unit, expected: Unit, factors: [Factor]) -> Unit fails Problem {
   claim if succeeds { only_adds_labels(written, result) }
   claim if succeeds {
@@ -21,7 +21,7 @@ pub fn fill_labels(written: Unit, expected: Unit, factors: [Factor]) -> Unit fai
   labelled = with_implied_labels(written, expected)
   if labelled == written or not can_reach(labelled, expected, factors) { return written }
   if can_reach(written, expected, factors) {
-    fail problem(:unclear_substance, "'{written}' could be '{labelled}', or what a factor is for")
+    fail problem(:unclear_substance, "could be '{labelled}', or what a factor is for")
   }
 
   labelled

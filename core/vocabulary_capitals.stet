@@ -52,6 +52,18 @@ pub fn Meaning.text(self) -> Text {
   }
 }
 
+// The same meaning, for its word in other capitals.
+pub fn Meaning.spelled_as(self, word: Str) -> Meaning {
+  match self {
+    :unit(unit) => :unit(NamedUnit { ..unit, spelling: word })
+    :label(label) => :label(Label { ..label, spelling: word })
+    :labelled_unit(unit, label) => :labelled_unit(
+      NamedUnit { ..unit, spelling: word[..unit.spelling.size] },
+      Label { ..label, spelling: word[unit.spelling.size..] },
+    )
+  }
+}
+
 // Whether these are two spellings of one thing, as "kL" and "kl" are.
 fn Meaning.is_synonym_of(self, other: Meaning) -> Bool {
   @text() != other.text() and match (self, other) {
