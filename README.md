@@ -83,6 +83,19 @@ An entry that names no substance takes the expected unit's, and its first step s
 and the slowest that was found within the limit took 50 ms. The office's own texts have no limit, and
 the time can grow with the square of their length, so don't pass a supplier's text to `Convert`.
 
+## Capitals
+In an entry, a word that the table doesn't have exactly as written is read as the table's word that
+differs from it only in the capitals of A to Z. So `900 KWH`, `5 Metric Tons CO2 Equivalent` and
+`3 TCO2E` are all read. The steps and `OriginalUnit` have the table's spelling, and a refusal quotes the
+supplier's.
+- A word that the table has exactly keeps its meaning, so in the sample `mg` is a milligram and `Mg` is
+  a tonne. `MG` could be either, and is refused as `ambiguous`.
+- Your own texts have to have the table's capitals: its definitions, expected units, factors, and both
+  units of `Convert`.
+
+**List any word that your suppliers really use.** One that you haven't listed, such as `mW`, is now read
+as one that you have, `MW`. That's a billion times as much, and nothing is refused.
+
 ## Chains of factors
 Where no single factor fits, `Read` and `Convert` use a chain of them, with a step for each.
 `10.5 t diesel` as `t CO2e`, with a density and a factor per litre, is `33.5 t CO2e`:

@@ -24,3 +24,7 @@ Ivy: "10.5 t diesel" -> 33.5 t CO2e
     × 1/840 = 25/2 m^3 of diesel  [divided by 0.84 kg diesel/L diesel]
     × 2680 = 33500 kg of CO2e  [multiplied by 2.68 kg CO2e/L diesel]
     × 1/1000 = 67/2 t CO2e  [1 t = 1000 kg]
+Juniper: "12,500 US GAL DIESEL" -> 126.81 t CO2e (exactly 31702823691/250000000)
+    × 473176473/125000000000 = 473176473/10000000 m^3 of diesel  [1 US gal = 473176473/125000000000 m^3]
+    × 2680 = 31702823691/250000 kg of CO2e  [multiplied by 2.68 kg CO2e/L diesel]
+    × 1/1000 = 31702823691/250000000 t CO2e  [1 t = 1000 kg]

@@ -8,3 +8,4 @@ Fir,80 tons CO2e,t CO2e,
 Gorse,15 t N2O,t CO2e,28 kg CO2e/kg CH4
 Hazel,900 MWh,t CO2e,
 Ivy,10.5 t diesel,t CO2e,2.68 kg CO2e/L diesel;0.84 kg diesel/L diesel
+Juniper,"12,500 US GAL DIESEL",t CO2e,2.68 kg CO2e/L diesel
