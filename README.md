@@ -170,12 +170,24 @@ are in the files `core/*_meaning.stet`.
   Every other call may use all of the supplied factors.
 
 **Ambiguity (2)**
-- Each word of a unit that's accepted is the longest that the table knows at that point, and has just
-  one meaning, counting joined words such as `tonCO2e`. A word that's listed as a substance doesn't
-  count as a joined one, and if that's its only listing, it's never ambiguous.
+- Each word of a unit that's accepted, once it's in the table's capitals, is the longest that the table
+  knows at that point, and has just one meaning, counting joined words such as `tonCO2e`. A word that's
+  listed as a substance doesn't count as a joined one, and if that's its only listing, it's never
+  ambiguous.
 - If reading any argument comes to a word with several meanings, the whole call is refused as
-  ambiguous, with that word and every meaning. Their order, and which argument is blamed, are only
-  tested.
+  ambiguous, with that word and every meaning. The exception is an entry's word that starts a longer one
+  in other capitals. The meanings' order, and which argument is blamed, are only tested.
+
+**Capitals (2, 12, 13)**
+- If all of an entry's words can be read exactly as written, it has the unit that the same text has as
+  an expected unit, and capitals play no part in whether it's refused.
+- Otherwise only the capitals of A to Z are changed. Each word that's changed is the longest that
+  matches there, and isn't in the table as written. All of the table's words that it matches mean one
+  thing, and it becomes one of them.
+- An entry that's read this way has the same value, text, steps and original unit as one that's written
+  with those words of the table.
+- That a word which matches just one thing does get read, that a longer spelling never replaces exact
+  words in an entry that needs changes elsewhere, and what a refusal quotes, are only tested.
 
 **There and back (3)**
 - If `Convert` takes a value one way, it also takes the answer back, to exactly the original fraction.
@@ -197,10 +209,10 @@ are in the files `core/*_meaning.stet`.
 - An entry that's accepted is a number and then words, powers, counts, signs and spaces, with nothing
   left over. Its unit has each of those words, labels and counts just as often as they were written, and
   each unit word keeps its power and its side of the line.
-- That proof starts once typography such as `₂`, `³` and `·` has been made plain. That rewriting, where
-  a word may end, where signs and brackets may stand, and the reason that's given for a refusal, are
-  only tested. So is refusing text that could mean two things: a range, a number that's said twice, or
-  a factor such as `2/100 yr`.
+- That proof allows the changes of capitals above, and starts once typography such as `₂`, `³` and `·`
+  has been made plain. That rewriting, where a word may end, where signs and brackets may stand, and the
+  reason that's given for a refusal, are only tested. So is refusing text that could mean two things: a
+  range, a number that's said twice, or a factor such as `2/100 yr`.
 
 **Length (8)**
 - No entry of more than 1,000 bytes is accepted. If the expected unit and the factors can be read, it's
@@ -218,5 +230,6 @@ The Go tests in go/quantity compare the library with plain models that share no 
 | model_test.go | 20,000 entries of a labelled mass, and 50,000 damaged ones that have to be refused or convert back |
 | compound_test.go | 20,000 calls with missing labels, labels on either side, counts, shares and factors of any kind, 5,000 more for the message of a mismatch, 3,000 calls with a bare number, and 3,000 factors with a slash in their amount |
 | chain_test.go | 10,000 calls with up to eight factors that may link, where the model tries every chain, and 5,000 with their factors shuffled |
+| capitals_test.go | 10,000 entries in any capitals, each beside its own spelling, and 30,000 in 1,000 tables whose capitals collide |
 | damaged_test.go | 40,000 entries, most of them damaged, that a second reader judges, 5,000 ranges, 5,000 entries padded to either side of the limit, and 5,000 entries that restate a word |
 | tables_test.go | 2,000 tables whose words collide, with each word and definition read back |

@@ -3,14 +3,15 @@
 import big
 import unicode
 
+import ./core/capitals { is_respelled, respell }
 import ./core/conversion { Step, convert, is_scaled, leads_to, scaling_is_unique, scaling_reverses }
-import ./core/entry { parse_entry }
+import ./core/entry { checked_unit, parse_entry }
 import ./core/fraction { Fraction, bottom_of, top_of }
 import ./core/labels {
   fill_labels, fits, labels_ignore_order, only_adds_labels, takes_labels_from, ways,
 }
 import ./core/measure { Axis, Measure }
-import ./core/number { is_suffix, read_number, taken }
+import ./core/number { divisor_in, is_suffix, read_number, taken }
 import ./core/precision { is_within_half, printed_bottom, printed_top }
 import ./core/route {
   Factor, Link, find_route, is_best, is_chain, is_reordered, leads, routes_ignore_order,
@@ -19,7 +20,7 @@ import ./core/route {
 import ./core/tokens { covers, tokenize }
 import ./core/unit { Group, Term, Unit, parse_unit }
 import ./core/unit_table { Quantity, Rows, UnitTable, lists_rows }
-import ./core/vocabulary { Meaning, NamedUnit, normalize }
+import ./core/vocabulary { Meaning, NamedUnit, Vocabulary, normalize }
 import ./quantity { Table }
 
 // Converts a value, and then converts the answer back. If the first call succeeds then so does the
@@ -435,20 +436,66 @@ pub proof fn no_long_entry_is_accepted(units: Table, text: Str, expected: Str, f
   }
 }
 
-// An entry that's accepted is a number and then some tokens, with nothing left over, and its unit
-// has every word and number among those tokens. `covers` also says that each word has one meaning.
+// An entry that's accepted is a number and then some tokens, with nothing left over, once its words
+// are in the table's capitals. Its unit has every word and number among those tokens. `covers` also
+// says that each word has one meaning.
 pub proof fn no_part_is_ignored(units: Table, text: Str, expected: Str, factors: [Text]) {
   claim if units.read_entry(text, expected, factors) returns reading {
     words = units.units.words
     entry = parse_entry(text, units.units)
     trimmed = unicode.trim(text)
     rest = read_number(trimmed).1
-    tokens = tokenize(rest, words)
+    spelled = in_table_spelling(rest, words)
+    tokens = tokenize(spelled, words)
     is_suffix(rest, trimmed)
       and entry.number.is_written_as(taken(trimmed, rest))
       and reading.original == entry.number.value
-      and covers(tokens, normalize(rest), normalize(rest).size, words)
+      and (spelled == rest or is_respelled(spelled, normalize(rest), normalize(rest).size, words))
+      and covers(tokens, normalize(spelled), normalize(spelled).size, words)
       and entry.unit.is_made_of(tokens)
+  }
+}
+
+// The text that an entry's unit is read from.
+pub fn in_table_spelling(text: Str, words: Vocabulary) -> Text {
+  _ = tokenize(text, words) catch _ { return respell(text, words).text }
+  text
+}
+
+// If all of an entry's words can be read exactly as written, it has the unit that the same text has
+// in the office's strict reading. Only the checks that any entry gets can refuse it.
+pub proof fn exact_words_are_read_strictly(units: UnitTable, text: Str) {
+  claim if read_number(unicode.trim(text)) returns (number, rest)
+      and tokenize(rest, units.words) returns tokens {
+    (if parse_entry(text, units) returns entry {
+      entry.number == number and identical(entry.unit, parse_unit(rest, units.words))
+    })
+      and if parse_entry(text, units) fails _ {
+        text.size > 1000 or divisor_in(rest) is not none or checked_unit(tokens) fails _
+      }
+  }
+}
+
+// An entry in other capitals gets the whole reading that it does in the table's own spelling, with
+// the same value, text, steps and original unit.
+pub proof fn capitals_change_no_reading(
+  units: Table,
+  text: Str,
+  own: Str,
+  expected: Str,
+  factors: [Text],
+) {
+  spec words = units.units.words
+  claim if units.read_entry(text, expected, factors) returns first
+      and read_number(unicode.trim(text)) returns (number, rest)
+      and read_number(unicode.trim(own)) returns (own_number, own_rest)
+      and own_number == number
+      and tokenize(own_rest, words) returns tokens
+      and identical(tokens, tokenize(in_table_spelling(rest, words), words)) {
+    (if units.read_entry(own, expected, factors) returns second { first == second })
+      and if units.read_entry(own, expected, factors) fails _ {
+        own.size > 1000 or divisor_in(own_rest) is not none
+      }
   }
 }
 

@@ -2,6 +2,7 @@
 
 import unicode
 
+import ./core/capitals { respell }
 import ./core/conversion { Conversion, convert, parse_factor }
 import ./core/entry { Reading, parse_entry, rewrite }
 import ./core/fraction { Fraction }
@@ -36,7 +37,17 @@ export fn Table.new(rows: Rows) -> Table fails Problem { Table { units: build_ta
 // table's.
 export fn Table.read_entry(self, entry: Str, expected: Str, factors: [Text]) -> Reading
     fails Refusal {
-  claim every Vocabulary.first_word failed problem { fails refusal and refusal.passes_on(problem) }
+  claim every parse_unit failed problem { fails refusal and refusal.passes_on(problem) }
+  claim every respell failed problem { fails refusal and refusal.passes_on(problem) }
+
+  // An entry's word that's ambiguous may yet be the start of a longer one in other capitals.
+  claim if respell never called {
+    every Vocabulary.first_word failed problem { fails refusal and refusal.passes_on(problem) }
+  }
+
+  claim after respell returned _ {
+    every Vocabulary.first_word failed problem { fails refusal and refusal.passes_on(problem) }
+  }
 
   // The office's arguments come first, so that a supplier isn't asked to mend what can't succeed.
   expected_unit = @unit(expected, :expected_unit)

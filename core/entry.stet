@@ -76,7 +76,7 @@ pub fn parse_entry(text: Str, units: UnitTable) -> Entry fails Problem {
   Entry { number, unit: checked_unit(tokens), unit_text: rest }
 }
 
-fn checked_unit(tokens: [Token]) -> Unit fails Problem {
+pub fn checked_unit(tokens: [Token]) -> Unit fails Problem {
   unit = unit_of(tokens)
   check_is_no_range(tokens)
   check_says_numbers_once(unit)

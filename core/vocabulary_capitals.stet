@@ -5,9 +5,16 @@ part of vocabulary
 // Returns the size of the longest word that `text` starts with in any capitals, or 0 if there's
 // none.
 pub fn Vocabulary.longest_in_any_capitals(self, text: Str) -> Size {
+  claim result == 0 or @has_word_in_any_capitals_at(text, result)
+  claim every end in result + 1..=text.size { not @has_word_in_any_capitals_at(text, end) }
+
   for end in reverse 1..min(text.size, 2 * @longest_spelling) + 1 {
+    invariant every later in end..=text.size { not @has_word_in_any_capitals_at(text, later) }
+
     if not text.is_boundary(end) or not is_word_end(text[end..]) { continue }
-    if not @meanings_in_any_capitals(text[..end]).is_empty() { return end }
+    meanings = @meanings_in_any_capitals(text[..end])
+    prove meanings.size == 0 or holds(meanings, meanings[0])
+    if not meanings.is_empty() { return end }
   }
 
   0
@@ -15,8 +22,24 @@ pub fn Vocabulary.longest_in_any_capitals(self, text: Str) -> Size {
 
 // Returns the one thing that the word means in any capitals, in the table's first spelling of it.
 pub fn Vocabulary.look_up_in_any_capitals(self, word: Str) -> Meaning? fails Problem {
+  claim if succeeds and result is some(meaning) {
+    @only_means_in_any_capitals(word, meaning) and is_alike(meaning.spelling(), word)
+  }
+
+  claim if succeeds and result is none {
+    every meaning: Meaning { not @allows_in_any_capitals(word, meaning) }
+  }
+
+  claim if fails problem { @reports_in_any_capitals(word, problem) }
+
+  meanings = @meanings_in_any_capitals(word)
   var distinct = List<Meaning>()
-  for meaning in @meanings_in_any_capitals(word) {
+  for at, meaning in meanings {
+    invariant every each in distinct { holds(meanings, each) }
+    invariant every done in meanings[..at] {
+      any each in distinct { is_one_thing(each, done) }
+    }
+
     if not distinct.any(each => each.is_synonym_of(meaning)) { distinct.push(meaning) }
   }
 
@@ -26,14 +49,57 @@ pub fn Vocabulary.look_up_in_any_capitals(self, word: Str) -> Meaning? fails Pro
 
 // All that's meant by the words, listed or joined, that are this one apart from their capitals.
 fn Vocabulary.meanings_in_any_capitals(self, word: Str) -> List<Meaning> {
+  claim every meaning: Meaning {
+    holds(result, meaning) == @allows_in_any_capitals(word, meaning)
+  }
+
   lowercase = word.bytes.lower_ascii()
   var found = copy @listed_as(lowercase)
+  prove every meaning: Meaning { holds(found, meaning) == @lists_as(lowercase, meaning) }
   for split in 1..lowercase.size {
-    firsts = @listed_as(lowercase[..split])
-    if firsts.is_empty() { continue }
+    invariant every meaning: Meaning {
+      holds(found, meaning)
+        == (@lists_as(lowercase, meaning)
+          or any done in 1..split { @joins_as(lowercase, done, meaning) })
+    }
 
-    joined = pairs(firsts, @listed_as(lowercase[split..]))
-    found.append(joined.filter(meaning => not @is_substance(meaning.text())))
+    found.append(@joined_as(lowercase, split))
+  }
+
+  found
+}
+
+fn Vocabulary.joined_as(self, lowercase: [u8], split: Size) -> List<Meaning> {
+  require 0 < split < lowercase.size
+  claim every meaning: Meaning {
+    holds(result, meaning) == @joins_as(lowercase, split, meaning)
+  }
+
+  prove every meaning: Meaning {
+    every spelling: Text {
+      if spelling.bytes.lower_ascii() == lowercase and @joins(spelling, split, meaning) {
+        is_pair(meaning, @listed_as(lowercase[..split]), @listed_as(lowercase[split..]))
+      }
+    }
+  } by {
+    @a_join_is_a_pair(spelling, split, meaning)
+  }
+
+  var found = List<Meaning>()
+  firsts = @listed_as(lowercase[..split])
+  if firsts.is_empty() { return found }
+
+  joined = pairs(firsts, @listed_as(lowercase[split..]))
+  for at, pair in joined {
+    invariant every meaning: Meaning {
+      holds(found, meaning)
+        == (holds(joined[..at], meaning) and @joins_as(lowercase, split, meaning))
+    }
+
+    spelling = pair.text()
+    prove holds(joined, pair)
+    proof @a_pair_is_a_join(lowercase, split, pair, spelling)
+    if not @is_substance(spelling) { found.push(pair) }
   }
 
   found
@@ -45,6 +111,8 @@ fn Vocabulary.listed_as(self, lowercase: [u8]) -> [Meaning] {
 
 // The word that has this meaning.
 pub fn Meaning.text(self) -> Text {
+  claim result.bytes == @spelling()
+
   match self {
     :unit(unit) => unit.spelling
     :label(label) => label.spelling

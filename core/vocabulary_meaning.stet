@@ -83,9 +83,114 @@ pub spec fn Vocabulary.has_longest_word_at(self, text: Str, end: Int) -> Bool {
   @has_word_at(text, end) and every later in end + 1..=text.size { not @has_word_at(text, later) }
 }
 
+// Whether two texts differ in nothing but the capitals of A to Z.
+pub spec fn is_alike(a: [u8], b: [u8]) -> Bool { a.lower_ascii() == b.lower_ascii() }
+
+spec fn Vocabulary.lists_as(self, lowercase: [u8], meaning: Meaning) -> Bool {
+  any spelling: Text {
+    spelling.bytes.lower_ascii() == lowercase and @lists(spelling, meaning)
+  }
+}
+
+spec fn Vocabulary.joins_as(self, lowercase: [u8], split: Int, meaning: Meaning) -> Bool {
+  any spelling: Text {
+    spelling.bytes.lower_ascii() == lowercase and @joins(spelling, split, meaning)
+  }
+}
+
+// Whether the table gives this meaning to some word that's `word` apart from its capitals.
+pub spec fn Vocabulary.allows_in_any_capitals(self, word: Str, meaning: Meaning) -> Bool {
+  any spelling: Text { is_alike(spelling, word) and @allows(spelling, meaning) }
+}
+
+// Whether the word has this meaning in some capitals, and nothing different in any others.
+pub spec fn Vocabulary.only_means_in_any_capitals(self, word: Str, meaning: Meaning) -> Bool {
+  @allows_in_any_capitals(word, meaning) and every other: Meaning {
+    not @allows_in_any_capitals(word, other) or is_one_thing(meaning, other)
+  }
+}
+
+// Whether this is the refusal for such a word, and names each thing that it could mean.
+pub spec fn Vocabulary.reports_in_any_capitals(self, word: Str, problem: Problem) -> Bool {
+  problem.reason is :ambiguous and problem.word == word and every meaning: Meaning {
+    not @allows_in_any_capitals(word, meaning) or any named: Meaning {
+      is_one_thing(named, meaning) and problem.meanings.has(named.name())
+    }
+  }
+}
+
+// Whether two meanings have the same size, dimensions and substance.
+pub spec fn is_one_thing(a: Meaning, b: Meaning) -> Bool {
+  match (a, b) {
+    (:unit(x), :unit(y)) => x.size == y.size and x.dimensions == y.dimensions
+    (:label(x), :label(y)) => x.substance == y.substance
+    (:labelled_unit(x, of_x), :labelled_unit(y, of_y)) =>
+      x.size == y.size and x.dimensions == y.dimensions and of_x.substance == of_y.substance
+    else => false
+  }
+}
+
+pub spec fn Vocabulary.has_word_in_any_capitals_at(self, text: Str, end: Int) -> Bool {
+  0 < end <= text.size
+    and text.is_boundary(end)
+    and is_word_end(text[end..])
+    and any meaning: Meaning { @allows_in_any_capitals(text[..end], meaning) }
+}
+
 proof fn Vocabulary.long_words_are_unknown(self, spelling: Str) {
   require spelling.size > 2 * @longest_spelling
   claim @meaning_count(spelling) == 0
 
   prove every split in 1..spelling.size { @join_count(spelling, split) == 0 }
+}
+
+// A pair from the two halves of a lowercase word is a joined word, unless that's a substance's
+// name.
+proof fn Vocabulary.a_pair_is_a_join(
+  self,
+  lowercase: [u8],
+  split: Int,
+  meaning: Meaning,
+  spelling: Text,
+) {
+  require 0 < split < lowercase.size, spelling.bytes == meaning.spelling()
+  claim @joins_as(lowercase, split, meaning)
+    == (is_pair(meaning, @listed_as(lowercase[..split]), @listed_as(lowercase[split..]))
+      and not @is_substance(spelling))
+
+  if meaning is :labelled_unit(unit, label) {
+    if is_pair(meaning, @listed_as(lowercase[..split]), @listed_as(lowercase[split..]))
+        and not @is_substance(spelling) {
+      prove @lists_as(lowercase[..split], :unit(unit))
+      prove @lists_as(lowercase[split..], :label(label))
+      prove @lists(unit.spelling, :unit(unit))
+        and unit.spelling.bytes.lower_ascii() == lowercase[..split]
+      prove @lists(label.spelling, :label(label))
+        and label.spelling.bytes.lower_ascii() == lowercase[split..]
+      prove spelling.bytes.lower_ascii() == lowercase
+      prove spelling.is_boundary(split)
+      prove spelling[..split] == unit.spelling and spelling[split..] == label.spelling
+      prove @joins(spelling, split, meaning)
+    }
+  }
+
+  prove every other: Text {
+    if other.bytes.lower_ascii() == lowercase and @joins(other, split, meaning) {
+      other == spelling
+        and is_pair(meaning, @listed_as(lowercase[..split]), @listed_as(lowercase[split..]))
+    }
+  } by {
+    @a_join_is_a_pair(other, split, meaning)
+  }
+}
+
+proof fn Vocabulary.a_join_is_a_pair(self, spelling: Text, split: Int, meaning: Meaning) {
+  require @joins(spelling, split, meaning)
+
+  spec lowercase = spelling.bytes.lower_ascii()
+  claim spelling.bytes == meaning.spelling()
+  claim is_pair(meaning, @listed_as(lowercase[..split]), @listed_as(lowercase[split..]))
+
+  prove spelling[..split].bytes.lower_ascii() == lowercase[..split]
+  prove spelling[split..].bytes.lower_ascii() == lowercase[split..]
 }

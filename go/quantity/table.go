@@ -72,7 +72,8 @@ func NewTable(rows Rows) (*Table, error) {
 // Read reads an entry such as "1.2 kt CO2e", and rewrites it in the expected unit. A factor, such
 // as "28 kg CO2e per kg CH4", is used if the two measure different things and it alone connects them.
 // If none does, the one shortest chain of up to four factors is used. No factor is used if either
-// unit is just a number, such as "%". An entry may have up to 1,000 bytes.
+// unit is just a number, such as "%". An entry may have up to 1,000 bytes, and its words may be in
+// other capitals than the table's. The expected unit and the factors have to have the table's.
 func (t *Table) Read(entry, expected string, factors ...string) (*Reading, error) {
 	// A long entry is refused for its length even if it isn't UTF-8, which the library can't be given.
 	// So it gets a stand-in, and can still report the office's mistakes first.
