@@ -24,6 +24,8 @@ pub fn respell(text: Str, words: Vocabulary) -> Respelling fails Problem {
   var respelled = "", tokens = List<Token>(), rest: Str = plain
   while not rest.is_empty() {
     invariant respell_token never failed _
+
+    // All that comes before `rest` has been respelled.
     invariant is_suffix(rest, plain)
       and is_respelled(respelled, plain, plain.size - rest.size, words)
 

@@ -55,17 +55,6 @@ proof fn respells_more(
   spec end = start + spelling.size
   prove text.is_boundary(start) and text[start..] == rest
   prove respelled[start..end] == spelling
-  prove spelling.lower_ascii() == rest.bytes[..spelling.size].lower_ascii()
-  prove every at in 0..spelling.size {
-    spelling.lower_ascii()[at] == rest.bytes[..spelling.size].lower_ascii()[at]
-  }
-
-  prove every at in 0..spelling.size { spelling[at].lower_ascii() == rest[at].lower_ascii() }
-  prove every at in start..end { respelled[at].lower_ascii() == text[at].lower_ascii() }
-  prove every at in start..end { is_in_respelled_word(at, respelled, text, words) }
-  prove every first in 0..=start {
-    every last in first..=start { respelled[first..last] == before[first..last] }
-  }
 
   prove every at in 0..start {
     not is_in_respelled_word(at, before, text, words)

@@ -84,34 +84,6 @@ pub fn Vocabulary.add(edit self, spelling: Str, meaning: Meaning) {
   @words.get_or_insert(spelling, []).push(meaning)
   @by_lowercase.get_or_insert(spelling.bytes.lower_ascii(), []).push(meaning)
   @longest_spelling = max(@longest_spelling, spelling.size)
-  spec key = spelling.bytes.lower_ascii()
-  prove identical(@listed_as(key), (old self).listed_as(key) + [meaning])
-  prove every other: List<u8> {
-    other == key or identical(@listed_as(other), (old self).listed_as(other))
-  }
-
-  prove identical(@listed(spelling), earlier + [meaning])
-  prove every other: Text {
-    other == spelling or identical(@listed(other), (old self).listed(other))
-  }
-
-  prove @lists(spelling, meaning) and holds(@listed_as(key), meaning)
-  prove @lists_as(key, meaning)
-  prove every other: Text {
-    every each: Meaning { not (old self).lists(other, each) or @lists(other, each) }
-  }
-
-  prove every other: List<u8> {
-    every each: Meaning {
-      not holds((old self).listed_as(other), each) or holds(@listed_as(other), each)
-    }
-  }
-
-  prove every other: List<u8> {
-    every each: Meaning {
-      not (old self).lists_as(other, each) or @lists_as(other, each)
-    }
-  }
 }
 
 // Returns the word's one meaning, or none if it's unknown.

@@ -35,7 +35,6 @@ pub fn Vocabulary.look_up_in_any_capitals(self, word: Str) -> Meaning? fails Pro
   meanings = @meanings_in_any_capitals(word)
   var distinct = List<Meaning>()
   for at, meaning in meanings {
-    invariant every each in distinct { holds(meanings, each) }
     invariant every done in meanings[..at] {
       any each in distinct { is_one_thing(each, done) }
     }
@@ -55,7 +54,6 @@ fn Vocabulary.meanings_in_any_capitals(self, word: Str) -> List<Meaning> {
 
   lowercase = word.bytes.lower_ascii()
   var found = copy @listed_as(lowercase)
-  prove every meaning: Meaning { holds(found, meaning) == @lists_as(lowercase, meaning) }
   for split in 1..lowercase.size {
     invariant every meaning: Meaning {
       holds(found, meaning)
@@ -97,7 +95,6 @@ fn Vocabulary.joined_as(self, lowercase: [u8], split: Size) -> List<Meaning> {
     }
 
     spelling = pair.text()
-    prove holds(joined, pair)
     proof @a_pair_is_a_join(lowercase, split, pair, spelling)
     if not @is_substance(spelling) { found.push(pair) }
   }

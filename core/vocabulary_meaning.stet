@@ -161,16 +161,12 @@ proof fn Vocabulary.a_pair_is_a_join(
   if meaning is :labelled_unit(unit, label) {
     if is_pair(meaning, @listed_as(lowercase[..split]), @listed_as(lowercase[split..]))
         and not @is_substance(spelling) {
-      prove @lists_as(lowercase[..split], :unit(unit))
       prove @lists_as(lowercase[split..], :label(label))
       prove @lists(unit.spelling, :unit(unit))
         and unit.spelling.bytes.lower_ascii() == lowercase[..split]
       prove @lists(label.spelling, :label(label))
         and label.spelling.bytes.lower_ascii() == lowercase[split..]
-      prove spelling.bytes.lower_ascii() == lowercase
       prove spelling.is_boundary(split)
-      prove spelling[..split] == unit.spelling and spelling[split..] == label.spelling
-      prove @joins(spelling, split, meaning)
     }
   }
 
