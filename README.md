@@ -126,43 +126,41 @@ and the memory grow with the square of their number.
 ## What's proved
 These hold for every table, and every call that returns. The numbers are those of the rules in
 NOTES.md. The claims about whole calls are in [proved.stet](proved.stet), and the terms that they use
-are in the files `core/*_meaning.stet`.
+are in the files `core/*_meaning.stet`. [What's only tested](#whats-only-tested) has the gaps that
+several rules share.
 
 **The table**
 - Each spelling of a row has that row's meaning, even if other rows give it more. A defined unit has
-  its definition's size, dimensions and shares, and a prefix multiplies the size. That no later row
-  changes what a definition says is checked each time that a table is built.
+  its definition's size, dimensions and shares, and a prefix multiplies the size. (A share is a ratio of
+  like to like, such as `g/kg`.)
 - Two meanings only count as one if they're the same substance, or have the same size, dimensions and
   shares.
+- That no later row changes what a definition says is checked each time that a table is built.
 - That a word has no meanings besides its rows', and which tables are refused, are only tested.
 
 **Dimensions and substances (1)**
-- A value is only converted if the two units have the same power and share of every dimension and
-  substance, or differ by exactly one of the supplied factors or a chain of them. A factor or a chain
-  leaves alone any share that it has no power of, and a share in it is only applied to what it's a
-  share of.
-- What a unit measures is the sum of what its words and labels do. Which words a label covers is only
-  tested.
-- A label that the supplier wrote is never replaced. One that's filled in is the expected unit's, from
-  the one part of it with the same dimensions on the same side of the line. The first step says so
-  just when one was filled in. That step's wording is only tested.
-- Once its texts have been parsed, a call is accepted exactly when the units match, or there's just one
-  way from one to the other, by factors that it may use, by filling in labels or by both. With the
-  labels or without, only the ways with the fewest factors count. That well-formed text does parse is
-  only tested.
+- A value is only converted if the two units have the same dimensions, substances and shares, or if one
+  of your factors, or a chain of them, makes up exactly the difference.
+- A factor leaves unrelated shares alone. One that holds a share, such as `3 g CH4/t CH4 per yr`, is
+  only applied to what it's a share of.
+- What a unit measures follows from its words and labels. Which words a label covers is only tested.
+- A label that the supplier wrote is never replaced. A missing one is only taken from the expected unit,
+  from its one part with the same dimensions on the same side of the line. The reading then starts with
+  a step for that, and otherwise has no such step.
+- A call whose texts can be read is accepted if the units match, or if there's just one shortest way
+  from one to the other. Otherwise it's refused. An entry with a missing label is tried both as written
+  and with the label filled in, and just one of the two may have a way.
 
 **Chains (9, 10, 11)**
-- A chain that's used keeps to the limits above, and every other that fits is longer. The search misses
-  none. Which factors may be in a chain, and which may be turned over, follows from their words and
-  labels.
-- The value is multiplied by the exact product of the chain's factors. Their units, each the same way
-  up, multiply out to just the difference between the two units' powers.
-- Once the factors have been parsed, reordering them changes neither the value nor whether a call is
-  refused. That it doesn't change the steps, or a refusal's reason, is only tested.
-- Between two units that match, or that a single factor fits, no chain is used or causes a refusal. That
-  such an entry keeps its label, unless a chain makes it unclear, is only tested.
-- That each factor has its own step, the order and the units of those steps, the reason for a refusal
-  and the time that a search takes are only tested.
+- A chain that's used follows the rules in [Chains of factors](#chains-of-factors), and every other
+  chain that fits is longer. The search misses none.
+- The value is multiplied by the exact product of the chain's factors, and their units multiply out to
+  exactly the difference between the two units.
+- Reordering factors that can be read changes neither the value nor whether a call is refused. That it
+  doesn't change the steps is only tested.
+- Between two units that match, or that a single factor fits, no chain is used or causes a refusal. But a
+  chain can make an unlabelled entry's substance unclear, and it's then refused. That a chain makes no
+  other difference to an entry's label is only tested.
 
 **Bare numbers (7)**
 - If the entry's unit as written, or the expected unit, is just a number, then no factor is used, and
@@ -170,24 +168,26 @@ are in the files `core/*_meaning.stet`.
   Every other call may use all of the supplied factors.
 
 **Ambiguity (2)**
-- Each word of a unit that's accepted, once it's in the table's capitals, is the longest that the table
-  knows at that point, and has just one meaning, counting joined words such as `tonCO2e`. A word that's
-  listed as a substance doesn't count as a joined one, and if that's its only listing, it's never
-  ambiguous.
+- Each word of an accepted unit is the longest that the table knows at that point, and has just one
+  meaning, counting joined words such as `tonCO2e`. For an entry in other capitals, this is proved of
+  its words after their capitals have been changed.
 - If reading any argument comes to a word with several meanings, the whole call is refused as
   ambiguous, with that word and every meaning. The exception is an entry's word that starts a longer one
-  in other capitals. The meanings' order, and which argument is blamed, are only tested.
+  in other capitals, as `ton` starts `ton (us)` if you list `ton (US)`.
+- A word that's listed only as a substance is never split or ambiguous, if it's written exactly as
+  listed. In other capitals it can be: if you list `Ethane`, then `Methane` is refused, as perhaps a
+  metre of ethane. See [REVIEWS.md](REVIEWS.md).
 
 **Capitals (2, 12, 13)**
-- If all of an entry's words can be read exactly as written, it has the unit that the same text has as
-  an expected unit, and capitals play no part in whether it's refused.
-- Otherwise only the capitals of A to Z are changed. Each word that's changed is the longest that
-  matches there, and isn't in the table as written. All of the table's words that it matches mean one
-  thing, and it becomes one of them.
-- An entry that's read this way has the same value, text, steps and original unit as one that's written
-  with those words of the table.
-- That a word which matches just one thing does get read, that a longer spelling never replaces exact
-  words in an entry that needs changes elsewhere, and what a refusal quotes, are only tested.
+- If all of an entry's words are in the table exactly as written, they're read as strictly as an
+  expected unit's, and capitals play no part in whether it's refused.
+- In any other entry, only the capitals of A to Z are changed. Each piece that's changed isn't in the
+  table as written, matches words of the table that all mean one thing, and becomes one of them.
+- That entry then has the same value, text, steps and original unit as one that's written with those
+  words of the table.
+- **That the right words are changed is only tested.** The proof doesn't say that a changed piece is a
+  whole word, or that a word with one match does get changed. So it's the tests that show that
+  `5 MT co2E` keeps its `MT`, that `MG` is refused as ambiguous, and that `KWH` is read.
 
 **There and back (3)**
 - If `Convert` takes a value one way, it also takes the answer back, to exactly the original fraction.
@@ -195,10 +195,10 @@ are in the files `core/*_meaning.stet`.
 
 **The value (4)**
 - The value is the entry's number times its unit's size and any factors, divided by the expected unit's
-  size, and the steps multiply out to it. The same goes for `Convert`. A factor is turned over just
-  when it leads the other way.
-- A number is what its digits say, and a unit's size is the product of its counts and of its words'
-  sizes to their powers. That a count such as the 100 of `L/100 km` goes below the line is only tested.
+  size, and the steps multiply out to it. The same goes for `Convert`. A factor that leads the other
+  way divides instead.
+- A number is what its digits say. A unit's size is the product of its words' sizes, each to its power,
+  and of any count, such as the 100 of `L/100 km`. That a count goes below the line is only tested.
 
 **The text (5)**
 - The text is a decimal number and then the expected unit. Its digits are off by at most half of what
@@ -209,10 +209,8 @@ are in the files `core/*_meaning.stet`.
 - An entry that's accepted is a number and then words, powers, counts, signs and spaces, with nothing
   left over. Its unit has each of those words, labels and counts just as often as they were written, and
   each unit word keeps its power and its side of the line.
-- That proof allows the changes of capitals above, and starts once typography such as `₂`, `³` and `·`
-  has been made plain. That rewriting, where a word may end, where signs and brackets may stand, and the
-  reason that's given for a refusal, are only tested. So is refusing text that could mean two things: a
-  range, a number that's said twice, or a factor such as `2/100 yr`.
+- Refusing text that could mean two things is only tested: a range, a number that's said twice, or a
+  factor such as `2/100 yr`.
 
 **Length (8)**
 - No entry of more than 1,000 bytes is accepted. If the expected unit and the factors can be read, it's
@@ -220,8 +218,14 @@ are in the files `core/*_meaning.stet`.
   tested.
 
 ## What's only tested
-Besides what's named above, the messages, the steps' explanations and all of the Go code. That nothing
-panics is only tested too. A panic would end just that call, with an error.
+Besides what's named above:
+- **Reading the notation.** That well-formed text can be read at all, where a word ends, where signs and
+  brackets may stand, and how typography such as `₂`, `³` and `·` is made plain.
+- **Refusals.** What they say and quote, and the order of a word's meanings. Their reason and which
+  argument they blame, except where a rule above gives it.
+- **Steps.** Their wording, their units, their order, and that each factor has its own.
+- **All of the Go code,** and how long a call takes.
+- **That nothing panics.** A panic would end just that call, with an error.
 
 The Go tests in go/quantity compare the library with plain models that share no code with it.
 
