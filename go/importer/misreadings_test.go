@@ -1,0 +1,65 @@
+package main
+
+// These tests are of wording that could give a wrong figure, with the importer's sample table.
+
+import (
+	"math/big"
+	"strings"
+	"testing"
+
+	"quantity.example/quantity"
+)
+
+func defined(spelling, definition string) quantity.Unit {
+	return quantity.Unit{Name: spelling, Spellings: list(spelling), Definition: definition}
+}
+
+func checkText(t *testing.T, table *quantity.Table, want, entry, expected string, factors ...string) {
+	t.Helper()
+	if got, err := table.Read(entry, expected, factors...); err != nil || got.Text != want {
+		t.Errorf("%q as %q: got %+v, %v, want %s", entry, expected, got, err, want)
+	}
+}
+
+// checkBadUnit checks that the entry is at fault, and returns the message.
+func checkBadUnit(t *testing.T, table *quantity.Table, entry, expected string, factors ...string) string {
+	t.Helper()
+	got, err := table.Read(entry, expected, factors...)
+	if !isRefusal(err, quantity.InEntry, quantity.BadUnit) {
+		t.Errorf("%q as %q: got %+v, %v", entry, expected, got, err)
+		return ""
+	}
+	return err.Error()
+}
+
+func TestAMillionIsNotReadAsAMetre(t *testing.T) {
+	table := sampleTable(t)
+	for _, entry := range list("1.2M tonnes", "1.2m tonnes", "1.2 M t", "1.2 m·t", "1.2 (M) TONNES", "1.2M CO2e tonnes") {
+		checkBadUnit(t, table, entry, "t CO2e", "62 g CO2e/tkm")
+		message := checkBadUnit(t, table, entry, "tkm")
+		if !strings.Contains(message, "write 'million'") || !strings.Contains(message, "put the length last") {
+			t.Errorf("%q: got the message %q", entry, message)
+		}
+	}
+	checkText(t, sampleTable(t, defined("M", "1e6")), "1200000 t", "1.2M tonnes", "t")
+	checkBadUnit(t, sampleTable(t, defined("M", "1e6")), "1.2m tonnes", "tkm")
+}
+
+func TestAnyOtherMetreIsRead(t *testing.T) {
+	table := sampleTable(t)
+	checkText(t, table, "0.0012 tkm", "1.2 t m", "tkm")
+	checkText(t, table, "0.500 km", "500 M", "km")
+	checkText(t, table, "0.005 km/h", "5 m h-1", "km/h")
+	checkText(t, table, "0.005 km/t h", "5 m per t h", "km/t h")
+	checkText(t, table, "40000 L water", "40 M3 Water", "L water")
+	checkText(t, table, "0.0012 tkm", "1.2 m^1 t", "tkm")
+	checkText(t, table, "0.0012 tkm", "1.2 metre t", "tkm")
+	checkText(t, table, "5 m water t", "5 mwater t", "m water t")
+
+	// The office's own texts may have the length first.
+	checkText(t, table, "1200 m t", "1.2 tkm", "m t")
+	checkText(t, table, "2 m t/h", "1 EUR/h", "m t/h", "2 m t/EUR")
+	if got, err := table.Convert(big.NewRat(1200, 1), "m t", "tkm"); err != nil || got.Value.RatString() != "6/5" {
+		t.Errorf("got %+v, %v", got, err)
+	}
+}
