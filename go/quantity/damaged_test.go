@@ -193,3 +193,34 @@ func TestARestatedWordNeverChangesTheValue(t *testing.T) {
 	}
 	seen.require(t, 20, "t", "kW", "%", "per cent", "million", "ppmw", "ppmv")
 }
+
+// This is from the supplier's side too. An "M" or an "m" in front of an amount is a million, so the
+// entry has the value that "million" gives, or is unreadable. If it only failed to fit, some factor
+// would let it through.
+func TestAnAbbreviatedMillionIsNeverAnythingElse(t *testing.T) {
+	t.Parallel()
+	r, seen := rand.New(rand.NewPCG(27, 28)), tally{}
+	rows := compoundRows
+	rows.Units = append(slices.Clone(rows.Units), Unit{Name: "M", Spellings: []string{"M"}, Definition: "1e6"})
+	withM, err := NewTable(rows)
+	if err != nil {
+		t.Fatal(err)
+	}
+	tables := []*Table{compoundTable(t), withM}
+	for range 5000 {
+		table := pick(r, tables...)
+		text, u := randomUnit(r).spell(r)
+		want, err := table.Read("1.2 million "+text, text)
+		if u[0].below || err != nil {
+			continue
+		}
+
+		entry := "1.2" + fmt.Sprintf(pick(r, "%s ", " %s ", " %s·", "%s-", "%s. ", " (%s) "), pick(r, "M", "m")) + text
+		got, err := table.Read(entry, text)
+		seen[outcomeOf(got, err)]++
+		if differsFromRefusal(unreadable, err) != nil && (err != nil || got.Value.Cmp(want.Value) != 0) {
+			t.Fatalf("%q: got %+v, %v, want %s", entry, got, err, want.Text)
+		}
+	}
+	seen.require(t, 100, "accepted", "entry: bad unit")
+}
