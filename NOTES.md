@@ -75,6 +75,9 @@
   It could be a range, as '500 g-1 kg' is. The office's own units may have one.
 - An entry can't say the same number or share twice, in any spelling, as in '45 percent (%)' or
   '5%/6%'. One that's 1 or more may be on each side of the line, as in 'million t per million EUR'.
+- An 'm' or 'M' that starts an entry is lone if it has no power, not even 1, and no label is joined to it.
+  Brackets, signs and labels may come between it and the next unit word, so '1.2 (M) t' and
+  '1.2M CO2e tonnes' are refused too.
 - Units only scale. There are no offsets, such as the one between °C and °F.
 
 **Substances and factors**

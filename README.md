@@ -83,6 +83,12 @@ An entry that names no substance takes the expected unit's, and its first step s
 and the slowest that was found within the limit took 50 ms. The office's own texts have no limit, and
 the time can grow with the square of their length, so don't pass a supplier's text to `Convert`.
 
+## Wording that's refused
+**A million that could be a metre.** An entry is refused as `bad unit` if its first word is a lone `m` or
+`M` with no power, and another unit word follows it above the line, as in `1.2M tonnes`. The supplier has
+to write `million`, or put the length last, so an honest `5 m t` is refused too. If your table lists that
+word as just a number, it's read as that. Your own texts aren't held to this.
+
 ## Capitals
 In an entry, a word that the table doesn't have exactly as written is read as the table's word that
 differs from it only in the capitals of A to Z. So `900 KWH`, `5 Metric Tons CO2 Equivalent` and

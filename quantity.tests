@@ -341,6 +341,7 @@ test "a refusal quotes the entry in the supplier's capitals" {
     ("5 T CO2E Diesel", "'Diesel' has to follow a unit"),
     ("5 MILLION2 T", "'MILLION' is just a number, so it can't have a power"),
     ("5 % PER CENT", "'PER CENT' would be applied more than once"),
+    ("5M T", "'M' could be a million or a length, so write 'million', or put the length last"),
     ("5 Million TONNES", "'Million·TONNES' could be 'million·tonnes CO2e', or what a factor is"),
     ("5 million tonnes", "'million·tonnes' could be 'million·tonnes CO2e', or what a factor is"),
   )

@@ -231,7 +231,7 @@ fn sizes_in(unit: Unit, units: UnitTable) -> Text {
 
 fn size_of(unit: NamedUnit, units: UnitTable) -> Text {
   equation = "1 {unit.spelling} = {unit.size}"
-  if unit.dimensions.is_empty() { return equation }
+  if unit.is_number() { return equation }
 
   alone = Unit { groups: [Group { is_below: false, terms: [Term { unit, power: 1 }] }] }
   "{equation} {in_base_units(alone.measure(), units).trim_prefix("a number ")}"

@@ -80,15 +80,24 @@ pub fn checked_unit(tokens: [Token]) -> Unit fails Problem {
   unit = unit_of(tokens)
   check_is_no_range(tokens)
   check_says_numbers_once(unit)
+  check_is_no_million(tokens)
   unit
+}
+
+fn before_per(tokens: [Token]) -> [Token] {
+  tokens[..tokens.find_where(token => token is :per) else tokens.size]
+}
+
+fn has_positive_power(tokens: [Token]) -> Bool {
+  tokens.any(token => token is :unit(_, suffix) and suffix.to_power() > 0)
 }
 
 // The range "500 g-1 kg" would otherwise be read as kilograms per gram. The office's own units
 // aren't held to this, since nobody writes a range there.
 fn check_is_no_range(tokens: [Token]) {
-  above = tokens[..tokens.find_where(token => token is :per) else tokens.size]
-  negative = above.find_where(token => token is :unit(_, power) and power < 0) else return
-  if above[negative..].any(token => token is :unit(_, power) and power > 0) {
+  above = before_per(tokens)
+  negative = above.find_where(token => token is :unit(_, :power(power)) and power < 0) else return
+  if has_positive_power(above[negative..]) {
     fail problem(:bad_unit, "give one number and not a range, and put any negative powers last")
   }
 }
@@ -110,6 +119,21 @@ fn check_says_numbers_once(unit: Unit) {
 
       said.add(place)
     }
+  }
+}
+
+// "1.2M tonnes" would otherwise be read as metre-tonnes, which a factor for freight fits.
+fn check_is_no_million(tokens: [Token]) {
+  above = before_per(tokens)
+  first = above.find_where(token => token is :unit(_, _)) else return
+  :unit(word, :nothing) = above[first] else return
+  if word.spelling is "m" | "M"
+      and not word.is_number()
+      and has_positive_power(above[first + 1..]) {
+    fail problem(
+      :bad_unit,
+      "'{word.spelling}' could be a million or a length, so write 'million', or put the length last",
+    )
   }
 }
 

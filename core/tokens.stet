@@ -12,11 +12,18 @@ part tokens_meaning
 // A power is written with one digit.
 pub type Power = Int where -9 <= it <= 9
 
+// What's joined to the end of a unit's spelling, as in "t", "m3" and "tCO2e".
+pub type Suffix = nothing | power(Power) | label
+
+pub fn Suffix.to_power(self) -> Power {
+  if self is :power(power) { power } else { 1 }
+}
+
 // The 100 of "L/100 km".
 pub data Count { spelling: Text, value: Fraction } where value.is_positive()
 
 pub type Token =
-  | unit(NamedUnit, Power)
+  | unit(NamedUnit, Suffix)
   | label(Label)
   | count(Count)
   | per
@@ -77,12 +84,12 @@ pub fn read_word(text: Str, word: Word, edit tokens: List<Token>) -> Str {
   rest = text[word.spelling.size..]
   match word.meaning {
     :unit(unit) => {
-      (power, after_power) = read_power(rest)
-      tokens.push(:unit(unit, power))
+      (suffix, after_power) = read_power(rest)
+      tokens.push(:unit(unit, suffix))
       return after_power
     }
     :label(label) => tokens.push(:label(label))
-    :labelled_unit(unit, label) => tokens.extend([:unit(unit, 1), :label(label)])
+    :labelled_unit(unit, label) => tokens.extend([:unit(unit, :label), :label(label)])
   }
 
   // A label has no power, so a table that lists only "CO" doesn't know "CO2".
@@ -102,20 +109,20 @@ pub fn connective(spelling: Str) -> Token? {
 }
 
 // Reads the power just after a unit, as in "m3", "m^3", "kWh-1" or "kWh^-1".
-fn read_power(text: Str) -> (Power, Str) {
+fn read_power(text: Str) -> (Suffix, Str) {
   claim if succeeds {
     is_suffix(result.1, text) and is_power(taken(text, result.1), result.0)
   }
 
   signed = text.trim_prefix("^")
   digits = signed.trim_prefix("-")
-  if not text.starts_with("^") and not starts_with_digit(digits) { return (1, text) }
+  if not text.starts_with("^") and not starts_with_digit(digits) { return (:nothing, text) }
 
   if digits.get(0) is some(digit) and digit is '1'..='9' {
     rest = digits[1..]
     size = Int(digit - '0')
     if is_word_end(rest) and not starts_with_digit(rest) {
-      return (if signed.starts_with("-") { -size } else { size }, rest)
+      return (:power(if signed.starts_with("-") { -size } else { size }), rest)
     }
   }
 

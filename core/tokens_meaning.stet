@@ -33,15 +33,15 @@ pub spec fn says(tokens: [Token], text: Str, end: Int, words: Vocabulary) -> Boo
   if not 0 <= end <= text.size { return false }
   piece = text.bytes[..end]
   match tokens {
-    [:unit(unit, power)] => {
+    [:unit(unit, suffix)] => {
       starts_with_word(text, :unit(unit), words)
         and unit.spelling.size <= end
-        and is_power(piece[unit.spelling.size..], power)
+        and is_power(piece[unit.spelling.size..], suffix)
     }
     [:label(label)] => starts_with_word(text, :label(label), words) and piece == label.spelling
-    [:unit(unit, power), :label(label)] => {
+    [:unit(unit, suffix), :label(label)] => {
       starts_with_word(text, :labelled_unit(unit, label), words)
-        and power == 1
+        and suffix is :label
         and piece == unit.spelling.bytes + label.spelling.bytes
     }
     [:count(count)] =>
@@ -63,9 +63,9 @@ pub spec fn has_no_word(text: Str, words: Vocabulary) -> Bool {
   every end in 1..=text.size { not words.has_word_at(text, end) }
 }
 
-pub spec fn is_power(text: [u8], power: Int) -> Bool {
+pub spec fn is_power(text: [u8], suffix: Suffix) -> Bool {
+  :power(power) = suffix else return text.size == 0 and suffix is :nothing
   match text {
-    [] => power == 1
     [digit] | ['^', digit] => '1' <= digit <= '9' and power == digit - '0'
     ['-', digit] | ['^', '-', digit] => '1' <= digit <= '9' and power == '0' - digit
     else => false

@@ -125,7 +125,8 @@ fn group_terms(section: [Token], is_below: Bool) -> List<Group> {
 
     match token {
       :count(count) => positive.count = count
-      :unit(unit, power) => {
+      :unit(unit, suffix) => {
+        power = suffix.to_power()
         is_negative = power < 0
 
         // "g/kWh-1" is far likelier to be a slip for "g/kWh" than to mean "g·kWh".
@@ -134,7 +135,7 @@ fn group_terms(section: [Token], is_below: Bool) -> List<Group> {
         }
 
         // "2 million-3 million t" is a range, and no check of dimensions would catch it as a power.
-        if power != 1 and unit.dimensions.is_empty() {
+        if power != 1 and unit.is_number() {
           fail problem(:bad_unit, "'{unit.spelling}' is just a number, so it can't have a power")
         }
 
@@ -171,9 +172,7 @@ pub fn Unit.side_is_number(self, is_below: Bool) -> Bool {
   @groups.all(group => group.is_below != is_below or group.is_number())
 }
 
-fn Group.is_number(self) -> Bool {
-  @label is none and @terms.all(term => term.unit.dimensions.is_empty())
-}
+fn Group.is_number(self) -> Bool { @label is none and @terms.all(term => term.unit.is_number()) }
 
 // Whether there's a label on each side of the line, and all of the labels name one substance.
 pub fn Unit.is_about_one_substance(self) -> Bool {

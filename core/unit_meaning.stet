@@ -25,8 +25,9 @@ pub spec fn times_written(sections: [[Token]], end: Int, part: Part) -> Int {
 pub spec fn writes(token: Token, part: Part, is_after_per: Bool) -> Bool {
   match part {
     :term(term, is_below) => {
-      token is :unit(unit, power)
-        and identical(unit, term.unit)
+      :unit(unit, suffix) = token else return false
+      power = if suffix is :power(written) { written } else { 1 }
+      identical(unit, term.unit)
         and max(power, -power) == term.power
         and is_below == (is_after_per or power < 0)
     }

@@ -10,6 +10,9 @@ part vocabulary_capitals, vocabulary_meaning
 pub data NamedUnit { name: Text, spelling: Text, size: Fraction, dimensions: Map<Text, Exponent> }
   where size.is_positive()
 
+// A share of something, such as "ppmv", isn't just a number.
+pub fn NamedUnit.is_number(self) -> Bool { @dimensions.is_empty() }
+
 pub data Label { substance: Text, spelling: Text }
 
 // A listed word is a unit or a label. One like "tCO2e" is both.

@@ -64,7 +64,7 @@ func randomGroup(r *rand.Rand, below bool) group {
 	g := group{below: below, substance: pick(r, "", "", "CO2e", "CO2e", "CH4", "diesel")}
 	for range pick(r, 1, 1, 1, 2) {
 		alike := pick(r, compoundWords[0], pick(r, compoundWords...))
-		t := term{pick(r, alike...), pick(r, 1, 1, 1, 1, 2, 3)}
+		t := term{word: pick(r, alike...), power: pick(r, 1, 1, 1, 1, 2, 3)}
 		if t.isNumber() {
 			t.power = 1
 		}
@@ -308,7 +308,7 @@ func TestASlashInAFactorIsNeverMisread(t *testing.T) {
 	table, r, seen := compoundTable(t), rand.New(rand.NewPCG(15, 16)), tally{}
 	for range 3000 {
 		text, u := randomUnit(r).spell(r)
-		timesHours, _ := append(unit{{terms: []term{{word{"h", rat("3600"), duration}, 1}}}}, u...).spellPlainly()
+		timesHours, _ := append(unit{{terms: []term{{word: word{"h", rat("3600"), duration}, power: 1}}}}, u...).spellPlainly()
 		got, err := table.Convert(rat("1"), "h", timesHours, "2/100 "+text)
 		if err != nil {
 			isRefused := refusalOf(t, err).Input == InFactor

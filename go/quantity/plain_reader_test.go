@@ -122,8 +122,8 @@ func (v vocabulary) firstTokens(text string) (tokens []token, rest string, _ *Re
 		names := mapped(found, func(m *meaning) string { return m.name })
 		return nil, "", &Refusal{Reason: Ambiguous, Word: spelling, Meanings: names}
 	case len(found) == 1 && found[0].substance == "":
-		power := 1
-		if anyPower.MatchString(text) {
+		power, hasPower := 1, anyPower.MatchString(text)
+		if hasPower {
 			parts := goodPower.FindStringSubmatch(text)
 			if parts == nil {
 				return nil, "", unreadable
@@ -131,13 +131,13 @@ func (v vocabulary) firstTokens(text string) (tokens []token, rest string, _ *Re
 			power, _ = strconv.Atoi(parts[1])
 			text = text[len(parts[0])-len(parts[2]):]
 		}
-		tokens = append(tokens, token{letter: 'u', term: term{found[0].word, power}})
+		tokens = append(tokens, token{letter: 'u', term: term{found[0].word, power, hasPower}})
 	case len(found) == 1:
 		if startsWithDigit(text) {
 			return nil, "", unreadable
 		}
 		if found[0].size != nil {
-			tokens = append(tokens, token{letter: 'u', term: term{found[0].word, 1}})
+			tokens = append(tokens, token{letter: 'u', term: term{found[0].word, 1, true}})
 		}
 		tokens = append(tokens, token{letter: 'l', substance: found[0].substance})
 	case startsWithDigit(text):
@@ -201,7 +201,7 @@ func (v vocabulary) unit(text string) (u unit, _ *Refusal) {
 				waiting[below], u, count = len(u), append(u, group{below: below, count: count}), nil
 			}
 			last = waiting[below]
-			u[last].terms = append(u[last].terms, term{t.term.word, max(t.term.power, -t.term.power)})
+			u[last].terms = append(u[last].terms, term{t.term.word, max(t.term.power, -t.term.power), t.term.hasSuffix})
 		case 'l':
 			u[last].substance = t.substance
 			delete(waiting, u[last].below)

@@ -24,7 +24,8 @@ type word struct {
 
 type term struct {
 	word
-	power int
+	power     int
+	hasSuffix bool // whether a power was written, even 1, or a label was joined on
 }
 
 // A word that's just a number takes no power.
@@ -288,8 +289,22 @@ func (u unit) repeatsANumber() bool {
 	return slices.ContainsFunc(slices.Collect(maps.Values(times)), func(n int) bool { return n > 1 })
 }
 
+func (u unit) terms() (all []term) {
+	for _, g := range u {
+		all = append(all, g.terms...)
+	}
+	return all
+}
+
+// couldBeMillions says whether the first of several words above the line is a lone "m" or "M".
+func (u unit) couldBeMillions() bool {
+	above := u.side(false).terms()
+	return len(above) > 1 && lowercase(above[0].spelling) == "m" && above[0].power == 1 &&
+		!above[0].hasSuffix && !above[0].isNumber()
+}
+
 func plainRead(written, expected unit, factors []factor) answer {
-	if written.repeatsANumber() {
+	if written.repeatsANumber() || written.couldBeMillions() {
 		return answer{reason: BadUnit}
 	}
 	if written.isNumber() {
