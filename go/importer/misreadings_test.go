@@ -63,3 +63,33 @@ func TestAnyOtherMetreIsRead(t *testing.T) {
 		t.Errorf("got %+v, %v", got, err)
 	}
 }
+
+func TestAnAmountIsNotScaledByItsPercentage(t *testing.T) {
+	table := sampleTable(t)
+	checkBadUnit(t, table, "1,200 MWh / 45%", "MWh")
+	for _, entry := range list("120 t CO2e/%", "120 t CO2e %", "15% (t CO2e)", "120 T CO2E per 15 Percent") {
+		checkBadUnit(t, table, entry, "t CO2e")
+	}
+	checkBadUnit(t, table, "45 % kg/kg", "kg/kg")
+	checkBadUnit(t, table, "45 %CH4 t", "% CH4 t")
+	checkBadUnit(t, table, "45 million %", "%")
+	checkBadUnit(t, sampleTable(t, defined("half", "1/2")), "5 half t", "t")
+}
+
+func TestAPercentageByItselfIsRead(t *testing.T) {
+	table := sampleTable(t, defined("each", "1"), defined("ppmw", "1 mg/kg"))
+	checkText(t, table, "45 %", "45 per cent", "%")
+	checkText(t, table, "4.2 %/yr", "4.2% per year", "%/yr")
+	checkText(t, table, "4.2 %/yr", "4.2 % yr-1", "%/yr")
+	checkText(t, table, "45 % CH4", "45 % CH4", "% CH4")
+
+	// The rule isn't for a number of 1 or more, a share, or the office's own texts.
+	checkText(t, table, "5 t CO2e/MEUR", "5 t CO2e per million EUR", "t CO2e/MEUR")
+	checkText(t, table, "5 t", "5 t/each", "t")
+	checkText(t, table, "5 ppmw h", "5 ppmw h", "ppmw h")
+	checkText(t, table, "500 % t", "5 t", "% t")
+	checkText(t, table, "50 t/h", "5 EUR/h", "t/h", "0.1 t/% EUR")
+	if got, err := table.Convert(big.NewRat(15, 1), "% t", "kg"); err != nil || got.Value.RatString() != "150" {
+		t.Errorf("got %+v, %v", got, err)
+	}
+}
