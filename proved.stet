@@ -246,6 +246,18 @@ pub spec fn uses_no_factor(steps: [Step]) -> Bool {
   every step in steps { step.kind is not :apply_factor }
 }
 
+// A supplier's amount is never multiplied or divided by a percentage that they wrote beside it.
+pub proof fn no_percentage_scales_an_amount(
+  units: Table,
+  text: Str,
+  expected: Str,
+  factors: [Text],
+) {
+  claim if units.read_entry(text, expected, factors) returns _ {
+    parse_entry(text, units.units).unit.has_percentages_alone()
+  }
+}
+
 // Coming back to the same fraction doesn't show that it went the right way. The answer is the value
 // times the size of `from` and any factor, over the size of `to`, and the steps multiply out to it.
 pub proof fn a_value_is_converted(

@@ -81,6 +81,18 @@ pub spec fn Unit.has_only_numbers_on(self, is_below: Bool) -> Bool {
   }
 }
 
+// Whether each word that's just a number less than 1 is above the line, with no other word there.
+pub spec fn Unit.has_percentages_alone(self) -> Bool {
+  words_above = @groups.sum(group => if group.is_below { 0 } else { group.terms.size })
+  every group in @groups {
+    every term in group.terms {
+      if term.unit.dimensions.is_empty() and term.unit.size.top() < term.unit.size.bottom() {
+        not group.is_below and words_above == 1
+      }
+    }
+  }
+}
+
 // Whether some substance is named both above and below the line, and no other is named at all.
 pub spec fn Unit.has_one_substance_on_both_sides(self) -> Bool {
   any above in @groups {
