@@ -24,6 +24,7 @@
 12. An entry that can be read exactly as written gets the same answer as if capitals always mattered.
 13. An entry that's read in other capitals gives exactly the value and text that it would in my table's
     own spelling.
+14. An entry's amount is never multiplied or divided by a percentage that's written beside it.
 
 ## Other rules
 **Length**
@@ -78,6 +79,8 @@
 - An 'm' or 'M' that starts an entry is lone if it has no power, not even 1, and no label is joined to it.
   Brackets, signs and labels may come between it and the next unit word, so '1.2 (M) t' and
   '1.2M CO2e tonnes' are refused too.
+- A word that's a share of something, such as 'ppmw', isn't just a number, so it may stand beside other
+  unit words in an entry, or below the line.
 - Units only scale. There are no offsets, such as the one between °C and °F.
 
 **Substances and factors**

@@ -89,6 +89,11 @@ the time can grow with the square of their length, so don't pass a supplier's te
 to write `million`, or put the length last, so an honest `5 m t` is refused too. If your table lists that
 word as just a number, it's read as that. Your own texts aren't held to this.
 
+**A percentage beside an amount.** In an entry, a word that's just a number less than 1, such as `%`, has
+to be the only unit word above the line, and can't be below it. A label isn't a unit word. So `45 % CH4`
+and `4.2% per year` are read, while `1,200 MWh / 45%` and `15% (t CO2e)` are refused as `bad unit`. So is
+an honest `45 % kg/kg`. Your own texts aren't held to this either.
+
 ## Capitals
 In an entry, a word that the table doesn't have exactly as written is read as the table's word that
 differs from it only in the capitals of A to Z. So `900 KWH`, `5 Metric Tons CO2 Equivalent` and
@@ -172,6 +177,10 @@ several rules share.
 - If the entry's unit as written, or the expected unit, is just a number, then no factor is used, and
   the two have to measure the same thing once any label is filled in. The same goes for `Convert`.
   Every other call may use all of the supplied factors.
+
+**Percentages (14)**
+- In an entry that's accepted, a word that's just a number less than 1 is above the line, and is the only
+  unit word there. That such a word is accepted when it's alone is only tested.
 
 **Ambiguity (2)**
 - Each word of an accepted unit is the longest that the table knows at that point, and has just one

@@ -136,7 +136,7 @@ test "a number that's said twice isn't applied twice" {
   expect reason("1.2 million (million) t", "t") == :bad_unit
   expect reason(each("5 ppmv (ppmv) m", "5 ppmv² m"), "ppmv m") == :bad_unit
   expect rewritten("2 million t per million km", "t/km") == "2 t/km"
-  expect rewritten("5 % million t", "kt") == "50 kt"
+  expect rewritten("5 % per million t", "%/kt") == "0.005 %/kt"
 }
 
 test "an entry with no label is taken to answer the question, and a step says so" {
@@ -341,6 +341,7 @@ test "a refusal quotes the entry in the supplier's capitals" {
     ("5 T CO2E Diesel", "'Diesel' has to follow a unit"),
     ("5 MILLION2 T", "'MILLION' is just a number, so it can't have a power"),
     ("5 % PER CENT", "'PER CENT' would be applied more than once"),
+    ("5 T/PER CENT", "'PER CENT' has to be the only unit above the line"),
     ("5M T", "'M' could be a million or a length, so write 'million', or put the length last"),
     ("5 Million TONNES", "'Million·TONNES' could be 'million·tonnes CO2e', or what a factor is"),
     ("5 million tonnes", "'million·tonnes' could be 'million·tonnes CO2e', or what a factor is"),

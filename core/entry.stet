@@ -80,6 +80,7 @@ pub fn checked_unit(tokens: [Token]) -> Unit fails Problem {
   unit = unit_of(tokens)
   check_is_no_range(tokens)
   check_says_numbers_once(unit)
+  check_percentages_are_alone(unit)
   check_is_no_million(tokens)
   unit
 }
@@ -118,6 +119,25 @@ fn check_says_numbers_once(unit: Unit) {
       }
 
       said.add(place)
+    }
+  }
+}
+
+// "1,200 MWh / 45%" is an amount and its share of a total, and not one divided by the other.
+fn check_percentages_are_alone(unit: Unit) {
+  claim if succeeds { unit.has_percentages_alone() }
+
+  words_above = unit.groups.sum(group => if group.is_below { 0 } else { group.terms.size })
+  for group in unit.groups {
+    for term in group.terms {
+      word = term.unit
+      is_percentage = word.is_number() and word.size.is_less_than(Fraction.whole(1))
+      if is_percentage and (group.is_below or words_above != 1) {
+        fail problem(
+          :bad_unit,
+          "'{word.spelling}' has to be the only unit above the line, so give an amount or a share",
+        )
+      }
     }
   }
 }

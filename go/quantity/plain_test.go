@@ -303,8 +303,15 @@ func (u unit) couldBeMillions() bool {
 		!above[0].hasSuffix && !above[0].isNumber()
 }
 
+// scalesByAPercentage says whether a number less than 1 is anything but all that's above the line.
+func (u unit) scalesByAPercentage() bool {
+	isSmall := func(t term) bool { return t.isNumber() && t.size.Cmp(rat("1")) < 0 }
+	above, below := u.side(false).terms(), u.side(true).terms()
+	return slices.ContainsFunc(below, isSmall) || len(above) > 1 && slices.ContainsFunc(above, isSmall)
+}
+
 func plainRead(written, expected unit, factors []factor) answer {
-	if written.repeatsANumber() || written.couldBeMillions() {
+	if written.repeatsANumber() || written.couldBeMillions() || written.scalesByAPercentage() {
 		return answer{reason: BadUnit}
 	}
 	if written.isNumber() {
