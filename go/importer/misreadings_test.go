@@ -93,3 +93,21 @@ func TestAPercentageByItselfIsRead(t *testing.T) {
 		t.Errorf("got %+v, %v", got, err)
 	}
 }
+
+func TestPerAnnumIsNotTurnedUpsideDown(t *testing.T) {
+	for _, spelling := range list("per annum", "Per annum", "PER-ANNUM") {
+		_, err := quantity.NewTable(sampleRows(t, defined(spelling, "1 per yr")))
+		if !isRefusal(err, quantity.InTable, quantity.BadTable) || !strings.Contains(err.Error(), "such as 'annum'") {
+			t.Errorf("%q: got the error %v", spelling, err)
+		}
+	}
+
+	table := sampleTable(t, defined("annum", "1 yr"), defined("per mille", "0.001"), defined("per tonne", "1 kg/t"), defined("perch", "5.0292 m"))
+	checkText(t, table, "15 kg CO2e/m2", "5 kg CO2e per m2 per annum", "kg CO2e/m2", "3 yr")
+	checkText(t, table, "0.5 %", "5 per mille", "%")
+}
+
+// README.md warns of this.
+func TestAWordForARateIsTurnedOverBelowTheLine(t *testing.T) {
+	checkText(t, sampleTable(t, defined("pa", "1 per yr")), "1.7 kg CO2e/m2", "5 kg CO2e per m2 pa", "kg CO2e/m2", "3 yr")
+}

@@ -15,15 +15,19 @@ import (
 
 const grid = "0.2 kg CO2e/kWh"
 
-func sampleTable(t *testing.T, added ...quantity.Unit) *quantity.Table {
+func sampleRows(t *testing.T, added ...quantity.Unit) (rows quantity.Rows) {
 	t.Helper()
-	var rows quantity.Rows
 	text, err := os.ReadFile("units.json")
 	if err := errors.Join(err, json.Unmarshal(text, &rows)); err != nil {
 		t.Fatal(err)
 	}
 	rows.Units = append(rows.Units, added...)
-	table, err := quantity.NewTable(rows)
+	return rows
+}
+
+func sampleTable(t *testing.T, added ...quantity.Unit) *quantity.Table {
+	t.Helper()
+	table, err := quantity.NewTable(sampleRows(t, added...))
 	if err != nil {
 		t.Fatal(err)
 	}
