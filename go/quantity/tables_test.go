@@ -234,3 +234,49 @@ func checkWords(t *testing.T, r *rand.Rand, table *Table, words vocabulary, seen
 	}
 	return nil
 }
+
+// This needs no model. Whoever reads "per b per x" takes it to measure what "per x per b" does, so a
+// table that lists "per x" either keeps to that or is refused. Only such a word makes it refused.
+func TestNoSpellingTurnsAPerOver(t *testing.T) {
+	t.Parallel()
+	r, seen := rand.New(rand.NewPCG(29, 30)), tally{}
+	for range 2000 {
+		gap := pick(r, " ", " ", "  ", "\u00a0", "-", "–", ".", " (", "(", "")
+		spelling := recapitalised(r, "per"+gap+pick(r, "x", "x y", "100 x"))
+		row := Unit{Name: "row", Spellings: []string{"z", spelling}}
+		if r.IntN(5) == 0 {
+			row.Dimension = "people"
+		} else {
+			row.Definition = pick(r, "1 per b", "1 b-1", "2 b", "1 a/b", "1 a/a b", "0.01", "1000", "1 a/a", "1 b2/b2")
+		}
+		rows := Rows{Units: []Unit{
+			{Name: "a", Spellings: []string{"a"}, Dimension: "mass"},
+			{Name: "b", Spellings: []string{"b"}, Dimension: "time"},
+		}}
+		if cut := r.IntN(6); cut == 1 || cut == 2 {
+			rows.Prefixes = []Prefix{{"prefix", []string{spelling[:cut]}, "1000"}}
+			row.Spellings[1], row.Prefixes = spelling[cut:], []string{"prefix"}
+		}
+
+		rows.Units = append(rows.Units, row)
+		table, err := NewTable(rows)
+		if err == nil {
+			seen["accepted"]++
+			if _, err := table.Convert(rat("1"), "a per b "+spelling, "a "+spelling+" per b"); err != nil && gap != "" {
+				t.Fatalf("%+v: %v", rows, err)
+			}
+			continue
+		}
+
+		seen["refused"]++
+		row.Spellings, row.Prefixes = []string{"z"}, nil
+		plain, plainErr := NewTable(Rows{Units: append(rows.Units[:2:2], row)})
+		if plainErr != nil {
+			t.Fatal(plainErr)
+		}
+		if _, turned := plain.Convert(rat("1"), "a per b z", "a z per b"); turned == nil || gap == "" || refusalOf(t, err).Reason != BadTable {
+			t.Fatalf("%+v: %v", rows, err)
+		}
+	}
+	seen.require(t, 100, "accepted", "refused")
+}
