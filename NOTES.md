@@ -44,6 +44,8 @@
   more than one ton takes kilo.
 - A spelling can't be 'per' or 'of', start with a sign, or contain '/', '*' or an inner 'per'. That
   goes for one that a prefix makes too.
+- A unit's spelling starts with the word 'per' if a space, a sign or a bracket comes next, so 'per-annum'
+  does and 'person' doesn't. That too goes for one that a prefix makes, but not for a substance's.
 - A table is refused if a later row changes what an earlier definition says, as by listing 'lb ft' as
   a word with another size.
 

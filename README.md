@@ -94,6 +94,11 @@ to be the only unit word above the line, and can't be below it. A label isn't a 
 and `4.2% per year` are read, while `1,200 MWh / 45%` and `15% (t CO2e)` are refused as `bad unit`. So is
 an honest `45 % kg/kg`. Your own texts aren't held to this either.
 
+**A spelling that starts with `per`.** A table is refused as `bad table` if a unit's spelling starts with
+the word `per`, in any capitals, unless that unit is just a number or a share, as `per cent` is. In place
+of `per annum`, list `annum` as `1 yr`. Only the spelling is checked: a word such as `pa`, listed as
+`1 per yr`, is still turned over below the line, so `kg per m2 pa` is read as kg·yr per m2.
+
 ## Capitals
 In an entry, a word that the table doesn't have exactly as written is read as the table's word that
 differs from it only in the capitals of A to Z. So `900 KWH`, `5 Metric Tons CO2 Equivalent` and

@@ -128,6 +128,7 @@ fn UnitTable.add_unit(edit self, row: UnitRow, prefixes: Map<Text, Prefix>) -> Q
     @add_dimension(row.dimension, spellings[0])
   }
 
+  check_leading_per(spellings, quantity)
   @add_spellings(row.name, spellings, quantity)
   for prefix_name in row.prefixes {
     invariant keeps(@words, old @words) and lists_row(@words, row, quantity)
@@ -138,6 +139,7 @@ fn UnitTable.add_unit(edit self, row: UnitRow, prefixes: Map<Text, Prefix>) -> Q
     name = "{row.name} with the prefix {prefix_name}"
     prefixed = join_each(prefix.spellings, spellings)
     check_spellings(prefixed)
+    check_leading_per(prefixed, quantity)
     size = prefix.size.times(quantity.size)
     @add_spellings(name, prefixed, Quantity { size, dimensions: copy quantity.dimensions })
     prove every start in prefix.spellings {
@@ -245,6 +247,18 @@ fn check_spellings(spellings: [Text]) {
   if spellings.first_where(spelling => not can_be_spelling(spelling)) is some(spelling) {
     fail problem(:bad_table, "'{spelling}' can't be a spelling")
   }
+}
+
+// A listed word is matched before a "per", so the "per annum" of "kg per m2 per annum" would be put
+// below the line, and turned over twice. A number or a share measures the same either way up.
+fn check_leading_per(spellings: [Text], quantity: Quantity) {
+  if quantity.dimensions.all((_, exponent) => exponent.power == 0) { return }
+  spelling =
+    spellings.first_where(each => each.cut_in(delimiters).0.lower_ascii() == "per") else return
+  fail problem(
+    :bad_table,
+    "'{spelling}' can't start with 'per', so list the rest of it, such as 'annum' for a year",
+  )
 }
 
 // A listed word is matched before any sign, so listing "km/h" would turn "g/km/h" upside down.

@@ -66,6 +66,13 @@ test "a row that could give wrong answers is refused, by name" {
   expect refusal([defined("a", [spelling], "1 t")]) == "unit 'a': '{spelling}' can't be a spelling"
 }
 
+test "only a number or a share has a spelling that starts with 'per'" {
+  expect refusal([defined("a", ["Per annum"], "1 per yr")])
+    == "unit 'a': 'Per annum' can't start with 'per', so list the rest of it, such as 'annum' for a year"
+  expect refusal([defined("a", ["per mille"], each("0.001", "1 g/kg"))]) == "accepted"
+  expect refusal([base("a", "person", "people")]) == "accepted"
+}
+
 test "a definition can't use a word that a later row makes ambiguous" {
   rows = [defined("convoy", ["convoy"], "3 mi"), defined("nautical mile", ["mi"], "1852 m")]
   expect refusal(rows) == "unit 'convoy': 'mi' could mean mile or nautical mile"

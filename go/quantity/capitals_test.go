@@ -63,10 +63,14 @@ func collidingRows(r *rand.Rand) Rows {
 	}
 	for i := range 3 + r.IntN(8) {
 		spelling := pick(r, "a", "a", "b", "b", "ab", "ka", "a b", "b a", "a x", "ax", "a2", "a-b", "10 a", "per a", "o", "äa")
+		definition := pick(r, "2 zz", "2 zz", "3 zz", "5 zz2")
+		if spelling == "per a" {
+			definition += "/" + definition[2:] // Only a number or a share may start with "per".
+		}
 		rows.Units = append(rows.Units, Unit{
 			Name:       fmt.Sprint("row ", i),
 			Spellings:  []string{recapitalised(r, spelling)},
-			Definition: pick(r, "2 zz", "2 zz", "3 zz", "5 zz2"),
+			Definition: definition,
 			Prefixes:   pick(r, nil, nil, []string{"kilo"}),
 		})
 	}
@@ -101,7 +105,10 @@ func TestCollidingCapitalsMatchThePlainReader(t *testing.T) {
 
 func checkCapitals(table *Table, words vocabulary, text string, seen tally) error {
 	entry := "2.5 " + text
-	_, _, _, refusal := words.entry(entry)
+	_, _, written, refusal := words.entry(entry)
+	if refusal == nil && written.repeatsANumber() {
+		refusal = unreadable
+	}
 	if refusal != nil {
 		_, err := table.Read(entry, "zz")
 		if refusal == unreadable {
@@ -137,7 +144,8 @@ func checkExactWordsStay(table *Table, text string, seen tally) error {
 	seen["exact"]++
 	for entry, expected := range map[string]string{text: text, text + "/ZZ": text + "/zz"} {
 		got, err := table.Read("2.5 "+entry, expected)
-		if err != nil && strings.Contains(err.Error(), "not a range") {
+		// Only an entry is held to these two rules.
+		if err != nil && (strings.Contains(err.Error(), "not a range") || strings.Contains(err.Error(), "more than once")) {
 			continue
 		}
 		if err != nil || got.Value.Cmp(rat("2.5")) != 0 || len(got.Steps) != 2 {
