@@ -111,3 +111,20 @@ func TestPerAnnumIsNotTurnedUpsideDown(t *testing.T) {
 func TestAWordForARateIsTurnedOverBelowTheLine(t *testing.T) {
 	checkText(t, sampleTable(t, defined("pa", "1 per yr")), "1.7 kg CO2e/m2", "5 kg CO2e per m2 pa", "kg CO2e/m2", "3 yr")
 }
+
+func TestAReadingWithACountConvertsBack(t *testing.T) {
+	table := sampleTable(t, defined("100 km", "100 km"), defined("km3", "1e9 m3"), defined("200 L drums", "200 L"))
+	for _, c := range []struct{ entry, expected, value, original string }{
+		{"16 L per 2 (100 km)", "L/km", "2/25", "16"},
+		{"5 kg/100 (km3)·yr", "kg/km3/yr", "1/20", "5"},
+		{"5 kg per 2 (200 L drums)", "kg/L", "1/80", "5"},
+	} {
+		got, err := table.Read(c.entry, c.expected)
+		if err != nil || got.Value.RatString() != c.value {
+			t.Fatalf("%q: got %+v, %v", c.entry, got, err)
+		}
+		if back, err := table.Convert(got.Value, c.expected, got.OriginalUnit); err != nil || back.Value.RatString() != c.original {
+			t.Errorf("%q came back from %q as %+v, %v", c.entry, got.OriginalUnit, back, err)
+		}
+	}
+}
