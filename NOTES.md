@@ -10,7 +10,8 @@
 1. A quantity never becomes one of another dimension or substance, unless I supplied a factor for that,
    or a chain of them.
 2. A word with several meanings in my table comes back as ambiguous. None is picked for me.
-3. Converting there and back gives exactly the fraction that I started with.
+3. Converting there and back gives exactly the fraction that I started with. Converting a reading back to
+   its original unit never gives anything but the entry's number.
 4. The value is exactly what the entry and my table say, and the steps multiply out to it.
 5. The text is never off by more than half of the entry's last digit.
 6. No part of an entry is ignored. What can't be read is refused, with the reason.
@@ -137,6 +138,7 @@
 - A half is rounded away from zero. The text has no exponent or separators, and ends with the
   expected unit as the office wrote it.
 - A reading's original unit is written so that it reads back: 't·coal' if the table has 't coal' as a
-  word of its own, and 'tC' if 'C' alone is ambiguous.
+  word of its own, 'tC' if 'C' alone is ambiguous, and 'L/(2) 100 km' if '100 km' is a word.
 - An entry whose original unit the table can't spell is still read, as when 'C' was filled in and both
-  'C' and 'tC' have other meanings. The way back is refused as ambiguous, and is never misread.
+  'C' and 'tC' have other meanings. The way back is refused as ambiguous, and is never misread. If it's
+  a count that can't be spelled, as when both '2)' and '100 km' are words, it's refused as a bad unit.

@@ -211,7 +211,7 @@ several rules share.
 
 **There and back (3)**
 - If `Convert` takes a value one way, it also takes the answer back, to exactly the original fraction.
-  That a reading converts back to its `OriginalUnit` is only tested, and NOTES.md has one exception.
+  That a reading converts back to its `OriginalUnit` is only tested, and NOTES.md says when it's refused.
 
 **The value (4)**
 - The value is the entry's number times its unit's size and any factors, divided by the expected unit's
@@ -255,5 +255,6 @@ The Go tests in go/quantity compare the library with plain models that share no 
 | compound_test.go | 20,000 calls with missing labels, labels on either side, counts, shares and factors of any kind, 5,000 more for the message of a mismatch, 3,000 calls with a bare number, and 3,000 factors with a slash in their amount |
 | chain_test.go | 10,000 calls with up to eight factors that may link, where the model tries every chain, and 5,000 with their factors shuffled |
 | capitals_test.go | 10,000 entries in any capitals, each beside its own spelling, and 30,000 in 1,000 tables whose capitals collide |
-| damaged_test.go | 40,000 entries, most of them damaged, that a second reader judges, 5,000 ranges, 5,000 entries padded to either side of the limit, and 5,000 entries that restate a word |
-| tables_test.go | 2,000 tables whose words collide, with each word and definition read back |
+| damaged_test.go | 40,000 entries, most of them damaged, that a second reader judges, 5,000 ranges, 5,000 entries padded to either side of the limit, 5,000 entries that restate a word, and 5,000 tries at an `M` for a million |
+| tables_test.go | 2,000 tables whose words collide, with each word and definition read back, and 2,000 with a spelling that starts with `per` |
+| way_back_test.go | 90,000 entries with counts, in 3,000 tables whose words look like counts, and each reading converted back |

@@ -193,6 +193,7 @@ test "the original unit reads back, even where its usual text would mean somethi
     defined("tonne of diesel equivalent", ["t diesel"], "42.6 GJ"),
     defined("floor area", ["mi²"], "2 m2"),
     defined("trip", ["100 km"], "3 h"),
+    defined("week", ["7"], "168 h"),
     base("coulomb", "C", "charge"),
   ])
   rows.substances.push(SubstanceRow { name: "carbon", spellings: ["C"] })
@@ -204,6 +205,9 @@ test "the original unit reads back, even where its usual text would mean somethi
     ("5 t", "kgC", "tC"),
     ("5 t mi-2", "kg/m2", "t/mi·mi"),
     ("5 L/100km", "L/m", "L/(100) km"),
+    ("5 L per 2 (100 km)", "L/h", "L/(2) 100 km"),
+    ("5 L/100km·h", "L/m h", "L/(100) km·h"),
+    ("5 L/75km", "L/m", "L/75km"),
     ("5 kt diesel/10 km2", "kg diesel/m2", "kt diesel/10 km^2"),
   )
   reading = units.read_entry(entry, expected, [])
@@ -220,6 +224,18 @@ test "an original unit that the table can't spell is ambiguous, and isn't misrea
   expect reading.text == "5000 kgC"
   expect units.convert(reading.value, "kgC", reading.original_unit, []) fails Refusal {
     problem: Problem { reason: :ambiguous, word: "tC", .. },
+    ..,
+  }
+}
+
+test "an original unit whose count the table can't spell is refused, and isn't misread" {
+  var rows = sample_rows()
+  rows.units.push(defined("trip", ["100 km", "2)"], "3 km"))
+  units = Table(rows)
+  reading = units.read_entry("6 L per 2 (100 km)", "L/km", [])
+  expect reading.value == Fraction.whole(1)
+  expect units.convert(reading.value, "L/km", reading.original_unit, []) fails Refusal {
+    problem: Problem { reason: :bad_unit, .. },
     ..,
   }
 }

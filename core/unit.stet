@@ -4,6 +4,7 @@ import big
 
 import ./fraction { Fraction, bottom_of, product, product_of, products_multiply, top_of }
 import ./measure { Axis, Exponent, Measure }
+import ./number { read_number }
 import ./problem { Problem, problem }
 import ./tokens { Count, Token, covers, tokenize }
 import ./vocabulary { Label, NamedUnit, Vocabulary, normalize }
@@ -321,9 +322,9 @@ fn Group.sizes(self) -> List<Fraction> {
 pub fn Unit.text_for(self, words: Vocabulary) -> Text {
   @join_groups(group => {
     if group.needs_joined_label(words) {
-      group_text_apart(group, before_label: "")
+      group.text_apart(words, before_label: "")
     } else if group.runs_together(words) {
-      group_text_apart(group, before_label: "·")
+      group.text_apart(words, before_label: "·")
     } else {
       group_text(group)
     }
@@ -358,13 +359,23 @@ fn group_pieces(group: Group) -> List<Text> {
   pieces
 }
 
-// Whether a word of the table would swallow the count, a power or the label in the usual text.
+// Whether the count, a power or the label would be read as part of something else in the usual
+// text.
 fn Group.runs_together(self, words: Vocabulary) -> Bool {
   for at, piece in group_pieces(self) {
     if words.starts_with_longer_word(piece, @terms[at].unit.spelling.size) { return true }
   }
 
-  @count is not none and words.starts_with_longer_word(group_text(self), 0)
+  @count is some(count) and not starts_with_count(group_text(self), count, words)
+}
+
+// Whether the count is read by itself at the start of the text. It could be taken for the start of
+// a word, or run on into one, as the 2 of "2 100 km" does.
+fn starts_with_count(text: Str, count: Count, words: Vocabulary) -> Bool {
+  plain = normalize(text)
+  if words.starts_with_longer_word(plain, 0) { return false }
+  (_, rest) = read_number(plain) catch _ { return false }
+  plain.size - rest.size == count.spelling.size
 }
 
 fn Group.needs_joined_label(self, words: Vocabulary) -> Bool {
@@ -377,9 +388,18 @@ fn Group.needs_joined_label(self, words: Vocabulary) -> Bool {
 }
 
 // Puts a "·" between all of the words, since no spelling can have one.
-fn group_text_apart(group: Group, before_label: Str) -> Text {
-  spellings = group.terms.flat_map(term => List.filled(term.power, term.unit.spelling))
-  count = if group.count is some(each) { "({each.spelling}) " } else { "" }
-  label = if group.label is some(each) { "{before_label}{each.spelling}" } else { "" }
-  count + spellings.join("·") + label
+fn Group.text_apart(self, words: Vocabulary, before_label: Str) -> Text {
+  spellings = @terms.flat_map(term => List.filled(term.power, term.unit.spelling))
+  label = if @label is some(each) { "{before_label}{each.spelling}" } else { "" }
+  apart = spellings.join("·") + label
+  count = @count else return apart
+
+  // If the table lists "1", then "(100) km" starts with a power of it, but "100km" doesn't.
+  for (open, close) in [("(", ") "), ("", "")] {
+    text = "{count.spelling}{close}{apart}"
+    if starts_with_count(text, count, words) { return "{open}{text}" }
+  }
+
+  // The table leaves no way to write this count. A second slash is refused, and can't be misread.
+  "/{count.spelling} {apart}"
 }
