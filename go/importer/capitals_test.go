@@ -107,3 +107,38 @@ func TestARefusalHasTheSuppliersCapitals(t *testing.T) {
 		}
 	}
 }
+
+func withSubstances(t *testing.T, rows quantity.Rows, names ...string) *quantity.Table {
+	t.Helper()
+	for _, name := range names {
+		rows.Substances = append(rows.Substances, quantity.Substance{Name: name, Spellings: list(name)})
+	}
+	table, err := quantity.NewTable(rows)
+	if err != nil {
+		t.Fatal(err)
+	}
+	return table
+}
+
+func TestAListedWordInOtherCapitalsIsNotAJoin(t *testing.T) {
+	table := withSubstances(t, sampleRows(t), "Ethane", "Methanol", "Ethanol")
+	checkText(t, table, "5 t CH4", "5 t Methane", "t CH4")
+	checkText(t, table, "5 t CH4", "5 t METHANE", "t CH4")
+	checkText(t, table, "500 L Methanol", "500 L methanol", "L Methanol")
+
+	table = withSubstances(t, sampleRows(t, defined("tC", "1 t")), "S", "C")
+	checkText(t, table, "5 t CO2e", "5 Tonnes co2e", "t CO2e")
+	checkText(t, table, "5 L", "5 LITRES", "L")
+	checkText(t, table, "5000 t", "5 KILOTONNES", "t")
+}
+
+func TestAJoinIsStillReadOrAmbiguous(t *testing.T) {
+	table := withSubstances(t, sampleRows(t, defined("tC", "1 t")), "S", "C")
+	checkText(t, table, "5000 kg S", "5 TS", "kg S")
+	checkText(t, table, "5000 kg S", "5 tonneS", "kg S")
+	for _, entry := range list("5 tC", "5 TC", "5 MG", "5 MTCO2E") {
+		if got, err := table.Read(entry, "t"); !isRefusal(err, quantity.InEntry, quantity.Ambiguous) {
+			t.Errorf("%q: got %+v, %v", entry, got, err)
+		}
+	}
+}
