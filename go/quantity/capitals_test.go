@@ -154,3 +154,38 @@ func checkExactWordsStay(table *Table, text string, seen tally) error {
 	}
 	return nil
 }
+
+// A listed or prefixed word gets its own answer in any capitals, whatever joins they also spell. That
+// leaves out capitals that can be read as written, and a word that another matches too.
+func TestAListedWordGetsItsOwnAnswerInAnyCapitals(t *testing.T) {
+	t.Parallel()
+	r, seen := rand.New(rand.NewPCG(33, 34)), tally{}
+	for range 3000 {
+		rows := collidingRows(r)
+		words, _ := plainTable(rows)
+		table, err := NewTable(rows)
+		if err != nil {
+			t.Fatalf("%+v: %v", rows, err)
+		}
+		listed := slices.Sorted(maps.Keys(words))
+		for _, own := range listed {
+			word := recapitalised(r, own)
+			if words.readsAsWritten(word, len(word)) ||
+				slices.ContainsFunc(listed, func(other string) bool { return other != own && lowercase(other) == lowercase(own) }) {
+				continue
+			}
+
+			expected := "zz·" + own
+			if len(words.meanings(own)) > 1 {
+				expected = "zz"
+			}
+			want, wantErr := table.Read("2.5 zz·"+own, expected)
+			got, err := table.Read("2.5 zz·"+word, expected)
+			if fmt.Sprint(got) != fmt.Sprint(want) || !strings.EqualFold(fmt.Sprint(err), fmt.Sprint(wantErr)) {
+				t.Fatalf("%q: got %v, %v, but %q gets %v, %v, in %+v", word, got, err, own, want, wantErr, rows)
+			}
+			seen[outcomeOf(got, err)]++
+		}
+	}
+	seen.require(t, 100, "accepted", "entry: ambiguous")
+}
