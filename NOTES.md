@@ -1,10 +1,7 @@
 # Notes
 
 ## Open questions
-- The ticket on capitals doesn't say what happens when a word matches several of mine. With the sample
-  table, 'MG' could be 'mg' or 'Mg', and 'mt' could be 'MT' or 'Mt'. Rule 2 decides it for now, so
-  they're ambiguous. So is 'MTCO2E', though 'MT CO2E' is read. Should a joined word go by a half that's
-  exact?
+None.
 
 ## Rules that must always hold
 1. A quantity never becomes one of another dimension or substance, unless I supplied a factor for that,
@@ -55,7 +52,10 @@
   from it only in the capitals of A to Z. In my own texts capitals matter, except in 'per' and 'of'.
 - If several of my words match, and they mean different things, it's ambiguous, with every meaning. If
   they mean the same, as 'kL' and 'kl' do, the first is used.
-- A joined word is matched as a whole, so 'mgco2e' could be 'mgCO2e' or 'MgCO2e'.
+- A word that matches any of my listed or prefixed words has just their meanings. So 'Tonnes' is 'tonnes'
+  even if 'S' is a substance, and 'TC' is ambiguous if a listed 'tC' is.
+- A joined word is matched as a whole, so 'mgco2e' could be 'mgCO2e' or 'MgCO2e'. 'MTCO2E' is ambiguous,
+  though 'MT CO2E' is read.
 - The longest spelling wins whatever its capitals, so 'CO2 Equivalent' is one word, and so is 'ton (us)'
   if I list 'ton (US)'. But it never replaces words that can all be read as written. If I list 't',
   'Coal' and 't coal', then 't Coal' is two words, whatever the rest of the entry or the expected unit is.

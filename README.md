@@ -106,6 +106,8 @@ differs from it only in the capitals of A to Z. So `900 KWH`, `5 Metric Tons CO2
 supplier's.
 - A word that the table has exactly keeps its meaning, so in the sample `mg` is a milligram and `Mg` is
   a tonne. `MG` could be either, and is refused as `ambiguous`.
+- A listed or prefixed word in other capitals gets that word's answer, even if they also spell a unit
+  joined to a substance. So `Tonnes` is `tonnes`, and not a tonne of `S`.
 - Your own texts have to have the table's capitals: its definitions, expected units, factors, and both
   units of `Convert`.
 
@@ -195,14 +197,14 @@ several rules share.
   ambiguous, with that word and every meaning. The exception is an entry's word that starts a longer one
   in other capitals, as `ton` starts `ton (us)` if you list `ton (US)`.
 - A word that's listed only as a substance is never split or ambiguous, if it's written exactly as
-  listed. In other capitals it can be: if you list `Ethane`, then `Methane` is refused, as perhaps a
-  metre of ethane. See [REVIEWS.md](REVIEWS.md).
+  listed. That it's read in other capitals too is only tested.
 
 **Capitals (2, 12, 13)**
 - If all of an entry's words are in the table exactly as written, they're read as strictly as an
   expected unit's, and capitals play no part in whether it's refused.
 - In any other entry, only the capitals of A to Z are changed. Each piece that's changed isn't in the
-  table as written, matches words of the table that all mean one thing, and becomes one of them.
+  table as written, matches words of the table that all mean one thing, and becomes one of them. If it
+  matches any listed or prefixed words, only those count.
 - That entry then has the same value, text, steps and original unit as one that's written with those
   words of the table.
 - **That the right words are changed is only tested.** The proof doesn't say that a changed piece is a
@@ -254,7 +256,7 @@ The Go tests in go/quantity compare the library with plain models that share no 
 | model_test.go | 20,000 entries of a labelled mass, and 50,000 damaged ones that have to be refused or convert back |
 | compound_test.go | 20,000 calls with missing labels, labels on either side, counts, shares and factors of any kind, 5,000 more for the message of a mismatch, 3,000 calls with a bare number, and 3,000 factors with a slash in their amount |
 | chain_test.go | 10,000 calls with up to eight factors that may link, where the model tries every chain, and 5,000 with their factors shuffled |
-| capitals_test.go | 10,000 entries in any capitals, each beside its own spelling, and 30,000 in 1,000 tables whose capitals collide |
+| capitals_test.go | 10,000 entries in any capitals, each beside its own spelling, 30,000 in 1,000 tables whose capitals collide, and the listed words of 3,000 more such tables |
 | damaged_test.go | 40,000 entries, most of them damaged, that a second reader judges, 5,000 ranges, 5,000 entries padded to either side of the limit, 5,000 entries that restate a word, and 5,000 tries at an `M` for a million |
 | tables_test.go | 2,000 tables whose words collide, with each word and definition read back, and 2,000 with a spelling that starts with `per` |
 | way_back_test.go | 90,000 entries with counts, in 3,000 tables whose words look like counts, and each reading converted back |

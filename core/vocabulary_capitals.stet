@@ -27,12 +27,12 @@ pub fn Vocabulary.look_up_in_any_capitals(self, word: Str) -> Meaning? fails Pro
   }
 
   claim if succeeds and result is none {
-    every meaning: Meaning { not @allows_in_any_capitals(word, meaning) }
+    every meaning: Meaning { not @may_stand_for(word, meaning) }
   }
 
   claim if fails problem { @reports_in_any_capitals(word, problem) }
 
-  meanings = @meanings_in_any_capitals(word)
+  meanings = @meanings_stood_for(word)
   var distinct = List<Meaning>()
   for at, meaning in meanings {
     invariant every done in meanings[..at] {
@@ -44,6 +44,16 @@ pub fn Vocabulary.look_up_in_any_capitals(self, word: Str) -> Meaning? fails Pro
 
   if distinct.size > 1 { fail ambiguity(word, distinct) }
   distinct.first()
+}
+
+// A listed word comes before a join that's spelled in other capitals than it, so "Tonnes" is
+// "tonnes", and not the "tonneS" that a substance "S" makes.
+fn Vocabulary.meanings_stood_for(self, word: Str) -> List<Meaning> {
+  claim every meaning: Meaning { holds(result, meaning) == @may_stand_for(word, meaning) }
+
+  meanings = @meanings_in_any_capitals(word)
+  if @listed_as(word.bytes.lower_ascii()).is_empty() { return meanings }
+  meanings.filter(meaning => not @listed(meaning.text()).is_empty())
 }
 
 // All that's meant by the words, listed or joined, that are this one apart from their capitals.

@@ -103,17 +103,27 @@ pub spec fn Vocabulary.allows_in_any_capitals(self, word: Str, meaning: Meaning)
   any spelling: Text { is_alike(spelling, word) and @allows(spelling, meaning) }
 }
 
-// Whether the word has this meaning in some capitals, and nothing different in any others.
+// The same, except that a word that matches any listed ones only has the meanings of those.
+pub spec fn Vocabulary.may_stand_for(self, word: Str, meaning: Meaning) -> Bool {
+  matches_listed = any spelling: Text { is_alike(spelling, word) and @listed(spelling).size > 0 }
+  any spelling: Text {
+    is_alike(spelling, word)
+      and @allows(spelling, meaning)
+      and (@listed(spelling).size > 0 or not matches_listed)
+  }
+}
+
+// Whether the word may stand for this meaning, and for nothing different.
 pub spec fn Vocabulary.only_means_in_any_capitals(self, word: Str, meaning: Meaning) -> Bool {
-  @allows_in_any_capitals(word, meaning) and every other: Meaning {
-    not @allows_in_any_capitals(word, other) or is_one_thing(meaning, other)
+  @may_stand_for(word, meaning) and every other: Meaning {
+    not @may_stand_for(word, other) or is_one_thing(meaning, other)
   }
 }
 
 // Whether this is the refusal for such a word, and names each thing that it could mean.
 pub spec fn Vocabulary.reports_in_any_capitals(self, word: Str, problem: Problem) -> Bool {
   problem.reason is :ambiguous and problem.word == word and every meaning: Meaning {
-    not @allows_in_any_capitals(word, meaning) or any named: Meaning {
+    not @may_stand_for(word, meaning) or any named: Meaning {
       is_one_thing(named, meaning) and problem.meanings.has(named.name())
     }
   }

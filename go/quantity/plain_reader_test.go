@@ -269,6 +269,7 @@ func lowercase(text string) string {
 }
 
 // longestInAnyCapitals compares the start of the text with every word, and every two joined together.
+// The joined ones only count if no listed word is as long.
 func (v vocabulary) longestInAnyCapitals(text string) (end int, variants []string) {
 	startsWith := func(word string) bool {
 		return len(word) <= len(text) && lowercase(text[:len(word)]) == lowercase(word)
@@ -287,6 +288,10 @@ func (v vocabulary) longestInAnyCapitals(text string) (end int, variants []strin
 			}
 			variants = append(variants, word)
 		}
+	}
+	isOnlyJoined := func(word string) bool { return v[word] == nil }
+	if listed := slices.DeleteFunc(slices.Clone(variants), isOnlyJoined); len(listed) > 0 {
+		variants = listed
 	}
 	slices.Sort(variants)
 	return end, slices.Compact(variants)
