@@ -3,6 +3,7 @@ package main
 import (
 	"os"
 	"path/filepath"
+	"slices"
 	"strings"
 	"testing"
 )
@@ -67,4 +68,26 @@ func TestALongEntryDoesNotStopTheImport(t *testing.T) {
 	if code != 1 || !strings.HasPrefix(out, `Ash: "…" -> too long: `) || !strings.Contains(out, "\nElm: \"5 t\" -> 5000 kg\n") {
 		t.Errorf("exit %d\n%.200s\n%s", code, out, log)
 	}
+}
+
+func TestSeveralFactorsDoNotStopTheImport(t *testing.T) {
+	returns := "supplier,entry,unit,factors\n"
+	for _, entry := range list("1000 L diesel", "500 GJ diesel", "4 t CH4") {
+		returns += "Ash," + entry + ",t CO2e," + strings.Join(list(heatPerLitre, burning, slip, warming), ";") + "\n"
+	}
+	code, out, log := runOn(t, returns)
+	want := list(
+		`Ash: "1000 L diesel" -> 2.680 t CO2e`,
+		`Ash: "500 GJ diesel" -> several factors: more than one chain of factors fits: `+
+			`'`+heatPerLitre+`' then '`+burning+`', and '`+slip+`' then '`+warming+`'`,
+		`Ash: "4 t CH4" -> 110 t CO2e (exactly 112)`,
+	)
+	if code != 1 || !slices.Equal(rowsOf(out), want) || log != "importer: entries to send back: 1\n" {
+		t.Errorf("exit %d\n%s%s", code, out, log)
+	}
+}
+
+// rowsOf returns a report's lines, without the steps.
+func rowsOf(report string) []string {
+	return slices.DeleteFunc(strings.Split(report, "\n"), func(line string) bool { return line == "" || line[0] == ' ' })
 }
