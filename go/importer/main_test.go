@@ -1,11 +1,16 @@
 package main
 
 import (
+	"encoding/csv"
+	"errors"
+	"math/rand/v2"
 	"os"
 	"path/filepath"
 	"slices"
 	"strings"
 	"testing"
+
+	"quantity.example/quantity"
 )
 
 func runOn(t *testing.T, returns string) (code int, stdout, stderr string) {
@@ -90,4 +95,40 @@ func TestSeveralFactorsDoNotStopTheImport(t *testing.T) {
 // rowsOf returns a report's lines, without the steps.
 func rowsOf(report string) []string {
 	return slices.DeleteFunc(strings.Split(report, "\n"), func(line string) bool { return line == "" || line[0] == ' ' })
+}
+
+// If the office's own texts can be read, then whatever the suppliers write, every row is reported
+// and every refusal is counted.
+func TestNoEntryStopsTheImport(t *testing.T) {
+	r, seen := rand.New(rand.NewPCG(1, 2)), map[quantity.Reason]bool{}
+	pick := func(texts ...string) string { return texts[r.IntN(len(texts))] }
+	table := sampleTable(t)
+	for range 100 {
+		rows, refused := [][]string{columns}, 0
+		for range 20 {
+			entry := pick("5 ", "5 ", "5 ", "5 ", "1,2 ", "5"+spaces(1000)) +
+				pick("t", "L", "GJ", "km", "ton", "%", "M t", "parsec", "\xff") + pick("", " diesel", " diesel", " CH4")
+			factors := slices.DeleteFunc(list(density, burning, warming, heatPerLitre, heatPerKilo, mileage, slip, burning, "2 t CO2e/t"),
+				func(string) bool { return r.IntN(2) == 0 })
+			rows = append(rows, list("Ash", entry, "t CO2e", strings.Join(factors, ";")))
+
+			var refusal *quantity.Refusal
+			if _, err := table.Read(entry, "t CO2e", factors...); errors.As(err, &refusal) {
+				seen[refusal.Reason] = true
+				refused++
+			}
+		}
+
+		var returns, out strings.Builder
+		if err := csv.NewWriter(&returns).WriteAll(rows); err != nil {
+			t.Fatal(err)
+		}
+		got, err := importReturns(table, strings.NewReader(returns.String()), &out)
+		if err != nil || got != refused || len(rowsOf(out.String())) != 20 {
+			t.Fatalf("got %v, with %d of %d refusals counted:\n%s", err, got, refused, &out)
+		}
+	}
+	if len(seen) < 10 {
+		t.Errorf("a row can be refused for ten reasons, but only these came up: %v", seen)
+	}
 }
