@@ -106,7 +106,7 @@ None.
   slash is always a fraction.
 - A factor of zero is refused, since there'd be no way back.
 - A factor works in either direction, and is only used if it's needed. If two fit, the call is
-  refused.
+  refused. The library has the factors at fault for that, though the importer counts it as a refused entry.
 - A unit is just a number if all of its words are bare numbers, such as '%' or 'million', and it has
   no label. If the entry's unit as written, or the expected unit, is one, then `Read` and `Convert`
   answer as if there were no factors, though a badly written factor is still refused. A share of

@@ -11,7 +11,9 @@ cd go
 go run ./importer importer/units.json importer/returns.csv
 ```
 The importer is a small caller. It prints [this report](go/importer/report.txt), and exits with 1
-because three of the sample's entries have to go back to their suppliers.
+because three of the sample's entries have to go back to their suppliers. A row that's refused as
+`several factors` counts as one of those, since the supplier's unit decides which factors fit. Any other
+mistake of yours stops the run, with 2.
 
 ## Call it
 ```go
@@ -48,7 +50,8 @@ func main() {
 		switch {
 		case err == nil:
 			fmt.Println(reading.Text, reading.Value) // 1.26 t CO2e 63/50
-		case errors.As(err, &refusal) && refusal.Input == quantity.InEntry:
+		case errors.As(err, &refusal) &&
+			(refusal.Input == quantity.InEntry || refusal.Reason == quantity.SeveralFactors):
 			fmt.Println(refusal.Reason, refusal.Meanings) // ambiguous [tonne short ton]
 		default:
 			log.Fatal(err)

@@ -89,7 +89,7 @@ func importReturns(table *quantity.Table, in io.Reader, out io.Writer) (refused 
 		switch {
 		case err == nil:
 			outcome = describe(reading)
-		case errors.As(err, &refusal) && refusal.Input == quantity.InEntry:
+		case errors.As(err, &refusal) && isCausedByEntry(refusal):
 			refused++
 			outcome = fmt.Sprintf("%s: %s\n", refusal.Reason, escaped(refusal.Message))
 		default:
@@ -100,6 +100,11 @@ func importReturns(table *quantity.Table, in io.Reader, out io.Writer) (refused 
 			return refused, err
 		}
 	}
+}
+
+// Whether several factors fit depends on the unit that the supplier chose.
+func isCausedByEntry(refusal *quantity.Refusal) bool {
+	return refusal.Input == quantity.InEntry || refusal.Reason == quantity.SeveralFactors
 }
 
 // escaped keeps a supplier's text from starting a line of the report, or controlling a terminal.

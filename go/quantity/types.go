@@ -84,7 +84,8 @@ type Refusal struct {
 
 func (r *Refusal) Error() string { return string(r.Input) + ": " + r.Message }
 
-// Input says which argument was at fault. Only an entry is for a supplier to mend.
+// Input says which argument was at fault. Only an entry is for a supplier to mend. SeveralFactors is
+// InFactor, but it depends on the entry's unit too, so other entries may be read with the same factors.
 type Input string
 
 const (
