@@ -128,3 +128,16 @@ func TestAReadingWithACountConvertsBack(t *testing.T) {
 		}
 	}
 }
+
+func TestANumberTakesNoPowerOfOne(t *testing.T) {
+	table := sampleTable(t)
+	want := checkBadUnit(t, table, "2 million2 t", "t")
+	for _, entry := range list("2 million1 t", "2 million^1 t", "2 million¹ t") {
+		if got := checkBadUnit(t, table, entry, "t"); got != want {
+			t.Errorf("%q: got the message %q", entry, got)
+		}
+	}
+	checkText(t, table, "2000000 t", "2 million t", "t")
+	checkText(t, table, "2 t", "2 t1", "t")
+	checkText(t, table, "45 % CH4", "45 %CH4", "% CH4")
+}
