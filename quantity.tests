@@ -123,6 +123,17 @@ test "a range or a footnote isn't read as a power of a number" {
   expect rewritten("2 t per million", "g") == "2 g"
 }
 
+test "a word that's just a number takes no power, however or wherever it's written" {
+  digit = each(1..10)
+  raised = "⁰¹²³⁴⁵⁶⁷⁸⁹".char_list()[digit]
+  power = each("{digit}", "^{digit}", "-{digit}", "^-{digit}", "{raised}", "⁻{raised}")
+  word = each("million", "%", "per cent") + power
+  unit = each("{word}", "{word} CH4", "({word})/yr", "t/{word}")
+  expect reason("2 {unit}", "t") == :bad_unit
+  expect reason("2 t", unit) == :bad_unit
+  expect reason("2 t", "t", ["2 {unit}"]) == :bad_unit
+}
+
 test "a range isn't read as a power of its first unit" {
   expect reason(each("500 g-1 kg CO2e", "500 g–1 kg"), "kg CO2e/kg steel") == :bad_unit
   expect reason("5 ppmv-6 ppmv m", "ppmv m") == :bad_unit
