@@ -1,7 +1,8 @@
 # Notes
 
 ## Open questions
-None.
+- The ticket refuses '2 million1 t' "as '2 million2 t' is", and doesn't say whether that's only for entries.
+  'million2' is refused in my own texts too, so 'million1' now is. Should they be let off?
 
 ## Rules that must always hold
 1. A quantity never becomes one of another dimension or substance, unless I supplied a factor for that,
@@ -72,7 +73,7 @@ None.
 - A label covers the whole of a word that's a share, so 'ppm CH4' isn't read as 'mL CH4/m3'.
 - A power has one digit, and a number's exponent has at most three. In a table's definition, each
   dimension's power is from -9 to 9.
-- A word that's just a number, such as 'million' or '%', takes no power.
+- A word that's just a number, such as 'million' or '%', takes no power, not even 1.
 - Ranges, bounds such as '<5', sums, fractions such as '1/2' and numbers with no unit are refused as
   entries.
 - In an entry, a positive power can't come between a negative one and the first 'per' or the end.

@@ -136,7 +136,7 @@ fn group_terms(section: [Token], is_below: Bool) -> List<Group> {
         }
 
         // "2 million-3 million t" is a range, and no check of dimensions would catch it as a power.
-        if power != 1 and unit.is_number() {
+        if suffix is :power(_) and unit.is_number() {
           fail problem(:bad_unit, "'{unit.spelling}' is just a number, so it can't have a power")
         }
 

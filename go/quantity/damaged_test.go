@@ -129,13 +129,20 @@ func outcomeOf(_ *Reading, err error) string {
 	return err.Error()
 }
 
+func (t *term) spellPlainly() string {
+	if t.isNumber() {
+		return t.spelling
+	}
+	return fmt.Sprint(t.spelling, "^", t.power)
+}
+
 // spellPlainly writes a unit in the plainest way, without its counts.
 func (u unit) spellPlainly() (string, unit) {
 	var labelled, bare, below string
 	u = slices.Clone(u)
 	for i, g := range u {
 		u[i].count = nil
-		text := strings.Join(mapped(g.terms, func(t *term) string { return fmt.Sprint(t.spelling, "^", t.power) }), "*")
+		text := strings.Join(mapped(g.terms, (*term).spellPlainly), "*")
 		switch {
 		case g.below:
 			below += "/" + text + " " + g.substance
@@ -178,9 +185,9 @@ func TestARestatedWordNeverChangesTheValue(t *testing.T) {
 	for range 5000 {
 		u := randomUnit(r)
 		text, _ := u.spellPlainly()
-		w := pick(r, pick(r, u...).terms...).word
+		w := pick(r, pick(r, u...).terms...)
 		synonym := pick(r, slices.DeleteFunc(slices.Concat(compoundWords...), func(other word) bool { return !w.isSameAs(other) })...)
-		once := regexp.MustCompile(`(^|[ */])` + regexp.QuoteMeta(w.spelling) + `\^\d`).FindStringIndex(text)[1]
+		once := regexp.MustCompile(`(^|[ */])` + regexp.QuoteMeta(w.spellPlainly())).FindStringIndex(text)[1]
 		entry := "45 " + text[:once] + fmt.Sprintf(pick(r, " (%s)", " %s"), synonym.spelling) + text[once:]
 
 		if _, err := table.Read("45 "+text, text); err != nil {

@@ -85,6 +85,7 @@ var (
 type token struct {
 	letter    byte
 	term      term
+	hasPower  bool
 	substance string
 	count     *big.Rat
 }
@@ -131,7 +132,7 @@ func (v vocabulary) firstTokens(text string) (tokens []token, rest string, _ *Re
 			power, _ = strconv.Atoi(parts[1])
 			text = text[len(parts[0])-len(parts[2]):]
 		}
-		tokens = append(tokens, token{letter: 'u', term: term{found[0].word, power, hasPower}})
+		tokens = append(tokens, token{letter: 'u', term: term{found[0].word, power, hasPower}, hasPower: hasPower})
 	case len(found) == 1:
 		if startsWithDigit(text) {
 			return nil, "", unreadable
@@ -193,7 +194,7 @@ func (v vocabulary) unit(text string) (u unit, _ *Refusal) {
 		case 'n':
 			count = t.count
 		case 'u':
-			if isAfterPer && t.term.power < 0 || t.term.isNumber() && t.term.power != 1 {
+			if isAfterPer && t.term.power < 0 || t.term.isNumber() && t.hasPower {
 				return nil, unreadable
 			}
 			below := isAfterPer || t.term.power < 0
