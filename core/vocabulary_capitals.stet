@@ -52,8 +52,23 @@ fn Vocabulary.meanings_stood_for(self, word: Str) -> List<Meaning> {
   claim every meaning: Meaning { holds(result, meaning) == @may_stand_for(word, meaning) }
 
   meanings = @meanings_in_any_capitals(word)
-  if @listed_as(word.bytes.lower_ascii()).is_empty() { return meanings }
-  meanings.filter(meaning => not @listed(meaning.text()).is_empty())
+  listed = @listed_as(word.bytes.lower_ascii())
+  prove listed.size == 0 or holds(listed, listed[0])
+  prove (listed.size > 0) == @matches_listed(word)
+  if listed.is_empty() { return meanings }
+
+  var kept = List<Meaning>()
+  for at, meaning in meanings {
+    invariant every each: Meaning {
+      holds(kept, each) == (holds(meanings[..at], each) and @may_stand_for(word, each))
+    }
+
+    spelling = meaning.text()
+    proof @stands_for_its_own_word(word, meaning, spelling)
+    if not @listed(spelling).is_empty() { kept.push(meaning) }
+  }
+
+  kept
 }
 
 // All that's meant by the words, listed or joined, that are this one apart from their capitals.

@@ -105,12 +105,15 @@ pub spec fn Vocabulary.allows_in_any_capitals(self, word: Str, meaning: Meaning)
 
 // The same, except that a word that matches any listed ones only has the meanings of those.
 pub spec fn Vocabulary.may_stand_for(self, word: Str, meaning: Meaning) -> Bool {
-  matches_listed = any spelling: Text { is_alike(spelling, word) and @listed(spelling).size > 0 }
   any spelling: Text {
     is_alike(spelling, word)
       and @allows(spelling, meaning)
-      and (@listed(spelling).size > 0 or not matches_listed)
+      and (@listed(spelling).size > 0 or not @matches_listed(word))
   }
+}
+
+pub spec fn Vocabulary.matches_listed(self, word: Str) -> Bool {
+  any spelling: Text { is_alike(spelling, word) and @listed(spelling).size > 0 }
 }
 
 // Whether the word may stand for this meaning, and for nothing different.
@@ -152,6 +155,23 @@ proof fn Vocabulary.long_words_are_unknown(self, spelling: Str) {
   claim @meaning_count(spelling) == 0
 
   prove every split in 1..spelling.size { @join_count(spelling, split) == 0 }
+}
+
+// Only one word can have a meaning, since the meaning holds its spelling.
+proof fn Vocabulary.stands_for_its_own_word(self, word: Str, meaning: Meaning, spelling: Text) {
+  require @allows_in_any_capitals(word, meaning), spelling.bytes == meaning.spelling()
+  require @matches_listed(word)
+  claim @may_stand_for(word, meaning) == (@listed(spelling).size > 0)
+
+  prove every other: Text {
+    if @allows(other, meaning) { other == spelling }
+  } by {
+    prove every split in 1..other.size {
+      if @joins(other, split, meaning) { other == spelling }
+    } by {
+      @a_join_is_a_pair(other, split, meaning)
+    }
+  }
 }
 
 // A pair from the two halves of a lowercase word is a joined word, unless that's a substance's
