@@ -164,10 +164,6 @@ fn Conversion.apply_route(
   links = if is_below { route.reversed() } else { copy route }
   proof either_order(route, factors)
   for at, link in links {
-    invariant every start: Fraction {
-      if leads_to(start, before, old @value) { leads_to(start, @steps, @value) }
-    }
-
     invariant every is_top: Bool {
       steps_part(@steps, is_top)
         == steps_part(before, is_top) * route_part(links[..at], factors, is_top)

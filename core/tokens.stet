@@ -40,6 +40,8 @@ pub fn tokenize(text: Str, words: Vocabulary) -> List<Token> fails Problem {
   var tokens = List<Token>(), rest: Str = plain
   while not rest.is_empty() {
     invariant Vocabulary.first_word never failed _
+
+    // The tokens so far account for all that comes before `rest`.
     invariant is_suffix(rest, plain) and covers(tokens, plain, plain.size - rest.size, words)
 
     spec before = tokens

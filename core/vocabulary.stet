@@ -199,11 +199,10 @@ pub fn Vocabulary.first_word(self, text: Str) -> Word? fails Problem {
   }
 
   // A joined word is two spellings, so no word is more than twice as long as the longest.
-  prove every end in 2 * @longest_spelling + 1..=text.size { not @has_word_at(text, end) } by {
-    if text.is_boundary(end) { @long_words_are_unknown(text[..end]) }
-  }
+  prove every end in 2 * @longest_spelling + 1..=text.size { not @has_word_at(text, end) }
 
   for end in reverse 1..min(text.size, 2 * @longest_spelling) + 1 {
+    // Longer words come first, so the first that's found is the longest.
     invariant every later in end..=text.size { not @has_word_at(text, later) }
 
     if not text.is_boundary(end) or not is_word_end(text[end..]) { continue }

@@ -53,7 +53,6 @@ fn Vocabulary.meanings_stood_for(self, word: Str) -> List<Meaning> {
 
   meanings = @meanings_in_any_capitals(word)
   listed = @listed_as(word.bytes.lower_ascii())
-  prove listed.size == 0 or holds(listed, listed[0])
   prove (listed.size > 0) == @matches_listed(word)
   if listed.is_empty() { return meanings }
 

@@ -150,13 +150,6 @@ pub spec fn Vocabulary.has_word_in_any_capitals_at(self, text: Str, end: Int) ->
     and any meaning: Meaning { @allows_in_any_capitals(text[..end], meaning) }
 }
 
-proof fn Vocabulary.long_words_are_unknown(self, spelling: Str) {
-  require spelling.size > 2 * @longest_spelling
-  claim @meaning_count(spelling) == 0
-
-  prove every split in 1..spelling.size { @join_count(spelling, split) == 0 }
-}
-
 // Only one word can have a meaning, since the meaning holds its spelling.
 proof fn Vocabulary.stands_for_its_own_word(self, word: Str, meaning: Meaning, spelling: Text) {
   require @allows_in_any_capitals(word, meaning), spelling.bytes == meaning.spelling()
@@ -165,12 +158,6 @@ proof fn Vocabulary.stands_for_its_own_word(self, word: Str, meaning: Meaning, s
 
   prove every other: Text {
     if @allows(other, meaning) { other == spelling }
-  } by {
-    prove every split in 1..other.size {
-      if @joins(other, split, meaning) { other == spelling }
-    } by {
-      @a_join_is_a_pair(other, split, meaning)
-    }
   }
 }
 
@@ -194,8 +181,6 @@ proof fn Vocabulary.a_pair_is_a_join(
       prove @lists_as(lowercase[split..], :label(label))
       prove @lists(unit.spelling, :unit(unit))
         and unit.spelling.bytes.lower_ascii() == lowercase[..split]
-      prove @lists(label.spelling, :label(label))
-        and label.spelling.bytes.lower_ascii() == lowercase[split..]
       prove spelling.is_boundary(split)
     }
   }
