@@ -144,6 +144,37 @@ nothing is refused. Write `10 kWh diesel/L diesel`, and the two don't link.
 With 200 factors, a search takes about 10 ms, and the slowest that was found took 50 ms. The time
 and the memory grow with the square of their number.
 
+## Limits
+Besides those above, these can give a figure that wasn't meant, or cost you in another way, with no
+warning. The examples use the sample table, with any rows that they name.
+- **A decimal comma before three digits is a separator.** `1,250 t` is 1250 t, even if 1.25 was meant.
+- **An `M` that isn't the first word is still a metre,** so `5 t CO2e per M tonnes` is per metre-tonne.
+- **Listing `M` as a million has its own trap.** If you list `ethane` too, `5 t Methane` is five million
+  tonnes of ethane. And `40 M3 water` is then refused.
+- **An exact word is trusted, even in an entry that's all in capitals.** `500 ML DIESEL` is 500,000,000 L,
+  and `5 Mt` is 5,000,000 t even if `MT` was meant.
+- **An unlisted word can match a prefixed or joined one.** `5 mtonnes` is 5,000,000 t, and if you list a
+  substance `S`, then `kgs` is a kilogram of it.
+- **A multiplier stays on the side of the line where it's written.** `5 t CO2e/yr (thousand)` is 0.005 t a
+  year, and `5 kg CO2e thousand km⁻¹` is 5000 kg per km.
+- **A multiplier can count twice.** `5 million (MEUR)` is 5,000,000,000,000 EUR.
+- **A reporting period can be read as a unit or a count.** `500 t CO2e/H1` is per hour, and
+  `500 t CO2e/2026 year` is per 2,026 years.
+- **A listed word hides a power.** If you list `m2` with the prefix kilo, `5 km2` is 5000 m2, though `5 km²`
+  is 5,000,000. If you list `100 km`, then `kg/100 km2` is per 10,000 km2.
+- **Units only scale.** If you list `°F` as `5/9 °C`, then `68 °F` is 37.8 °C, and not 20.
+- **Lengths cancel.** `8 L/100 km` is an area, so it takes a floor's `50 kg CO2e/m2`.
+- **Unlabelled tonnes of fuel are taken as tonnes of CO2e.** `10.5 t` as `t CO2e` is 10.5, even if you
+  supply diesel's factors. Only a step says so.
+- **A factor works backwards on an answer to the wrong question.** `5 t CO2e` as `kWh`, with
+  `0.2 kg CO2e/kWh`, is 25000 kWh.
+- **A chain can give just one gas's part of the total.** With factors for diesel's CO2 and CH4, but one into
+  CO2e only for CH4, `1000 L diesel` is 0.0028 t CO2e, and its 2.63 t of CO2 is left out.
+- **The importer reads only the first JSON value in its table's file,** so a second table that's appended
+  is ignored.
+- **A table's memory waits for Go's collector,** which doesn't see its size. Build one table and keep it: a
+  new one for each of 10,000 entries took 4.4 GB.
+
 ## What's proved
 These hold for every table, and every call that returns. The numbers are those of the rules in
 NOTES.md. The claims about whole calls are in [proved.stet](proved.stet), and the terms that they use
@@ -234,8 +265,8 @@ several rules share.
 - An entry that's accepted is a number and then words, powers, counts, signs and spaces, with nothing
   left over. Its unit has each of those words, labels and counts just as often as they were written, and
   each unit word keeps its power and its side of the line.
-- Refusing text that could mean two things is only tested: a range, a number that's said twice, or a
-  factor such as `2/100 yr`.
+- Refusing text that could mean two things is only tested: a range, a number that's said twice or has
+  a power, a lone `M` as in `1.2M tonnes`, or a factor such as `2/100 yr`.
 
 **Length (8)**
 - No entry of more than 1,000 bytes is accepted. If the expected unit and the factors can be read, it's
