@@ -1,36 +1,31 @@
 # Notes
 
-## Open questions
-- The ticket refuses '2 million1 t' "as '2 million2 t' is", and doesn't say whether that's only for entries.
-  'million2' is refused in my own texts too, so 'million1' now is. Should they be let off?
-
 ## Rules that must always hold
 1. A quantity never becomes one of another dimension or substance, unless I supplied a factor for that,
    or a chain of them.
 2. A word with several meanings in my table comes back as ambiguous. None is picked for me.
 3. Converting there and back gives exactly the fraction that I started with. Converting a reading back to
    its original unit never gives anything but the entry's number.
-4. The value is exactly what the entry and my table say, and the steps multiply out to it.
+4. The value is exactly what the entry, my table and any factor say, and the steps multiply out to it. A
+   chain counts as its factors, multiplied out by hand into one.
 5. The text is never off by more than half of the entry's last digit.
 6. No part of an entry is ignored. What can't be read is refused, with the reason.
 7. No factor ever turns something that's just a number into anything else, or anything else into one.
 8. No entry of more than 1,000 bytes is accepted.
-9. A chain gives exactly what its factors, multiplied out by hand into one, would give.
-10. No chain is picked over another that's as short, and reordering my factors never changes a value,
-    or whether a call is refused.
-11. A call that needs one factor or none gets the same answer as if there were no chains, unless a
-    chain makes its substance unclear.
-12. An entry that can be read exactly as written gets the same answer as if capitals always mattered.
-13. An entry that's read in other capitals gives exactly the value and text that it would in my table's
-    own spelling.
-14. An entry's amount is never multiplied or divided by a percentage that's written beside it.
+9. The fewest factors win, and no factor or chain is picked over another that's as short. So where one
+   factor or none will do, no chain is used, and one can only cause a refusal by making the substance
+   unclear. Reordering my factors never changes a value, or whether a call is refused.
+10. An entry whose words can all be read exactly as written is read that way. One that's read in other
+    capitals gives exactly the value and text that it would in my table's own spelling.
+11. An entry's amount is never multiplied or divided by a percentage that's written beside it.
 
 ## Other rules
+These are the rules that neither SPEC.md nor README.md gives.
+
 **Length**
 - The spaces around an entry count toward its 1,000 bytes. A longer one is refused as too long, even
   if it also has an unknown or ambiguous word, or isn't UTF-8. The message gives the limit, and doesn't
   repeat the entry. A mistake in the expected unit or a factor is reported first.
-- Expected units, factors, the table and all of `Convert`'s arguments may be of any length.
 
 **Words**
 - Plurals and other spellings have to be listed.
@@ -49,22 +44,17 @@
   a word with another size.
 
 **Capitals**
-- In an entry, a word that my table doesn't have exactly as written is read as the word that differs
-  from it only in the capitals of A to Z. In my own texts capitals matter, except in 'per' and 'of'.
+- 'per' and 'of' may have any capitals, even in my own texts.
 - If several of my words match, and they mean different things, it's ambiguous, with every meaning. If
   they mean the same, as 'kL' and 'kl' do, the first is used.
-- A word that matches any of my listed or prefixed words has just their meanings. So 'Tonnes' is 'tonnes'
-  even if 'S' is a substance, and 'TC' is ambiguous if a listed 'tC' is.
 - A joined word is matched as a whole, so 'mgco2e' could be 'mgCO2e' or 'MgCO2e'. 'MTCO2E' is ambiguous,
   though 'MT CO2E' is read.
 - The longest spelling wins whatever its capitals, so 'CO2 Equivalent' is one word, and so is 'ton (us)'
   if I list 'ton (US)'. But it never replaces words that can all be read as written. If I list 't',
   'Coal' and 't coal', then 't Coal' is two words, whatever the rest of the entry or the expected unit is.
-- The steps and the original unit have my spelling. A refusal has the supplier's capitals.
 
 **Notation**
-- The point is the only decimal mark. '1,200' is twelve hundred, '1.200' is 1.2, and '1,2' and '0,200'
-  are refused.
+- A comma that can't be a separator of thousands is refused, as in '1,2' and '0,200'.
 - Everything after the first 'per' or '/' is below the line. Brackets can't hold one, and a negative
   power can't follow one.
 - A label covers the units on its side of the line, back to the last label there or 'per'. So
@@ -73,7 +63,8 @@
 - A label covers the whole of a word that's a share, so 'ppm CH4' isn't read as 'mL CH4/m3'.
 - A power has one digit, and a number's exponent has at most three. In a table's definition, each
   dimension's power is from -9 to 9.
-- A word that's just a number, such as 'million' or '%', takes no power, not even 1.
+- A word that's just a number, such as 'million' or '%', takes no power, not even 1. That goes for my own
+  texts too.
 - Ranges, bounds such as '<5', sums, fractions such as '1/2' and numbers with no unit are refused as
   entries.
 - In an entry, a positive power can't come between a negative one and the first 'per' or the end.
@@ -85,16 +76,13 @@
   '1.2M CO2e tonnes' are refused too.
 - A word that's a share of something, such as 'ppmw', isn't just a number, so it may stand beside other
   unit words in an entry, or below the line.
-- Units only scale. There are no offsets, such as the one between °C and °F.
 
 **Substances and factors**
-- An unlabelled entry takes the substance that the expected unit has in the same place, and a step says
-  so.
+- A missing label is only taken from the one part of the expected unit that has the same dimensions, on
+  the same side of the line.
 - A label is never dropped, so 't CH4' is refused where plain 't' is expected.
 - Only `Read` fills in a label, and never from a factor. '500 L' doesn't fit a factor for 'L diesel',
   and '500 L diesel' doesn't fit one for plain 'L'.
-- An unlabelled entry that reaches the expected unit both as written and with the label filled in is
-  refused as unclear. A chain counts on either side of that, even if the other way is shorter.
 - A share keeps what it's a share of, so 'g/kg', 'mL/L' and '%' are never converted into each other.
   Nor are 'kWh/kW' and 'h'. A unit that's defined as '1 mg/kg' is a share of mass too.
 - 'ppm' converts to '%' only if the table defines it as a bare number, such as '1e-6'.
@@ -106,8 +94,6 @@
   '2/100 yr' is refused, since it could be 0.02 yr or 2 per 100 yr. In a table's definition, such a
   slash is always a fraction.
 - A factor of zero is refused, since there'd be no way back.
-- A factor works in either direction, and is only used if it's needed. If two fit, the call is
-  refused. The library has the factors at fault for that, though the importer counts it as a refused entry.
 - A unit is just a number if all of its words are bare numbers, such as '%' or 'million', and it has
   no label. If the entry's unit as written, or the expected unit, is one, then `Read` and `Convert`
   answer as if there were no factors, though a badly written factor is still refused. A share of
@@ -115,21 +101,16 @@
 - A word whose definition leaves no dimension and no share, such as '0.01 %', is a bare number too.
 
 **Chains**
-- If no single factor fits, two, three or four may be chained. All that's below each one's line has to
-  measure the same as all that's above the line of the one before, in dimension, substance and share.
 - A word with a negative power is below the line. A word such as 'kW' is wholly on the side where it's
   written, whatever its definition.
-- A factor may be turned over to make a link only if it has a label on each side, and all of its labels
-  name one substance. It may have unlabelled words too, as '3 g CH4/t CH4 per yr' does.
-- A factor with nothing, or only bare numbers, on one side is never in a chain. '% CH4' isn't a bare
-  number. No factor is used twice.
+- A factor that may be turned over can have unlabelled words too, as '3 g CH4/t CH4 per yr' does.
+- '% CH4' isn't a bare number, so a factor with that on one side may be in a chain.
 - A chain acts as one factor, with the last one's top over the first one's bottom, and every rule for a
   factor applies to it.
-- The fewest factors win. If two of the shortest chains fit, the call is refused, even if they agree,
-  and the message quotes two. A chain read from its other end is the same chain, but a factor that's
-  listed twice makes two.
-- Each factor has a step, with the value so far in base units. They start from the end of the chain that
-  the entry has, above or below its line.
+- If several chains tie, the message quotes two. A chain read from its other end is the same chain, but a
+  factor that's listed twice makes two.
+- A factor's step has the value so far in base units. The steps start from the end of the chain that the
+  entry has, above or below its line.
 
 **Text**
 - A refusal for a different dimension or substance quotes both units as they were written, and says

@@ -117,7 +117,10 @@ supplier's.
 **List any word that your suppliers really use.** One that you haven't listed, such as `mW`, is now read
 as one that you have, `MW`. That's a billion times as much, and nothing is refused.
 
-## Chains of factors
+## Factors and chains
+A factor, such as `28 kg CO2e/kg CH4`, is only used if the two units measure different things. It works in
+either direction. If more than one fits, the call is refused as `several factors`.
+
 Where no single factor fits, `Read` and `Convert` use a chain of them, with a step for each.
 `10.5 t diesel` as `t CO2e`, with a density and a factor per litre, is `33.5 t CO2e`:
 ```
@@ -127,8 +130,8 @@ Where no single factor fits, `Read` and `Convert` use a chain of them, with a st
 × 1/1000 = 67/2 t CO2e  [1 t = 1000 kg]
 ```
 - A chain has two, three or four factors, and none is used twice. All that's below each one's line has
-  to measure the same as all that's above the line of the one before. Plain `L` never links with
-  `L diesel`.
+  to measure the same as all that's above the line of the one before, in dimension, substance and
+  share. Plain `L` never links with `L diesel`.
 - A factor is only turned over to make a link if it has the same substance on both sides and no other,
   as a density does. The whole chain works in either direction, and on either side of the entry's line.
 - A factor with nothing, or only bare numbers, on one side, such as `1 yr`, is never in a chain.
@@ -203,8 +206,8 @@ several rules share.
   from one to the other. Otherwise it's refused. An entry with a missing label is tried both as written
   and with the label filled in, and just one of the two may have a way.
 
-**Chains (9, 10, 11)**
-- A chain that's used follows the rules in [Chains of factors](#chains-of-factors), and every other
+**Chains (4, 9)**
+- A chain that's used follows the rules in [Factors and chains](#factors-and-chains), and every other
   chain that fits is longer. The search misses none.
 - The value is multiplied by the exact product of the chain's factors, and their units multiply out to
   exactly the difference between the two units.
@@ -219,7 +222,7 @@ several rules share.
   the two have to measure the same thing once any label is filled in. The same goes for `Convert`.
   Every other call may use all of the supplied factors.
 
-**Percentages (14)**
+**Percentages (11)**
 - In an entry that's accepted, a word that's just a number less than 1 is above the line, and is the only
   unit word there. That such a word is accepted when it's alone is only tested.
 
@@ -233,7 +236,7 @@ several rules share.
 - A word that's listed only as a substance is never split or ambiguous, if it's written exactly as
   listed. That it's read in other capitals too is only tested.
 
-**Capitals (2, 12, 13)**
+**Capitals (2, 10)**
 - If all of an entry's words are in the table exactly as written, they're read as strictly as an
   expected unit's, and capitals play no part in whether it's refused.
 - In any other entry, only the capitals of A to Z are changed. Each piece that's changed isn't in the
