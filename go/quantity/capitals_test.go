@@ -87,10 +87,7 @@ func TestCollidingCapitalsMatchThePlainReader(t *testing.T) {
 	for range 1000 {
 		rows := collidingRows(r)
 		words, _ := plainTable(rows)
-		table, err := NewTable(rows)
-		if err != nil {
-			t.Fatalf("%+v: %v", rows, err)
-		}
+		table := mustBuild(t, rows)
 		listed := slices.Sorted(maps.Keys(words))
 		for range 30 {
 			text := randomText(r, listed) + pick(r, "", "", pick(r, "", " ", " of ", " per ")+pick(r, listed...))
@@ -163,10 +160,7 @@ func TestAListedWordGetsItsOwnAnswerInAnyCapitals(t *testing.T) {
 	for range 3000 {
 		rows := collidingRows(r)
 		words, _ := plainTable(rows)
-		table, err := NewTable(rows)
-		if err != nil {
-			t.Fatalf("%+v: %v", rows, err)
-		}
+		table := mustBuild(t, rows)
 		listed := slices.Sorted(maps.Keys(words))
 		for _, own := range listed {
 			word := recapitalised(r, own)

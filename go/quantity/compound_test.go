@@ -11,55 +11,6 @@ import (
 	"testing"
 )
 
-var (
-	mass, energy, length = dimensions{"mass": {power: 1}}, dimensions{"energy": {power: 1}}, dimensions{"length": {power: 1}}
-	duration, volume     = dimensions{"time": {power: 1}}, dimensions{"length": {power: 3}}
-	energyRate           = dimensions{"energy": {power: 1}, "time": {power: -1}}
-)
-
-// The words of compoundRows, worked out by hand. Those in a line measure the same thing.
-var compoundWords = [][]word{
-	{{"g", rat("1"), mass}, {"kg", rat("1000"), mass}, {"t", rat("1e6"), mass}, {"short ton", rat("907184.74"), mass}},
-	{{"J", rat("1"), energy}, {"kWh", rat("3.6e6"), energy}},
-	{{"m", rat("1"), length}, {"km", rat("1000"), length}},
-	{{"L", rat("0.001"), volume}},
-	{{"s", rat("1"), duration}, {"h", rat("3600"), duration}},
-	{{"W", rat("1"), energyRate}, {"kW", rat("1000"), energyRate}},
-	{{"%", rat("0.01"), nil}, {"per cent", rat("0.01"), nil}, {"million", rat("1e6"), nil}},
-	{{"ppmw", rat("1e-6"), dimensions{"mass": {share: 1}}}},
-	{{"ppmv", rat("1e-6"), dimensions{"length": {share: 3}}}},
-}
-
-var compoundRows = Rows{
-	Prefixes: []Prefix{{"kilo", []string{"k"}, "1000"}},
-	Units: []Unit{
-		{Name: "gram", Spellings: []string{"g"}, Dimension: "mass", Prefixes: []string{"kilo"}},
-		{Name: "joule", Spellings: []string{"J"}, Dimension: "energy"},
-		{Name: "metre", Spellings: []string{"m"}, Dimension: "length", Prefixes: []string{"kilo"}},
-		{Name: "second", Spellings: []string{"s"}, Dimension: "time"},
-		{Name: "tonne", Spellings: []string{"t", "ton"}, Definition: "1000 kg"},
-		{Name: "short ton", Spellings: []string{"short ton", "ton"}, Definition: "907.18474 kg"},
-		{Name: "litre", Spellings: []string{"L"}, Definition: "1/1000 m3"},
-		{Name: "hour", Spellings: []string{"h"}, Definition: "3600 s"},
-		{Name: "watt", Spellings: []string{"W"}, Definition: "1 J/s", Prefixes: []string{"kilo"}},
-		{Name: "watt-hour", Spellings: []string{"Wh"}, Definition: "1 W h", Prefixes: []string{"kilo"}},
-		{Name: "percent", Spellings: []string{"%", "per cent"}, Definition: "0.01"},
-		{Name: "million", Spellings: []string{"million"}, Definition: "1e6"},
-		{Name: "ppm by mass", Spellings: []string{"ppmw", "ppm"}, Definition: "1 g/t"},
-		{Name: "ppm by volume", Spellings: []string{"ppmv", "ppm"}, Definition: "0.001 L/m3"},
-	},
-	Substances: []Substance{{"CO2e", []string{"CO2e", "CO2-eq"}}, {"CH4", []string{"CH4"}}, {"diesel", []string{"diesel"}}},
-}
-
-func compoundTable(t *testing.T) *Table {
-	t.Helper()
-	table, err := NewTable(compoundRows)
-	if err != nil {
-		t.Fatal(err)
-	}
-	return table
-}
-
 func randomGroup(r *rand.Rand, below bool) group {
 	g := group{below: below, substance: pick(r, "", "", "CO2e", "CO2e", "CH4", "diesel")}
 	for range pick(r, 1, 1, 1, 2) {

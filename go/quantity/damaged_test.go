@@ -10,23 +10,6 @@ import (
 	"testing"
 )
 
-// compoundVocabulary is every word of compoundRows, worked out by hand.
-func compoundVocabulary() vocabulary {
-	v := vocabulary{
-		"Wh":     {{word: word{"Wh", rat("3600"), energy}}},
-		"ton":    {{name: "tonne", word: compoundWords[0][2]}, {name: "short ton", word: compoundWords[0][3]}},
-		"ppm":    {{name: "ppm by mass", word: compoundWords[7][0]}, {name: "ppm by volume", word: compoundWords[8][0]}},
-		"CO2-eq": {{name: "CO2e", substance: "CO2e"}},
-	}
-	for _, w := range slices.Concat(compoundWords...) {
-		v[w.spelling] = []meaning{{word: w}}
-	}
-	for _, name := range []string{"CO2e", "CH4", "diesel"} {
-		v[name] = []meaning{{name: name, substance: name}}
-	}
-	return v
-}
-
 // differsFromRefusal says how an error isn't the plain reader's refusal of an entry, or returns nil.
 func differsFromRefusal(want *Refusal, err error) error {
 	var got *Refusal
@@ -118,17 +101,6 @@ func TestOnlyLengthMakesAnEntryTooLong(t *testing.T) {
 		"expected unit: unknown word", "expected unit: bad encoding", "factor: bad number", "factor: bad encoding")
 }
 
-func outcomeOf(_ *Reading, err error) string {
-	var refusal *Refusal
-	switch {
-	case err == nil:
-		return "accepted"
-	case errors.As(err, &refusal):
-		return fmt.Sprintf("%s: %s", refusal.Input, refusal.Reason)
-	}
-	return err.Error()
-}
-
 func (t *term) spellPlainly() string {
 	if t.isNumber() {
 		return t.spelling
@@ -209,11 +181,7 @@ func TestAnAbbreviatedMillionIsNeverAnythingElse(t *testing.T) {
 	r, seen := rand.New(rand.NewPCG(27, 28)), tally{}
 	rows := compoundRows
 	rows.Units = append(slices.Clone(rows.Units), Unit{Name: "M", Spellings: []string{"M"}, Definition: "1e6"})
-	withM, err := NewTable(rows)
-	if err != nil {
-		t.Fatal(err)
-	}
-	tables := []*Table{compoundTable(t), withM}
+	tables := []*Table{compoundTable(t), mustBuild(t, rows)}
 	for range 5000 {
 		table := pick(r, tables...)
 		text, u := randomUnit(r).spell(r)

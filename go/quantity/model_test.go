@@ -25,18 +25,6 @@ type shape struct {
 	per       [2]int
 }
 
-func rat(s string) *big.Rat {
-	value, ok := new(big.Rat).SetString(s)
-	if !ok {
-		panic("not a number: " + s)
-	}
-	return value
-}
-
-func times(a, b *big.Rat) *big.Rat { return new(big.Rat).Mul(a, b) }
-
-func pick[T any](r *rand.Rand, items ...T) T { return items[r.IntN(len(items))] }
-
 func randomShape(r *rand.Rand) shape {
 	return shape{pick(r, "CO2e", "CH4"), [2]int{r.IntN(3), r.IntN(3)}}
 }
@@ -69,7 +57,7 @@ func (s shape) spell(r *rand.Rand) (string, *big.Rat) {
 }
 
 func TestEntriesMatchTheModel(t *testing.T) {
-	table, r := sampleTable(t), rand.New(rand.NewPCG(1, 2))
+	table, r := smallTable(t), rand.New(rand.NewPCG(1, 2))
 	for range 20000 {
 		from := randomShape(r)
 		to := pick(r, from, shape{pick(r, "CO2e", "CH4"), from.per}, randomShape(r))
@@ -120,26 +108,8 @@ func modelNumber(value, lastDigit *big.Rat) string {
 	return times(rat(new(big.Rat).Quo(value, step).FloatString(0)), step).FloatString(max(-place, 0))
 }
 
-// checkReading checks what has to be true of any reading.
-func checkReading(t *testing.T, table *Table, reading *Reading, expected string, factors []string) {
-	t.Helper()
-	value := reading.Original
-	for _, step := range reading.Steps {
-		if value = times(value, step.Multiplier); value.Cmp(step.Value) != 0 {
-			t.Fatalf("the steps don't multiply out: %+v", reading)
-		}
-	}
-	if value.Cmp(reading.Value) != 0 || reading.IsRounded != (rat(reading.Number).Cmp(value) != 0) {
-		t.Fatalf("the value doesn't match its steps or its text: %+v", reading)
-	}
-	back, err := table.Convert(reading.Value, expected, reading.OriginalUnit, factors...)
-	if err != nil || back.Value.Cmp(reading.Original) != 0 {
-		t.Fatalf("%+v came back as %v, %v", reading, back, err)
-	}
-}
-
 func TestDamagedEntriesAreReadOrRefused(t *testing.T) {
-	table, r := sampleTable(t), rand.New(rand.NewPCG(3, 4))
+	table, r := smallTable(t), rand.New(rand.NewPCG(3, 4))
 	pieces := strings.Split("| |/|per |(|)|^|-|·|.|,|0|2|e9|100 |²|⁻|₂|é|\xff|of |t|ton|km|CH4|CO2e", "|")
 	accepted := 0
 	for range 50000 {

@@ -1,7 +1,6 @@
 package quantity
 
 import (
-	"errors"
 	"fmt"
 	"math/big"
 	"reflect"
@@ -13,42 +12,8 @@ import (
 	"time"
 )
 
-const warming = "28 kg CO2e per kg CH4"
-
-func sampleTable(t testing.TB) *Table {
-	t.Helper()
-	large := []string{"kilo", "mega"}
-	table, err := NewTable(Rows{
-		Prefixes: []Prefix{{"kilo", []string{"k"}, "1000"}, {"mega", []string{"M"}, "1e6"}},
-		Units: []Unit{
-			{Name: "gram", Spellings: []string{"g"}, Dimension: "mass", Prefixes: large},
-			{Name: "joule", Spellings: []string{"J"}, Dimension: "energy", Prefixes: large},
-			{Name: "metre", Spellings: []string{"m"}, Dimension: "length", Prefixes: large},
-			{Name: "tonne", Spellings: []string{"t", "ton"}, Definition: "1000 kg", Prefixes: []string{"kilo"}},
-			{Name: "pound", Spellings: []string{"lb"}, Definition: "453.59237 g"},
-			{Name: "short ton", Spellings: []string{"short ton", "ton"}, Definition: "2000 lb"},
-			{Name: "watt-hour", Spellings: []string{"Wh"}, Definition: "3600 J", Prefixes: large},
-			{Name: "mile", Spellings: []string{"mi"}, Definition: "1609.344 m"},
-		},
-		Substances: []Substance{{"CO2e", []string{"CO2e"}}, {"methane", []string{"CH4"}}},
-	})
-	if err != nil {
-		t.Fatal(err)
-	}
-	return table
-}
-
-func refusalOf(t *testing.T, err error) *Refusal {
-	t.Helper()
-	var refusal *Refusal
-	if !errors.As(err, &refusal) {
-		t.Fatalf("got %v, want a refusal", err)
-	}
-	return refusal
-}
-
 func TestEveryFieldOfAReadingArrives(t *testing.T) {
-	reading, err := sampleTable(t).Read("-5.0 g CH4 per kWh", "kg CO2e/MJ", warming)
+	reading, err := smallTable(t).Read("-5.0 g CH4 per kWh", "kg CO2e/MJ", warming)
 	if err != nil {
 		t.Fatal(err)
 	}
@@ -66,14 +31,14 @@ func TestEveryFieldOfAReadingArrives(t *testing.T) {
 }
 
 func TestAnAssumedLabelIsAStep(t *testing.T) {
-	reading, err := sampleTable(t).Read("340 g per kWh", "t CO2e/MWh")
+	reading, err := smallTable(t).Read("340 g per kWh", "t CO2e/MWh")
 	if err != nil || reading.Text != "0.340 t CO2e/MWh" || reading.Steps[0].Kind != AssumeSubstance {
 		t.Errorf("got %+v, %v", reading, err)
 	}
 }
 
 func TestTonIsAmbiguous(t *testing.T) {
-	_, err := sampleTable(t).Read("5 ton CO2e", "t CO2e")
+	_, err := smallTable(t).Read("5 ton CO2e", "t CO2e")
 	refusal := refusalOf(t, err)
 	if refusal.Reason != Ambiguous || refusal.Word != "ton" || !slices.Equal(refusal.Meanings, []string{"tonne", "short ton"}) {
 		t.Errorf("got %#v", refusal)
@@ -84,7 +49,7 @@ func TestTonIsAmbiguous(t *testing.T) {
 }
 
 func TestRefusals(t *testing.T) {
-	table := sampleTable(t)
+	table := smallTable(t)
 	for _, c := range []struct {
 		entry, expected string
 		factors         []string
@@ -116,18 +81,14 @@ func TestTablesAreChecked(t *testing.T) {
 		t.Errorf("got %#v", got)
 	}
 
-	empty, err := NewTable(Rows{})
-	if err != nil {
-		t.Fatal(err)
-	}
-	_, err = empty.Read("5 t", "t")
+	_, err = mustBuild(t, Rows{}).Read("5 t", "t")
 	if got := refusalOf(t, err); got.Reason != UnknownWord {
 		t.Errorf("got %#v", got)
 	}
 }
 
 func TestFractionsOfAnySizeGoThereAndBack(t *testing.T) {
-	table := sampleTable(t)
+	table := smallTable(t)
 	huge, _ := new(big.Rat).SetString("-" + strings.Repeat("123456789", 700) + "/" + strings.Repeat("7", 500))
 	for _, value := range []*big.Rat{{}, big.NewRat(1, 3), huge} {
 		there, err := table.Convert(value, "lb CH4/mi", "g CO2e/km", warming)
@@ -142,10 +103,10 @@ func TestFractionsOfAnySizeGoThereAndBack(t *testing.T) {
 }
 
 func TestGoroutinesShareATableWhileOthersAreCollected(t *testing.T) {
-	shared := sampleTable(t)
+	shared := smallTable(t)
 	var group sync.WaitGroup
 	for worker := range 8 {
-		own := sampleTable(t)
+		own := smallTable(t)
 		group.Add(1)
 		go func() {
 			defer group.Done()
@@ -174,7 +135,7 @@ func collect() {
 }
 
 func TestACopyOfATableOutlivesTheOriginal(t *testing.T) {
-	table := *sampleTable(t)
+	table := *smallTable(t)
 	collect()
 	if reading, err := table.Read("5 t", "kg"); err != nil || reading.Text != "5000 kg" {
 		t.Errorf("got %+v, %v", reading, err)
@@ -189,11 +150,11 @@ var sampleCalls = map[string][]any{
 
 // However Go code comes to hold a Table, a call on it gives the right answer or an error.
 func TestEveryMethodIsSafeOnAnyTable(t *testing.T) {
-	original := sampleTable(t)
+	original := smallTable(t)
 	made := []*Table{
-		sampleTable(t),
-		&[]Table{*sampleTable(t)}[0],
-		&(&struct{ Table }{*sampleTable(t)}).Table,
+		smallTable(t),
+		&[]Table{*smallTable(t)}[0],
+		&(&struct{ Table }{*smallTable(t)}).Table,
 		&[]Table{*original}[0],
 	}
 	*original = Table{}

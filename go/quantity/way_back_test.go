@@ -59,10 +59,7 @@ func TestTheWayBackGivesTheEntrysNumberInAnyTable(t *testing.T) {
 		// With a stray bracket in a spelling, there may be no way left to write a count.
 		hasStray := r.IntN(5) == 0
 		rows, words := lookalikeRows(r, slices.Concat(lookalikes, map[bool][]string{true: {"2)", "2)", "2) a", "100) a", "a)"}}[hasStray]))
-		table, err := NewTable(rows)
-		if err != nil {
-			t.Fatalf("%+v: %v", rows, err)
-		}
+		table := mustBuild(t, rows)
 
 		for range 30 {
 			text := lookalikeText(r, words)

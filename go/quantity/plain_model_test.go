@@ -9,7 +9,6 @@ import (
 	"maps"
 	"math/big"
 	"slices"
-	"testing"
 )
 
 type exponent struct{ power, share int }
@@ -365,17 +364,4 @@ func (a answer) String() string {
 		return string(a.reason)
 	}
 	return fmt.Sprint(a.steps)
-}
-
-// A tally counts the kinds of case that a test met, so that it can't pass by missing one.
-type tally map[string]int
-
-func (seen tally) require(t *testing.T, least int, kinds ...string) {
-	t.Helper()
-	t.Log(seen)
-	for _, kind := range kinds {
-		if seen[kind] < least {
-			t.Errorf("only %d cases of %s, so this checks little", seen[kind], kind)
-		}
-	}
 }
