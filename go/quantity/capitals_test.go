@@ -12,17 +12,6 @@ import (
 	"testing"
 )
 
-// recapitalised changes the case of some, or all, of the letters A to Z.
-func recapitalised(r *rand.Rand, text string) string {
-	bytes, odds := []byte(text), pick(r, 1, 2, 6)
-	for i, b := range bytes {
-		if 'a' <= b|0x20 && b|0x20 <= 'z' && r.IntN(odds) == 0 {
-			bytes[i] ^= 0x20
-		}
-	}
-	return string(bytes)
-}
-
 // No two words of this table differ only in capitals, so an entry's capitals can change nothing but
 // what a refusal quotes.
 func TestCapitalsOnlyChangeWhatIsQuoted(t *testing.T) {

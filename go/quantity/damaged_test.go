@@ -1,7 +1,6 @@
 package quantity
 
 import (
-	"errors"
 	"fmt"
 	"math/rand/v2"
 	"regexp"
@@ -9,21 +8,6 @@ import (
 	"strings"
 	"testing"
 )
-
-// differsFromRefusal says how an error isn't the plain reader's refusal of an entry, or returns nil.
-func differsFromRefusal(want *Refusal, err error) error {
-	var got *Refusal
-	if errors.As(err, &got) && got.Input == InEntry {
-		if want == unreadable && slices.Contains([]Reason{BadEncoding, BadNumber, BadUnit, UnknownWord}, got.Reason) ||
-			got.Reason == want.Reason && got.Word == want.Word && slices.Equal(got.Meanings, want.Meanings) {
-			return nil
-		}
-	}
-	return fmt.Errorf("got the error %v, want %#v", err, want)
-}
-
-var damage = strings.Split("| |  |\u00a0|\t|/|per |of |(|)|()|^|-|−|+|·|*|.|,|0|1|2|-1|,000| 000|e9|E-2|e1000|100 |/100 |"+
-	"²|⁻|₂|é|\xff|<|~|±|;| to | approx|t|k|on|ton|ppm| km| h-1| %| million|CH4| CO2e| CO2-eq|CO2", "|")
 
 // An entry is read as just what the plain reader says, or refused if that can't read it. So a part
 // that's dropped shows up, in the value or as an entry that should have been refused.
@@ -99,32 +83,6 @@ func TestOnlyLengthMakesAnEntryTooLong(t *testing.T) {
 	}
 	seen.require(t, 50, "accepted", "entry: too long", "entry: ambiguous", "entry: bad encoding",
 		"expected unit: unknown word", "expected unit: bad encoding", "factor: bad number", "factor: bad encoding")
-}
-
-func (t *term) spellPlainly() string {
-	if t.isNumber() {
-		return t.spelling
-	}
-	return fmt.Sprint(t.spelling, "^", t.power)
-}
-
-// spellPlainly writes a unit in the plainest way, without its counts.
-func (u unit) spellPlainly() (string, unit) {
-	var labelled, bare, below string
-	u = slices.Clone(u)
-	for i, g := range u {
-		u[i].count = nil
-		text := strings.Join(mapped(g.terms, (*term).spellPlainly), "*")
-		switch {
-		case g.below:
-			below += "/" + text + " " + g.substance
-		case g.substance != "":
-			labelled += text + " " + g.substance + " "
-		default:
-			bare += text + " "
-		}
-	}
-	return labelled + bare + below, u
 }
 
 // This one is from the supplier's side, and doesn't ask the plain reader, which could share a mistake.

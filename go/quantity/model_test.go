@@ -88,24 +88,11 @@ func TestEntriesMatchTheModel(t *testing.T) {
 		if want := times(rat(number), scale); reading.Value.Cmp(want) != 0 {
 			t.Fatalf("%q as %q: got %v, want %v", entry, expected, reading.Value, want)
 		}
-		if want := modelNumber(reading.Value, times(rat(fmt.Sprintf("1e%d", exponent-decimals)), scale)); reading.Number != want {
+		if want := plainRound(reading.Value, times(rat(fmt.Sprintf("1e%d", exponent-decimals)), scale)); reading.Number != want {
 			t.Fatalf("%q as %q: got %s, want %s", entry, expected, reading.Number, want)
 		}
 		checkReading(t, table, reading, expected, factors)
 	}
-}
-
-// modelNumber rounds to the largest power of ten that's no larger than lastDigit.
-func modelNumber(value, lastDigit *big.Rat) string {
-	place := 0
-	for rat(fmt.Sprintf("1e%d", place)).Cmp(lastDigit) < 0 {
-		place++
-	}
-	for rat(fmt.Sprintf("1e%d", place)).Cmp(lastDigit) > 0 {
-		place--
-	}
-	step := rat(fmt.Sprintf("1e%d", place))
-	return times(rat(new(big.Rat).Quo(value, step).FloatString(0)), step).FloatString(max(-place, 0))
 }
 
 func TestDamagedEntriesAreReadOrRefused(t *testing.T) {

@@ -1,7 +1,7 @@
 package quantity
 
-// A plain model of the rules in NOTES.md on labels, shares, factors and chains. It shares nothing
-// with the library.
+// A plain model of the rules in README.md and NOTES.md on labels, shares, factors and chains. It
+// shares nothing with the library.
 
 import (
 	"errors"
@@ -19,6 +19,10 @@ type word struct {
 	spelling string
 	size     *big.Rat
 	dims     dimensions
+}
+
+func (w word) isSameAs(other word) bool {
+	return w.size != nil && other.size != nil && w.size.Cmp(other.size) == 0 && maps.Equal(w.dims, other.dims)
 }
 
 type term struct {
@@ -96,6 +100,14 @@ func (u unit) unlabelled() unit {
 		bare[i].substance = ""
 	}
 	return bare
+}
+
+func (u unit) inverse() unit {
+	other := slices.Clone(u)
+	for i := range other {
+		other[i].below, other[i].count = !other[i].below, nil
+	}
+	return other
 }
 
 func (u unit) isSameAs(other unit) bool { return maps.Equal(u.measure(), other.measure()) }
@@ -330,6 +342,19 @@ func plainRead(written, expected unit, factors []factor) answer {
 	return asLabelled
 }
 
+// plainRound rounds to the largest power of ten that's no larger than lastDigit.
+func plainRound(value, lastDigit *big.Rat) string {
+	place := 0
+	for rat(fmt.Sprintf("1e%d", place)).Cmp(lastDigit) < 0 {
+		place++
+	}
+	for rat(fmt.Sprintf("1e%d", place)).Cmp(lastDigit) > 0 {
+		place--
+	}
+	step := rat(fmt.Sprintf("1e%d", place))
+	return times(rat(new(big.Rat).Quo(value, step).FloatString(0)), step).FloatString(max(-place, 0))
+}
+
 // differsFrom says how a call's result isn't this answer for the value, or returns nil.
 func (a answer) differsFrom(value *big.Rat, got *Conversion, err error) error {
 	if refusal := new(*Refusal); a.reason != "" && errors.As(err, refusal) && (*refusal).Reason == a.reason {
@@ -353,7 +378,7 @@ func (a answer) differsFromReading(value, lastDigit *big.Rat, got *Reading, err 
 	if err := a.differsFrom(value, &got.Conversion, nil); err != nil {
 		return err
 	}
-	if want := modelNumber(got.Value, times(lastDigit, a.scale)); got.Number != want || got.Original.Cmp(value) != 0 {
+	if want := plainRound(got.Value, times(lastDigit, a.scale)); got.Number != want || got.Original.Cmp(value) != 0 {
 		return fmt.Errorf("got %s from %v, want %s from %v", got.Number, got.Original, want, value)
 	}
 	return nil

@@ -4,6 +4,8 @@ package quantity
 // what any text means, so it can judge entries that nobody wrote on purpose.
 
 import (
+	"errors"
+	"fmt"
 	"maps"
 	"math/big"
 	"regexp"
@@ -327,3 +329,15 @@ func (v vocabulary) couldBeRange(text string) bool {
 }
 
 var rangeShape = regexp.MustCompile(`^[^/]*-[^/]*u`)
+
+// differsFromRefusal says how an error isn't the plain reader's refusal of an entry, or returns nil.
+func differsFromRefusal(want *Refusal, err error) error {
+	var got *Refusal
+	if errors.As(err, &got) && got.Input == InEntry {
+		if want == unreadable && slices.Contains([]Reason{BadEncoding, BadNumber, BadUnit, UnknownWord}, got.Reason) ||
+			got.Reason == want.Reason && got.Word == want.Word && slices.Equal(got.Meanings, want.Meanings) {
+			return nil
+		}
+	}
+	return fmt.Errorf("got the error %v, want %#v", err, want)
+}
