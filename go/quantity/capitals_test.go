@@ -1,6 +1,6 @@
 package quantity
 
-// These tests make up entries in any capitals, and tables whose words differ only in theirs.
+// These tests are of entries in any capitals, and of tables whose words differ only in theirs.
 
 import (
 	"errors"

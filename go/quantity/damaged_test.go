@@ -1,10 +1,10 @@
 package quantity
 
+// These tests damage entries at random, and check that each is read rightly or refused.
+
 import (
-	"fmt"
+	"errors"
 	"math/rand/v2"
-	"regexp"
-	"slices"
 	"strings"
 	"testing"
 )
@@ -51,109 +51,29 @@ func TestDamagedEntriesMatchThePlainReader(t *testing.T) {
 	seen.require(t, 100, "accepted", string(unreadable.Reason), string(Ambiguous))
 }
 
-// Spaces around an entry change nothing until it's over 1,000 bytes. Then it's too long, whatever
-// else is wrong with it, and only a mistake of the office's comes first.
-func TestOnlyLengthMakesAnEntryTooLong(t *testing.T) {
-	t.Parallel()
-	table, r, seen := compoundTable(t), rand.New(rand.NewPCG(19, 20)), tally{}
-	for range 5000 {
-		q := randomQuestion(r)
-		short := "340 " + q.fromText + pick(r, "", "", " ton", "\xff", pick(r, damage...))
-		size := pick(r, 999, 1000, 1001, 1002, 1001+r.IntN(20000))
-		before := pick(r, "", " ", strings.Repeat("\u00a0", 300))
-		entry := before + short + strings.Repeat(" ", size-len(before)-len(short))
-		expected := pick(r, q.toText, q.toText, q.toText, "parsec", "\xff")
-		factors := append(q.factorTexts, pick(r, nil, nil, nil, []string{"0 kg"}, []string{"\xff"})...)
+func TestDamagedEntriesAreReadOrRefused(t *testing.T) {
+	table, r := smallTable(t), rand.New(rand.NewPCG(3, 4))
+	pieces := strings.Split("| |/|per |(|)|^|-|·|.|,|0|2|e9|100 |²|⁻|₂|é|\xff|of |t|ton|km|CH4|CO2e", "|")
+	accepted := 0
+	for range 50000 {
+		shape := randomShape(r)
+		unit, _ := shape.spell(r)
+		expected, _ := shape.spell(r)
+		entry := "1,234.5 " + pick(r, unit, strings.Replace(unit, shape.substance, "", 1))
+		for range 1 + r.IntN(2) {
+			at := r.IntN(len(entry) + 1)
+			entry = entry[:at] + pick(r, pieces...) + entry[min(at+r.IntN(3), len(entry)):]
+		}
 
-		want := outcomeOf(table.Read(short, expected, factors...))
-		if size > 1000 {
-			// An empty entry is refused too, but only once the office's texts have been read.
-			if want = outcomeOf(table.Read("", expected, factors...)); want == "entry: bad number" {
-				want = "entry: too long"
-			}
-		}
-		seen[want]++
-		reading, err := table.Read(entry, expected, factors...)
-		if got := outcomeOf(reading, err); got != want {
-			t.Fatalf("%q in %d bytes, as %q with %q: got %s, want %s", short, size, expected, factors, got, want)
-		}
-		if want == "entry: too long" && err.Error() != "entry: an entry can have at most 1,000 bytes, counting spaces" {
-			t.Fatalf("%q in %d bytes: got the error %v", short, size, err)
+		reading, err := table.Read(entry, expected, warming)
+		if refusal := new(*Refusal); err == nil {
+			accepted++
+			checkReading(t, table, reading, expected, []string{warming})
+		} else if !errors.As(err, refusal) || (*refusal).Input != InEntry {
+			t.Fatalf("%q as %q: %v", entry, expected, err)
 		}
 	}
-	seen.require(t, 50, "accepted", "entry: too long", "entry: ambiguous", "entry: bad encoding",
-		"expected unit: unknown word", "expected unit: bad encoding", "factor: bad number", "factor: bad encoding")
-}
-
-// This one is from the supplier's side, and doesn't ask the plain reader, which could share a mistake.
-// A range has to be unreadable. If it only failed to fit, some other expected unit would accept it.
-func TestNoRangeIsReadAsOneQuantity(t *testing.T) {
-	t.Parallel()
-	table, r := compoundTable(t), rand.New(rand.NewPCG(9, 10))
-	for range 5000 {
-		u := randomUnit(r)
-		text, _ := u.spell(r)
-		other, lowUnit := u.reworded(r).spell(r)
-		scale, firstWord := pick(r, "", "million ", "% "), ""
-		if !lowUnit[0].below {
-			firstWord = lowUnit[0].terms[0].spelling
-		}
-		low := pick(r, "", scale, scale+text, other, firstWord)
-		entry := fmt.Sprintf("0.5 %s%s%d %s%s", strings.TrimSpace(low), pick(r, "-", "–", " - ", " to "), 1+r.IntN(11), scale, text)
-		_, err := table.Read(entry, text)
-		if err := differsFromRefusal(unreadable, err); err != nil {
-			t.Fatalf("%q: %v", entry, err)
-		}
+	if accepted < 1000 {
+		t.Errorf("only %d entries were read, so this checks little", accepted)
 	}
-}
-
-// This is from the supplier's side too. Saying a word again, as in "tonnes (t)", adds nothing to an
-// entry, so it's refused or has the same value.
-func TestARestatedWordNeverChangesTheValue(t *testing.T) {
-	t.Parallel()
-	table, r, seen := compoundTable(t), rand.New(rand.NewPCG(13, 14)), tally{}
-	for range 5000 {
-		u := randomUnit(r)
-		text, _ := u.spellPlainly()
-		w := pick(r, pick(r, u...).terms...)
-		synonym := pick(r, slices.DeleteFunc(slices.Concat(compoundWords...), func(other word) bool { return !w.isSameAs(other) })...)
-		once := regexp.MustCompile(`(^|[ */])` + regexp.QuoteMeta(w.spellPlainly())).FindStringIndex(text)[1]
-		entry := "45 " + text[:once] + fmt.Sprintf(pick(r, " (%s)", " %s"), synonym.spelling) + text[once:]
-
-		if _, err := table.Read("45 "+text, text); err != nil {
-			continue
-		}
-		seen[w.spelling]++
-		if reading, err := table.Read(entry, text); err == nil && reading.Value.Cmp(rat("45")) != 0 {
-			t.Fatalf("%q was read as %s", entry, reading.Text)
-		}
-	}
-	seen.require(t, 20, "t", "kW", "%", "per cent", "million", "ppmw", "ppmv")
-}
-
-// This is from the supplier's side too. An "M" or an "m" in front of an amount is a million, so the
-// entry has the value that "million" gives, or is unreadable. If it only failed to fit, some factor
-// would let it through.
-func TestAnAbbreviatedMillionIsNeverAnythingElse(t *testing.T) {
-	t.Parallel()
-	r, seen := rand.New(rand.NewPCG(27, 28)), tally{}
-	rows := compoundRows
-	rows.Units = append(slices.Clone(rows.Units), Unit{Name: "M", Spellings: []string{"M"}, Definition: "1e6"})
-	tables := []*Table{compoundTable(t), mustBuild(t, rows)}
-	for range 5000 {
-		table := pick(r, tables...)
-		text, u := randomUnit(r).spell(r)
-		want, err := table.Read("1.2 million "+text, text)
-		if u[0].below || err != nil {
-			continue
-		}
-
-		entry := "1.2" + fmt.Sprintf(pick(r, "%s ", " %s ", " %s·", "%s-", "%s. ", " (%s) "), pick(r, "M", "m")) + text
-		got, err := table.Read(entry, text)
-		seen[outcomeOf(got, err)]++
-		if differsFromRefusal(unreadable, err) != nil && (err != nil || got.Value.Cmp(want.Value) != 0) {
-			t.Fatalf("%q: got %+v, %v, want %s", entry, got, err, want.Text)
-		}
-	}
-	seen.require(t, 100, "accepted", "entry: bad unit")
 }

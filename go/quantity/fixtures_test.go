@@ -29,6 +29,13 @@ func smallTable(t *testing.T) *Table {
 	})
 }
 
+// The sizes of some of smallTable's units in grams, joules or metres, worked out by hand.
+var smallUnits = [][][2]string{
+	{{"g", "1"}, {"kg", "1000"}, {"kt", "1e9"}, {"lb", "453.59237"}, {"short ton", "907184.74"}},
+	{{"J", "1"}, {"MJ", "1e6"}, {"kWh", "3.6e6"}, {"MWh", "3.6e9"}},
+	{{"m", "1"}, {"km", "1000"}, {"mi", "1609.344"}},
+}
+
 var (
 	mass, energy, length = dimensions{"mass": {power: 1}}, dimensions{"energy": {power: 1}}, dimensions{"length": {power: 1}}
 	duration, volume     = dimensions{"time": {power: 1}}, dimensions{"length": {power: 3}}

@@ -4,6 +4,7 @@ package quantity
 
 import (
 	"fmt"
+	"math/big"
 	"math/rand/v2"
 	"slices"
 	"strings"
@@ -204,3 +205,40 @@ func recapitalised(r *rand.Rand, text string) string {
 // damage is what may be put into an entry to spoil it.
 var damage = strings.Split("| |  |\u00a0|\t|/|per |of |(|)|()|^|-|−|+|·|*|.|,|0|1|2|-1|,000| 000|e9|E-2|e1000|100 |/100 |"+
 	"²|⁻|₂|é|\xff|<|~|±|;| to | approx|t|k|on|ton|ppm| km| h-1| %| million|CH4| CO2e| CO2-eq|CO2", "|")
+
+// A shape is what a unit measures: a mass of a substance, per some powers of energy and length.
+type shape struct {
+	substance string
+	per       [2]int
+}
+
+func randomShape(r *rand.Rand) shape {
+	return shape{pick(r, "CO2e", "CH4"), [2]int{r.IntN(3), r.IntN(3)}}
+}
+
+// spell writes some unit of this shape in some notation, and returns its size.
+func (s shape) spell(r *rand.Rand) (string, *big.Rat) {
+	mass := pick(r, smallUnits[0]...)
+	text, size := mass[0]+pick(r, " ", "", "-", " of ")+s.substance, rat(mass[1])
+	usesPowers, joiner := r.IntN(3) == 0, pick(r, "/", " per ")
+	for _, dimension := range r.Perm(2) {
+		power := s.per[dimension]
+		if power == 0 {
+			continue
+		}
+		unit := pick(r, smallUnits[1+dimension]...)
+		for range power {
+			size.Quo(size, rat(unit[1]))
+		}
+		switch {
+		case usesPowers:
+			text += fmt.Sprintf(" %s%s%d", unit[0], pick(r, "-", "^-"), power)
+		case power == 1:
+			text += joiner + unit[0]
+		default:
+			text += joiner + unit[0] + pick(r, "2", "^2", "²", " "+unit[0])
+		}
+		joiner = pick(r, "/", " per ", "·", " ")
+	}
+	return text, size
+}

@@ -7,6 +7,8 @@ import (
 	"fmt"
 	"math/big"
 	"math/rand/v2"
+	"slices"
+	"strings"
 	"testing"
 )
 
@@ -79,5 +81,48 @@ func checkReading(t *testing.T, table *Table, reading *Reading, expected string,
 	back, err := table.Convert(reading.Value, expected, reading.OriginalUnit, factors...)
 	if err != nil || back.Value.Cmp(reading.Original) != 0 {
 		t.Fatalf("%+v came back as %v, %v", reading, back, err)
+	}
+}
+
+// checkAgainstPlainModel puts the question to both Read and Convert, with a made-up value.
+func checkAgainstPlainModel(t *testing.T, r *rand.Rand, table *Table, q question, seen tally) {
+	t.Helper()
+	value := big.NewRat(r.Int64N(20000)-1000, 100)
+	entry := value.FloatString(2) + " " + q.fromText
+
+	want := plainRead(q.from, q.to, q.factors)
+	seen[want.String()]++
+	reading, err := table.Read(entry, q.toText, q.factorTexts...)
+	if err := want.differsFromReading(value, rat("0.01"), reading, err); err != nil {
+		t.Fatalf("reading %q as %q with %q: %v", entry, q.toText, q.factorTexts, err)
+	}
+	if err == nil {
+		checkReading(t, table, reading, q.toText, q.factorTexts)
+	}
+
+	conversion, err := table.Convert(value, q.fromText, q.toText, q.factorTexts...)
+	if err := plainConvert(q.from, q.to, q.factors).differsFrom(value, conversion, err); err != nil {
+		t.Fatalf("converting %q to %q with %q: %v", q.fromText, q.toText, q.factorTexts, err)
+	}
+	if err == nil {
+		checkFactorSteps(t, q, conversion.Steps)
+	}
+}
+
+// checkFactorSteps checks that each factor's step quotes a factor, and multiplies or divides by it
+// as it says.
+func checkFactorSteps(t *testing.T, q question, steps []Step) {
+	t.Helper()
+	for _, step := range steps[1 : len(steps)-1] {
+		verb, text, _ := strings.Cut(step.Explanation, " by ")
+		at := slices.Index(q.factorTexts, text)
+		if at < 0 {
+			t.Fatalf("%+v quotes none of %q", step, q.factorTexts)
+		}
+		size := times(q.factors[at].amount, q.factors[at].unit.size())
+		want := map[string]*big.Rat{"multiplied": size, "divided": new(big.Rat).Inv(size)}[verb]
+		if want == nil || step.Multiplier.Cmp(want) != 0 {
+			t.Fatalf("%+v doesn't do what it says", step)
+		}
 	}
 }

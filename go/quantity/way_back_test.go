@@ -1,7 +1,6 @@
 package quantity
 
-// This test makes up tables whose spellings look like counts, powers and several words, and converts
-// every reading back to its original unit. It needs no model.
+// These tests convert an answer back to the unit that it came from.
 
 import (
 	"fmt"
@@ -50,6 +49,7 @@ func lookalikeText(r *rand.Rand, words []string) string {
 	return text
 }
 
+// This needs no model. Its tables have spellings that look like counts, powers and several words.
 func TestTheWayBackGivesTheEntrysNumberInAnyTable(t *testing.T) {
 	t.Parallel()
 	r, seen := rand.New(rand.NewPCG(31, 32)), tally{}

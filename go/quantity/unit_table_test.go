@@ -1,7 +1,7 @@
 package quantity
 
-// This test makes up whole tables from a few spellings, so that their words often collide, and
-// compares each with what the plain reader makes of its rows.
+// These tests are of which tables are accepted, and what their words mean. The made-up tables have
+// few spellings, so that their words often collide.
 
 import (
 	"errors"
@@ -13,6 +13,18 @@ import (
 	"strings"
 	"testing"
 )
+
+func TestTablesAreChecked(t *testing.T) {
+	_, err := NewTable(Rows{Units: []Unit{{Name: "tonne", Spellings: []string{"t"}, Definition: "1000 kg"}}})
+	if got := refusalOf(t, err); got.Input != InTable || got.Reason != BadTable || got.Word != "kg" {
+		t.Errorf("got %#v", got)
+	}
+
+	_, err = mustBuild(t, Rows{}).Read("5 t", "t")
+	if got := refusalOf(t, err); got.Reason != UnknownWord {
+		t.Errorf("got %#v", got)
+	}
+}
 
 var (
 	unitSpellings  = strings.Split("a|b|c|d|f|g|h|i|j|ka|kb|Ma|a b|c d|a2|aX|b-c|x.y|ä|a^2|10 a", "|")

@@ -1,10 +1,9 @@
 package quantity
 
-// These tests make up factors that link, and compare the library with the plain model.
+// These tests are of chains of factors.
 
 import (
 	"fmt"
-	"math/big"
 	"math/rand/v2"
 	"slices"
 	"strings"
@@ -66,27 +65,7 @@ func TestChainsMatchThePlainModel(t *testing.T) {
 	t.Parallel()
 	table, r, seen := compoundTable(t), rand.New(rand.NewPCG(23, 24)), tally{}
 	for range 10000 {
-		q := randomChainQuestion(r)
-		value := big.NewRat(r.Int64N(20000)-1000, 100)
-		entry := value.FloatString(2) + " " + q.fromText
-
-		want := plainRead(q.from, q.to, q.factors)
-		seen[want.String()]++
-		reading, err := table.Read(entry, q.toText, q.factorTexts...)
-		if err := want.differsFromReading(value, rat("0.01"), reading, err); err != nil {
-			t.Fatalf("reading %q as %q with %q: %v", entry, q.toText, q.factorTexts, err)
-		}
-		if err == nil {
-			checkReading(t, table, reading, q.toText, q.factorTexts)
-		}
-
-		conversion, err := table.Convert(value, q.fromText, q.toText, q.factorTexts...)
-		if err := plainConvert(q.from, q.to, q.factors).differsFrom(value, conversion, err); err != nil {
-			t.Fatalf("converting %q to %q with %q: %v", q.fromText, q.toText, q.factorTexts, err)
-		}
-		if err == nil {
-			checkFactorSteps(t, q, conversion.Steps)
-		}
+		checkAgainstPlainModel(t, r, table, randomChainQuestion(r), seen)
 	}
 
 	kinds := []string{string(DifferentDimension), string(DifferentSubstance), string(UnclearSubstance), string(SeveralFactors)}
@@ -95,24 +74,6 @@ func TestChainsMatchThePlainModel(t *testing.T) {
 		kinds = append(kinds, "["+steps, "[assume substance "+steps)
 	}
 	seen.require(t, 10, kinds...)
-}
-
-// checkFactorSteps checks that each factor's step quotes a factor, and multiplies or divides by it
-// as it says.
-func checkFactorSteps(t *testing.T, q question, steps []Step) {
-	t.Helper()
-	for _, step := range steps[1 : len(steps)-1] {
-		verb, text, _ := strings.Cut(step.Explanation, " by ")
-		at := slices.Index(q.factorTexts, text)
-		if at < 0 {
-			t.Fatalf("%+v quotes none of %q", step, q.factorTexts)
-		}
-		size := times(q.factors[at].amount, q.factors[at].unit.size())
-		want := map[string]*big.Rat{"multiplied": size, "divided": new(big.Rat).Inv(size)}[verb]
-		if want == nil || step.Multiplier.Cmp(want) != 0 {
-			t.Fatalf("%+v doesn't do what it says", step)
-		}
-	}
 }
 
 // Only the message of a refusal may change.

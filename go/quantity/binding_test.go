@@ -1,5 +1,7 @@
 package quantity
 
+// These tests are of what passes between Go and the library, and of who owns a table's memory.
+
 import (
 	"fmt"
 	"math/big"
@@ -72,18 +74,6 @@ func TestRefusals(t *testing.T) {
 		if got := refusalOf(t, err); got.Input != c.input || got.Reason != c.reason {
 			t.Errorf("%q as %q: got %#v, want %s in %s", c.entry, c.expected, got, c.reason, c.input)
 		}
-	}
-}
-
-func TestTablesAreChecked(t *testing.T) {
-	_, err := NewTable(Rows{Units: []Unit{{Name: "tonne", Spellings: []string{"t"}, Definition: "1000 kg"}}})
-	if got := refusalOf(t, err); got.Input != InTable || got.Reason != BadTable || got.Word != "kg" {
-		t.Errorf("got %#v", got)
-	}
-
-	_, err = mustBuild(t, Rows{}).Read("5 t", "t")
-	if got := refusalOf(t, err); got.Reason != UnknownWord {
-		t.Errorf("got %#v", got)
 	}
 }
 

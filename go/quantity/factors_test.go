@@ -1,0 +1,66 @@
+package quantity
+
+// These tests are of how a single factor is read, and when it's used.
+
+import (
+	"fmt"
+	"math/rand/v2"
+	"testing"
+)
+
+// Where either unit is just a number, a call answers as if it had no factors, however well they fit.
+func TestFactorsMakeNoDifferenceToANumber(t *testing.T) {
+	t.Parallel()
+	table, r, seen := compoundTable(t), rand.New(rand.NewPCG(17, 18)), tally{}
+	numbers := []string{"%", "million", "per cent million", "/million", "% per 100 million"}
+	for range 3000 {
+		text, _ := randomUnit(r).spell(r)
+		number, label := pick(r, numbers...), pick(r, "", " CO2e")
+		from, to := number, pick(r, text, "%"+label, "%"+label+" "+text)
+		if r.IntN(2) == 0 {
+			from, to = to, from
+		}
+		factors := []string{"28 " + text, "3 %" + label, "2.68 " + text}[:1+r.IntN(3)]
+
+		got, err := table.Read("50 "+from, to, factors...)
+		want, wantErr := table.Read("50 "+from, to)
+		if fmt.Sprint(got, err) != fmt.Sprint(want, wantErr) {
+			t.Fatalf("reading %q as %q with %q: got %v, %v", from, to, factors, got, err)
+		}
+		seen[fmt.Sprint("accepted: ", err == nil)]++
+
+		converted, err := table.Convert(rat("50"), from, to, factors...)
+		wantConverted, wantErr := table.Convert(rat("50"), from, to)
+		if fmt.Sprint(converted, err) != fmt.Sprint(wantConverted, wantErr) {
+			t.Fatalf("converting %q to %q with %q: got %v, %v", from, to, factors, converted, err)
+		}
+	}
+	seen.require(t, 100, "accepted: true", "accepted: false")
+}
+
+// The slash of "2/100 yr" may make a fraction, or mean "per". Whichever the office meant, it gets
+// that answer or a refusal. A rate leaves no doubt, so it isn't refused.
+func TestASlashInAFactorIsNeverMisread(t *testing.T) {
+	t.Parallel()
+	table, r, seen := compoundTable(t), rand.New(rand.NewPCG(15, 16)), tally{}
+	for range 3000 {
+		text, u := randomUnit(r).spell(r)
+		timesHours, _ := append(unit{{terms: []term{{word: word{"h", rat("3600"), duration}, power: 1}}}}, u...).spellPlainly()
+		got, err := table.Convert(rat("1"), "h", timesHours, "2/100 "+text)
+		if err != nil {
+			isRefused := refusalOf(t, err).Input == InFactor
+			if isRefused && u.isRate() {
+				t.Fatalf("2/100 %s: %v", text, err)
+			}
+			seen[fmt.Sprint("factor refused: ", isRefused)]++
+			continue
+		}
+		seen["accepted"]++
+		for _, meant := range []string{"0.02 " + text, "2 per 100 " + text} {
+			if want, err := table.Convert(rat("1"), "h", timesHours, meant); err == nil && want.Value.Cmp(got.Value) != 0 {
+				t.Fatalf("2/100 %s gives %v, but %s gives %v", text, got.Value, meant, want.Value)
+			}
+		}
+	}
+	seen.require(t, 100, "accepted", "factor refused: true")
+}

@@ -1,0 +1,43 @@
+package quantity
+
+// These tests are of the limit on an entry's length.
+
+import (
+	"math/rand/v2"
+	"strings"
+	"testing"
+)
+
+// Spaces around an entry change nothing until it's over 1,000 bytes. Then it's too long, whatever
+// else is wrong with it, and only a mistake of the office's comes first.
+func TestOnlyLengthMakesAnEntryTooLong(t *testing.T) {
+	t.Parallel()
+	table, r, seen := compoundTable(t), rand.New(rand.NewPCG(19, 20)), tally{}
+	for range 5000 {
+		q := randomQuestion(r)
+		short := "340 " + q.fromText + pick(r, "", "", " ton", "\xff", pick(r, damage...))
+		size := pick(r, 999, 1000, 1001, 1002, 1001+r.IntN(20000))
+		before := pick(r, "", " ", strings.Repeat("\u00a0", 300))
+		entry := before + short + strings.Repeat(" ", size-len(before)-len(short))
+		expected := pick(r, q.toText, q.toText, q.toText, "parsec", "\xff")
+		factors := append(q.factorTexts, pick(r, nil, nil, nil, []string{"0 kg"}, []string{"\xff"})...)
+
+		want := outcomeOf(table.Read(short, expected, factors...))
+		if size > 1000 {
+			// An empty entry is refused too, but only once the office's texts have been read.
+			if want = outcomeOf(table.Read("", expected, factors...)); want == "entry: bad number" {
+				want = "entry: too long"
+			}
+		}
+		seen[want]++
+		reading, err := table.Read(entry, expected, factors...)
+		if got := outcomeOf(reading, err); got != want {
+			t.Fatalf("%q in %d bytes, as %q with %q: got %s, want %s", short, size, expected, factors, got, want)
+		}
+		if want == "entry: too long" && err.Error() != "entry: an entry can have at most 1,000 bytes, counting spaces" {
+			t.Fatalf("%q in %d bytes: got the error %v", short, size, err)
+		}
+	}
+	seen.require(t, 50, "accepted", "entry: too long", "entry: ambiguous", "entry: bad encoding",
+		"expected unit: unknown word", "expected unit: bad encoding", "factor: bad number", "factor: bad encoding")
+}
