@@ -13,6 +13,16 @@ import (
 	"quantity.example/quantity"
 )
 
+const (
+	density      = "0.84 kg diesel/L diesel"
+	burning      = "2.68 kg CO2e/L diesel"
+	warming      = "28 kg CO2e/kg CH4"
+	heatPerLitre = "36 MJ diesel/L diesel"
+	heatPerKilo  = "43 MJ diesel/kg diesel"
+	mileage      = "8 L diesel/100 km"
+	slip         = "3.9 kg CH4/TJ diesel"
+)
+
 func runOn(t *testing.T, returns string) (code int, stdout, stderr string) {
 	t.Helper()
 	path := filepath.Join(t.TempDir(), "returns.csv")
@@ -68,6 +78,7 @@ func TestASuppliersTextStaysOnItsLine(t *testing.T) {
 }
 
 func TestALongEntryDoesNotStopTheImport(t *testing.T) {
+	slowEntry := "1 t " + strings.Repeat("lb9 ", 2000) + "/" + strings.Repeat("kg9 ", 2000)
 	code, out, log := runOn(t, "supplier,entry,unit,factors\nAsh,"+slowEntry+",t,\nElm,5 t,kg,\n")
 	out = strings.Replace(out, slowEntry, "…", 1)
 	if code != 1 || !strings.HasPrefix(out, `Ash: "…" -> too long: `) || !strings.Contains(out, "\nElm: \"5 t\" -> 5000 kg\n") {
@@ -77,16 +88,16 @@ func TestALongEntryDoesNotStopTheImport(t *testing.T) {
 
 func TestSeveralFactorsDoNotStopTheImport(t *testing.T) {
 	returns := "supplier,entry,unit,factors\n"
-	for _, entry := range list("1000 L diesel", "500 GJ diesel", "4 t CH4") {
-		returns += "Ash," + entry + ",t CO2e," + strings.Join(list(heatPerLitre, burning, slip, warming), ";") + "\n"
+	for _, entry := range []string{"1000 L diesel", "500 GJ diesel", "4 t CH4"} {
+		returns += "Ash," + entry + ",t CO2e," + strings.Join([]string{heatPerLitre, burning, slip, warming}, ";") + "\n"
 	}
 	code, out, log := runOn(t, returns)
-	want := list(
+	want := []string{
 		`Ash: "1000 L diesel" -> 2.680 t CO2e`,
-		`Ash: "500 GJ diesel" -> several factors: more than one chain of factors fits: `+
-			`'`+heatPerLitre+`' then '`+burning+`', and '`+slip+`' then '`+warming+`'`,
+		`Ash: "500 GJ diesel" -> several factors: more than one chain of factors fits: ` +
+			`'` + heatPerLitre + `' then '` + burning + `', and '` + slip + `' then '` + warming + `'`,
 		`Ash: "4 t CH4" -> 110 t CO2e (exactly 112)`,
-	)
+	}
 	if code != 1 || !slices.Equal(rowsOf(out), want) || log != "importer: entries to send back: 1\n" {
 		t.Errorf("exit %d\n%s%s", code, out, log)
 	}
@@ -102,15 +113,18 @@ func rowsOf(report string) []string {
 func TestNoEntryStopsTheImport(t *testing.T) {
 	r, seen := rand.New(rand.NewPCG(1, 2)), map[quantity.Reason]bool{}
 	pick := func(texts ...string) string { return texts[r.IntN(len(texts))] }
-	table := sampleTable(t)
+	table, err := loadTable("units.json")
+	if err != nil {
+		t.Fatal(err)
+	}
 	for range 100 {
 		rows, refused := [][]string{columns}, 0
 		for range 20 {
-			entry := pick("5 ", "5 ", "5 ", "5 ", "1,2 ", "5"+spaces(1000)) +
+			entry := pick("5 ", "5 ", "5 ", "5 ", "1,2 ", "5"+strings.Repeat(" ", 1000)) +
 				pick("t", "L", "GJ", "km", "ton", "%", "M t", "parsec", "\xff") + pick("", " diesel", " diesel", " CH4")
-			factors := slices.DeleteFunc(list(density, burning, warming, heatPerLitre, heatPerKilo, mileage, slip, burning, "2 t CO2e/t"),
+			factors := slices.DeleteFunc([]string{density, burning, warming, heatPerLitre, heatPerKilo, mileage, slip, burning, "2 t CO2e/t"},
 				func(string) bool { return r.IntN(2) == 0 })
-			rows = append(rows, list("Ash", entry, "t CO2e", strings.Join(factors, ";")))
+			rows = append(rows, []string{"Ash", entry, "t CO2e", strings.Join(factors, ";")})
 
 			var refusal *quantity.Refusal
 			if _, err := table.Read(entry, "t CO2e", factors...); errors.As(err, &refusal) {

@@ -15,7 +15,7 @@ import (
 )
 
 func TestEveryFieldOfAReadingArrives(t *testing.T) {
-	reading, err := smallTable(t).Read("-5.0 g CH4 per kWh", "kg CO2e/MJ", warming)
+	reading, err := smallTable(t).Read("-5.0 g CH4 per kWh", "kg CO2e/MJ", warmingWithPer)
 	if err != nil {
 		t.Fatal(err)
 	}
@@ -68,7 +68,7 @@ func TestRefusals(t *testing.T) {
 		{"5 t", "", nil, InExpectedUnit, BadUnit},
 		{"5 t", "\xff", nil, InExpectedUnit, BadEncoding},
 		{"5 t", "t", []string{""}, InFactor, BadNumber},
-		{"5 t CH4", "t CO2e", []string{warming, "25 t CO2e/t CH4"}, InFactor, SeveralFactors},
+		{"5 t CH4", "t CO2e", []string{warmingWithPer, "25 t CO2e/t CH4"}, InFactor, SeveralFactors},
 	} {
 		_, err := table.Read(c.entry, c.expected, c.factors...)
 		if got := refusalOf(t, err); got.Input != c.input || got.Reason != c.reason {
@@ -81,11 +81,11 @@ func TestFractionsOfAnySizeGoThereAndBack(t *testing.T) {
 	table := smallTable(t)
 	huge, _ := new(big.Rat).SetString("-" + strings.Repeat("123456789", 700) + "/" + strings.Repeat("7", 500))
 	for _, value := range []*big.Rat{{}, big.NewRat(1, 3), huge} {
-		there, err := table.Convert(value, "lb CH4/mi", "g CO2e/km", warming)
+		there, err := table.Convert(value, "lb CH4/mi", "g CO2e/km", warmingWithPer)
 		if err != nil {
 			t.Fatal(err)
 		}
-		back, err := table.Convert(there.Value, "g CO2e/km", "lb CH4/mi", warming)
+		back, err := table.Convert(there.Value, "g CO2e/km", "lb CH4/mi", warmingWithPer)
 		if err != nil || back.Value.Cmp(value) != 0 {
 			t.Errorf("%v came back as %v, %v", value, back, err)
 		}
@@ -105,7 +105,7 @@ func TestGoroutinesShareATableWhileOthersAreCollected(t *testing.T) {
 					runtime.GC()
 				}
 				for _, table := range []*Table{shared, own} {
-					reading, err := table.Read(fmt.Sprintf("%d kt CH4", n), "t CO2e", warming)
+					reading, err := table.Read(fmt.Sprintf("%d kt CH4", n), "t CO2e", warmingWithPer)
 					if err != nil || reading.Value.Cmp(big.NewRat(int64(n)*28000, 1)) != 0 {
 						t.Errorf("%d kt: got %v, %v", n, reading, err)
 					}

@@ -10,13 +10,27 @@ import (
 	"testing"
 )
 
+func TestAMismatchQuotesBothUnits(t *testing.T) {
+	table := sampleTable(t, Unit{Name: "ppmv", Spellings: []string{"ppmv"}, Definition: "1 mL/m3"})
+	for _, c := range []struct{ number, unit, expected string }{
+		{"1.9", "ppmv CH4", "mL CH4/L CH4"},
+		{"120", "g/km CO2", "g CO2/km"},
+	} {
+		_, err := table.Read(c.number+" "+c.unit, c.expected)
+		if !isRefusal(err, InEntry, DifferentSubstance) ||
+			!strings.Contains(err.Error(), c.unit) || !strings.Contains(err.Error(), c.expected) {
+			t.Errorf("%q as %q: got the error %v", c.unit, c.expected, err)
+		}
+	}
+}
+
 // This makes up the text of each entry, and so knows what it means without parsing it.
 func TestEntriesMatchTheModel(t *testing.T) {
 	table, r := smallTable(t), rand.New(rand.NewPCG(1, 2))
 	for range 20000 {
 		from := randomShape(r)
 		to := pick(r, from, shape{pick(r, "CO2e", "CH4"), from.per}, randomShape(r))
-		factors := pick(r, nil, []string{warming})
+		factors := pick(r, nil, []string{warmingWithPer})
 		unit, fromSize := from.spell(r)
 		expected, toSize := to.spell(r)
 		decimals, exponent := r.IntN(4), r.IntN(9)-4

@@ -65,10 +65,10 @@ func TestDamagedEntriesAreReadOrRefused(t *testing.T) {
 			entry = entry[:at] + pick(r, pieces...) + entry[min(at+r.IntN(3), len(entry)):]
 		}
 
-		reading, err := table.Read(entry, expected, warming)
+		reading, err := table.Read(entry, expected, warmingWithPer)
 		if refusal := new(*Refusal); err == nil {
 			accepted++
-			checkReading(t, table, reading, expected, []string{warming})
+			checkReading(t, table, reading, expected, []string{warmingWithPer})
 		} else if !errors.As(err, refusal) || (*refusal).Input != InEntry {
 			t.Fatalf("%q as %q: %v", entry, expected, err)
 		}

@@ -4,9 +4,58 @@ package quantity
 
 import (
 	"fmt"
+	"math/big"
 	"math/rand/v2"
 	"testing"
 )
+
+func TestNoFactorLeadsToOrFromABareNumber(t *testing.T) {
+	table := sampleTable(t)
+	for _, c := range []struct{ entry, expected, factor string }{
+		{"50 %", "kg CO2e/kWh", grid},
+		{"340 g CO2e/kWh", "%", grid},
+		{"2 million", "kg CO2e/EUR", "0.3 kg CO2e/EUR"},
+		{"50 %", "t CO2e", "1200 t CO2e"},
+		{"50 %", "% CO2e/yr", "2 per yr"}, // A label that's filled in doesn't let it take one.
+	} {
+		reading, err := table.Read(c.entry, c.expected, c.factor)
+		if !isRefusal(err, InEntry, DifferentDimension) {
+			t.Errorf("%q as %q: got %+v, %v", c.entry, c.expected, reading, err)
+		}
+	}
+
+	for _, c := range []struct {
+		value    *big.Rat
+		from, to string
+	}{
+		{big.NewRat(1, 10), "kg CO2e/kWh", "%"},
+		{big.NewRat(50, 1), "%", "kg CO2e/kWh"},
+	} {
+		conversion, err := table.Convert(c.value, c.from, c.to, grid)
+		if !isRefusal(err, InEntry, DifferentDimension) {
+			t.Errorf("%q to %q: got %+v, %v", c.from, c.to, conversion, err)
+		}
+	}
+
+	if _, err := table.Read("50 %", "%", "0.2 kg CO2e/kwh"); !isRefusal(err, InFactor, UnknownWord) {
+		t.Errorf("a badly written factor: got %v", err)
+	}
+}
+
+func TestNumbersAndSharesAreRead(t *testing.T) {
+	table := sampleTable(t)
+	for _, c := range []struct{ entry, expected, factor, want string }{
+		{"2 million kWh", "t CO2e", grid, "400 t CO2e"},
+		{"50 kWh/MWh", "kg CO2e/MWh", grid, "10.0 kg CO2e/MWh"},
+		{"3 thousand", "million", grid, "0.003 million"},
+		{"50 % CH4", "% CO2e", "28 % CO2e/% CH4", "1400 % CO2e"},
+		{"50 %", "% CO2e", "2 % CO2e", "50 % CO2e"}, // The factor can't make its label unclear.
+	} {
+		if reading, err := table.Read(c.entry, c.expected, c.factor); err != nil || reading.Text != c.want {
+			t.Errorf("%q as %q: got %+v, %v", c.entry, c.expected, reading, err)
+		}
+	}
+}
 
 // Where either unit is just a number, a call answers as if it had no factors, however well they fit.
 func TestFactorsMakeNoDifferenceToANumber(t *testing.T) {

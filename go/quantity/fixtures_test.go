@@ -3,11 +3,51 @@ package quantity
 // The tables and factors that the tests share.
 
 import (
+	"encoding/json"
+	"errors"
+	"os"
 	"slices"
 	"testing"
 )
 
-const warming = "28 kg CO2e per kg CH4"
+const (
+	density      = "0.84 kg diesel/L diesel"
+	burning      = "2.68 kg CO2e/L diesel"
+	warming      = "28 kg CO2e/kg CH4"
+	heatPerLitre = "36 MJ diesel/L diesel"
+	heatPerKilo  = "43 MJ diesel/kg diesel"
+	mileage      = "8 L diesel/100 km"
+	slip         = "3.9 kg CH4/TJ diesel"
+	grid         = "0.2 kg CO2e/kWh"
+
+	warmingWithPer = "28 kg CO2e per kg CH4"
+)
+
+// sampleRows returns the rows of the importer's sample table, with some units added.
+func sampleRows(t *testing.T, added ...Unit) (rows Rows) {
+	t.Helper()
+	text, err := os.ReadFile("../importer/units.json")
+	if err := errors.Join(err, json.Unmarshal(text, &rows)); err != nil {
+		t.Fatal(err)
+	}
+	rows.Units = append(rows.Units, added...)
+	return rows
+}
+
+func sampleTable(t *testing.T, added ...Unit) *Table {
+	t.Helper()
+	return mustBuild(t, sampleRows(t, added...))
+}
+
+func defined(spelling, definition string) Unit {
+	return Unit{Name: spelling, Spellings: list(spelling), Definition: definition}
+}
+
+func (rows Rows) withSubstances(names ...string) Rows {
+	added := mapped(names, func(name *string) Substance { return Substance{*name, list(*name)} })
+	rows.Substances = slices.Concat(rows.Substances, added)
+	return rows
+}
 
 // smallTable has a few units of mass, energy and length.
 func smallTable(t *testing.T) *Table {

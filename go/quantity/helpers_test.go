@@ -22,6 +22,8 @@ func rat(s string) *big.Rat {
 
 func times(a, b *big.Rat) *big.Rat { return new(big.Rat).Mul(a, b) }
 
+func list(texts ...string) []string { return texts }
+
 func pick[T any](r *rand.Rand, items ...T) T { return items[r.IntN(len(items))] }
 
 // A tally counts the kinds of case that a test met, so that it can't pass by missing one.
@@ -55,6 +57,11 @@ func refusalOf(t *testing.T, err error) *Refusal {
 	return refusal
 }
 
+func isRefusal(err error, input Input, reason Reason) bool {
+	var refusal *Refusal
+	return errors.As(err, &refusal) && refusal.Input == input && refusal.Reason == reason
+}
+
 func outcomeOf(_ *Reading, err error) string {
 	var refusal *Refusal
 	switch {
@@ -64,6 +71,13 @@ func outcomeOf(_ *Reading, err error) string {
 		return fmt.Sprintf("%s: %s", refusal.Input, refusal.Reason)
 	}
 	return err.Error()
+}
+
+func checkText(t *testing.T, table *Table, want, entry, expected string, factors ...string) {
+	t.Helper()
+	if got, err := table.Read(entry, expected, factors...); err != nil || got.Text != want {
+		t.Errorf("%q as %q: got %+v, %v, want %s", entry, expected, got, err, want)
+	}
 }
 
 // checkReading checks what has to be true of any reading.

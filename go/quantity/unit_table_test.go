@@ -14,6 +14,19 @@ import (
 	"testing"
 )
 
+func TestPerAnnumIsNotTurnedUpsideDown(t *testing.T) {
+	for _, spelling := range list("per annum", "Per annum", "PER-ANNUM") {
+		_, err := NewTable(sampleRows(t, defined(spelling, "1 per yr")))
+		if !isRefusal(err, InTable, BadTable) || !strings.Contains(err.Error(), "such as 'annum'") {
+			t.Errorf("%q: got the error %v", spelling, err)
+		}
+	}
+
+	table := sampleTable(t, defined("annum", "1 yr"), defined("per mille", "0.001"), defined("per tonne", "1 kg/t"), defined("perch", "5.0292 m"))
+	checkText(t, table, "15 kg CO2e/m2", "5 kg CO2e per m2 per annum", "kg CO2e/m2", "3 yr")
+	checkText(t, table, "0.5 %", "5 per mille", "%")
+}
+
 func TestTablesAreChecked(t *testing.T) {
 	_, err := NewTable(Rows{Units: []Unit{{Name: "tonne", Spellings: []string{"t"}, Definition: "1000 kg"}}})
 	if got := refusalOf(t, err); got.Input != InTable || got.Reason != BadTable || got.Word != "kg" {

@@ -10,6 +10,23 @@ import (
 	"testing"
 )
 
+func TestAReadingWithACountConvertsBack(t *testing.T) {
+	table := sampleTable(t, defined("100 km", "100 km"), defined("km3", "1e9 m3"), defined("200 L drums", "200 L"))
+	for _, c := range []struct{ entry, expected, value, original string }{
+		{"16 L per 2 (100 km)", "L/km", "2/25", "16"},
+		{"5 kg/100 (km3)·yr", "kg/km3/yr", "1/20", "5"},
+		{"5 kg per 2 (200 L drums)", "kg/L", "1/80", "5"},
+	} {
+		got, err := table.Read(c.entry, c.expected)
+		if err != nil || got.Value.RatString() != c.value {
+			t.Fatalf("%q: got %+v, %v", c.entry, got, err)
+		}
+		if back, err := table.Convert(got.Value, c.expected, got.OriginalUnit); err != nil || back.Value.RatString() != c.original {
+			t.Errorf("%q came back from %q as %+v, %v", c.entry, got.OriginalUnit, back, err)
+		}
+	}
+}
+
 // lookalikeRows gives every unit its own size, and most of them a mass, so that a misread word tends
 // to give a wrong value and not a refusal.
 func lookalikeRows(r *rand.Rand, spellings []string) (rows Rows, words []string) {
