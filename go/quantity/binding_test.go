@@ -127,9 +127,7 @@ func collect() {
 func TestACopyOfATableOutlivesTheOriginal(t *testing.T) {
 	table := *smallTable(t)
 	collect()
-	if reading, err := table.Read("5 t", "kg"); err != nil || reading.Text != "5000 kg" {
-		t.Errorf("got %+v, %v", reading, err)
-	}
+	checkText(t, &table, "5000 kg", "5 t", "kg")
 }
 
 // Each method gets the arguments that it needs here, so one that's added later has to be listed.

@@ -21,9 +21,7 @@ func TestMTAndMgAreTheTonne(t *testing.T) {
 		"5 Mt CO2e": "5000000 t CO2e",
 		"5 mg CO2e": "0.000000005 t CO2e",
 	} {
-		if got, err := table.Read(entry, "t CO2e"); err != nil || got.Text != want {
-			t.Errorf("%q: got %+v, %v", entry, got, err)
-		}
+		checkText(t, table, want, entry, "t CO2e")
 	}
 }
 
@@ -65,20 +63,14 @@ func TestTheOriginalUnitHasTheTablesCapitals(t *testing.T) {
 		if err != nil || got.Value.RatString() != "9/10" || got.OriginalUnit != "kWh" {
 			t.Fatalf("%q: got %+v, %v", entry, got, err)
 		}
-		if back, err := table.Convert(got.Value, "MWh", got.OriginalUnit); err != nil || back.Value.RatString() != "900" {
-			t.Errorf("%q came back as %+v, %v", entry, back, err)
-		}
+		checkConverted(t, table, "900", "9/10", "MWh", got.OriginalUnit)
 	}
 }
 
 func TestTheOfficesCapitalsAreStrict(t *testing.T) {
 	table := sampleTable(t)
-	if _, err := table.Read("900 kWh", "MWH"); !isRefusal(err, InExpectedUnit, UnknownWord) {
-		t.Errorf("an expected unit: got %v", err)
-	}
-	if _, err := table.Read("4 t CH4", "t CO2e", "28 kg co2e/kg CH4"); !isRefusal(err, InFactor, UnknownWord) {
-		t.Errorf("a factor: got %v", err)
-	}
+	checkRefused(t, table, InExpectedUnit, UnknownWord, "900 kWh", "MWH")
+	checkRefused(t, table, InFactor, UnknownWord, "4 t CH4", "t CO2e", "28 kg co2e/kg CH4")
 	if _, err := table.Convert(big.NewRat(900, 1), "KWH", "MWh"); !isRefusal(err, InEntry, UnknownWord) {
 		t.Errorf("a conversion: got %v", err)
 	}
@@ -125,9 +117,7 @@ func TestAJoinIsStillReadOrAmbiguous(t *testing.T) {
 	checkText(t, table, "5000 kg S", "5 TS", "kg S")
 	checkText(t, table, "5000 kg S", "5 tonneS", "kg S")
 	for _, entry := range list("5 tC", "5 TC", "5 MG", "5 MTCO2E") {
-		if got, err := table.Read(entry, "t"); !isRefusal(err, InEntry, Ambiguous) {
-			t.Errorf("%q: got %+v, %v", entry, got, err)
-		}
+		checkRefused(t, table, InEntry, Ambiguous, entry, "t")
 	}
 }
 

@@ -88,18 +88,16 @@ func TestTheEntryIsAtFaultWhereNoChainMayBeUsed(t *testing.T) {
 		{"50 %", "kg CO2e/km", list(mileage, burning), DifferentDimension},
 		{"4 t CH4/yr", "t CO2e", list(warming, "1 yr"), DifferentDimension},
 	} {
-		if got, err := table.Read(c.entry, c.expected, c.factors...); !isRefusal(err, InEntry, c.reason) {
-			t.Errorf("%q as %q with %q: got %+v, %v", c.entry, c.expected, c.factors, got, err)
-		}
+		checkRefused(t, table, InEntry, c.reason, c.entry, c.expected, c.factors...)
 	}
 }
 
 func TestNeitherOfTwoChainsIsPicked(t *testing.T) {
 	factors := list(density, burning, heatPerKilo, "74 g CO2e/MJ diesel")
-	_, err := sampleTable(t).Read("10.5 t diesel", "t CO2e", factors...)
+	message := checkRefused(t, sampleTable(t), InFactor, SeveralFactors, "10.5 t diesel", "t CO2e", factors...)
 	for _, factor := range factors {
-		if !isRefusal(err, InFactor, SeveralFactors) || !strings.Contains(err.Error(), "'"+factor+"'") {
-			t.Errorf("%q isn't quoted in %v", factor, err)
+		if !strings.Contains(message, "'"+factor+"'") {
+			t.Errorf("%q isn't quoted in %q", factor, message)
 		}
 	}
 }

@@ -11,15 +11,14 @@ import (
 )
 
 func TestAMismatchQuotesBothUnits(t *testing.T) {
-	table := sampleTable(t, Unit{Name: "ppmv", Spellings: []string{"ppmv"}, Definition: "1 mL/m3"})
+	table := sampleTable(t, defined("ppmv", "1 mL/m3"))
 	for _, c := range []struct{ number, unit, expected string }{
 		{"1.9", "ppmv CH4", "mL CH4/L CH4"},
 		{"120", "g/km CO2", "g CO2/km"},
 	} {
-		_, err := table.Read(c.number+" "+c.unit, c.expected)
-		if !isRefusal(err, InEntry, DifferentSubstance) ||
-			!strings.Contains(err.Error(), c.unit) || !strings.Contains(err.Error(), c.expected) {
-			t.Errorf("%q as %q: got the error %v", c.unit, c.expected, err)
+		message := checkRefused(t, table, InEntry, DifferentSubstance, c.number+" "+c.unit, c.expected)
+		if !strings.Contains(message, c.unit) || !strings.Contains(message, c.expected) {
+			t.Errorf("%q as %q: got the message %q", c.unit, c.expected, message)
 		}
 	}
 }

@@ -18,10 +18,7 @@ func TestNoFactorLeadsToOrFromABareNumber(t *testing.T) {
 		{"50 %", "t CO2e", "1200 t CO2e"},
 		{"50 %", "% CO2e/yr", "2 per yr"}, // A label that's filled in doesn't let it take one.
 	} {
-		reading, err := table.Read(c.entry, c.expected, c.factor)
-		if !isRefusal(err, InEntry, DifferentDimension) {
-			t.Errorf("%q as %q: got %+v, %v", c.entry, c.expected, reading, err)
-		}
+		checkRefused(t, table, InEntry, DifferentDimension, c.entry, c.expected, c.factor)
 	}
 
 	for _, c := range []struct {
@@ -37,9 +34,7 @@ func TestNoFactorLeadsToOrFromABareNumber(t *testing.T) {
 		}
 	}
 
-	if _, err := table.Read("50 %", "%", "0.2 kg CO2e/kwh"); !isRefusal(err, InFactor, UnknownWord) {
-		t.Errorf("a badly written factor: got %v", err)
-	}
+	checkRefused(t, table, InFactor, UnknownWord, "50 %", "%", "0.2 kg CO2e/kwh")
 }
 
 func TestNumbersAndSharesAreRead(t *testing.T) {
@@ -51,9 +46,7 @@ func TestNumbersAndSharesAreRead(t *testing.T) {
 		{"50 % CH4", "% CO2e", "28 % CO2e/% CH4", "1400 % CO2e"},
 		{"50 %", "% CO2e", "2 % CO2e", "50 % CO2e"}, // The factor can't make its label unclear.
 	} {
-		if reading, err := table.Read(c.entry, c.expected, c.factor); err != nil || reading.Text != c.want {
-			t.Errorf("%q as %q: got %+v, %v", c.entry, c.expected, reading, err)
-		}
+		checkText(t, table, c.want, c.entry, c.expected, c.factor)
 	}
 }
 

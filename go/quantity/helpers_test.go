@@ -80,6 +80,24 @@ func checkText(t *testing.T, table *Table, want, entry, expected string, factors
 	}
 }
 
+// checkRefused checks why Read refuses a call and what it blames, and returns the message.
+func checkRefused(t *testing.T, table *Table, input Input, reason Reason, entry, expected string, factors ...string) string {
+	t.Helper()
+	got, err := table.Read(entry, expected, factors...)
+	if !isRefusal(err, input, reason) {
+		t.Errorf("%.60q as %q with %q: got %+v, %v, want %s in %s", entry, expected, factors, got, err, reason, input)
+		return ""
+	}
+	return refusalOf(t, err).Message
+}
+
+func checkConverted(t *testing.T, table *Table, want, value, from, to string) {
+	t.Helper()
+	if got, err := table.Convert(rat(value), from, to); err != nil || got.Value.RatString() != want {
+		t.Errorf("%s %q to %q: got %+v, %v, want %s", value, from, to, got, err, want)
+	}
+}
+
 // checkReading checks what has to be true of any reading.
 func checkReading(t *testing.T, table *Table, reading *Reading, expected string, factors []string) {
 	t.Helper()

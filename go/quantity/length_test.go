@@ -3,7 +3,6 @@ package quantity
 // These tests are of the limit on an entry's length.
 
 import (
-	"math/big"
 	"math/rand/v2"
 	"strings"
 	"testing"
@@ -16,9 +15,7 @@ func spaces(count int) string { return strings.Repeat(" ", count) }
 
 func TestALongEntryIsRefused(t *testing.T) {
 	table := sampleTable(t)
-	if reading, err := table.Read("5 t"+spaces(997), "kg"); err != nil || reading.Text != "5000 kg" {
-		t.Errorf("1,000 bytes: got %+v, %v", reading, err)
-	}
+	checkText(t, table, "5000 kg", "5 t"+spaces(997), "kg")
 
 	for _, c := range []struct{ entry, expected string }{
 		{"5 t" + spaces(998), "kg"},
@@ -26,24 +23,16 @@ func TestALongEntryIsRefused(t *testing.T) {
 		{"5 m\xb3" + spaces(997), "L"},
 		{slowEntry, "t"},
 	} {
-		if _, err := table.Read(c.entry, c.expected); !isRefusal(err, InEntry, TooLong) {
-			t.Errorf("%.10q, of %d bytes: got the error %.100v", c.entry, len(c.entry), err)
-		}
+		checkRefused(t, table, InEntry, TooLong, c.entry, c.expected)
 	}
 
-	if _, err := table.Read("5 t"+spaces(998), "parsec"); !isRefusal(err, InExpectedUnit, UnknownWord) {
-		t.Errorf("the office's mistake: got %v", err)
-	}
+	checkRefused(t, table, InExpectedUnit, UnknownWord, "5 t"+spaces(998), "parsec")
 }
 
 func TestTheOfficesTextsHaveNoLimit(t *testing.T) {
 	table, padding := sampleTable(t), spaces(2000)
-	if got, err := table.Convert(big.NewRat(5, 1), "t"+padding, "kg"+padding); err != nil || got.Value.RatString() != "5000" {
-		t.Errorf("got %+v, %v", got, err)
-	}
-	if got, err := table.Read("5 MWh", "t CO2e"+padding, grid+padding); err != nil || got.Text != "1.0 t CO2e" {
-		t.Errorf("got %+v, %v", got, err)
-	}
+	checkConverted(t, table, "5000", "5", "t"+padding, "kg"+padding)
+	checkText(t, table, "1.0 t CO2e", "5 MWh", "t CO2e"+padding, grid+padding)
 }
 
 // Spaces around an entry change nothing until it's over 1,000 bytes. Then it's too long, whatever

@@ -12,10 +12,6 @@ func TestAWordForARateIsTurnedOverBelowTheLine(t *testing.T) {
 
 func TestPlainUnitsLinkWhateverTheyWereMeantFor(t *testing.T) {
 	table := sampleTable(t)
-	if got, err := table.Read("500 L diesel", "kg CO2e", "10 kWh/L diesel", grid); err != nil || got.Text != "1000 kg CO2e" {
-		t.Errorf("got %+v, %v", got, err)
-	}
-	if got, err := table.Read("500 L diesel", "kg CO2e", "10 kWh diesel/L diesel", grid); !isRefusal(err, InEntry, DifferentDimension) {
-		t.Errorf("got %+v, %v", got, err)
-	}
+	checkText(t, table, "1000 kg CO2e", "500 L diesel", "kg CO2e", "10 kWh/L diesel", grid)
+	checkRefused(t, table, InEntry, DifferentDimension, "500 L diesel", "kg CO2e", "10 kWh diesel/L diesel", grid)
 }

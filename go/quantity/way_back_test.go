@@ -21,9 +21,7 @@ func TestAReadingWithACountConvertsBack(t *testing.T) {
 		if err != nil || got.Value.RatString() != c.value {
 			t.Fatalf("%q: got %+v, %v", c.entry, got, err)
 		}
-		if back, err := table.Convert(got.Value, c.expected, got.OriginalUnit); err != nil || back.Value.RatString() != c.original {
-			t.Errorf("%q came back from %q as %+v, %v", c.entry, got.OriginalUnit, back, err)
-		}
+		checkConverted(t, table, c.original, c.value, c.expected, got.OriginalUnit)
 	}
 }
 

@@ -5,7 +5,6 @@ package quantity
 
 import (
 	"fmt"
-	"math/big"
 	"math/rand/v2"
 	"regexp"
 	"slices"
@@ -13,28 +12,17 @@ import (
 	"testing"
 )
 
-// checkBadUnit checks that the entry is at fault, and returns the message.
-func checkBadUnit(t *testing.T, table *Table, entry, expected string, factors ...string) string {
-	t.Helper()
-	got, err := table.Read(entry, expected, factors...)
-	if !isRefusal(err, InEntry, BadUnit) {
-		t.Errorf("%q as %q: got %+v, %v", entry, expected, got, err)
-		return ""
-	}
-	return err.Error()
-}
-
 func TestAMillionIsNotReadAsAMetre(t *testing.T) {
 	table := sampleTable(t)
 	for _, entry := range list("1.2M tonnes", "1.2m tonnes", "1.2 M t", "1.2 m·t", "1.2 (M) TONNES", "1.2M CO2e tonnes") {
-		checkBadUnit(t, table, entry, "t CO2e", "62 g CO2e/tkm")
-		message := checkBadUnit(t, table, entry, "tkm")
+		checkRefused(t, table, InEntry, BadUnit, entry, "t CO2e", "62 g CO2e/tkm")
+		message := checkRefused(t, table, InEntry, BadUnit, entry, "tkm")
 		if !strings.Contains(message, "write 'million'") || !strings.Contains(message, "put the length last") {
 			t.Errorf("%q: got the message %q", entry, message)
 		}
 	}
 	checkText(t, sampleTable(t, defined("M", "1e6")), "1200000 t", "1.2M tonnes", "t")
-	checkBadUnit(t, sampleTable(t, defined("M", "1e6")), "1.2m tonnes", "tkm")
+	checkRefused(t, sampleTable(t, defined("M", "1e6")), InEntry, BadUnit, "1.2m tonnes", "tkm")
 }
 
 func TestAnyOtherMetreIsRead(t *testing.T) {
@@ -51,21 +39,19 @@ func TestAnyOtherMetreIsRead(t *testing.T) {
 	// The office's own texts may have the length first.
 	checkText(t, table, "1200 m t", "1.2 tkm", "m t")
 	checkText(t, table, "2 m t/h", "1 EUR/h", "m t/h", "2 m t/EUR")
-	if got, err := table.Convert(big.NewRat(1200, 1), "m t", "tkm"); err != nil || got.Value.RatString() != "6/5" {
-		t.Errorf("got %+v, %v", got, err)
-	}
+	checkConverted(t, table, "6/5", "1200", "m t", "tkm")
 }
 
 func TestAnAmountIsNotScaledByItsPercentage(t *testing.T) {
 	table := sampleTable(t)
-	checkBadUnit(t, table, "1,200 MWh / 45%", "MWh")
+	checkRefused(t, table, InEntry, BadUnit, "1,200 MWh / 45%", "MWh")
 	for _, entry := range list("120 t CO2e/%", "120 t CO2e %", "15% (t CO2e)", "120 T CO2E per 15 Percent") {
-		checkBadUnit(t, table, entry, "t CO2e")
+		checkRefused(t, table, InEntry, BadUnit, entry, "t CO2e")
 	}
-	checkBadUnit(t, table, "45 % kg/kg", "kg/kg")
-	checkBadUnit(t, table, "45 %CH4 t", "% CH4 t")
-	checkBadUnit(t, table, "45 million %", "%")
-	checkBadUnit(t, sampleTable(t, defined("half", "1/2")), "5 half t", "t")
+	checkRefused(t, table, InEntry, BadUnit, "45 % kg/kg", "kg/kg")
+	checkRefused(t, table, InEntry, BadUnit, "45 %CH4 t", "% CH4 t")
+	checkRefused(t, table, InEntry, BadUnit, "45 million %", "%")
+	checkRefused(t, sampleTable(t, defined("half", "1/2")), InEntry, BadUnit, "5 half t", "t")
 }
 
 func TestAPercentageByItselfIsRead(t *testing.T) {
@@ -81,16 +67,14 @@ func TestAPercentageByItselfIsRead(t *testing.T) {
 	checkText(t, table, "5 ppmw h", "5 ppmw h", "ppmw h")
 	checkText(t, table, "500 % t", "5 t", "% t")
 	checkText(t, table, "50 t/h", "5 EUR/h", "t/h", "0.1 t/% EUR")
-	if got, err := table.Convert(big.NewRat(15, 1), "% t", "kg"); err != nil || got.Value.RatString() != "150" {
-		t.Errorf("got %+v, %v", got, err)
-	}
+	checkConverted(t, table, "150", "15", "% t", "kg")
 }
 
 func TestANumberTakesNoPowerOfOne(t *testing.T) {
 	table := sampleTable(t)
-	want := checkBadUnit(t, table, "2 million2 t", "t")
+	want := checkRefused(t, table, InEntry, BadUnit, "2 million2 t", "t")
 	for _, entry := range list("2 million1 t", "2 million^1 t", "2 million¹ t") {
-		if got := checkBadUnit(t, table, entry, "t"); got != want {
+		if got := checkRefused(t, table, InEntry, BadUnit, entry, "t"); got != want {
 			t.Errorf("%q: got the message %q", entry, got)
 		}
 	}
