@@ -23,15 +23,25 @@ const (
 	slip         = "3.9 kg CH4/TJ diesel"
 )
 
-func runOn(t *testing.T, returns string) (code int, stdout, stderr string) {
+func runWith(args ...string) (code int, stdout, stderr string) {
+	var out, log strings.Builder
+	code = run(args, &out, &log)
+	return code, out.String(), log.String()
+}
+
+func tempFile(t *testing.T, contents string) (path string) {
 	t.Helper()
-	path := filepath.Join(t.TempDir(), "returns.csv")
-	if err := os.WriteFile(path, []byte(returns), 0o600); err != nil {
+	path = filepath.Join(t.TempDir(), "input")
+	if err := os.WriteFile(path, []byte(contents), 0o600); err != nil {
 		t.Fatal(err)
 	}
-	var out, log strings.Builder
-	code = run([]string{"units.json", path}, &out, &log)
-	return code, out.String(), log.String()
+	return path
+}
+
+// runOn imports the returns with the sample table.
+func runOn(t *testing.T, returns string) (code int, stdout, stderr string) {
+	t.Helper()
+	return runWith("units.json", tempFile(t, returns))
 }
 
 func TestTheSampleReturns(t *testing.T) {
@@ -39,10 +49,28 @@ func TestTheSampleReturns(t *testing.T) {
 	if err != nil {
 		t.Fatal(err)
 	}
-	var out, log strings.Builder
-	code := run([]string{"units.json", "returns.csv"}, &out, &log)
-	if code != 1 || out.String() != string(want) || log.String() != "importer: entries to send back: 3\n" {
-		t.Errorf("exit %d\n%s%s", code, &out, &log)
+	code, out, log := runWith("units.json", "returns.csv")
+	if code != 1 || out != string(want) || log != "importer: entries to send back: 3\n" {
+		t.Errorf("exit %d\n%s%s", code, out, log)
+	}
+}
+
+func TestNoArgumentsGetTheUsage(t *testing.T) {
+	if code, out, log := runWith(); code != 2 || out != "" || log != "usage: importer UNITS.json RETURNS.csv\n" {
+		t.Errorf("exit %d\n%s%s", code, out, log)
+	}
+}
+
+func TestATableWithAnUnknownFieldIsRefused(t *testing.T) {
+	code, out, log := runWith(tempFile(t, `{"unit":[]}`), "returns.csv")
+	if code != 2 || out != "" || !strings.Contains(log, `unknown field "unit"`) {
+		t.Errorf("exit %d\n%s%s", code, out, log)
+	}
+}
+
+func TestReturnsWithNoRowsPrintNothing(t *testing.T) {
+	if code, out, log := runOn(t, "supplier,entry,unit,factors\n"); code != 0 || out != "" || log != "" {
+		t.Errorf("exit %d\n%s%s", code, out, log)
 	}
 }
 

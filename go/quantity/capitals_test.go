@@ -100,6 +100,24 @@ func TestARefusalHasTheSuppliersCapitals(t *testing.T) {
 	}
 }
 
+func TestAStepAndEachRefusalQuoteTheUnitInTheirOwnWay(t *testing.T) {
+	const entry = "5 KG Per 100 KM"
+	table := sampleTable(t)
+	got, err := table.Read(entry, "g CO2e/km")
+	if err != nil || got.Text != "50 g CO2e/km" {
+		t.Fatalf("got %+v, %v", got, err)
+	}
+	checkMessage(t, "'kg/100 km' is taken as 'kg CO2e/100 km', since that's what was asked for", got.Steps[0].Explanation)
+
+	checkMessage(t, "'KG/100 KM' could be 'kg CO2e/100 km', or what a factor is for",
+		checkRefused(t, table, InEntry, UnclearSubstance, entry, "g CO2e/km", "2 kg CO2e/kg"))
+
+	message := checkRefused(t, table, InEntry, DifferentDimension, entry, "g CO2e/kWh")
+	if !strings.HasPrefix(message, "'KG Per 100 KM' doesn't fit 'g CO2e/kWh'") {
+		t.Errorf("got the message %q", message)
+	}
+}
+
 func TestAListedWordInOtherCapitalsIsNotAJoin(t *testing.T) {
 	table := mustBuild(t, sampleRows(t).withSubstances("Ethane", "Methanol", "Ethanol"))
 	checkText(t, table, "5 t CH4", "5 t Methane", "t CH4")

@@ -50,6 +50,12 @@ func TestNumbersAndSharesAreRead(t *testing.T) {
 	}
 }
 
+func TestEveryFactorThatFitsIsQuoted(t *testing.T) {
+	factors := list(warming, "25 t CO2e/t CH4", "30 g CO2e/g CH4")
+	checkMessage(t, "more than one factor fits: '28 kg CO2e/kg CH4' and '25 t CO2e/t CH4' and '30 g CO2e/g CH4'",
+		checkRefused(t, sampleTable(t), InFactor, SeveralFactors, "4 t CH4", "t CO2e", factors...))
+}
+
 // Where either unit is just a number, a call answers as if it had no factors, however well they fit.
 func TestFactorsMakeNoDifferenceToANumber(t *testing.T) {
 	t.Parallel()

@@ -91,6 +91,13 @@ func checkRefused(t *testing.T, table *Table, input Input, reason Reason, entry,
 	return refusalOf(t, err).Message
 }
 
+func checkMessage(t *testing.T, want, got string) {
+	t.Helper()
+	if got != want {
+		t.Errorf("got the message %q, want %q", got, want)
+	}
+}
+
 func checkConverted(t *testing.T, table *Table, want, value, from, to string) {
 	t.Helper()
 	if got, err := table.Convert(rat(value), from, to); err != nil || got.Value.RatString() != want {

@@ -39,6 +39,22 @@ func TestTablesAreChecked(t *testing.T) {
 	}
 }
 
+func TestARowNeedsANameAndJustOneOfADimensionAndADefinition(t *testing.T) {
+	for _, c := range []struct {
+		row  Unit
+		want string
+	}{
+		{Unit{Name: "stone", Spellings: list("st"), Dimension: "weight", Definition: "14 lb"},
+			"unit 'stone': it needs either a dimension or a definition"},
+		{Unit{Spellings: list("st"), Definition: "14 lb"}, "unit '': it needs a name"},
+	} {
+		_, err := NewTable(sampleRows(t, c.row))
+		if got := refusalOf(t, err); got.Reason != BadTable || got.Message != c.want {
+			t.Errorf("got %#v, want %s", got, c.want)
+		}
+	}
+}
+
 var (
 	unitSpellings  = strings.Split("a|b|c|d|f|g|h|i|j|ka|kb|Ma|a b|c d|a2|aX|b-c|x.y|ä|a^2|10 a", "|")
 	labelSpellings = []string{"X", "Y", "X2", "b", "a X", "cX"}

@@ -10,6 +10,20 @@ import (
 	"testing"
 )
 
+func TestTheOriginalUnitHasItsCountAsWritten(t *testing.T) {
+	table := sampleTable(t)
+	for _, c := range []struct{ entry, expected, text, original, originalUnit string }{
+		{"3 kg per 1,000 m² per yr", "g/m2/yr", "3 g/m2/yr", "3", "kg/1,000 m^2/yr"},
+		{"6 per 100 km", "/km", "0.06 /km", "6", "/100 km"},
+	} {
+		got, err := table.Read(c.entry, c.expected)
+		if err != nil || got.Text != c.text || got.OriginalUnit != c.originalUnit {
+			t.Fatalf("%q: got %+v, %v", c.entry, got, err)
+		}
+		checkConverted(t, table, c.original, got.Value.RatString(), c.expected, c.originalUnit)
+	}
+}
+
 func TestAReadingWithACountConvertsBack(t *testing.T) {
 	table := sampleTable(t, defined("100 km", "100 km"), defined("km3", "1e9 m3"), defined("200 L drums", "200 L"))
 	for _, c := range []struct{ entry, expected, value, original string }{

@@ -83,6 +83,17 @@ func TestANumberTakesNoPowerOfOne(t *testing.T) {
 	checkText(t, table, "45 % CH4", "45 %CH4", "% CH4")
 }
 
+func TestAnEntryIsRefusedForTheFirstRuleThatItBreaks(t *testing.T) {
+	table := sampleTable(t)
+	for entry, want := range map[string]string{
+		"5 M g-1 % % t": "give one number and not a range, and put any negative powers last",
+		"5 M % % t":     "'%' would be applied more than once",
+		"5 M % t":       "'%' has to be the only unit above the line, so give an amount or a share",
+	} {
+		checkMessage(t, want, checkRefused(t, table, InEntry, BadUnit, entry, "t"))
+	}
+}
+
 // A range has to be unreadable. If it only failed to fit, some other expected unit would accept it.
 func TestNoRangeIsReadAsOneQuantity(t *testing.T) {
 	t.Parallel()
