@@ -36,7 +36,8 @@ pub data Reading {
   text: Text,
   // Whether the text differs from the exact value.
   is_rounded: Bool,
-  // What the entry was taken to say. Converting the value to this unit gives this fraction.
+  // What the entry was taken to say. Converting the value to this unit gives this fraction, or is
+  // refused if the table leaves no way to spell the unit.
   original: Fraction,
   original_unit: Text,
   steps: List<Step>,

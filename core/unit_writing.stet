@@ -2,22 +2,15 @@
 
 part of unit
 
-// Returns text that reads back as this unit. The usual text may not. The table could list "t coal"
-// as a word of its own, and the "C" of "tC" could be a coulomb once it stands alone.
-pub fn Unit.text_for(self, words: Vocabulary) -> Text {
-  @join_groups(group => {
-    if group.needs_joined_label(words) {
-      group.text_apart(words, before_label: "")
-    } else if group.runs_together(words) {
-      group.text_apart(words, before_label: "·")
-    } else {
-      group_text(group)
-    }
-  })
+// The usual form, such as "kg CO2e/100 km^2", for people to read. A table may read it differently.
+pub Unit is Shown {
+  fn text(self) -> Text { @join_groups(group => group.usual_text(group.usual_words())) }
 }
 
-pub Unit is Shown {
-  fn text(self) -> Text { @join_groups(group_text) }
+// Returns text for a caller to pass back as a unit. It reads as this unit if the table leaves a way
+// to spell it. Otherwise reading it is refused, as ambiguous or as a bad unit.
+pub fn Unit.text_for(self, words: Vocabulary) -> Text {
+  @join_groups(group => group.text_for(words))
 }
 
 fn Unit.join_groups(self, text_of: fn(Group) -> Text) -> Text {
@@ -26,43 +19,38 @@ fn Unit.join_groups(self, text_of: fn(Group) -> Text) -> Text {
   ([above.join("·")] + below).join("/")
 }
 
-fn group_text(group: Group) -> Text {
-  count = if group.count is some(each) { "{each.spelling} " } else { "" }
-  count + group_pieces(group).join("·")
+// The forms are tried in the order that they have here.
+fn Group.text_for(self, words: Vocabulary) -> Text {
+  // Joined, as in "km·tC", where "C" by itself could also be a coulomb.
+  if @needs_joined_label(words) { return @with_count(@dotted_text(before_label: ""), words) }
+
+  // The usual form, as in "100 km^2·t coal".
+  if @usual_text_for(words) is some(text) { return text }
+
+  // Dotted, as in "km·km·t·coal", where "km^2", "t coal" or "100 km" is a word of its own.
+  @with_count(@dotted_text(before_label: "·"), words)
 }
 
-// Each word with its power, and the last with the label too.
-fn group_pieces(group: Group) -> List<Text> {
-  var pieces = group.terms.map(term => {
-    if term.power == 1 { term.unit.spelling } else { "{term.unit.spelling}^{term.power}" }
-  })
+// Puts any count in front of the group's dotted text, in the first form that's read as a count.
+fn Group.with_count(self, take dotted: Text, words: Vocabulary) -> Text {
+  count = @count else return dotted
 
-  if group.label is some(label) and edit pieces.last() is some(last) {
-    last.add(" {label.spelling}")
-  }
+  // In brackets, as in "(100) km".
+  after_bracket = "{count.spelling}) {dotted}"
+  if starts_with_count(after_bracket, count, words) { return "({after_bracket}" }
 
-  pieces
+  // Touching, as in "100km". If the table lists "1", then "(100)" would start with a power of that.
+  touching = "{count.spelling}{dotted}"
+  if starts_with_count(touching, count, words) { return touching }
+
+  malformed_on_purpose(count, dotted)
 }
 
-// Whether the count, a power or the label would be read as part of something else in the usual
-// text.
-fn Group.runs_together(self, words: Vocabulary) -> Bool {
-  for at, piece in group_pieces(self) {
-    if words.starts_with_longer_word(piece, @terms[at].unit.spelling.size) { return true }
-  }
+// For a count that the table leaves no way to write. A count is below the line, so this gives two
+// slashes in a row, as in "L//2 100 km". That's refused, where "L/2 100 km" would be misread.
+fn malformed_on_purpose(count: Count, dotted: Str) -> Text { "/{count.spelling} {dotted}" }
 
-  @count is some(count) and not starts_with_count(group_text(self), count, words)
-}
-
-// Whether the count is read by itself at the start of the text. It could be taken for the start of
-// a word, or run on into one, as the 2 of "2 100 km" does.
-fn starts_with_count(text: Str, count: Count, words: Vocabulary) -> Bool {
-  plain = normalize(text)
-  if words.starts_with_longer_word(plain, 0) { return false }
-  (_, rest) = read_number(plain) catch _ { return false }
-  plain.size - rest.size == count.spelling.size
-}
-
+// Whether the label, or the word before it, is ambiguous by itself.
 fn Group.needs_joined_label(self, words: Vocabulary) -> Bool {
   label = @label else return false
   term = @terms.last() else return false
@@ -72,19 +60,45 @@ fn Group.needs_joined_label(self, words: Vocabulary) -> Bool {
   words.is_ambiguous(label.spelling) or words.is_ambiguous(term.unit.spelling)
 }
 
-// Puts a "·" between all of the words, since no spelling can have one.
-fn Group.text_apart(self, words: Vocabulary, before_label: Str) -> Text {
-  spellings = @terms.flat_map(term => List.filled(term.power, term.unit.spelling))
-  label = if @label is some(each) { "{before_label}{each.spelling}" } else { "" }
-  apart = spellings.join("·") + label
-  count = @count else return apart
-
-  // If the table lists "1", then "(100) km" starts with a power of it, but "100km" doesn't.
-  for (open, close) in [("(", ") "), ("", "")] {
-    text = "{count.spelling}{close}{apart}"
-    if starts_with_count(text, count, words) { return "{open}{text}" }
+// Returns none if the table would read the count, a power or the label as part of something else.
+fn Group.usual_text_for(self, words: Vocabulary) -> Text? {
+  usual_words = @usual_words()
+  for at, word in usual_words {
+    if words.starts_with_longer_word(word, @terms[at].unit.spelling.size) { return none }
   }
 
-  // The table leaves no way to write this count. A second slash is refused, and can't be misread.
-  "/{count.spelling} {apart}"
+  text = @usual_text(usual_words)
+  if @count is some(count) and not starts_with_count(text, count, words) { return none }
+  text
+}
+
+fn Group.usual_text(self, usual_words: [Text]) -> Text {
+  count = if @count is some(each) { "{each.spelling} " } else { "" }
+  count + usual_words.join("·")
+}
+
+// Each word with its power, and the last with the label too.
+fn Group.usual_words(self) -> List<Text> {
+  var texts = @terms.map(term => {
+    if term.power == 1 { term.unit.spelling } else { "{term.unit.spelling}^{term.power}" }
+  })
+
+  if @label is some(label) and edit texts.last() is some(last) { last.add(" {label.spelling}") }
+  texts
+}
+
+// Puts a "·" between the words, since no spelling can have one, and repeats a word for its power.
+fn Group.dotted_text(self, before_label: Str) -> Text {
+  spellings = @terms.flat_map(term => List.filled(term.power, term.unit.spelling))
+  label = if @label is some(each) { "{before_label}{each.spelling}" } else { "" }
+  spellings.join("·") + label
+}
+
+// Whether the count is read by itself at the start of the text. It could be taken for the start of
+// a word, or run on into one, as the 2 of "2 100 km" does.
+fn starts_with_count(text: Str, count: Count, words: Vocabulary) -> Bool {
+  plain = normalize(text)
+  if words.starts_with_longer_word(plain, 0) { return false }
+  (_, rest) = read_number(plain) catch _ { return false }
+  plain.size - rest.size == count.spelling.size
 }

@@ -48,7 +48,8 @@ type Reading struct {
 	Number    string // Value at the entry's precision, such as "1200"
 	Text      string // Number with its unit, such as "1200 t CO2e"
 	IsRounded bool   // whether Number differs from Value
-	// What the entry was taken to say. Converting Value to OriginalUnit gives Original.
+	// What the entry was taken to say. Converting Value to OriginalUnit gives Original, or is refused
+	// if the table leaves no way to spell that unit.
 	Original     *big.Rat
 	OriginalUnit string
 }
