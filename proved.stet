@@ -5,7 +5,7 @@ import unicode
 
 import ./core/capitals { is_respelled, respell }
 import ./core/conversion { Step, convert, is_scaled, leads_to, scaling_is_unique, scaling_reverses }
-import ./core/entry { checked_unit, parse_entry }
+import ./core/entry { parse_entry }
 import ./core/fraction { Fraction, bottom_of, top_of }
 import ./core/labels {
   fill_labels, fits, labels_ignore_order, only_adds_labels, takes_labels_from, ways,
@@ -21,6 +21,7 @@ import ./core/tokens { covers, tokenize }
 import ./core/unit { Group, Term, Unit, parse_unit }
 import ./core/unit_table { Quantity, Rows, UnitTable, lists_rows }
 import ./core/vocabulary { Meaning, NamedUnit, Vocabulary, normalize }
+import ./core/wording { checked_unit }
 import ./quantity { Table }
 
 // Converts a value, and then converts the answer back. If the first call succeeds then so does the

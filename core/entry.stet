@@ -10,9 +10,10 @@ import ./number { Number, divisor_in, read_number }
 import ./precision { print_value }
 import ./problem { Problem, problem }
 import ./route { Factor }
-import ./tokens { Token, tokenize }
-import ./unit { Unit, unit_of }
+import ./tokens { tokenize }
+import ./unit { Unit }
 import ./unit_table { UnitTable }
+import ./wording { checked_unit }
 
 // In bytes. Entries come from a public form, and the time for one can grow with its size squared.
 export const max_entry_size = 1000
@@ -75,87 +76,6 @@ pub fn parse_entry(text: Str, units: UnitTable) -> Entry fails Problem {
   }
 
   Entry { number, unit: checked_unit(tokens), unit_text: rest }
-}
-
-pub fn checked_unit(tokens: [Token]) -> Unit fails Problem {
-  unit = unit_of(tokens)
-  check_is_no_range(tokens)
-  check_says_numbers_once(unit)
-  check_percentages_are_alone(unit)
-  check_is_no_million(tokens)
-  unit
-}
-
-fn before_per(tokens: [Token]) -> [Token] {
-  tokens[..tokens.find_where(token => token is :per) else tokens.size]
-}
-
-fn has_positive_power(tokens: [Token]) -> Bool {
-  tokens.any(token => token is :unit(_, suffix) and suffix.to_power() > 0)
-}
-
-// The range "500 g-1 kg" would otherwise be read as kilograms per gram. The office's own units
-// aren't held to this, since nobody writes a range there.
-fn check_is_no_range(tokens: [Token]) {
-  above = before_per(tokens)
-  negative = above.find_where(token => token is :unit(_, :power(power)) and power < 0) else return
-  if has_positive_power(above[negative..]) {
-    fail problem(:bad_unit, "give one number and not a range, and put any negative powers last")
-  }
-}
-
-// "45 percent (%)" isn't 0.45 %, and "5%/6%" isn't 83 %. A word that has a dimension needs no such
-// check, since saying it again changes what's measured. A large number may be on both sides of the
-// line, as in "2 million t per million EUR".
-fn check_says_numbers_once(unit: Unit) {
-  var said = Set<(Fraction, Bool)>()
-  for group in unit.groups {
-    for term in group.terms {
-      word = term.unit
-      if word.dimensions.any((_, exponent) => exponent.power != 0) { continue }
-
-      place = (word.size, group.is_below and not word.size.is_less_than(Fraction.whole(1)))
-      if term.power > 1 or said.has(place) {
-        fail problem(:bad_unit, "'{word.spelling}' would be applied more than once")
-      }
-
-      said.add(place)
-    }
-  }
-}
-
-// "1,200 MWh / 45%" is an amount and its share of a total, and not one divided by the other.
-fn check_percentages_are_alone(unit: Unit) {
-  claim if succeeds { unit.has_percentages_alone() }
-
-  words_above = unit.groups.sum(group => if group.is_below { 0 } else { group.terms.size })
-  for group in unit.groups {
-    for term in group.terms {
-      word = term.unit
-      is_percentage = word.is_number() and word.size.is_less_than(Fraction.whole(1))
-      if is_percentage and (group.is_below or words_above != 1) {
-        fail problem(
-          :bad_unit,
-          "'{word.spelling}' has to be the only unit above the line, so give an amount or a share",
-        )
-      }
-    }
-  }
-}
-
-// "1.2M tonnes" would otherwise be read as metre-tonnes, which a factor for freight fits.
-fn check_is_no_million(tokens: [Token]) {
-  above = before_per(tokens)
-  first = above.find_where(token => token is :unit(_, _)) else return
-  :unit(word, :nothing) = above[first] else return
-  if word.spelling is "m" | "M"
-      and not word.is_number()
-      and has_positive_power(above[first + 1..]) {
-    fail problem(
-      :bad_unit,
-      "'{word.spelling}' could be a million or a length, so write 'million', or put the length last",
-    )
-  }
 }
 
 // `unit_text` is the expected unit as the office wrote it.
