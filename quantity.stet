@@ -55,7 +55,7 @@ export fn Table.read_entry(self, entry: Str, expected: Str, factors: [Text]) -> 
   written = parse_entry(entry, @units) catch problem { fail Refusal { input: :entry, problem } }
   usable = usable_factors(written.unit, expected_unit, supplied)
   rewrite(written, expected_unit, expected, usable, @units) catch problem {
-    fail refuse(problem, written.unit_text, expected)
+    fail refuse(problem, written.wording.text, expected)
   }
 }
 

@@ -2,7 +2,6 @@
 
 import unicode
 
-import ./capitals { respell }
 import ./conversion { Step, convert }
 import ./fraction { Fraction }
 import ./labels { fill_labels }
@@ -10,10 +9,9 @@ import ./number { Number, divisor_in, read_number }
 import ./precision { print_value }
 import ./problem { Problem, problem }
 import ./route { Factor }
-import ./tokens { tokenize }
 import ./unit { Unit }
 import ./unit_table { UnitTable }
-import ./wording { checked_unit }
+import ./wording { Wording, read_wording }
 
 // In bytes. Entries come from a public form, and the time for one can grow with its size squared.
 export const max_entry_size = 1000
@@ -22,10 +20,7 @@ pub data Entry {
   number: Number,
   // In the table's spelling.
   unit: Unit,
-  // The unit as the supplier wrote it.
-  unit_text: Text,
-  // How `unit` is shown in the supplier's capitals, if those aren't the table's.
-  quoted: Text? = none,
+  wording: Wording,
 }
 
 pub data Reading {
@@ -65,30 +60,22 @@ pub fn parse_entry(text: Str, units: UnitTable) -> Entry fails Problem {
   // Otherwise "1/2 %" would be read as 1 per 2 %.
   if divisor_in(rest) is not none { fail problem(:bad_number, "write a fraction as a decimal") }
 
-  words = units.words
-  tokens = tokenize(rest, words) catch _ {
-    respelling = respell(rest, words)
-
-    // What the supplier wrote is checked first, so that a refusal has their capitals.
-    quoted = "{checked_unit(respelling.as_written)}"
-    unit = checked_unit(tokenize(respelling.text, words))
-    return Entry { number, unit, unit_text: rest, quoted }
-  }
-
-  Entry { number, unit: checked_unit(tokens), unit_text: rest }
+  wording = read_wording(rest, units.words)
+  Entry { number, unit: wording.unit(units.words), wording }
 }
 
-// `unit_text` is the expected unit as the office wrote it.
+// `expected_text` is the expected unit as the office wrote it.
 pub fn rewrite(
   entry: Entry,
   expected: Unit,
-  unit_text: Str,
+  expected_text: Str,
   factors: [Factor],
   units: UnitTable,
 ) -> Reading fails Problem {
   unit = fill_labels(entry.unit, expected, factors) catch unclear {
-    quoted = entry.quoted else "{entry.unit}"
-    fail Problem { ..unclear, message: "'{quoted}' {unclear.message}" }
+    written = entry.wording.usual_form()
+    message = "'{written}' could be '{unclear.labelled}', or what a factor is for"
+    fail problem(:unclear_substance, message)
   }
 
   conversion = convert(entry.number.value, unit, expected, factors, units)
@@ -98,7 +85,7 @@ pub fn rewrite(
   Reading {
     value: conversion.value,
     number: printed.number,
-    text: "{printed.number} {unicode.trim(unit_text)}",
+    text: "{printed.number} {unicode.trim(expected_text)}",
     is_rounded: printed.is_rounded,
     original: entry.number.value,
     original_unit,
@@ -107,16 +94,16 @@ pub fn rewrite(
 }
 
 // The step that owns up to a label that the supplier didn't write, if `unit` has one.
-fn assumption(entry: Entry, unit: Unit, unit_text: Str) -> List<Step> {
+fn assumption(entry: Entry, unit: Unit, original_unit: Str) -> List<Step> {
   if unit == entry.unit { return [] }
 
   [
     Step {
       kind: :assume_substance,
-      explanation: "'{entry.unit}' is taken as '{unit_text}', since that's what was asked for",
+      explanation: "'{entry.unit}' is taken as '{original_unit}', since that's what was asked for",
       multiplier: Fraction.whole(1),
       value: entry.number.value,
-      unit: unit_text,
+      unit: original_unit,
     },
   ]
 }

@@ -1,14 +1,16 @@
 // Suppliers often leave the substance unsaid, as in "340 g per kWh", because the question named it.
 
 import ./measure { Axis }
-import ./problem { Problem, problem }
 import ./route { Factor, is_reordered, route_count, routes_ignore_order, shortest_routes }
 import ./unit { Group, Unit }
 import ./vocabulary { Label }
 
+// An entry reaches the expected unit both as it's written and as `labelled`.
+pub data UnclearLabels { labelled: Unit }
+
 // Returns the unit that an entry is taken to have. A label is only filled in where that's the one
-// way to reach the expected unit. A problem's message is to follow a quote of the entry's unit.
-pub fn fill_labels(written: Unit, expected: Unit, factors: [Factor]) -> Unit fails Problem {
+// way to reach the expected unit.
+pub fn fill_labels(written: Unit, expected: Unit, factors: [Factor]) -> Unit fails UnclearLabels {
   claim if succeeds { only_adds_labels(written, result) }
   claim if succeeds {
     identical(result, written) or takes_labels_from(expected, written, result)
@@ -20,9 +22,7 @@ pub fn fill_labels(written: Unit, expected: Unit, factors: [Factor]) -> Unit fai
 
   labelled = with_implied_labels(written, expected)
   if labelled == written or not can_reach(labelled, expected, factors) { return written }
-  if can_reach(written, expected, factors) {
-    fail problem(:unclear_substance, "could be '{labelled}', or what a factor is for")
-  }
+  if can_reach(written, expected, factors) { fail UnclearLabels { labelled } }
 
   labelled
 }

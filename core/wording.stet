@@ -1,9 +1,42 @@
 // The unit of an entry as its supplier worded it, and the checks that only such wording gets.
 
+import ./capitals { respell }
 import ./fraction { Fraction }
 import ./problem { Problem, problem }
-import ./tokens { Token }
+import ./tokens { Token, tokenize }
 import ./unit { Unit, unit_of }
+import ./vocabulary { Vocabulary }
+
+// All that follows an entry's number. A refusal quotes from this, and so has the supplier's
+// capitals.
+pub type Wording {
+  pub readonly text: Text,
+  tokens: List<Token>,
+  // The text in the table's capitals, if it can't be read as it's written.
+  respelled: Text?,
+}
+
+pub fn read_wording(text: Str, words: Vocabulary) -> Wording fails Problem {
+  if exact_tokens(text, words) is some(tokens) { return Wording { text, tokens, respelled: none } }
+
+  respelling = respell(text, words)
+  Wording { text, tokens: respelling.as_written, respelled: respelling.text }
+}
+
+// If the text is at fault whatever its capitals, it's `respell` that says why.
+fn exact_tokens(text: Str, words: Vocabulary) -> List<Token>? {
+  tokenize(text, words) catch _ { return none }
+}
+
+// Returns the unit in the table's spelling.
+pub fn Wording.unit(self, words: Vocabulary) -> Unit fails Problem {
+  // What the supplier wrote is checked first, so that a refusal has their capitals.
+  as_written = checked_unit(@tokens)
+  if @respelled is some(text) { checked_unit(tokenize(text, words)) } else { as_written }
+}
+
+// The unit in the usual form, but in the supplier's capitals, so "KG Per 100 KM" is "KG/100 KM".
+pub fn Wording.usual_form(self) -> Text fails Problem { "{unit_of(@tokens)}" }
 
 // Refuses wording that could give a figure that wasn't meant, for the first rule that it breaks.
 pub fn checked_unit(tokens: [Token]) -> Unit fails Problem {
