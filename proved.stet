@@ -18,9 +18,10 @@ import ./core/route {
   route_count, route_part, route_reverses, usable_factors,
 }
 import ./core/tokens { covers, tokenize }
+import ./core/typography { normalize }
 import ./core/unit { Group, Term, Unit, parse_unit }
 import ./core/unit_table { Quantity, Rows, UnitTable, lists_rows }
-import ./core/vocabulary { Meaning, NamedUnit, Vocabulary, normalize }
+import ./core/vocabulary { Meaning, NamedUnit, Vocabulary }
 import ./core/wording { checked_unit }
 import ./quantity { Table }
 

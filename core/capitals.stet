@@ -3,7 +3,8 @@
 import ./number { is_suffix }
 import ./problem { Problem }
 import ./tokens { Token, read_token, read_word }
-import ./vocabulary { Meaning, Vocabulary, Word, is_alike, normalize }
+import ./typography { normalize }
+import ./vocabulary { Meaning, Vocabulary, Word, is_alike }
 
 part capitals_meaning
 

@@ -14,7 +14,7 @@ pub data Number {
   last_place: Int,
 }
 
-const decimal_digits = ascii_set("0123456789")
+pub const decimal_digits = ascii_set("0123456789")
 const group_separators: List<Text> = [",", " ", "\u{a0}", "\u{2009}", "\u{202f}"]
 
 // As many as a spreadsheet writes. With more, a few bytes could ask for all of the memory.

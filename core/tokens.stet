@@ -3,9 +3,8 @@
 import ./fraction { Fraction }
 import ./number { is_suffix, is_value_of, read_positive, taken }
 import ./problem { Problem, problem }
-import ./vocabulary {
-  Label, Meaning, NamedUnit, Vocabulary, Word, delimiters, is_word_end, normalize,
-}
+import ./typography { delimiters, is_word_end, normalize }
+import ./vocabulary { Label, Meaning, NamedUnit, Vocabulary, Word }
 
 part tokens_meaning
 

@@ -7,7 +7,8 @@ import ./measure { Axis, Exponent, Measure }
 import ./number { read_number }
 import ./problem { Problem, problem }
 import ./tokens { Count, Token, covers, tokenize }
-import ./vocabulary { Label, NamedUnit, Vocabulary, normalize }
+import ./typography { normalize }
+import ./vocabulary { Label, NamedUnit, Vocabulary }
 
 part unit_meaning, unit_parsing, unit_writing
 

@@ -7,8 +7,9 @@ import ./measure { Axis, Exponent }
 import ./number { read_exact }
 import ./problem { Problem, problem }
 import ./tokens { Power, connective }
+import ./typography { delimiters, normalize }
 import ./unit { Unit, parse_unit }
-import ./vocabulary { Label, NamedUnit, Vocabulary, delimiters, holds, normalize }
+import ./vocabulary { Label, NamedUnit, Vocabulary, holds }
 
 part unit_table_meaning
 

@@ -53,11 +53,6 @@ test "listing the same unit twice doesn't make it ambiguous" {
   expect words.look_up("t")?.name() == "tonne"
 }
 
-test "typography is made plain" {
-  expect normalize(" g\u{a0}\tCO₂e·m⁻³ ") == "g CO2e*m^-3"
-  expect normalize("\u{b5}g") == normalize("\u{3bc}g")
-}
-
 fn add_label(edit words: Vocabulary, substance: Str, spelling: Str) {
   words.add(spelling, :label(Label { substance, spelling }))
 }
