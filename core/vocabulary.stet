@@ -199,15 +199,15 @@ pub fn Vocabulary.first_word(self, text: Str) -> Word? fails Problem {
       and @reports(problem.word, problem)
   }
 
-  // A joined word is two spellings, so no word is more than twice as long as the longest.
-  prove every end in 2 * @longest_spelling + 1..=text.size { not @has_word_at(text, end) }
+  var end = @last_word_end(text, up_to: text.size)
+  while end > 0 {
+    invariant end == 0 or may_end_at(text, end)
 
-  for end in reverse 1..min(text.size, 2 * @longest_spelling) + 1 {
     // Longer words come first, so the first that's found is the longest.
-    invariant every later in end..=text.size { not @has_word_at(text, later) }
+    invariant every later in end + 1..=text.size { not @has_word_at(text, later) }
 
-    if not text.is_boundary(end) or not is_word_end(text[end..]) { continue }
     if @look_up(text[..end]) is some(meaning) { return Word { spelling: text[..end], meaning } }
+    end = @last_word_end(text, up_to: end - 1)
   }
 
   none
@@ -215,12 +215,29 @@ pub fn Vocabulary.first_word(self, text: Str) -> Word? fails Problem {
 
 // Whether `text` starts with a known word of more than `size` bytes, even an ambiguous one.
 pub fn Vocabulary.starts_with_longer_word(self, text: Str, size: Size) -> Bool {
-  for end in size + 1..=min(text.size, 2 * @longest_spelling) {
-    if not text.is_boundary(end) or not is_word_end(text[end..]) { continue }
-    if @is_known(text[..end]) { return true }
+  var end = @last_word_end(text, up_to: text.size)
+  while end > size and not @is_known(text[..end]) { end = @last_word_end(text, up_to: end - 1) }
+  end > size
+}
+
+// The last place where a word at the start of `text` could end, in any capitals, or 0 if there's
+// none.
+fn Vocabulary.last_word_end(self, text: Str, up_to: Size) -> Size {
+  require up_to <= text.size
+  claim result <= up_to and (result == 0 or may_end_at(text, result))
+  claim every later in result + 1..=up_to {
+    not @has_word_at(text, later) and not @has_word_in_any_capitals_at(text, later)
   }
 
-  false
+  // A joined word is two spellings, so no word is more than twice as long as the longest.
+  max_word_size = 2 * @longest_spelling
+  prove every end in max_word_size + 1..=text.size { not @has_word_at(text, end) }
+
+  for end in reverse 1..min(up_to, max_word_size) + 1 {
+    if text.is_boundary(end) and is_word_end(text[end..]) { return end }
+  }
+
+  0
 }
 
 pub fn Vocabulary.is_known(self, spelling: Str) -> Bool { @count_meanings(spelling) > 0 }

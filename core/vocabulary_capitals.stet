@@ -8,13 +8,15 @@ pub fn Vocabulary.longest_in_any_capitals(self, text: Str) -> Size {
   claim result == 0 or @has_word_in_any_capitals_at(text, result)
   claim every end in result + 1..=text.size { not @has_word_in_any_capitals_at(text, end) }
 
-  for end in reverse 1..min(text.size, 2 * @longest_spelling) + 1 {
-    invariant every later in end..=text.size { not @has_word_in_any_capitals_at(text, later) }
+  var end = @last_word_end(text, up_to: text.size)
+  while end > 0 {
+    invariant end == 0 or may_end_at(text, end)
+    invariant every later in end + 1..=text.size { not @has_word_in_any_capitals_at(text, later) }
 
-    if not text.is_boundary(end) or not is_word_end(text[end..]) { continue }
     meanings = @meanings_in_any_capitals(text[..end])
     prove meanings.size == 0 or holds(meanings, meanings[0])
     if not meanings.is_empty() { return end }
+    end = @last_word_end(text, up_to: end - 1)
   }
 
   0

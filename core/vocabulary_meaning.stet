@@ -71,12 +71,13 @@ spec fn is_pair(meaning: Meaning, firsts: [Meaning], seconds: [Meaning]) -> Bool
     and holds(seconds, :label(label))
 }
 
+pub spec fn may_end_at(text: Str, end: Int) -> Bool {
+  0 < end <= text.size and text.is_boundary(end) and is_word_end(text[end..])
+}
+
 // Whether the first `end` bytes of the text are a whole word that the table knows.
 pub spec fn Vocabulary.has_word_at(self, text: Str, end: Int) -> Bool {
-  0 < end <= text.size
-    and text.is_boundary(end)
-    and is_word_end(text[end..])
-    and @meaning_count(text[..end]) > 0
+  may_end_at(text, end) and @meaning_count(text[..end]) > 0
 }
 
 pub spec fn Vocabulary.has_longest_word_at(self, text: Str, end: Int) -> Bool {
@@ -144,10 +145,7 @@ pub spec fn is_one_thing(a: Meaning, b: Meaning) -> Bool {
 }
 
 pub spec fn Vocabulary.has_word_in_any_capitals_at(self, text: Str, end: Int) -> Bool {
-  0 < end <= text.size
-    and text.is_boundary(end)
-    and is_word_end(text[end..])
-    and any meaning: Meaning { @allows_in_any_capitals(text[..end], meaning) }
+  may_end_at(text, end) and any meaning: Meaning { @allows_in_any_capitals(text[..end], meaning) }
 }
 
 // Only one word can have a meaning, since the meaning holds its spelling.
