@@ -12,18 +12,12 @@ import ./core/unit { Unit, parse_unit }
 import ./core/unit_table { Rows, UnitTable, build_table }
 import ./core/vocabulary { Vocabulary }
 
+part quantity_meaning
+
 // Which argument was at fault. Only the entry is for a supplier to mend.
 pub type Input = entry | expected_unit | factor
 
 pub data Refusal { input: Input, problem: Problem }
-
-// An ambiguous word ends the whole call, wherever it's met, and the caller gets all of its
-// meanings.
-pub spec fn Refusal.passes_on(self, problem: Problem) -> Bool {
-  @problem.reason == problem.reason
-    and @problem.word == problem.word
-    and @problem.meanings == problem.meanings
-}
 
 // A unit table that has been checked. It never changes, so calls may share it.
 pub type Table { pub readonly units: UnitTable }

@@ -12,7 +12,7 @@ import ./unit { Group, Term, Unit, parse_unit, part_of }
 import ./unit_table { UnitTable }
 import ./vocabulary { NamedUnit }
 
-part conversion_proofs
+part conversion_meaning, conversion_proofs
 
 pub type StepKind = assume_substance | to_base_units | apply_factor | from_base_units
 
@@ -27,35 +27,6 @@ pub data Step {
 }
 
 pub data Conversion { value: Fraction, steps: List<Step> }
-
-// Whether `scaled` is `value * from / to`, times each factor of the route.
-pub spec fn is_scaled(
-  scaled: Fraction,
-  value: Fraction,
-  from: Fraction,
-  route: [Link],
-  factors: [Factor],
-  to: Fraction,
-) -> Bool {
-  scaled.equals(
-    value.top() * from.top() * route_part(route, factors, true) * to.bottom(),
-    value.bottom() * from.bottom() * route_part(route, factors, false) * to.top(),
-  )
-}
-
-// Whether each step's value is the one before it times its multiplier, from `start` to `end`.
-pub spec fn leads_to(start: Fraction, steps: [Step], end: Fraction) -> Bool {
-  steps.size > 0 and steps[steps.size - 1].value == end and every at, step in steps {
-    before = if at == 0 { start } else { steps[at - 1].value }
-    step.value.is_product(before, step.multiplier)
-  }
-}
-
-// The numerator of the steps' multipliers multiplied out, or else the denominator.
-pub spec fn steps_part(steps: [Step], is_top: Bool) -> Int {
-  last = steps.last() else return 1
-  steps_part(steps[..steps.size - 1], is_top) * part_of(last.multiplier, is_top)
-}
 
 pub fn parse_factor(text: Str, units: UnitTable) -> Factor fails Problem {
   claim if succeeds {

@@ -13,6 +13,8 @@ import ./unit { Unit }
 import ./unit_table { UnitTable }
 import ./wording { Wording, read_wording }
 
+part entry_meaning
+
 // In bytes. Entries come from a public form, and the time for one can grow with its size squared.
 export const max_entry_size = 1000
 
@@ -37,16 +39,6 @@ pub data Reading {
   original: Fraction,
   original_unit: Text,
   steps: List<Step>,
-}
-
-// Whether the reading shows the unit that it took the entry to have, and has a step that says so
-// just when that isn't what was written.
-pub spec fn Reading.owns_up_to(self, written: Unit, source: Unit, units: UnitTable) -> Bool {
-  @original_unit == source.text_for(units.words) and @steps.size > 0 and every at, step in @steps {
-    is_assumption = at == 0 and source != written
-    (step.kind is :assume_substance) == is_assumption
-      and (not is_assumption or step.unit == @original_unit)
-  }
 }
 
 pub fn parse_entry(text: Str, units: UnitTable) -> Entry fails Problem {

@@ -51,13 +51,6 @@ pub fn print_value(value: Fraction, last_place: Int, multipliers: [Fraction]) ->
   Printed { number, is_rounded: shown != value }
 }
 
-// Whether `rounded` is no further from `value` than half of `resolution`.
-pub spec fn Rounded.is_near(self, value: Fraction, resolution: Fraction) -> Bool {
-  step = power_of_ten(@place)
-  error = @digits.value() * step.top() * value.bottom() - value.top() * step.bottom()
-  2 * max(error, -error) * resolution.bottom() <= resolution.top() * step.bottom() * value.bottom()
-}
-
 // Rounds to the largest power of ten that's no larger than `resolution`, which is what the entry's
 // last digit is worth. Keeping the count of digits instead would turn 3 kWh, 10.8 MJ, into "10".
 pub fn round(value: Fraction, resolution: Fraction) -> Rounded {

@@ -31,6 +31,13 @@ pub spec fn is_within_half(text: [u8], value: Fraction, top: Int, bottom: Int) -
     and 2 * max(error, -error) * bottom <= top * printed_bottom(text) * value.bottom()
 }
 
+// Whether `rounded` is no further from `value` than half of `resolution`.
+pub spec fn Rounded.is_near(self, value: Fraction, resolution: Fraction) -> Bool {
+  step = power_of_ten(@place)
+  error = @digits.value() * step.top() * value.bottom() - value.top() * step.bottom()
+  2 * max(error, -error) * resolution.bottom() <= resolution.top() * step.bottom() * value.bottom()
+}
+
 pub spec fn Rounded.is_printed_as(self, text: [u8]) -> Bool {
   is_decimal(text)
     and printed_top(text) == @digits.value() * big.power(10, @place)
