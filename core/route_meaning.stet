@@ -1,5 +1,5 @@
-// Which lists of factors lead from one measure to another, in the words of NOTES.md. The search in
-// route_search.stet is proved to agree with it.
+// Which lists of factors lead from one measure to another, in the words of README.md and NOTES.md.
+// The search in route_search.stet is proved to agree with it.
 
 part of route
 
@@ -61,4 +61,73 @@ pub spec fn route_part(route: [Link], factors: [Factor], is_top: Bool) -> Int {
 pub spec fn Link.size_part(self, factors: [Factor], is_top: Bool) -> Int {
   factor = factors.get(@at) else return 1
   part_of(factor.size, is_top != @is_divided)
+}
+
+// Whether these are the routes that have `size` factors, or at least two of them.
+spec fn are_routes_of(
+  size: Int,
+  from: Measure,
+  routes: [List<Link>],
+  to: Measure,
+  factors: [Factor],
+) -> Bool {
+  (every route in routes { route.size == size and leads(from, route, to, factors) })
+    and if routes.size >= 2 {
+      routes[0] != routes[1]
+    } else {
+      every route: List<Link> {
+        if route.size == size and leads(from, route, to, factors) { routes.has(route) }
+      }
+    }
+}
+
+spec fn none_is_under(size: Int, from: Measure, to: Measure, factors: [Factor]) -> Bool {
+  every route: List<Link> {
+    if leads(from, route, to, factors) { route.size >= size }
+  }
+}
+
+// Whether these are the shortest routes, or at least two of them.
+spec fn are_shortest(from: Measure, routes: [List<Link>], to: Measure, factors: [Factor]) -> Bool {
+  if routes.size == 0 {
+    return every route: List<Link> { not leads(from, route, to, factors) }
+  }
+
+  none_is_under(routes[0].size, from, to, factors)
+    and are_routes_of(routes[0].size, from, routes, to, factors)
+}
+
+// The same factors, read from the other end.
+pub spec fn way_back(route: [Link]) -> [Link] {
+  claim result.size == route.size
+  claim every at, link in result {
+    link.at == route[route.size - 1 - at].at
+      and link.is_divided != route[route.size - 1 - at].is_divided
+  }
+
+  route.reversed().map(link => Link { at: link.at, is_divided: not link.is_divided })
+}
+
+// Whether `others` has each of `items` at the position that `places` gives, and nothing else.
+// `origins` leads back.
+pub spec fn is_reordered<T: Exact>(
+  items: [T],
+  places: [Size],
+  others: [T],
+  origins: [Size],
+) -> Bool {
+  places.size == items.size
+    and others.size == items.size
+    and origins.size == items.size
+    and (every at, place in places {
+      place < items.size and origins[place] == at and identical(others[place], items[at])
+    })
+    and every at, origin in origins {
+      origin < items.size and places[origin] == at and identical(items[origin], others[at])
+    }
+}
+
+// The same route, once its factors have moved.
+spec fn moved(route: [Link], places: [Size]) -> [Link] {
+  route.map(link => Link { ..link, at: places.get(link.at) else link.at })
 }
