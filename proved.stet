@@ -3,25 +3,22 @@
 import big
 import unicode
 
-import ./core/capitals { is_respelled, respell }
-import ./core/conversion { Step, convert, is_scaled, leads_to, scaling_is_unique, scaling_reverses }
+import ./core/capitals { in_table_spelling, is_respelled }
+import ./core/conversion {
+  convert, is_scaled, leads_to, scaling_reverses, units_ignore_order, uses_no_factor,
+}
 import ./core/entry { parse_entry }
 import ./core/fraction { Fraction, bottom_of, top_of }
-import ./core/labels {
-  fill_labels, fits, labels_ignore_order, only_adds_labels, takes_labels_from, ways,
-}
-import ./core/measure { Axis, Measure }
+import ./core/labels { fill_labels, fits, labels_ignore_order, only_adds_labels, takes_labels_from }
 import ./core/number { divisor_in, is_suffix, read_number, taken }
 import ./core/precision { is_within_half, printed_bottom, printed_top }
 import ./core/route {
-  Factor, Link, find_route, is_best, is_chain, is_reordered, leads, routes_ignore_order,
-  route_count, route_part, route_reverses, usable_factors,
+  find_route, is_justified, is_reordered, route_part, route_reverses, usable_factors, ways,
 }
 import ./core/tokens { covers, tokenize }
 import ./core/typography { normalize }
-import ./core/unit { Group, Term, Unit, parse_unit }
-import ./core/unit_table { Quantity, Rows, UnitTable, lists_rows }
-import ./core/vocabulary { Meaning, NamedUnit, Vocabulary }
+import ./core/unit { measure_alike, parse_unit }
+import ./core/unit_table { Rows, UnitTable, lists_rows }
 import ./core/wording { checked_unit }
 import ./quantity { Table }
 
@@ -55,153 +52,6 @@ pub fn there_and_back(
     target.size(),
   )
   back.value
-}
-
-// Whether two units have the same power and share of every dimension and every substance, or differ
-// by exactly one of the factors, or by the two ends of a chain of them.
-pub spec fn is_justified(from: Measure, to: Measure, factors: [Factor]) -> Bool {
-  (every axis: Axis { from.agrees_on(to, axis) })
-    or (any factor in factors { connects(factor, from, to) })
-    or any chain: List<Link> { connects_by_chain(from, chain, to, factors) }
-}
-
-pub spec fn connects(factor: Factor, from: Measure, to: Measure) -> Bool {
-  is_difference(from, factor.top, factor.bottom, to)
-    or is_difference(to, factor.top, factor.bottom, from)
-}
-
-pub spec fn connects_by_chain(
-  from: Measure,
-  chain: [Link],
-  to: Measure,
-  factors: [Factor],
-) -> Bool {
-  is_chain(chain, factors)
-    and is_difference(from, chain[chain.size - 1].gives(factors), chain[0].takes(factors), to)
-}
-
-// A share only comes or goes where the factor has a power, and one that the factor holds is only
-// applied to something that it's a share of.
-pub spec fn is_difference(from: Measure, top: Measure, bottom: Measure, to: Measure) -> Bool {
-  every axis: Axis {
-    power = top.power(axis) - bottom.power(axis)
-    to.power(axis) - from.power(axis) == power
-      and (from.canceled(axis) == to.canceled(axis) or power != 0)
-      and (top.canceled_by(bottom, axis) == 0 or (from.has(axis) and to.has(axis)))
-  }
-}
-
-proof fn a_route_is_justified(from: Measure, to: Measure, factors: [Factor]) {
-  about is_justified(from, to, factors)
-  claim if find_route(from, to, factors) succeeds { is_justified(from, to, factors) }
-
-  if find_route(from, to, factors) returns route {
-    prove if route.size == 1 { connects(factors[route[0].at], from, to) }
-    prove if route.size > 1 { connects_by_chain(from, route, to, factors) }
-  }
-}
-
-// A factor's top over its bottom measures just what its whole unit does, shares included.
-pub proof fn a_factor_is_its_two_sides(unit: Unit, top: Measure, bottom: Measure, axis: Axis) {
-  require unit.has_side(top, false), unit.has_side(bottom, true)
-  claim top.power(axis) - bottom.power(axis) == unit.power(axis)
-  claim top.canceled_by(bottom, axis) == unit.share(axis)
-}
-
-// The claims on values say `route_part`. A value is multiplied by a factor that leads to the
-// expected unit, divided by one that leads from it, and left alone if none is needed. No chain is
-// used in place of those.
-pub proof fn a_factor_is_the_right_way_up(from: Measure, to: Measure, factors: [Factor]) {
-  claim if find_route(from, to, factors) returns route {
-    used = (route_part(route, factors, true), route_part(route, factors, false))
-    if from.is_same_as(to) {
-      used == (1, 1)
-    } else if any factor in factors { connects(factor, from, to) } {
-      route.size == 1 and any factor in factors {
-        (is_difference(from, factor.top, factor.bottom, to)
-            and used == (factor.size.top(), factor.size.bottom()))
-          or (is_difference(to, factor.top, factor.bottom, from)
-            and used == (factor.size.bottom(), factor.size.top()))
-      }
-    } else {
-      connects_by_chain(from, route, to, factors)
-    }
-  }
-
-  prove every at, factor in factors {
-    from.is_same_as(to)
-      or (leads(from, [Link { at, is_divided: false }], to, factors)
-          or leads(from, [Link { at, is_divided: true }], to, factors))
-        == connects(factor, from, to)
-  }
-}
-
-// Where a single factor fits, chains make no difference to whether the units convert.
-pub proof fn single_factors_come_first(from: Measure, to: Measure, factors: [Factor]) {
-  spec count = factors.count(factor => connects(factor, from, to))
-  claim if count > 0 and not from.is_same_as(to) { route_count(from, to, factors) == min(count, 2) }
-
-  if not from.is_same_as(to)
-      and factors.find_where(factor => connects(factor, from, to)) is some(first) {
-    a_factor_leads(from, first, to, factors)
-    if factors[first + 1..].find_where(factor => connects(factor, from, to)) is some(gap) {
-      a_factor_leads(from, first + 1 + gap, to, factors)
-    } else {
-      prove every other: List<Link> {
-        if other.size <= 1 and leads(from, other, to, factors) {
-          other == [only_link(from, first, to, factors)]
-        }
-      } by {
-        if other.size == 1 { a_factor_leads(from, other[0].at, to, factors) }
-      }
-    }
-  }
-}
-
-spec fn only_link(from: Measure, at: Size, to: Measure, factors: [Factor]) -> Link {
-  Link { at, is_divided: not leads(from, [Link { at, is_divided: false }], to, factors) }
-}
-
-// A factor can't lead both ways between two different measures.
-proof fn a_factor_leads(from: Measure, at: Size, to: Measure, factors: [Factor]) {
-  require at < factors.size, not from.is_same_as(to)
-
-  spec multiplies = leads(from, [Link { at, is_divided: false }], to, factors)
-  spec divides = leads(from, [Link { at, is_divided: true }], to, factors)
-  claim connects(factors[at], from, to) == (multiplies or divides)
-  claim not (multiplies and divides)
-  claim connects(factors[at], from, to)
-    == leads(from, [only_link(from, at, to, factors)], to, factors)
-}
-
-// Multiply the factors' units out by hand, each the way up that the value has it, and they make up
-// exactly the difference between the two units. Nothing in the middle of a chain is left over.
-pub proof fn a_chain_multiplies_out(from: Measure, to: Measure, factors: [Factor], axis: Axis) {
-  claim if find_route(from, to, factors) returns route {
-    to.power(axis) - from.power(axis) == route.sum(link => power_of(link, factors, axis))
-  }
-
-  if find_route(from, to, factors) returns route {
-    if route.size > 0 { powers_cancel(route, factors, axis) }
-  }
-}
-
-pub spec fn power_of(link: Link, factors: [Factor], axis: Axis) -> Int {
-  factor = factors.get(link.at) else return 0
-  power = factor.top.power(axis) - factor.bottom.power(axis)
-  if link.is_divided { -power } else { power }
-}
-
-proof fn powers_cancel(route: [Link], factors: [Factor], axis: Axis) {
-  require route.size > 0, every link in route { link.at < factors.size }
-  require every at in 1..route.size {
-    route[at].takes(factors).is_same_as(route[at - 1].gives(factors))
-  }
-
-  claim route.sum(link => power_of(link, factors, axis))
-    == route[route.size - 1].gives(factors).power(axis) - route[0].takes(factors).power(axis)
-
-  if route.size > 1 { powers_cancel(route[..route.size - 1], factors, axis) }
 }
 
 pub proof fn no_conversion_without_a_factor(
@@ -242,10 +92,6 @@ pub proof fn no_factor_touches_a_number(
       measure_alike(fill_labels(written, target, []), target) and uses_no_factor(reading.steps)
     }
   }
-}
-
-pub spec fn uses_no_factor(steps: [Step]) -> Bool {
-  every step in steps { step.kind is not :apply_factor }
 }
 
 // A supplier's amount is never multiplied or divided by a percentage that they wrote beside it.
@@ -410,32 +256,6 @@ pub proof fn an_entry_ignores_order(
   }
 }
 
-proof fn units_ignore_order(
-  units: UnitTable,
-  value: Fraction,
-  from: Unit,
-  to: Unit,
-  factors: [Factor],
-  places: [Size],
-  others: [Factor],
-  origins: [Size],
-) {
-  require is_reordered(factors, places, others, origins)
-  claim ways(from, to, factors) == ways(from, to, others)
-  claim if convert(value, from, to, factors, units) returns first
-      and convert(value, from, to, others, units) returns second {
-    first.value == second.value
-  }
-
-  routes_ignore_order(from.measure(), to.measure(), factors, places, others, origins)
-  if convert(value, from, to, factors, units) returns first
-      and convert(value, from, to, others, units) returns second {
-    spec route = find_route(from.measure(), to.measure(), factors)
-    prove is_scaled(second.value, value, from.size(), route, factors, to.size())
-    scaling_is_unique(first.value, second.value, value, from.size(), route, factors, to.size())
-  }
-}
-
 // The time that an entry takes can grow with the square of its length, and anyone can send one.
 pub proof fn no_long_entry_is_accepted(units: Table, text: Str, expected: Str, factors: [Text]) {
   claim if units.read_entry(text, expected, factors) returns _ { text.size <= 1000 }
@@ -468,12 +288,6 @@ pub proof fn no_part_is_ignored(units: Table, text: Str, expected: Str, factors:
       and covers(tokens, normalize(spelled), normalize(spelled).size, words)
       and entry.unit.is_made_of(tokens)
   }
-}
-
-// The text that an entry's unit is read from.
-pub fn in_table_spelling(text: Str, words: Vocabulary) -> Text {
-  _ = tokenize(text, words) catch _ { return respell(text, words).text }
-  text
 }
 
 // If all of an entry's words can be read exactly as written, it has the unit that the same text has
@@ -562,51 +376,4 @@ pub proof fn the_text_is_near(units: Table, text: Str, expected: Str, factors: [
 // table.
 pub proof fn a_table_has_its_rows(rows: Rows) {
   claim if Table.new(rows) returns units { lists_rows(units.units.words, rows) }
-}
-
-pub spec fn alone(unit: NamedUnit) -> Unit {
-  Unit { groups: [Group { is_below: false, terms: [Term { unit, power: 1 }] }] }
-}
-
-pub spec fn measure_alike(a: Unit, b: Unit) -> Bool {
-  every axis: Axis {
-    a.power(axis) == b.power(axis) and a.share(axis) == b.share(axis)
-  }
-}
-
-// A word that has a definition's quantity measures just what the definition does, shares included.
-pub proof fn a_word_measures_its_definition(
-  word: NamedUnit,
-  quantity: Quantity,
-  amount: Fraction,
-  definition: Unit,
-) {
-  require quantity.is_amount_of(amount, definition), word.dimensions == quantity.dimensions
-  claim measure_alike(alone(word), definition)
-}
-
-proof fn same_dimensions_measure_alike(a: NamedUnit, b: NamedUnit) {
-  about alone(a), alone(b)
-  claim if a.dimensions == b.dimensions { measure_alike(alone(a), alone(b)) }
-
-  if a.dimensions == b.dimensions {
-    prove every name: Text { a.dimensions.get(name) == b.dimensions.get(name) }
-    prove every axis: Axis {
-      every is_below: Bool {
-        alone(a).on_side(axis, is_below) == alone(b).on_side(axis, is_below)
-      }
-    }
-  }
-}
-
-// A table counts two meanings as one only if they're the same substance, or the same size and
-// measure.
-pub proof fn one_meaning_is_one_thing(a: Meaning, b: Meaning) {
-  require a.is_same_as(b)
-  claim match (a, b) {
-    (:unit(first), :unit(second)) =>
-      first.size == second.size and measure_alike(alone(first), alone(second))
-    (:label(first), :label(second)) => first.substance == second.substance
-    else => a == b
-  }
 }

@@ -2,7 +2,7 @@
 
 import ./number { is_suffix }
 import ./problem { Problem }
-import ./tokens { Token, read_token, read_word }
+import ./tokens { Token, read_token, read_word, tokenize }
 import ./typography { normalize }
 import ./vocabulary { Meaning, Vocabulary, Word, is_alike }
 

@@ -36,6 +36,12 @@ pub spec fn is_table_spelling(spelling: [u8], text: Str, words: Vocabulary) -> B
     }
 }
 
+// The text that an entry's unit is read from.
+pub fn in_table_spelling(text: Str, words: Vocabulary) -> Text {
+  _ = tokenize(text, words) catch _ { return respell(text, words).text }
+  text
+}
+
 proof fn respells_more(
   before: [u8],
   respelled: [u8],

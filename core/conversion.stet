@@ -7,7 +7,10 @@ import ./fraction { Fraction, bottom_of, lowest_terms_are_unique, top_of }
 import ./measure { Measure }
 import ./number { divisor_in, read_exact, read_positive }
 import ./problem { Problem, problem }
-import ./route { Factor, Link, either_order, find_route, linking_of, one_more_link, route_part }
+import ./route {
+  Factor, Link, either_order, find_route, is_reordered, linking_of, one_more_link, route_part,
+  routes_ignore_order, ways,
+}
 import ./unit { Group, Term, Unit, parse_unit, part_of }
 import ./unit_table { UnitTable }
 import ./vocabulary { NamedUnit }

@@ -30,3 +30,7 @@ pub spec fn steps_part(steps: [Step], is_top: Bool) -> Int {
   last = steps.last() else return 1
   steps_part(steps[..steps.size - 1], is_top) * part_of(last.multiplier, is_top)
 }
+
+pub spec fn uses_no_factor(steps: [Step]) -> Bool {
+  every step in steps { step.kind is not :apply_factor }
+}

@@ -167,3 +167,29 @@ proof fn same_number(a: Int, b: Int, c: Int, d: Int, top: Int, bottom: Int) {
   require bottom > 0, a * bottom == top * b, c * bottom == top * d
   claim a * d == c * b
 }
+
+pub proof fn units_ignore_order(
+  units: UnitTable,
+  value: Fraction,
+  from: Unit,
+  to: Unit,
+  factors: [Factor],
+  places: [Size],
+  others: [Factor],
+  origins: [Size],
+) {
+  require is_reordered(factors, places, others, origins)
+  claim ways(from, to, factors) == ways(from, to, others)
+  claim if convert(value, from, to, factors, units) returns first
+      and convert(value, from, to, others, units) returns second {
+    first.value == second.value
+  }
+
+  routes_ignore_order(from.measure(), to.measure(), factors, places, others, origins)
+  if convert(value, from, to, factors, units) returns first
+      and convert(value, from, to, others, units) returns second {
+    spec route = find_route(from.measure(), to.measure(), factors)
+    prove is_scaled(second.value, value, from.size(), route, factors, to.size())
+    scaling_is_unique(first.value, second.value, value, from.size(), route, factors, to.size())
+  }
+}

@@ -1,7 +1,7 @@
 // Suppliers often leave the substance unsaid, as in "340 g per kWh", because the question named it.
 
 import ./measure { Axis }
-import ./route { Factor, is_reordered, route_count, routes_ignore_order, shortest_routes }
+import ./route { Factor, is_reordered, routes_ignore_order, shortest_routes, ways }
 import ./unit { Group, Unit }
 import ./vocabulary { Label }
 

@@ -11,11 +11,6 @@ pub spec fn fits(written: Unit, expected: Unit, factors: [Factor]) -> Bool {
     or ways(written, expected, factors) + with_labels == 1
 }
 
-// In how many ways one unit can become another with the fewest factors. 2 stands for several.
-pub spec fn ways(from: Unit, to: Unit, factors: [Factor]) -> Int {
-  route_count(from.measure(), to.measure(), factors)
-}
-
 // A substance that the supplier named is never replaced, and nothing else changes.
 pub spec fn only_adds_labels(written: Unit, labelled: Unit) -> Bool {
   labelled.groups.size == written.groups.size and every at, group in written.groups {

@@ -5,7 +5,7 @@ import ./measure { Axis, Measure, bridges, is_bridged }
 import ./problem { Problem, problem }
 import ./unit { Unit, part_of }
 
-part route_meaning, route_proofs, route_search, route_search_meaning
+part route_meaning, route_proofs, route_rules, route_search, route_search_meaning
 
 // A supplied factor, such as "28 kg CO2e per kg CH4". `top` and `bottom` are what the two sides of
 // its line measure, and its size is in base units.

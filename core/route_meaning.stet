@@ -51,6 +51,11 @@ pub spec fn route_count(from: Measure, to: Measure, factors: [Factor]) -> Int {
   if any route: List<Link> { leads(from, route, to, factors) } { 2 } else { 0 }
 }
 
+// In how many ways one unit can become another with the fewest factors. 2 stands for several.
+pub spec fn ways(from: Unit, to: Unit, factors: [Factor]) -> Int {
+  route_count(from.measure(), to.measure(), factors)
+}
+
 // The numerator of the route's factors multiplied out into one, or else the denominator.
 pub spec fn route_part(route: [Link], factors: [Factor], is_top: Bool) -> Int {
   claim result > 0
@@ -130,4 +135,48 @@ pub spec fn is_reordered<T: Exact>(
 // The same route, once its factors have moved.
 spec fn moved(route: [Link], places: [Size]) -> [Link] {
   route.map(link => Link { ..link, at: places.get(link.at) else link.at })
+}
+
+// Whether two units have the same power and share of every dimension and every substance, or differ
+// by exactly one of the factors, or by the two ends of a chain of them.
+pub spec fn is_justified(from: Measure, to: Measure, factors: [Factor]) -> Bool {
+  (every axis: Axis { from.agrees_on(to, axis) })
+    or (any factor in factors { connects(factor, from, to) })
+    or any chain: List<Link> { connects_by_chain(from, chain, to, factors) }
+}
+
+pub spec fn connects(factor: Factor, from: Measure, to: Measure) -> Bool {
+  is_difference(from, factor.top, factor.bottom, to)
+    or is_difference(to, factor.top, factor.bottom, from)
+}
+
+pub spec fn connects_by_chain(
+  from: Measure,
+  chain: [Link],
+  to: Measure,
+  factors: [Factor],
+) -> Bool {
+  is_chain(chain, factors)
+    and is_difference(from, chain[chain.size - 1].gives(factors), chain[0].takes(factors), to)
+}
+
+// A share only comes or goes where the factor has a power, and one that the factor holds is only
+// applied to something that it's a share of.
+pub spec fn is_difference(from: Measure, top: Measure, bottom: Measure, to: Measure) -> Bool {
+  every axis: Axis {
+    power = top.power(axis) - bottom.power(axis)
+    to.power(axis) - from.power(axis) == power
+      and (from.canceled(axis) == to.canceled(axis) or power != 0)
+      and (top.canceled_by(bottom, axis) == 0 or (from.has(axis) and to.has(axis)))
+  }
+}
+
+spec fn only_link(from: Measure, at: Size, to: Measure, factors: [Factor]) -> Link {
+  Link { at, is_divided: not leads(from, [Link { at, is_divided: false }], to, factors) }
+}
+
+pub spec fn power_of(link: Link, factors: [Factor], axis: Axis) -> Int {
+  factor = factors.get(link.at) else return 0
+  power = factor.top.power(axis) - factor.bottom.power(axis)
+  if link.is_divided { -power } else { power }
 }

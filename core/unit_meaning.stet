@@ -173,3 +173,27 @@ pub spec fn part_of(fraction: Fraction, is_top: Bool) -> Int {
 pub spec fn size_part(groups: [Group], is_top: Bool) -> Int {
   product_of(groups.map(group => group.size_part(is_top != group.is_below)))
 }
+
+pub spec fn alone(unit: NamedUnit) -> Unit {
+  Unit { groups: [Group { is_below: false, terms: [Term { unit, power: 1 }] }] }
+}
+
+pub spec fn measure_alike(a: Unit, b: Unit) -> Bool {
+  every axis: Axis {
+    a.power(axis) == b.power(axis) and a.share(axis) == b.share(axis)
+  }
+}
+
+pub proof fn same_dimensions_measure_alike(a: NamedUnit, b: NamedUnit) {
+  about alone(a), alone(b)
+  claim if a.dimensions == b.dimensions { measure_alike(alone(a), alone(b)) }
+
+  if a.dimensions == b.dimensions {
+    prove every name: Text { a.dimensions.get(name) == b.dimensions.get(name) }
+    prove every axis: Axis {
+      every is_below: Bool {
+        alone(a).on_side(axis, is_below) == alone(b).on_side(axis, is_below)
+      }
+    }
+  }
+}

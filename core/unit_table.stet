@@ -8,10 +8,10 @@ import ./number { read_exact }
 import ./problem { Problem, problem }
 import ./tokens { Power, connective }
 import ./typography { delimiters, normalize }
-import ./unit { Unit, parse_unit }
-import ./vocabulary { Label, NamedUnit, Vocabulary, holds }
+import ./unit { Unit, alone, measure_alike, parse_unit }
+import ./vocabulary { Label, Meaning, NamedUnit, Vocabulary, holds }
 
-part unit_table_meaning
+part unit_table_meaning, unit_table_rules
 
 // A prefix such as kilo, whose size is "1000".
 pub data PrefixRow { name: Text, spellings: List<Text>, size: Text }
