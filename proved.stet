@@ -25,7 +25,7 @@ import ./quantity { Table }
 // Converts a value, and then converts the answer back. If the first call succeeds then so does the
 // second, and it gives the very same numerator and denominator.
 pub fn there_and_back(
-  units: Table,
+  table: Table,
   value: Fraction,
   from: Str,
   to: Str,
@@ -34,13 +34,13 @@ pub fn there_and_back(
   proved require value.is_in_lowest_terms()
   claim succeeds and (result is none or result == value)
 
-  there = units.convert(value, from, to, factors) catch _ { return none }
-  spec source = units.unit(from, :entry)
-  spec target = units.unit(to, :expected_unit)
-  spec usable = usable_factors(source, target, units.factors(factors))
+  there = table.convert(value, from, to, factors) catch _ { return none }
+  spec source = table.unit(from, :entry)
+  spec target = table.unit(to, :expected_unit)
+  spec usable = usable_factors(source, target, table.factors(factors))
   proof route_reverses(source.measure(), target.measure(), usable)
 
-  back = units.convert(there.value, to, from, factors)
+  back = table.convert(there.value, to, from, factors)
   proof scaling_reverses(
     value,
     there.value,
@@ -55,39 +55,39 @@ pub fn there_and_back(
 }
 
 pub proof fn no_conversion_without_a_factor(
-  units: Table,
+  table: Table,
   value: Fraction,
   from: Str,
   to: Str,
   factors: [Text],
 ) {
-  claim if units.convert(value, from, to, factors) returns _ {
-    source = units.unit(from, :entry)
-    target = units.unit(to, :expected_unit)
-    is_justified(source.measure(), target.measure(), units.factors(factors))
+  claim if table.convert(value, from, to, factors) returns _ {
+    source = table.unit(from, :entry)
+    target = table.unit(to, :expected_unit)
+    is_justified(source.measure(), target.measure(), table.factors(factors))
   }
 }
 
 // Whatever factors are supplied, a bare number is never taken for a quantity of something, nor such
 // a quantity for a bare number. The most that an entry can gain is the expected unit's label.
 pub proof fn no_factor_touches_a_number(
-  units: Table,
+  table: Table,
   value: Fraction,
   from: Str,
   to: Str,
   factors: [Text],
 ) {
-  claim if units.convert(value, from, to, factors) returns conversion {
-    source = parse_unit(from, units.units.words)
-    target = parse_unit(to, units.units.words)
+  claim if table.convert(value, from, to, factors) returns conversion {
+    source = parse_unit(from, table.units.words)
+    target = parse_unit(to, table.units.words)
     if source.has_only_numbers() or target.has_only_numbers() {
       measure_alike(source, target) and uses_no_factor(conversion.steps)
     }
   }
 
-  claim if units.read_entry(from, to, factors) returns reading {
-    written = parse_entry(from, units.units).unit
-    target = parse_unit(to, units.units.words)
+  claim if table.read_entry(from, to, factors) returns reading {
+    written = parse_entry(from, table.units).unit
+    target = parse_unit(to, table.units.words)
     if written.has_only_numbers() or target.has_only_numbers() {
       measure_alike(fill_labels(written, target, []), target) and uses_no_factor(reading.steps)
     }
@@ -96,29 +96,29 @@ pub proof fn no_factor_touches_a_number(
 
 // A supplier's amount is never multiplied or divided by a percentage that they wrote beside it.
 pub proof fn no_percentage_scales_an_amount(
-  units: Table,
+  table: Table,
   text: Str,
   expected: Str,
   factors: [Text],
 ) {
-  claim if units.read_entry(text, expected, factors) returns _ {
-    parse_entry(text, units.units).unit.has_percentages_alone()
+  claim if table.read_entry(text, expected, factors) returns _ {
+    parse_entry(text, table.units).unit.has_percentages_alone()
   }
 }
 
 // Coming back to the same fraction doesn't show that it went the right way. The answer is the value
 // times the size of `from` and any factor, over the size of `to`, and the steps multiply out to it.
 pub proof fn a_value_is_converted(
-  units: Table,
+  table: Table,
   value: Fraction,
   from: Str,
   to: Str,
   factors: [Text],
 ) {
-  claim if units.convert(value, from, to, factors) returns conversion {
-    source = parse_unit(from, units.units.words)
-    target = parse_unit(to, units.units.words)
-    usable = usable_factors(source, target, units.factors(factors))
+  claim if table.convert(value, from, to, factors) returns conversion {
+    source = parse_unit(from, table.units.words)
+    target = parse_unit(to, table.units.words)
+    usable = usable_factors(source, target, table.factors(factors))
     route = find_route(source.measure(), target.measure(), usable)
     is_scaled(conversion.value, value, source.size(), route, usable, target.size())
       and leads_to(value, conversion.steps, conversion.value)
@@ -126,46 +126,46 @@ pub proof fn a_value_is_converted(
 }
 
 // An entry gets what a conversion would give it, once any labels that it left out are filled in.
-pub proof fn an_entry_is_converted(units: Table, text: Str, expected: Str, factors: [Text]) {
-  claim if units.read_entry(text, expected, factors) returns reading {
-    entry = parse_entry(text, units.units)
-    target = units.unit(expected, :expected_unit)
-    supplied = units.factors(factors)
+pub proof fn an_entry_is_converted(table: Table, text: Str, expected: Str, factors: [Text]) {
+  claim if table.read_entry(text, expected, factors) returns reading {
+    entry = parse_entry(text, table.units)
+    target = table.unit(expected, :expected_unit)
+    supplied = table.factors(factors)
     usable = usable_factors(entry.unit, target, supplied)
     source = fill_labels(entry.unit, target, usable)
     only_adds_labels(entry.unit, source)
       and is_justified(source.measure(), target.measure(), supplied)
       and reading.original == entry.number.value
-      and reading.value == convert(reading.original, source, target, usable, units.units).value
+      and reading.value == convert(reading.original, source, target, usable, table.units).value
       and leads_to(reading.original, reading.steps, reading.value)
   }
 }
 
 // The only label that's ever filled in is the expected unit's, and the first step says so if and
 // only if one was.
-pub proof fn a_label_is_owned_up_to(units: Table, text: Str, expected: Str, factors: [Text]) {
-  claim if units.read_entry(text, expected, factors) returns reading {
-    written = parse_entry(text, units.units).unit
-    target = units.unit(expected, :expected_unit)
-    source = fill_labels(written, target, usable_factors(written, target, units.factors(factors)))
+pub proof fn a_label_is_owned_up_to(table: Table, text: Str, expected: Str, factors: [Text]) {
+  claim if table.read_entry(text, expected, factors) returns reading {
+    written = parse_entry(text, table.units).unit
+    target = table.unit(expected, :expected_unit)
+    source = fill_labels(written, target, usable_factors(written, target, table.factors(factors)))
     (identical(source, written) or takes_labels_from(target, written, source))
-      and reading.owns_up_to(written, source, units.units)
+      and reading.owns_up_to(written, source, table.units)
   }
 }
 
 // Once the three texts have been parsed, an entry is accepted exactly when it fits.
 pub proof fn an_entry_that_fits_is_accepted(
-  units: Table,
+  table: Table,
   text: Str,
   expected: Str,
   factors: [Text],
 ) {
-  claim if parse_entry(text, units.units) returns entry
-      and units.unit(expected, :expected_unit) returns target
-      and units.factors(factors) returns supplied {
+  claim if parse_entry(text, table.units) returns entry
+      and table.unit(expected, :expected_unit) returns target
+      and table.factors(factors) returns supplied {
     usable = usable_factors(entry.unit, target, supplied)
-    (if units.read_entry(text, expected, factors) returns _ { fits(entry.unit, target, usable) })
-      and if units.read_entry(text, expected, factors) fails _ {
+    (if table.read_entry(text, expected, factors) returns _ { fits(entry.unit, target, usable) })
+      and if table.read_entry(text, expected, factors) fails _ {
         not fits(entry.unit, target, usable)
       }
   }
@@ -173,25 +173,25 @@ pub proof fn an_entry_that_fits_is_accepted(
 
 // The same goes for a conversion, which fills in no labels.
 pub proof fn a_unit_that_fits_is_converted(
-  units: Table,
+  table: Table,
   value: Fraction,
   from: Str,
   to: Str,
   factors: [Text],
 ) {
-  claim if units.unit(from, :entry) returns source
-      and units.unit(to, :expected_unit) returns target
-      and units.factors(factors) returns supplied {
+  claim if table.unit(from, :entry) returns source
+      and table.unit(to, :expected_unit) returns target
+      and table.factors(factors) returns supplied {
     usable = usable_factors(source, target, supplied)
-    (if units.convert(value, from, to, factors) returns _ { ways(source, target, usable) == 1 })
-      and if units.convert(value, from, to, factors) fails _ { ways(source, target, usable) != 1 }
+    (if table.convert(value, from, to, factors) returns _ { ways(source, target, usable) == 1 })
+      and if table.convert(value, from, to, factors) fails _ { ways(source, target, usable) != 1 }
   }
 }
 
 // Once the factors have been parsed, their order changes neither a conversion's value nor whether
 // it's refused.
 pub proof fn a_conversion_ignores_order(
-  units: Table,
+  table: Table,
   value: Fraction,
   from: Str,
   to: Str,
@@ -201,29 +201,29 @@ pub proof fn a_conversion_ignores_order(
   origins: [Size],
 ) {
   require is_reordered(factors, places, others, origins)
-  claim if units.convert(value, from, to, factors) returns first
-      and units.factors(others) returns _ {
-    (if units.convert(value, from, to, others) fails _ { false })
-      and if units.convert(value, from, to, others) returns second { second.value == first.value }
+  claim if table.convert(value, from, to, factors) returns first
+      and table.factors(others) returns _ {
+    (if table.convert(value, from, to, others) fails _ { false })
+      and if table.convert(value, from, to, others) returns second { second.value == first.value }
   }
 
-  if units.convert(value, from, to, factors) returns _ and units.factors(others) returns reordered {
-    spec source = units.unit(from, :entry)
-    spec target = units.unit(to, :expected_unit)
-    spec usable = usable_factors(source, target, units.factors(factors))
+  if table.convert(value, from, to, factors) returns _ and table.factors(others) returns reordered {
+    spec source = table.unit(from, :entry)
+    spec target = table.unit(to, :expected_unit)
+    spec usable = usable_factors(source, target, table.factors(factors))
     spec other_usable = usable_factors(source, target, reordered)
-    prove is_reordered(units.factors(factors), places, reordered, origins)
+    prove is_reordered(table.factors(factors), places, reordered, origins)
     if usable.size == 0 {
-      units_ignore_order(units.units, value, source, target, usable, [], other_usable, [])
+      units_ignore_order(table.units, value, source, target, usable, [], other_usable, [])
     } else {
-      units_ignore_order(units.units, value, source, target, usable, places, other_usable, origins)
+      units_ignore_order(table.units, value, source, target, usable, places, other_usable, origins)
     }
   }
 }
 
 // The same goes for an entry, whether or not a label is filled in.
 pub proof fn an_entry_ignores_order(
-  units: Table,
+  table: Table,
   text: Str,
   expected: Str,
   factors: [Text],
@@ -232,39 +232,39 @@ pub proof fn an_entry_ignores_order(
   origins: [Size],
 ) {
   require is_reordered(factors, places, others, origins)
-  claim if units.read_entry(text, expected, factors) returns first
-      and units.factors(others) returns _ {
-    (if units.read_entry(text, expected, others) fails _ { false })
-      and if units.read_entry(text, expected, others) returns second { second.value == first.value }
+  claim if table.read_entry(text, expected, factors) returns first
+      and table.factors(others) returns _ {
+    (if table.read_entry(text, expected, others) fails _ { false })
+      and if table.read_entry(text, expected, others) returns second { second.value == first.value }
   }
 
-  if units.read_entry(text, expected, factors) returns _
-      and units.factors(others) returns reordered {
-    spec entry = parse_entry(text, units.units)
-    spec target = units.unit(expected, :expected_unit)
-    spec usable = usable_factors(entry.unit, target, units.factors(factors))
+  if table.read_entry(text, expected, factors) returns _
+      and table.factors(others) returns reordered {
+    spec entry = parse_entry(text, table.units)
+    spec target = table.unit(expected, :expected_unit)
+    spec usable = usable_factors(entry.unit, target, table.factors(factors))
     spec other_usable = usable_factors(entry.unit, target, reordered)
     spec source = fill_labels(entry.unit, target, usable)
     spec moves = if usable.size == 0 { places[..0] } else { places }
     spec returns_to = if usable.size == 0 { origins[..0] } else { origins }
-    prove is_reordered(units.factors(factors), places, reordered, origins)
+    prove is_reordered(table.factors(factors), places, reordered, origins)
     prove is_reordered(usable, moves, other_usable, returns_to)
     labels_ignore_order(entry.unit, target, usable, moves, other_usable, returns_to)
     units_ignore_order(
-      units.units, entry.number.value, source, target, usable, moves, other_usable, returns_to,
+      table.units, entry.number.value, source, target, usable, moves, other_usable, returns_to,
     )
   }
 }
 
 // The time that an entry takes can grow with the square of its length, and anyone can send one.
-pub proof fn no_long_entry_is_accepted(units: Table, text: Str, expected: Str, factors: [Text]) {
-  claim if units.read_entry(text, expected, factors) returns _ { text.size <= 1000 }
+pub proof fn no_long_entry_is_accepted(table: Table, text: Str, expected: Str, factors: [Text]) {
+  claim if table.read_entry(text, expected, factors) returns _ { text.size <= 1000 }
 
   // Only a mistake of the office's is reported ahead of the length.
   claim if text.size > 1000
-      and units.unit(expected, :expected_unit) returns _
-      and units.factors(factors) returns _ {
-    units.read_entry(text, expected, factors) fails refusal
+      and table.unit(expected, :expected_unit) returns _
+      and table.factors(factors) returns _ {
+    table.read_entry(text, expected, factors) fails refusal
       and refusal.input == :entry
       and refusal.problem.reason == :too_long
   }
@@ -273,10 +273,10 @@ pub proof fn no_long_entry_is_accepted(units: Table, text: Str, expected: Str, f
 // An entry that's accepted is a number and then some tokens, with nothing left over, once its words
 // are in the table's capitals. Its unit has every word and number among those tokens. `covers` also
 // says that each word has one meaning.
-pub proof fn no_part_is_ignored(units: Table, text: Str, expected: Str, factors: [Text]) {
-  claim if units.read_entry(text, expected, factors) returns reading {
-    words = units.units.words
-    entry = parse_entry(text, units.units)
+pub proof fn no_part_is_ignored(table: Table, text: Str, expected: Str, factors: [Text]) {
+  claim if table.read_entry(text, expected, factors) returns reading {
+    words = table.units.words
+    entry = parse_entry(text, table.units)
     trimmed = unicode.trim(text)
     rest = read_number(trimmed).1
     spelled = in_table_spelling(rest, words)
@@ -307,21 +307,21 @@ pub proof fn exact_words_are_read_strictly(units: UnitTable, text: Str) {
 // An entry in other capitals gets the whole reading that it does in the table's own spelling, with
 // the same value, text, steps and original unit.
 pub proof fn capitals_change_no_reading(
-  units: Table,
+  table: Table,
   text: Str,
   own: Str,
   expected: Str,
   factors: [Text],
 ) {
-  spec words = units.units.words
-  claim if units.read_entry(text, expected, factors) returns first
+  spec words = table.units.words
+  claim if table.read_entry(text, expected, factors) returns first
       and read_number(unicode.trim(text)) returns (number, rest)
       and read_number(unicode.trim(own)) returns (own_number, own_rest)
       and own_number == number
       and tokenize(own_rest, words) returns tokens
       and identical(tokens, tokenize(in_table_spelling(rest, words), words)) {
-    (if units.read_entry(own, expected, factors) returns second { first == second })
-      and if units.read_entry(own, expected, factors) fails _ {
+    (if table.read_entry(own, expected, factors) returns second { first == second })
+      and if table.read_entry(own, expected, factors) fails _ {
         own.size > 1000 or divisor_in(own_rest) is not none
       }
   }
@@ -329,11 +329,11 @@ pub proof fn capitals_change_no_reading(
 
 // The text is a decimal number and then the expected unit. That number is off by at most half of
 // what the entry's last digit is worth in that unit, and `is_rounded` says whether it's off at all.
-pub proof fn the_text_is_near(units: Table, text: Str, expected: Str, factors: [Text]) {
-  claim if units.read_entry(text, expected, factors) returns reading {
-    entry = parse_entry(text, units.units)
-    target = units.unit(expected, :expected_unit)
-    usable = usable_factors(entry.unit, target, units.factors(factors))
+pub proof fn the_text_is_near(table: Table, text: Str, expected: Str, factors: [Text]) {
+  claim if table.read_entry(text, expected, factors) returns reading {
+    entry = parse_entry(text, table.units)
+    target = table.unit(expected, :expected_unit)
+    usable = usable_factors(entry.unit, target, table.factors(factors))
     source = fill_labels(entry.unit, target, usable)
     route = find_route(source.measure(), target.measure(), usable)
     top = source.size().top() * route_part(route, usable, true) * target.size().bottom()
@@ -350,13 +350,13 @@ pub proof fn the_text_is_near(units: Table, text: Str, expected: Str, factors: [
       and reading.is_rounded != is_exact
   }
 
-  if units.read_entry(text, expected, factors) returns reading {
-    spec entry = parse_entry(text, units.units)
-    spec target = units.unit(expected, :expected_unit)
-    spec usable = usable_factors(entry.unit, target, units.factors(factors))
+  if table.read_entry(text, expected, factors) returns reading {
+    spec entry = parse_entry(text, table.units)
+    spec target = table.unit(expected, :expected_unit)
+    spec usable = usable_factors(entry.unit, target, table.factors(factors))
     spec source = fill_labels(entry.unit, target, usable)
     spec route = find_route(source.measure(), target.measure(), usable)
-    spec multipliers = convert(entry.number.value, source, target, usable, units.units).steps
+    spec multipliers = convert(entry.number.value, source, target, usable, table.units).steps
       .map(step => step.multiplier)
     spec place = entry.number.last_place
     prove top_of(multipliers)
