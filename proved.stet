@@ -13,7 +13,7 @@ import ./core/labels { fill_labels, fits, labels_ignore_order, only_adds_labels,
 import ./core/number { divisor_in, is_suffix, read_number, taken }
 import ./core/precision { is_within_half, printed_bottom, printed_top }
 import ./core/route {
-  find_route, is_justified, is_reordered, route_part, route_reverses, usable_factors, ways,
+  find_route, is_justified, is_reordered, route_product, route_reverses, usable_factors, ways,
 }
 import ./core/tokens { covers, tokenize }
 import ./core/typography { normalize }
@@ -336,8 +336,8 @@ pub proof fn the_text_is_near(table: Table, text: Str, expected: Str, factors: [
     usable = usable_factors(entry.unit, target, table.factors(factors))
     source = fill_labels(entry.unit, target, usable)
     route = find_route(source.measure(), target.measure(), usable)
-    top = source.size().top() * route_part(route, usable, true) * target.size().bottom()
-    bottom = source.size().bottom() * route_part(route, usable, false) * target.size().top()
+    top = source.size().top() * route_product(route, usable, :top) * target.size().bottom()
+    bottom = source.size().bottom() * route_product(route, usable, :bottom) * target.size().top()
     place = entry.number.last_place
     is_exact = reading.value.equals(printed_top(reading.number), printed_bottom(reading.number))
     is_within_half(
@@ -360,9 +360,9 @@ pub proof fn the_text_is_near(table: Table, text: Str, expected: Str, factors: [
       .map(step => step.multiplier)
     spec place = entry.number.last_place
     prove top_of(multipliers)
-      == source.size().top() * route_part(route, usable, true) * target.size().bottom()
+      == source.size().top() * route_product(route, usable, :top) * target.size().bottom()
     prove bottom_of(multipliers)
-      == source.size().bottom() * route_part(route, usable, false) * target.size().top()
+      == source.size().bottom() * route_product(route, usable, :bottom) * target.size().top()
     prove is_within_half(
       reading.number,
       reading.value,

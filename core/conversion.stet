@@ -3,15 +3,15 @@
 import unicode
 
 import ./chain_order { measure_after, works_below }
-import ./fraction { Fraction, bottom_of, lowest_terms_are_unique, top_of }
+import ./fraction { Component, Fraction, bottom_of, lowest_terms_are_unique, top_of }
 import ./measure { Measure }
 import ./number { divisor_in, read_exact, read_positive }
 import ./problem { Problem, problem }
 import ./route {
-  Factor, Link, either_order, find_route, is_reordered, linking_of, one_more_link, route_part,
+  Factor, Link, either_order, find_route, is_reordered, linking_of, one_more_link, route_product,
   routes_ignore_order, ways,
 }
-import ./unit { Group, Term, Unit, parse_unit, part_of }
+import ./unit { Group, Term, Unit, parse_unit }
 import ./unit_table { UnitTable }
 import ./vocabulary { NamedUnit }
 
@@ -85,9 +85,10 @@ pub fn convert(
   claim if succeeds {
     way = find_route(from.measure(), to.measure(), factors)
     multipliers = result.steps.map(step => step.multiplier)
-    top_of(multipliers) == from.size().top() * route_part(way, factors, true) * to.size().bottom()
+    top_of(multipliers)
+        == from.size().top() * route_product(way, factors, :top) * to.size().bottom()
       and bottom_of(multipliers)
-        == from.size().bottom() * route_part(way, factors, false) * to.size().top()
+        == from.size().bottom() * route_product(way, factors, :bottom) * to.size().top()
   }
 
   claim if succeeds { result.value.is_in_lowest_terms() }
@@ -106,9 +107,9 @@ pub fn convert(
   done.apply_route(source, route, target, factors, units)
   spec bridged = done.steps
   done.add(:from_base_units, sizes_in(to, units), to.size().inverse(), "{to}")
-  proof three_parts(in_base, bridged, done.steps, from.size(), route, factors, to.size())
+  proof three_stages(in_base, bridged, done.steps, from.size(), route, factors, to.size())
   proof steps_scale(value, done.steps, done.value, from.size(), route, factors, to.size())
-  proof parts_are_products(done.steps)
+  proof multipliers_multiply_out(done.steps)
   done
 }
 
@@ -126,8 +127,9 @@ fn Conversion.apply_route(
     if leads_to(start, before, old @value) { leads_to(start, @steps, @value) }
   }
 
-  claim every is_top: Bool {
-    steps_part(@steps, is_top) == steps_part(before, is_top) * route_part(route, factors, is_top)
+  claim every component: Component {
+    steps_product(@steps, component)
+      == steps_product(before, component) * route_product(route, factors, component)
   }
 
   claim every step in @steps {
@@ -138,9 +140,9 @@ fn Conversion.apply_route(
   links = if is_below { route.reversed() } else { copy route }
   proof either_order(route, factors)
   for at, link in links {
-    invariant every is_top: Bool {
-      steps_part(@steps, is_top)
-        == steps_part(before, is_top) * route_part(links[..at], factors, is_top)
+    invariant every component: Component {
+      steps_product(@steps, component)
+        == steps_product(before, component) * route_product(links[..at], factors, component)
     }
 
     invariant every step in @steps {
@@ -173,8 +175,9 @@ fn Conversion.add(
     if leads_to(start, before, old @value) { leads_to(start, @steps, @value) }
   }
 
-  claim every is_top: Bool {
-    steps_part(@steps, is_top) == steps_part(before, is_top) * part_of(old multiplier, is_top)
+  claim every component: Component {
+    steps_product(@steps, component)
+      == steps_product(before, component) * (old multiplier).get(component)
   }
 
   claim every step in @steps { before.has(step) or step.kind == kind }

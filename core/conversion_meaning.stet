@@ -12,8 +12,8 @@ pub spec fn is_scaled(
   to: Fraction,
 ) -> Bool {
   scaled.equals(
-    value.top() * from.top() * route_part(route, factors, true) * to.bottom(),
-    value.bottom() * from.bottom() * route_part(route, factors, false) * to.top(),
+    value.top() * from.top() * route_product(route, factors, :top) * to.bottom(),
+    value.bottom() * from.bottom() * route_product(route, factors, :bottom) * to.top(),
   )
 }
 
@@ -25,10 +25,10 @@ pub spec fn leads_to(start: Fraction, steps: [Step], end: Fraction) -> Bool {
   }
 }
 
-// The numerator of the steps' multipliers multiplied out, or else the denominator.
-pub spec fn steps_part(steps: [Step], is_top: Bool) -> Int {
+// The steps' multipliers, multiplied out into one.
+pub spec fn steps_product(steps: [Step], component: Component) -> Int {
   last = steps.last() else return 1
-  steps_part(steps[..steps.size - 1], is_top) * part_of(last.multiplier, is_top)
+  steps_product(steps[..steps.size - 1], component) * last.multiplier.get(component)
 }
 
 pub spec fn uses_no_factor(steps: [Step]) -> Bool {

@@ -10,7 +10,10 @@ proof fn substitute(top: Int, bottom: Int, a: Int, b: Int, m: Int, n: Int, c: In
 
 proof fn steps_multiply_out(start: Fraction, steps: [Step], end: Fraction) {
   require leads_to(start, steps, end)
-  claim end.equals(start.top() * steps_part(steps, true), start.bottom() * steps_part(steps, false))
+  claim end.equals(
+    start.top() * steps_product(steps, :top),
+    start.bottom() * steps_product(steps, :bottom),
+  )
 
   if steps.size > 1 {
     spec earlier = steps[..steps.size - 1]
@@ -18,8 +21,8 @@ proof fn steps_multiply_out(start: Fraction, steps: [Step], end: Fraction) {
     spec last = steps[steps.size - 1].multiplier
     steps_multiply_out(start, earlier, before)
     substitute(
-      start.top() * steps_part(earlier, true),
-      start.bottom() * steps_part(earlier, false),
+      start.top() * steps_product(earlier, :top),
+      start.bottom() * steps_product(earlier, :bottom),
       before.top(),
       before.bottom(),
       last.top(),
@@ -40,18 +43,19 @@ proof fn one_more_step(
   factors: [Factor],
 ) {
   require 0 <= at < route.size
-  require every is_top: Bool {
-    steps_part(so_far, is_top)
-      == steps_part(before, is_top) * route_part(route[..at], factors, is_top)
+  require every component: Component {
+    steps_product(so_far, component)
+      == steps_product(before, component) * route_product(route[..at], factors, component)
   }
 
-  require every is_top: Bool {
-    steps_part(all, is_top) == steps_part(so_far, is_top) * route[at].size_part(factors, is_top)
+  require every component: Component {
+    steps_product(all, component)
+      == steps_product(so_far, component) * route[at].scale(factors, component)
   }
 
-  claim every is_top: Bool {
-    steps_part(all, is_top)
-      == steps_part(before, is_top) * route_part(route[..at + 1], factors, is_top)
+  claim every component: Component {
+    steps_product(all, component)
+      == steps_product(before, component) * route_product(route[..at + 1], factors, component)
   }
 
   one_more_link(route, at, factors)
@@ -65,11 +69,12 @@ spec fn come_to(
   factors: [Factor],
   to: Fraction,
 ) -> Bool {
-  steps_part(steps, true) == from.top() * route_part(route, factors, true) * to.bottom()
-    and steps_part(steps, false) == from.bottom() * route_part(route, factors, false) * to.top()
+  steps_product(steps, :top) == from.top() * route_product(route, factors, :top) * to.bottom()
+    and steps_product(steps, :bottom)
+      == from.bottom() * route_product(route, factors, :bottom) * to.top()
 }
 
-proof fn three_parts(
+proof fn three_stages(
   in_base: [Step],
   bridged: [Step],
   all: [Step],
@@ -78,12 +83,14 @@ proof fn three_parts(
   factors: [Factor],
   to: Fraction,
 ) {
-  require steps_part(in_base, true) == from.top(), steps_part(in_base, false) == from.bottom()
-  require steps_part(bridged, true) == steps_part(in_base, true) * route_part(route, factors, true)
-  require steps_part(bridged, false)
-    == steps_part(in_base, false) * route_part(route, factors, false)
-  require steps_part(all, true) == steps_part(bridged, true) * to.bottom()
-  require steps_part(all, false) == steps_part(bridged, false) * to.top()
+  require steps_product(in_base, :top) == from.top(),
+    steps_product(in_base, :bottom) == from.bottom()
+  require steps_product(bridged, :top)
+    == steps_product(in_base, :top) * route_product(route, factors, :top)
+  require steps_product(bridged, :bottom)
+    == steps_product(in_base, :bottom) * route_product(route, factors, :bottom)
+  require steps_product(all, :top) == steps_product(bridged, :top) * to.bottom()
+  require steps_product(all, :bottom) == steps_product(bridged, :bottom) * to.top()
   claim come_to(all, from, route, factors, to)
 }
 
@@ -102,12 +109,12 @@ proof fn steps_scale(
   steps_multiply_out(start, steps, end)
 }
 
-proof fn parts_are_products(steps: [Step]) {
+proof fn multipliers_multiply_out(steps: [Step]) {
   spec multipliers = steps.map(step => step.multiplier)
-  claim top_of(multipliers) == steps_part(steps, true)
-  claim bottom_of(multipliers) == steps_part(steps, false)
+  claim top_of(multipliers) == steps_product(steps, :top)
+  claim bottom_of(multipliers) == steps_product(steps, :bottom)
 
-  if steps.size > 0 { parts_are_products(steps[..steps.size - 1]) }
+  if steps.size > 0 { multipliers_multiply_out(steps[..steps.size - 1]) }
 }
 
 // Multiplying by m/n and then by n/m changes nothing.
@@ -130,14 +137,14 @@ pub proof fn scaling_reverses(
 ) {
   require value.is_in_lowest_terms(), back.is_in_lowest_terms()
   require from.top() > 0, to.top() > 0
-  require route_part(out, factors, true) == route_part(home, factors, false)
-  require route_part(out, factors, false) == route_part(home, factors, true)
+  require route_product(out, factors, :top) == route_product(home, factors, :bottom)
+  require route_product(out, factors, :bottom) == route_product(home, factors, :top)
   require is_scaled(there, value, from, out, factors, to)
   require is_scaled(back, there, to, home, factors, from)
   claim back == value
 
-  spec m = from.top() * route_part(out, factors, true) * to.bottom()
-  spec n = from.bottom() * route_part(out, factors, false) * to.top()
+  spec m = from.top() * route_product(out, factors, :top) * to.bottom()
+  spec n = from.bottom() * route_product(out, factors, :bottom) * to.top()
   cancel(value.top(), value.bottom(), there.top(), there.bottom(), m, n, back.top(), back.bottom())
   lowest_terms_are_unique(back, value)
 }
@@ -156,8 +163,8 @@ pub proof fn scaling_is_unique(
     is_scaled(b, value, from, route, factors, to)
   claim a == b
 
-  spec top = value.top() * from.top() * route_part(route, factors, true) * to.bottom()
-  spec bottom = value.bottom() * from.bottom() * route_part(route, factors, false) * to.top()
+  spec top = value.top() * from.top() * route_product(route, factors, :top) * to.bottom()
+  spec bottom = value.bottom() * from.bottom() * route_product(route, factors, :bottom) * to.top()
   same_number(a.top(), a.bottom(), b.top(), b.bottom(), top, bottom)
   lowest_terms_are_unique(a, b)
 }

@@ -6,6 +6,22 @@ pub spec fn Fraction.top(self) -> Int { @numerator.value() }
 
 pub spec fn Fraction.bottom(self) -> Int { @denominator.value() }
 
+// Claims have only integers, so they multiply out numerators and denominators apart.
+pub type Component = top | bottom
+
+pub spec fn Fraction.get(self, component: Component) -> Int {
+  if component is :top { @top() } else { @bottom() }
+}
+
+pub spec fn Component.other(self) -> Component {
+  if self is :top { :bottom } else { :top }
+}
+
+// To divide by a fraction is to multiply by it upside down.
+pub spec fn Component.swapped_if(self, is_divided: Bool) -> Component {
+  if is_divided { @other() } else { self }
+}
+
 // Whether this is the number `top / bottom`.
 pub spec fn Fraction.equals(self, top: Int, bottom: Int) -> Bool {
   @top() * bottom == top * @bottom()

@@ -1,9 +1,9 @@
 // Decides whether one measure may become another, and by which of the supplied factors.
 
-import ./fraction { Fraction, product_of, product_reversed }
+import ./fraction { Component, Fraction, product_of, product_reversed }
 import ./measure { Axis, Measure, bridges, is_bridged }
 import ./problem { Problem, problem }
-import ./unit { Unit, part_of }
+import ./unit { Unit }
 
 part route_meaning, route_proofs, route_rules, route_search, route_search_meaning
 
@@ -119,7 +119,7 @@ pub fn Link.gives(self, factors: [Factor]) -> read Measure {
 
 // What a link multiplies a value in base units by.
 pub fn Link.multiplier(self, factors: [Factor]) -> Fraction {
-  claim result.top() == @size_part(factors, true) and result.bottom() == @size_part(factors, false)
+  claim result.top() == @scale(factors, :top) and result.bottom() == @scale(factors, :bottom)
 
   if @is_divided { factors[@at].size.inverse() } else { factors[@at].size }
 }

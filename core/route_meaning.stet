@@ -56,16 +56,16 @@ pub spec fn ways(from: Unit, to: Unit, factors: [Factor]) -> Int {
   route_count(from.measure(), to.measure(), factors)
 }
 
-// The numerator of the route's factors multiplied out into one, or else the denominator.
-pub spec fn route_part(route: [Link], factors: [Factor], is_top: Bool) -> Int {
+// The route's factors, multiplied out into one.
+pub spec fn route_product(route: [Link], factors: [Factor], component: Component) -> Int {
   claim result > 0
 
-  product_of(route.map(link => link.size_part(factors, is_top)))
+  product_of(route.map(link => link.scale(factors, component)))
 }
 
-pub spec fn Link.size_part(self, factors: [Factor], is_top: Bool) -> Int {
+pub spec fn Link.scale(self, factors: [Factor], component: Component) -> Int {
   factor = factors.get(@at) else return 1
-  part_of(factor.size, is_top != @is_divided)
+  factor.size.get(component.swapped_if(@is_divided))
 }
 
 // Whether these are the routes that have `size` factors, or at least two of them.

@@ -4,19 +4,19 @@ part of route
 
 pub proof fn one_more_link(route: [Link], at: Int, factors: [Factor]) {
   require 0 <= at < route.size
-  claim every is_top: Bool {
-    route_part(route[..at + 1], factors, is_top)
-      == route_part(route[..at], factors, is_top) * route[at].size_part(factors, is_top)
+  claim every component: Component {
+    route_product(route[..at + 1], factors, component)
+      == route_product(route[..at], factors, component) * route[at].scale(factors, component)
   }
 }
 
 pub proof fn either_order(route: [Link], factors: [Factor]) {
-  claim every is_top: Bool {
-    route_part(route.reversed(), factors, is_top) == route_part(route, factors, is_top)
+  claim every component: Component {
+    route_product(route.reversed(), factors, component) == route_product(route, factors, component)
   }
 
-  product_reversed(route.map(link => link.size_part(factors, true)))
-  product_reversed(route.map(link => link.size_part(factors, false)))
+  product_reversed(route.map(link => link.scale(factors, :top)))
+  product_reversed(route.map(link => link.scale(factors, :bottom)))
 }
 
 proof fn way_back_leads(from: Measure, route: [Link], to: Measure, factors: [Factor]) {
@@ -38,12 +38,13 @@ proof fn way_back_is_best(from: Measure, route: [Link], to: Measure, factors: [F
   }
 }
 
-proof fn way_back_inverts(route: [Link], factors: [Factor], is_top: Bool) {
-  claim route_part(way_back(route), factors, is_top) == route_part(route, factors, not is_top)
+proof fn way_back_inverts(route: [Link], factors: [Factor], component: Component) {
+  claim route_product(way_back(route), factors, component)
+    == route_product(route, factors, component.other())
 
   either_order(route, factors)
-  prove way_back(route).map(link => link.size_part(factors, is_top))
-    == route.reversed().map(link => link.size_part(factors, not is_top))
+  prove way_back(route).map(link => link.scale(factors, component))
+    == route.reversed().map(link => link.scale(factors, component.other()))
 }
 
 // The way back exists, and its multiplier is the inverse.
@@ -53,13 +54,13 @@ pub proof fn route_reverses(from: Measure, to: Measure, factors: [Factor]) {
   spec there = find_route(from, to, factors)
   claim route_count(to, from, factors) == 1
   claim if find_route(to, from, factors) returns back {
-    route_part(there, factors, true) == route_part(back, factors, false)
-      and route_part(there, factors, false) == route_part(back, factors, true)
+    route_product(there, factors, :top) == route_product(back, factors, :bottom)
+      and route_product(there, factors, :bottom) == route_product(back, factors, :top)
   }
 
   way_back_is_best(from, there, to, factors)
-  way_back_inverts(there, factors, true)
-  way_back_inverts(there, factors, false)
+  way_back_inverts(there, factors, :top)
+  way_back_inverts(there, factors, :bottom)
 }
 
 proof fn moved_route_leads(
@@ -75,8 +76,8 @@ proof fn moved_route_leads(
 
   spec other = moved(route, places)
   claim leads(from, other, to, others) and moved(other, origins) == route
-  claim every is_top: Bool {
-    route_part(other, others, is_top) == route_part(route, factors, is_top)
+  claim every component: Component {
+    route_product(other, others, component) == route_product(route, factors, component)
   }
 
   prove every at, link in route {
@@ -85,10 +86,9 @@ proof fn moved_route_leads(
       and other[at].is_divided == link.is_divided
   }
 
-  prove other.map(link => link.size_part(others, true))
-    == route.map(link => link.size_part(factors, true))
-  prove other.map(link => link.size_part(others, false))
-    == route.map(link => link.size_part(factors, false))
+  prove other.map(link => link.scale(others, :top)) == route.map(link => link.scale(factors, :top))
+  prove other.map(link => link.scale(others, :bottom))
+    == route.map(link => link.scale(factors, :bottom))
 }
 
 proof fn moved_route_is_best(
@@ -149,8 +149,8 @@ pub proof fn routes_ignore_order(
   claim route_count(from, to, factors) == route_count(from, to, others)
   claim if find_route(from, to, factors) returns route
       and find_route(from, to, others) returns other {
-    route_part(route, factors, true) == route_part(other, others, true)
-      and route_part(route, factors, false) == route_part(other, others, false)
+    route_product(route, factors, :top) == route_product(other, others, :top)
+      and route_product(route, factors, :bottom) == route_product(other, others, :bottom)
   }
 
   moved_routes_still_count(from, to, factors, places, others, origins)

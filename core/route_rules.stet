@@ -19,12 +19,12 @@ pub proof fn a_factor_is_its_two_sides(unit: Unit, top: Measure, bottom: Measure
   claim top.canceled_by(bottom, axis) == unit.share(axis)
 }
 
-// The claims on values say `route_part`. A value is multiplied by a factor that leads to the
+// The claims on values say `route_product`. A value is multiplied by a factor that leads to the
 // expected unit, divided by one that leads from it, and left alone if none is needed. No chain is
 // used in place of those.
 pub proof fn a_factor_is_the_right_way_up(from: Measure, to: Measure, factors: [Factor]) {
   claim if find_route(from, to, factors) returns route {
-    used = (route_part(route, factors, true), route_part(route, factors, false))
+    used = (route_product(route, factors, :top), route_product(route, factors, :bottom))
     if from.is_same_as(to) {
       used == (1, 1)
     } else if any factor in factors { connects(factor, from, to) } {

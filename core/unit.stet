@@ -2,7 +2,7 @@
 
 import big
 
-import ./fraction { Fraction, bottom_of, product, product_of, products_multiply, top_of }
+import ./fraction { Component, Fraction, bottom_of, product, product_of, products_multiply, top_of }
 import ./measure { Axis, Exponent, Measure }
 import ./number { read_number }
 import ./problem { Problem, problem }
@@ -146,13 +146,13 @@ fn Group.add_term(self, term: Term, edit measure: Measure) {
 // How many base units one of this unit is.
 pub fn Unit.size(self) -> Fraction {
   claim result.is_positive()
-  claim result.equals(size_part(@groups, true), size_part(@groups, false))
+  claim result.equals(groups_product(@groups, :top), groups_product(@groups, :bottom))
 
   var sizes = List<Fraction>()
   for at, group in @groups {
     invariant sizes.all(each => each.top() > 0)
-    invariant top_of(sizes) == size_part(@groups[..at], true)
-    invariant bottom_of(sizes) == size_part(@groups[..at], false)
+    invariant top_of(sizes) == groups_product(@groups[..at], :top)
+    invariant bottom_of(sizes) == groups_product(@groups[..at], :bottom)
 
     more = group.sizes()
     proof products_multiply(sizes, more)
@@ -164,15 +164,17 @@ pub fn Unit.size(self) -> Fraction {
 
 // What the group multiplies a unit's size by.
 fn Group.sizes(self) -> List<Fraction> {
+  spec into_top = Component.top.swapped_if(@is_below)
+  spec into_bottom = Component.bottom.swapped_if(@is_below)
   claim result.all(each => each.top() > 0)
-  claim top_of(result) == @size_part(not @is_below) and bottom_of(result) == @size_part(@is_below)
+  claim top_of(result) == @product(into_top) and bottom_of(result) == @product(into_bottom)
 
   sign = if @is_below { -1 } else { 1 }
   var sizes = @terms.map(term => term.unit.size.pow(sign * term.power))
   prove sizes.map(each => each.top())
-    == @terms.map(term => big.power(part_of(term.unit.size, not @is_below), term.power))
+    == @terms.map(term => big.power(term.unit.size.get(into_top), term.power))
   prove sizes.map(each => each.bottom())
-    == @terms.map(term => big.power(part_of(term.unit.size, @is_below), term.power))
+    == @terms.map(term => big.power(term.unit.size.get(into_bottom), term.power))
   if @count is some(count) {
     size = count.value.pow(sign)
     proof products_multiply(sizes, [size])

@@ -157,21 +157,15 @@ pub spec fn Unit.share(self, axis: Axis) -> Int {
   if @power(axis) == 0 { max(@on_side(axis, false), 0) } else { 0 }
 }
 
-// A group's size is its count times each word's size to its power. This is the numerator of that,
-// or else the denominator.
-pub spec fn Group.size_part(self, is_top: Bool) -> Int {
-  from_count = if @count is some(count) { part_of(count.value, is_top) } else { 1 }
-  from_count
-    * product_of(@terms.map(term => big.power(part_of(term.unit.size, is_top), term.power)))
-}
-
-pub spec fn part_of(fraction: Fraction, is_top: Bool) -> Int {
-  if is_top { fraction.top() } else { fraction.bottom() }
+// A group's size is its count times each word's size to its power.
+pub spec fn Group.product(self, component: Component) -> Int {
+  from_count = if @count is some(count) { count.value.get(component) } else { 1 }
+  from_count * product_of(@terms.map(term => big.power(term.unit.size.get(component), term.power)))
 }
 
 // A group below the line is turned over.
-pub spec fn size_part(groups: [Group], is_top: Bool) -> Int {
-  product_of(groups.map(group => group.size_part(is_top != group.is_below)))
+pub spec fn groups_product(groups: [Group], component: Component) -> Int {
+  product_of(groups.map(group => group.product(component.swapped_if(group.is_below))))
 }
 
 pub spec fn alone(unit: NamedUnit) -> Unit {
