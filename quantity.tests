@@ -1,13 +1,36 @@
 import big { Integer, Nat }
 
 import ./core/problem { Reason }
-import ./core/sample { base, defined, sample_rows }
-import ./core/unit_table { SubstanceRow }
+import ./core/sample { base, defined, sample_rows_with, substance }
+import ./core/unit_table { SubstanceRow, UnitRow }
 
 const warming = "28 kg CO2e per kg CH4"
 
-fn sample() -> Table {
-  Table(sample_rows()) catch e { panic("the sample table is refused: {e}") }
+// The sample table, with any rows added.
+fn sample(units: [UnitRow] = [], substances: [SubstanceRow] = []) -> Table {
+  Table(sample_rows_with(units, substances)) catch e { panic("the table is refused: {e}") }
+}
+
+fn rewritten(entry: Str, expected: Str, factors: [Text] = []) -> Text {
+  sample().read_entry(entry, expected, factors).text
+}
+
+fn refusal_of(entry: Str, expected: Str, factors: [Text] = []) -> Refusal {
+  text = rewritten(entry, expected, factors) catch refusal { return refusal }
+  panic("'{entry}' was read as '{text}'")
+}
+
+fn reason(entry: Str, expected: Str, factors: [Text] = []) -> Reason {
+  refusal_of(entry, expected, factors).problem.reason
+}
+
+// Converts a reading back to its original unit.
+fn way_back(table: Table, reading: Reading, expected: Str) -> Fraction fails Problem {
+  conversion = table.convert(reading.value, expected, reading.original_unit, []) catch refusal {
+    fail refusal.problem
+  }
+
+  conversion.value
 }
 
 test "a refusal says which argument was at fault" {
@@ -25,18 +48,9 @@ test "a refusal says which argument was at fault" {
 test "there and back is the same fraction" (top: Int, bottom: u32) {
   value = Fraction(Integer.from_int(top), Nat.from_u64(u64(bottom) + 1))
   (from, to) = each(("lb/mi", "g/km"), ("long ton CH4/yr", "g CO2e/min"))
-  units = sample()
-  there = units.convert(value, from, to, [warming])
-  expect units.convert(there.value, to, from, [warming]).value == value
-}
-
-fn rewritten(entry: Str, expected: Str, factors: [Text] = []) -> Text {
-  sample().read_entry(entry, expected, factors).text
-}
-
-fn reason(entry: Str, expected: Str, factors: [Text] = []) -> Reason? {
-  _ = rewritten(entry, expected, factors) catch e { return e.problem.reason }
-  none
+  table = sample()
+  there = table.convert(value, from, to, [warming])
+  expect table.convert(there.value, to, from, [warming]).value == value
 }
 
 test "an entry is rewritten in the report's unit" {
@@ -62,13 +76,9 @@ test "the text is as precise as the entry, and the value is exact" {
 
 test "ton is ambiguous, with each of its meanings" {
   meanings: List<Text> = ["tonne", "short ton", "long ton"]
-  _ = rewritten(each("5 ton", "5 ton CO2e", "5 g/ton", "5 ton-km"), "t CO2e") catch e {
-    expect e.problem.reason == :ambiguous and e.problem.word == "ton"
-    expect e.problem.meanings == meanings
-    return
-  }
-
-  expect false
+  refusal = refusal_of(each("5 ton", "5 ton CO2e", "5 g/ton", "5 ton-km"), "t CO2e")
+  expect refusal.problem.reason == :ambiguous and refusal.problem.word == "ton"
+  expect refusal.problem.meanings == meanings
 }
 
 test "an ambiguous word is reported from any argument, even with a label joined on" {
@@ -77,25 +87,18 @@ test "an ambiguous word is reported from any argument, even with a label joined 
     ("5 t", "g/tonCH4", warming, Input.expected_unit),
     ("5 t", "t", "28 t CO2e/tonCH4", Input.factor),
   )
-  _ = rewritten(entry, expected, [factor]) catch e {
-    expect e.input == input and e.problem.reason == :ambiguous and e.problem.word == "tonCH4"
-    expect e.problem.meanings.join(", ")
-      == "tonne of methane, short ton of methane, long ton of methane"
-    return
-  }
-
-  expect false
+  refusal = refusal_of(entry, expected, [factor])
+  expect refusal.input == input
+    and refusal.problem.reason == :ambiguous
+    and refusal.problem.word == "tonCH4"
+  expect refusal.problem.meanings.join(", ")
+    == "tonne of methane, short ton of methane, long ton of methane"
 }
 
 test "a listed substance isn't also a unit joined to another substance" {
-  var rows = sample_rows()
-  for name in ["ethane", "oil", "soil"] {
-    rows.substances.push(SubstanceRow { name, spellings: [name] })
-  }
-
-  units = Table(rows)
-  expect units.read_entry(each("5 t methane", "5 tmethane"), "kg CH4", []).text == "5000 kg CH4"
-  expect units.read_entry("5 t", "kg soil", []).original_unit == "t soil"
+  table = sample(substances: ["ethane", "oil", "soil"].map(name => substance(name, name)))
+  expect table.read_entry(each("5 t methane", "5 tmethane"), "kg CH4", []).text == "5000 kg CH4"
+  expect table.read_entry("5 t", "kg soil", []).original_unit == "t soil"
 }
 
 test "an entry that's more or less than one quantity is refused" {
@@ -199,16 +202,16 @@ test "an entry that could be the answer, or what a factor is for, is refused" {
 }
 
 test "the original unit reads back, even where its usual text would mean something else" {
-  var rows = sample_rows()
-  rows.units.extend([
-    defined("tonne of diesel equivalent", ["t diesel"], "42.6 GJ"),
-    defined("floor area", ["mi²"], "2 m2"),
-    defined("trip", ["100 km"], "3 h"),
-    defined("week", ["7"], "168 h"),
-    base("coulomb", "C", "charge"),
-  ])
-  rows.substances.push(SubstanceRow { name: "carbon", spellings: ["C"] })
-  units = Table(rows)
+  table = sample(
+    units: [
+      defined("tonne of diesel equivalent", ["t diesel"], "42.6 GJ"),
+      defined("floor area", ["mi²"], "2 m2"),
+      defined("trip", ["100 km"], "3 h"),
+      defined("week", ["7"], "168 h"),
+      base("coulomb", "C", "charge"),
+    ],
+    substances: [substance("carbon", "C")],
+  )
   (entry, expected, original_unit) = each(
     ("5 t-diesel", "kg diesel", "t·diesel"),
     ("5 t", "kg diesel", "t·diesel"),
@@ -221,71 +224,54 @@ test "the original unit reads back, even where its usual text would mean somethi
     ("5 L/75km", "L/m", "L/75km"),
     ("5 kt diesel/10 km2", "kg diesel/m2", "kt diesel/10 km^2"),
   )
-  reading = units.read_entry(entry, expected, [])
+  reading = table.read_entry(entry, expected, [])
   expect reading.original_unit == original_unit
-  expect units.convert(reading.value, expected, original_unit, []).value == Fraction.whole(5)
+  expect way_back(table, reading, expected) == Fraction.whole(5)
 }
 
 test "an original unit that the table can't spell is ambiguous, and isn't misread" {
-  var rows = sample_rows()
-  rows.units.extend([base("coulomb", "C", "charge"), defined("other", ["tC"], "2 h")])
-  rows.substances.push(SubstanceRow { name: "carbon", spellings: ["C"] })
-  units = Table(rows)
-  reading = units.read_entry("5 t", "kgC", [])
+  table = sample(
+    units: [base("coulomb", "C", "charge"), defined("other", ["tC"], "2 h")],
+    substances: [substance("carbon", "C")],
+  )
+  reading = table.read_entry("5 t", "kgC", [])
   expect reading.text == "5000 kgC"
-  expect units.convert(reading.value, "kgC", reading.original_unit, []) fails Refusal {
-    problem: Problem { reason: :ambiguous, word: "tC", .. },
-    ..,
-  }
+  expect way_back(table, reading, "kgC") fails Problem { reason: :ambiguous, word: "tC", .. }
 }
 
 test "an original unit whose count the table can't spell is refused, and isn't misread" {
-  var rows = sample_rows()
-  rows.units.push(defined("trip", ["100 km", "2)"], "3 km"))
-  units = Table(rows)
-  reading = units.read_entry("6 L per 2 (100 km)", "L/km", [])
+  table = sample(units: [defined("trip", ["100 km", "2)"], "3 km")])
+  reading = table.read_entry("6 L per 2 (100 km)", "L/km", [])
   expect reading.value == Fraction.whole(1)
-  expect units.convert(reading.value, "L/km", reading.original_unit, []) fails Refusal {
-    problem: Problem { reason: :bad_unit, .. },
-    ..,
-  }
+  expect way_back(table, reading, "L/km") fails Problem { reason: :bad_unit, .. }
 }
 
 test "an original unit isn't written as the name of another substance" {
-  var rows = sample_rows()
-  rows.units.extend([base("newton", "N", "force"), defined("tonne", ["T"], "1 t")])
-  rows.substances.extend([
-    SubstanceRow { name: "nitrogen", spellings: ["N"] },
-    SubstanceRow { name: "total nitrogen", spellings: ["TN"] },
-  ])
-  units = Table(rows)
+  table = sample(
+    units: [base("newton", "N", "force"), defined("tonne", ["T"], "1 t")],
+    substances: [substance("nitrogen", "N"), substance("total nitrogen", "TN")],
+  )
   (entry, expected) = each(("5 T", "kgN"), ("5 km T", "km kgN"))
-  reading = units.read_entry(entry, expected, [])
-  expect units.convert(reading.value, expected, reading.original_unit, []) fails Refusal {
-    problem: Problem { reason: :ambiguous, word: "N", .. },
-    ..,
-  }
+  reading = table.read_entry(entry, expected, [])
+  expect way_back(table, reading, expected) fails Problem { reason: :ambiguous, word: "N", .. }
 }
 
-test "whatever else a table lists, the way back is exact or is refused as ambiguous" {
-  var rows = sample_rows()
-  rows.substances.push(SubstanceRow { name: "carbon", spellings: ["C"] })
+test "however a label collides with other words, the way back is exact or ambiguous" {
+  var units = List<UnitRow>(), substances: List<SubstanceRow> = [substance("carbon", "C")]
   for spelling in ["C", "tC", "t C"] {
-    if each(false, true) { rows.units.push(defined("other", [spelling], "2 h")) }
-    if spelling != "C" and each(false, true) {
-      rows.substances.push(SubstanceRow { name: "other", spellings: [spelling] })
-    }
+    if each(false, true) { units.push(defined("other", [spelling], "2 h")) }
+    if spelling != "C" and each(false, true) { substances.push(substance("other", spelling)) }
   }
 
-  units = Table(rows)
+  table = sample(units, substances)
   (entry, expected) = each(("5 t", "kgC"), ("5 km t", "m kgC"), ("5 J/10 t2", "J/kg kgC"))
-  reading = units.read_entry(entry, expected, [])
-  back = units.convert(reading.value, expected, reading.original_unit, []) catch e {
-    expect e.problem.reason == :ambiguous and units.units.words.is_ambiguous("C")
+  reading = table.read_entry(entry, expected, [])
+  back = way_back(table, reading, expected) catch problem {
+    expect problem.reason == :ambiguous and table.units.words.is_ambiguous("C")
     return
   }
 
-  expect back.value == Fraction.whole(5)
+  expect back == Fraction.whole(5)
 }
 
 test "an entry's words are read whatever their capitals" {
@@ -310,31 +296,25 @@ test "the office's texts keep to the table's capitals" {
   expect sample().convert(one, "T", "kg", []) fails Refusal { input: :entry, .. }
   expect sample().convert(one, "t", "KG", []) fails Refusal { input: :expected_unit, .. }
 
-  var rows = sample_rows()
-  rows.units.push(defined("stone", ["st"], "14 LB"))
+  rows = sample_rows_with([defined("stone", ["st"], "14 LB")])
   expect Table(rows) fails Problem { reason: :bad_table, word: "LB", .. }
 }
 
 test "a longer spelling in other capitals wins over a word that's exact" {
-  var rows = sample_rows()
-  rows.units.push(defined("short ton", ["ton (US)"], "2000 lb"))
-  units = Table(rows)
-  expect units.read_entry("5 ton (us)", "lb", []).original_unit == "ton (US)"
-  expect units.read_entry("5 t CO2-EQ", "t CO2e", []).original_unit == "t CO2-eq"
+  table = sample(units: [defined("short ton", ["ton (US)"], "2000 lb")])
+  expect table.read_entry("5 ton (us)", "lb", []).original_unit == "ton (US)"
+  expect table.read_entry("5 t CO2-EQ", "t CO2e", []).original_unit == "t CO2-eq"
 }
 
 test "words that can all be read as written aren't replaced by a longer spelling" {
-  var rows = sample_rows()
-  rows.units.extend([
-    defined("tonne of coal equivalent", ["t coal"], "29.3 GJ"),
-    defined("floor area", ["M2"], "3 m2"),
-    base("cent", "cent", "money"),
-  ])
-  rows.substances.extend([
-    SubstanceRow { name: "coal", spellings: ["Coal"] },
-    SubstanceRow { name: "coal gas", spellings: ["Coal gas"] },
-  ])
-  units = Table(rows)
+  table = sample(
+    units: [
+      defined("tonne of coal equivalent", ["t coal"], "29.3 GJ"),
+      defined("floor area", ["M2"], "3 m2"),
+      base("cent", "cent", "money"),
+    ],
+    substances: [substance("coal", "Coal"), substance("coal gas", "Coal gas")],
+  )
   (entry, unit) = each(
     ("5 t Coal", "t Coal"),
     ("5 t Coal/YR", "t Coal/yr"),
@@ -344,8 +324,8 @@ test "words that can all be read as written aren't replaced by a longer spelling
     ("5 KG/m2", "kg/m^2"),
     ("5 KG Per cent", "kg/cent"),
   )
-  expect units.read_entry(entry, unit, []).original_unit == unit
-  expect units.read_entry("5 t Coal", "GJ", []) fails Refusal {
+  expect table.read_entry(entry, unit, []).original_unit == unit
+  expect table.read_entry("5 t Coal", "GJ", []) fails Refusal {
     problem: Problem { reason: :different_dimension, .. },
     ..,
   }
@@ -373,10 +353,6 @@ test "a refusal quotes the entry in the supplier's capitals" {
     ("5 Million TONNES", "'Million·TONNES' could be 'million·tonnes CO2e', or what a factor is"),
     ("5 million tonnes", "'million·tonnes' could be 'million·tonnes CO2e', or what a factor is"),
   )
-  _ = rewritten(entry, "t CO2e", ["0.5 t CO2e per t"]) catch e {
-    expect e.input == :entry and e.problem.message.first_bytes(message.size) == message
-    return
-  }
-
-  expect false
+  refusal = refusal_of(entry, "t CO2e", ["0.5 t CO2e per t"])
+  expect refusal.input == :entry and refusal.problem.message.first_bytes(message.size) == message
 }

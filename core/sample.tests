@@ -10,6 +10,17 @@ pub fn defined(name: Str, spellings: [Text], definition: Str, prefixes: [Text] =
   UnitRow { name, spellings, definition, prefixes }
 }
 
+pub fn substance(name: Str, spelling: Str) -> SubstanceRow {
+  SubstanceRow { name, spellings: [spelling] }
+}
+
+pub fn sample_rows_with(units: [UnitRow], substances: [SubstanceRow] = []) -> Rows {
+  var rows = sample_rows()
+  rows.units.extend(units)
+  rows.substances.extend(substances)
+  rows
+}
+
 pub fn sample_rows() -> Rows {
   large: List<Text> = ["kilo", "mega", "giga"]
   Rows {

@@ -1,14 +1,10 @@
-import ./sample { base, defined, sample_rows }
+import ./sample { base, defined, sample_rows, sample_rows_with }
 
 fn size_of(text: Str) -> Text {
   "{parse_unit(text, build_table(sample_rows()).words).size()}"
 }
 
-fn with_units(extra: [UnitRow]) -> UnitTable {
-  var rows = sample_rows()
-  rows.units.extend(extra)
-  build_table(rows)
-}
+fn with_units(extra: [UnitRow]) -> UnitTable { build_table(sample_rows_with(extra)) }
 
 fn refusal(extra: [UnitRow]) -> Text {
   _ = with_units(extra) catch e {
