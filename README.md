@@ -1,10 +1,10 @@
 # quantity
-A library for Go that reads entries such as `1.2 kt CO2e` or `340 g per kWh` from suppliers'
+This is a library for Go that reads entries such as `1.2 kt CO2e` or `340 g per kWh` from suppliers'
 sustainability returns. It checks what each one measures, converts it to the report's unit with exact
 fractions, and returns the value, the steps, and text that's as precise as the entry was.
 
 ## Build it and try it
-You need Stet, Go 1.24 or later, a C compiler and a 64-bit machine.
+You need Stet, Go 1.24 or later, a C compiler and a 64-bit machine. Run these from the project's top.
 ```sh
 stet release --lib c quantity.stet -o go/quantity/lib
 cd go
@@ -16,6 +16,18 @@ because three of the sample's entries have to go back to their suppliers. A row 
 mistake of yours stops the run, with 2.
 
 ## Call it
+Build the library first, as above. Go can't download it, so your module's `go.mod` has to say where this
+project's `go` folder is. This one expects the project to be in a folder named `quantity`, beside its own.
+```gomod
+module report
+
+go 1.24
+
+require quantity.example v0.0.0
+
+replace quantity.example => ../quantity/go
+```
+Save this beside it as `main.go`.
 ```go
 package main
 
@@ -49,15 +61,20 @@ func main() {
 		var refusal *quantity.Refusal
 		switch {
 		case err == nil:
-			fmt.Println(reading.Text, reading.Value) // 1.26 t CO2e 63/50
+			fmt.Println(reading.Text, reading.Value)
 		case errors.As(err, &refusal) &&
 			(refusal.Input == quantity.InEntry || refusal.Reason == quantity.SeveralFactors):
-			fmt.Println(refusal.Reason, refusal.Meanings) // ambiguous [tonne short ton]
+			fmt.Println(refusal.Reason, refusal.Meanings)
 		default:
 			log.Fatal(err)
 		}
 	}
 }
+```
+Then `go run .` prints:
+```text
+1.26 t CO2e 63/50
+ambiguous [tonne short ton]
 ```
 Add up `reading.Value`, which is a `*big.Rat`, and not the rounded text. `table.Convert(value, from, to,
 factors...)` converts a fraction that you already have. Goroutines may share a table.
