@@ -83,7 +83,8 @@ factors...)` converts a fraction that you already have. Goroutines may share a t
 base of a dimension, or is defined from the rows above it, as in `3600 J`, `1/60 h` or just `1e6`.
 [units.json](go/importer/units.json) is one to start from.
 
-**An entry** is a number and a unit. Expected units and factors use the same notation.
+**An entry** is a number and a unit. Your own texts, which are the expected units, the factors, the
+table and all of `Convert`'s arguments, use the same notation.
 
 | Part | Examples |
 |-|-|
@@ -96,14 +97,35 @@ base of a dimension, or is defined from the rows above it, as in `3600 J`, `1/60
 **The point is the only decimal mark.** If a supplier writes `1.200` and means twelve hundred, it's read
 as 1.2, and nothing is refused. So say on the form how to write numbers.
 
+What follows a `/` or a `per` is *below the line*, the 100 of `L/100 km` is a *count*, and a substance's
+name in a unit is a *label*. A *share* is a ratio of like to like, such as `g/kg`.
+
 An entry that names no substance takes the expected unit's, and its first step says so.
 [NOTES.md](NOTES.md) has the finer rules.
 
 `Read` refuses an entry of more than 1,000 bytes as `too long`. An ordinary entry takes about 50 µs,
-and the slowest that was found within the limit took 50 ms. The office's own texts have no limit, and
+and the slowest that was found within the limit took 50 ms. Your own texts have no limit, and
 the time can grow with the square of their length, so don't pass a supplier's text to `Convert`.
 
-## Wording that's refused
+## Refusals
+A call that's refused returns a `*quantity.Refusal`. Its `Input` says which argument was at fault, its
+`Message` is for a person to read, and its `Reason` is one of these.
+
+| Reason | What it means |
+|-|-|
+| `bad encoding` | A text isn't UTF-8. |
+| `too long` | The entry has more than 1,000 bytes. |
+| `bad number` | The number is missing or can't be read, as in `<5 t`, `1,2 t` or `1/2 t`, or a factor or a count isn't above zero. |
+| `unknown word` | A word isn't in the table. `Word` has it. |
+| `ambiguous` | A word has several meanings, as `ton` does. `Word` has it, and `Meanings` lists them. |
+| `bad unit` | The unit is missing or malformed, as in `5` or `5-10 t`, or has wording that could be misread. |
+| `different dimension` | The two units measure different things, as `kWh` and `t` do, and no factor connects them. |
+| `different substance` | They differ only in their labels, as `t CH4` and `t CO2e` do, and no factor connects them. |
+| `unclear substance` | The entry lacks a label, and could be either the expected substance or what a factor is for. |
+| `several factors` | More than one factor fits, or more than one of the shortest chains. `Input` blames the factors. |
+| `bad table` | `NewTable` found a mistake in a row, which the message names. |
+
+### Wording that could be misread
 **A million that could be a metre.** An entry is refused as `bad unit` if its first word is a lone `m` or
 `M` with no power, and another unit word follows it above the line, as in `1.2M tonnes`. The supplier has
 to write `million`, or put the length last, so an honest `5 m t` is refused too. If your table lists that
@@ -117,7 +139,7 @@ an honest `45 % kg/kg`. Your own texts aren't held to this either.
 **A spelling that starts with `per`.** A table is refused as `bad table` if a unit's spelling starts with
 the word `per`, in any capitals, unless that unit is just a number or a share, as `per cent` is. In place
 of `per annum`, list `annum` as `1 yr`. Only the spelling is checked: a word such as `pa`, listed as
-`1 per yr`, is still turned over below the line, so `kg per m2 pa` is read as kg·yr per m2.
+`1 per yr`, is turned over below the line, so `kg per m2 pa` is read as kg·yr per m2.
 
 ## Capitals
 In an entry, a word that the table doesn't have exactly as written is read as the table's word that
@@ -128,10 +150,9 @@ supplier's.
   a tonne. `MG` could be either, and is refused as `ambiguous`.
 - A listed or prefixed word in other capitals gets that word's answer, even if they also spell a unit
   joined to a substance. So `Tonnes` is `tonnes`, and not a tonne of `S`.
-- Your own texts have to have the table's capitals: its definitions, expected units, factors, and both
-  units of `Convert`.
+- Your own texts have to have the table's capitals.
 
-**List any word that your suppliers really use.** One that you haven't listed, such as `mW`, is now read
+**List any word that your suppliers really use.** One that you haven't listed, such as `mW`, is read
 as one that you have, `MW`. That's a billion times as much, and nothing is refused.
 
 ## Factors and chains
@@ -168,7 +189,7 @@ and the memory grow with the square of their number.
 Besides those above, these can give a figure that wasn't meant, or cost you in another way, with no
 warning. The examples use the sample table, with any rows that they name.
 - **A decimal comma before three digits is a separator.** `1,250 t` is 1250 t, even if 1.25 was meant.
-- **An `M` that isn't the first word is still a metre,** so `5 t CO2e per M tonnes` is per metre-tonne.
+- **An `M` that isn't the first word is a metre,** so `5 t CO2e per M tonnes` is per metre-tonne.
 - **Listing `M` as a million has its own trap.** If you list `ethane` too, `5 t Methane` is five million
   tonnes of ethane. And `40 M3 water` is then refused.
 - **An exact word is trusted, even in an entry that's all in capitals.** `500 ML DIESEL` is 500,000,000 L,
@@ -196,121 +217,55 @@ warning. The examples use the sample table, with any rows that they name.
   new one for each of 10,000 entries took 4.4 GB.
 
 ## What's proved
-These hold for every table, and every call that returns. The numbers are those of the rules in
-NOTES.md. The claims about whole calls are in [proved.stet](proved.stet), and the terms that they use
-are in the files `core/*_meaning.stet`. [What's only tested](#whats-only-tested) has the gaps that
-several rules share.
+Stet's prover has checked these for every table, and every call that returns. The numbers are those of the
+rules in [NOTES.md](NOTES.md).
 
-**The table**
-- Each spelling of a row has that row's meaning, even if other rows give it more. A defined unit has
-  its definition's size, dimensions and shares, and a prefix multiplies the size. (A share is a ratio of
-  like to like, such as `g/kg`.)
-- Two meanings only count as one if they're the same substance, or have the same size, dimensions and
-  shares.
-- That no later row changes what a definition says is checked each time that a table is built.
-- That a word has no meanings besides its rows', and which tables are refused, are only tested.
+- **Nothing changes kind without a factor (1).** A value is converted just when the two units measure the
+  same thing, or there's one shortest way to make up the difference with your factors.
+- **A label is never replaced (1).** A missing one only comes from the same place in the expected unit, and
+  the first step then says so. An entry that fits both with it and without it is refused.
+- **No meaning is picked for you (2).** Each word that's accepted is the longest that the table has at that
+  point, and has one meaning. A word with several is refused with all of them, unless it starts a longer
+  word in other capitals.
+- **There and back is exact (3).** If `Convert` takes a value one way, it takes the answer back to the same
+  fraction.
+- **The value is exact (4).** It's the number as written, times its unit's size and each factor the right way
+  up, over the expected unit's size. The steps multiply out to it.
+- **The table means what its rows say (4).** Each spelling has its row's meaning, and a prefix multiplies it.
+- **The text is near the value (5).** It's off by at most half of what the entry's last digit is worth, and
+  `IsRounded` says whether it's off at all.
+- **Nothing is ignored (6).** An accepted entry has nothing left over, and its unit has every word, power,
+  label and count that was written.
+- **No factor touches a bare number (7).** None is used if either unit is just a number, such as `%`.
+- **No entry of more than 1,000 bytes is accepted (8).**
+- **The fewest factors win (9).** A chain that's used links as [described above](#factors-and-chains), and
+  every other way that fits is longer. Reordering factors that can be read changes neither the value nor
+  whether the call is refused.
+- **Capitals don't change an answer (10).** An entry whose words are all in the table is read as written.
+  In any other, only capitals change, and it gets the reading that it would have with those changes made.
+- **No percentage scales an amount (11).** In an accepted entry, a word such as `%` is above the line, and
+  is the only unit word there.
 
-**Dimensions and substances (1)**
-- A value is only converted if the two units have the same dimensions, substances and shares, or if one
-  of your factors, or a chain of them, makes up exactly the difference.
-- A factor leaves unrelated shares alone. One that holds a share, such as `3 g CH4/t CH4 per yr`, is
-  only applied to what it's a share of.
-- What a unit measures follows from its words and labels. Which words a label covers is only tested.
-- A label that the supplier wrote is never replaced. A missing one is only taken from the expected unit,
-  from its one part with the same dimensions on the same side of the line. The reading then starts with
-  a step for that, and otherwise has no such step.
-- A call whose texts can be read is accepted if the units match, or if there's just one shortest way
-  from one to the other. Otherwise it's refused. An entry with a missing label is tried both as written
-  and with the label filled in, and just one of the two may have a way.
-
-**Chains (4, 9)**
-- A chain that's used follows the rules in [Factors and chains](#factors-and-chains), and every other
-  chain that fits is longer. The search misses none.
-- The value is multiplied by the exact product of the chain's factors, and their units multiply out to
-  exactly the difference between the two units.
-- Reordering factors that can be read changes neither the value nor whether a call is refused. That it
-  doesn't change the steps is only tested.
-- Between two units that match, or that a single factor fits, no chain is used or causes a refusal. But a
-  chain can make an unlabelled entry's substance unclear, and it's then refused. That a chain makes no
-  other difference to an entry's label is only tested.
-
-**Bare numbers (7)**
-- If the entry's unit as written, or the expected unit, is just a number, then no factor is used, and
-  the two have to measure the same thing once any label is filled in. The same goes for `Convert`.
-  Every other call may use all of the supplied factors.
-
-**Percentages (11)**
-- In an entry that's accepted, a word that's just a number less than 1 is above the line, and is the only
-  unit word there. That such a word is accepted when it's alone is only tested.
-
-**Ambiguity (2)**
-- Each word of an accepted unit is the longest that the table knows at that point, and has just one
-  meaning, counting joined words such as `tonCO2e`. For an entry in other capitals, this is proved of
-  its words after their capitals have been changed.
-- If reading any argument comes to a word with several meanings, the whole call is refused as
-  ambiguous, with that word and every meaning. The exception is an entry's word that starts a longer one
-  in other capitals, as `ton` starts `ton (us)` if you list `ton (US)`.
-- A word that's listed only as a substance is never split or ambiguous, if it's written exactly as
-  listed. That it's read in other capitals too is only tested.
-
-**Capitals (2, 10)**
-- If all of an entry's words are in the table exactly as written, they're read as strictly as an
-  expected unit's, and capitals play no part in whether it's refused.
-- In any other entry, only the capitals of A to Z are changed. Each piece that's changed isn't in the
-  table as written, matches words of the table that all mean one thing, and becomes one of them. If it
-  matches any listed or prefixed words, only those count.
-- That entry then has the same value, text, steps and original unit as one that's written with those
-  words of the table.
-- **That the right words are changed is only tested.** The proof doesn't say that a changed piece is a
-  whole word, or that a word with one match does get changed. So it's the tests that show that
-  `5 MT co2E` keeps its `MT`, that `MG` is refused as ambiguous, and that `KWH` is read.
-
-**There and back (3)**
-- If `Convert` takes a value one way, it also takes the answer back, to exactly the original fraction.
-  That a reading converts back to its `OriginalUnit` is only tested, and NOTES.md says when it's refused.
-
-**The value (4)**
-- The value is the entry's number times its unit's size and any factors, divided by the expected unit's
-  size, and the steps multiply out to it. The same goes for `Convert`. A factor that leads the other
-  way divides instead.
-- A number is what its digits say. A unit's size is the product of its words' sizes, each to its power,
-  and of any count, such as the 100 of `L/100 km`. That a count goes below the line is only tested.
-
-**The text (5)**
-- The text is a decimal number and then the expected unit. Its digits are off by at most half of what
-  the entry's last digit is worth in that unit, and `IsRounded` says whether they're off at all. That
-  it has no more digits than it needs, and which way a half goes, are only tested.
-
-**Nothing is ignored (6)**
-- An entry that's accepted is a number and then words, powers, counts, signs and spaces, with nothing
-  left over. Its unit has each of those words, labels and counts just as often as they were written, and
-  each unit word keeps its power and its side of the line.
-- Refusing text that could mean two things is only tested: a range, a number that's said twice or has
-  a power, a lone `M` as in `1.2M tonnes`, or a factor such as `2/100 yr`.
-
-**Length (8)**
-- No entry of more than 1,000 bytes is accepted. If the expected unit and the factors can be read, it's
-  refused as too long, with the entry at fault. That no shorter entry is refused as too long is only
-  tested.
+That no later row changes what a definition says is checked each time that a table is built.
 
 ## What's only tested
-Besides what's named above:
-- **Reading the notation.** That well-formed text can be read at all, where a word ends, where signs and
-  brackets may stand, and how typography such as `₂`, `³` and `·` is made plain.
-- **Refusals.** What they say and quote, and the order of a word's meanings. Their reason and which
-  argument they blame, except where a rule above gives it.
-- **Steps.** Their wording, their units, their order, and that each factor has its own.
-- **All of the Go code,** and how long a call takes.
-- **That nothing panics.** A panic would end just that call, with an error.
+- **Reading the notation.** Tests show that well-formed text is accepted, where a word ends, where signs may
+  stand, which words a label covers, that a count goes below the line, and how `₂`, `³` and `·` are read.
+- **Which words get other capitals.** Tests show that `KWH` is read, that `MG` is ambiguous, and that
+  `5 MT co2E` keeps its `MT`.
+- **Refusing what could mean two things.** That covers a range, a number that's said twice or has a power,
+  the `M` of `1.2M tonnes`, and a factor such as `2/100 yr`.
+- **Tables.** Tests show which are refused, and that a word has no meanings besides its rows'.
+- **A reading's way back.** It converts back to its `OriginalUnit`, or is refused if the table can't spell that.
+- **The text's length.** It has no more digits than it needs, and a half is rounded away from zero.
+- **Steps and refusals.** Their wording and order are only tested, and so are most refusals' reasons, which
+  argument they blame, and that each factor has its own step.
+- **Everything else.** That includes all of the Go code, how long a call takes, and that nothing panics. A
+  panic would end just that call, with an error.
 
-The Go tests in go/quantity compare the library with plain models that share no code with it.
+The Go tests also make up several hundred thousand calls, with damaged entries, chains of factors and tables
+whose words collide. They compare many of them with plain models that share no code with the library.
 
-| Test | What it makes up |
-|-|-|
-| model_test.go | 20,000 entries of a labelled mass, and 50,000 damaged ones that have to be refused or convert back |
-| compound_test.go | 20,000 calls with missing labels, labels on either side, counts, shares and factors of any kind, 5,000 more for the message of a mismatch, 3,000 calls with a bare number, and 3,000 factors with a slash in their amount |
-| chain_test.go | 10,000 calls with up to eight factors that may link, where the model tries every chain, and 5,000 with their factors shuffled |
-| capitals_test.go | 10,000 entries in any capitals, each beside its own spelling, 30,000 in 1,000 tables whose capitals collide, and the listed words of 3,000 more such tables |
-| damaged_test.go | 40,000 entries, most of them damaged, that a second reader judges, 5,000 ranges, 5,000 entries padded to either side of the limit, 5,000 entries that restate a word, and 5,000 tries at an `M` for a million |
-| tables_test.go | 2,000 tables whose words collide, with each word and definition read back, and 2,000 with a spelling that starts with `per` |
-| way_back_test.go | 90,000 entries with counts, in 3,000 tables whose words look like counts, and each reading converted back |
+## Change it
+`stet prove --thorough` checks the proofs, and `stet test --thorough --scripts` runs every test, Go's too.
+[AGENTS.md](AGENTS.md) says where the code, the claims and the tests are.
