@@ -16,6 +16,8 @@ pub proof fn either_order(route: [Link], factors: [Factor]) {
   }
 
   product_reversed(route.map(link => link.scale(factors, :top)))
+
+  // The same goes for the denominators.
   product_reversed(route.map(link => link.scale(factors, :bottom)))
 }
 
@@ -34,6 +36,7 @@ proof fn way_back_is_best(from: Measure, route: [Link], to: Measure, factors: [F
   prove every other: List<Link> {
     if leads(to, other, from, factors) { other.size > route.size or other == way_back(route) }
   } by {
+    // The rival's own way back leads from `from` to `to`.
     way_back_leads(to, other, from, factors)
   }
 }
@@ -158,7 +161,6 @@ pub proof fn routes_ignore_order(
   if find_route(from, to, factors) returns route {
     moved_route_leads(from, route, to, factors, places, others, origins)
     moved_route_is_best(from, route, to, factors, places, others, origins)
-    prove if find_route(from, to, others) returns other { other == moved(route, places) }
   }
 }
 

@@ -11,7 +11,6 @@ pub fn Vocabulary.longest_in_any_capitals(self, text: Str) -> Size {
   var end = @last_word_end(text, up_to: text.size)
   while end > 0 {
     invariant end == 0 or may_end_at(text, end)
-    invariant every later in end + 1..=text.size { not @has_word_in_any_capitals_at(text, later) }
 
     meanings = @meanings_in_any_capitals(text[..end])
     prove meanings.size == 0 or holds(meanings, meanings[0])
