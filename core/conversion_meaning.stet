@@ -31,6 +31,19 @@ pub spec fn steps_product(steps: [Step], component: Component) -> Int {
   steps_product(steps[..steps.size - 1], component) * last.multiplier.get(component)
 }
 
+// Whether the steps' multipliers come to `from / to`, times each factor of the route.
+spec fn come_to(
+  steps: [Step],
+  from: Fraction,
+  route: [Link],
+  factors: [Factor],
+  to: Fraction,
+) -> Bool {
+  steps_product(steps, :top) == from.top() * route_product(route, factors, :top) * to.bottom()
+    and steps_product(steps, :bottom)
+      == from.bottom() * route_product(route, factors, :bottom) * to.top()
+}
+
 pub spec fn uses_no_factor(steps: [Step]) -> Bool {
   every step in steps { step.kind is not :apply_factor }
 }

@@ -61,19 +61,6 @@ proof fn one_more_step(
   one_more_link(route, at, factors)
 }
 
-// Whether the steps' multipliers come to `from / to`, times each factor of the route.
-spec fn come_to(
-  steps: [Step],
-  from: Fraction,
-  route: [Link],
-  factors: [Factor],
-  to: Fraction,
-) -> Bool {
-  steps_product(steps, :top) == from.top() * route_product(route, factors, :top) * to.bottom()
-    and steps_product(steps, :bottom)
-      == from.bottom() * route_product(route, factors, :bottom) * to.top()
-}
-
 proof fn three_stages(
   in_base: [Step],
   bridged: [Step],
