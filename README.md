@@ -220,13 +220,15 @@ warning. The examples use the sample table, with any rows that they name.
 Stet's prover has checked these for every table, and every call that returns. The numbers are those of the
 rules in [NOTES.md](NOTES.md).
 
-- **Nothing changes kind without a factor (1).** A value is converted just when the two units measure the
-  same thing, or there's one shortest way to make up the difference with your factors.
+- **No dimension or substance changes without a factor (1).** A value is only converted if the two units
+  measure the same thing, once any label is filled in, or if your factors make up exactly the difference.
+- **What fits is accepted.** Once a call's texts have been read, it's only refused if the rules leave it no way
+  to the expected unit, or a choice of ways.
 - **A label is never replaced (1).** A missing one only comes from the same place in the expected unit, and
-  the first step then says so. An entry that fits both with it and without it is refused.
-- **No meaning is picked for you (2).** Each word that's accepted is the longest that the table has at that
-  point, and has one meaning. A word with several is refused with all of them, unless it starts a longer
-  word in other capitals.
+  the first step then says so.
+- **No meaning is picked for you (2).** Once it's in the table's capitals, each accepted word is the longest
+  that the table has at that point, and has one meaning. If reading comes to a word with several, the call is
+  refused with all of them, unless an entry has a longer word there in other capitals.
 - **There and back is exact (3).** If `Convert` takes a value one way, it takes the answer back to the same
   fraction.
 - **The value is exact (4).** It's the number as written, times its unit's size and each factor the right way
@@ -241,8 +243,8 @@ rules in [NOTES.md](NOTES.md).
 - **The fewest factors win (9).** A chain that's used links as [described above](#factors-and-chains), and
   every other way that fits is longer. Reordering factors that can be read changes neither the value nor
   whether the call is refused.
-- **Capitals don't change an answer (10).** An entry whose words are all in the table is read as written.
-  In any other, only capitals change, and it gets the reading that it would have with those changes made.
+- **Exact words are read as written (10).** That holds if all of an entry's words are exact. In any other entry
+  only capitals are changed, and it gets the reading that it would if it were written with those changes.
 - **No percentage scales an amount (11).** In an accepted entry, a word such as `%` is above the line, and
   is the only unit word there.
 
